@@ -1,0 +1,222 @@
+// A planar map in four bits for each border (Turán's encoding), which is walked without unpacking.
+//
+// A *ring* is one closed boundary of a piece of land. A *border* is a stretch that two rings share,
+// and it has a *side* in each. A ring's sides are in order, with its land on the right hand. Rings
+// that are joined by borders make an *island*.
+//
+// The encoding tours a spanning tree of each island's rings, and writes a symbol for every side:
+//
+//   (  )   a border of the tree. The tour crosses it, goes around the ring there, and comes back.
+//   [  ]   any other border, which the tour passes once on each side.
+//
+// One more pair of parentheses encloses each island, so ring n is the nth pair. Three lots that are
+// slices of a pie come out as ((([([[))])]]). Borders don't cross, so the brackets are balanced
+// too. A symbol takes one bit to say which kind it is, and one to say whether it opens.
+import ./bits { Bits, Packed }
+import ./parens { Parens }
+
+// A map as plain links. The sides of border b are numbered 2b and 2b + 1.
+pub data Links {
+  next: List<u32>,    // The side that follows each side in its ring.
+  starts: List<u32>,  // An island's tour begins at the first of these that's in it.
+}
+
+pub data Strings {
+  kinds: Packed = Packed {},  // A one for a parenthesis, and a zero for a bracket.
+  tree: Packed = Packed {},
+  others: Packed = Packed {},
+}
+
+fn Strings.add_paren(edit self, opens: Bool) {
+  @kinds.push(true)
+  @tree.push(opens)
+}
+
+fn Strings.add_bracket(edit self, opens: Bool) {
+  @kinds.push(false)
+  @others.push(opens)
+}
+
+pub data Encoding {
+  strings: Strings,
+  first_sides: List<u32>,  // For each ring, the number that its first side had in the links.
+}
+
+type BorderState = unseen | in_tree | passed
+
+pub fn encode(links: Links) -> Encoding {
+  var strings = Strings {}, first_sides = List<u32>()
+  var states = List.filled(links.next.size / 2, BorderState.unseen)
+  var is_reached = List.filled(links.next.size, false)
+  for start in links.starts {
+    if is_reached[start] { continue }
+
+    mark_ring(links, start, edit is_reached)
+    first_sides.push(start)
+    strings.add_paren(true)
+    var side = start
+    loop {
+      edit state = states[side / 2]
+      if not is_reached[side ^ 1] {
+        strings.add_paren(true)
+        state = :in_tree
+        side = links.next[side ^ 1]
+        mark_ring(links, side, edit is_reached)
+        first_sides.push(side)
+      } else if state is :in_tree {
+        strings.add_paren(false)
+        side = links.next[side ^ 1]
+      } else {
+        strings.add_bracket(state is :unseen)
+        state = :passed
+        side = links.next[side]
+      }
+
+      if side == start { break }
+    }
+
+    strings.add_paren(false)
+  }
+
+  Encoding { strings, first_sides }
+}
+
+fn mark_ring(links: Links, first: u32, edit is_reached: [Bool]) {
+  var side = first
+  while not is_reached[side] {
+    is_reached[side] = true
+    side = links.next[side]
+  }
+}
+
+pub type PlanarMap { kinds: Bits, tree: Parens, others: Parens, pub readonly islands: Size = 0 }
+
+// A side, given by how many symbols of each kind come before it. Keeping both counts saves a rank
+// at every step.
+pub type Side { parens: Size, brackets: Size }
+
+pub fn Side.position(self) -> Size { @parens + @brackets }
+
+// Returns none unless the strings spell a series of whole islands.
+pub fn PlanarMap.of(take strings: Strings) -> PlanarMap? {
+  Strings { kinds, tree, others } = take strings
+  if not (kinds.is_well_formed() and tree.is_well_formed() and others.is_well_formed()) {
+    return none
+  }
+
+  var map = PlanarMap {
+    kinds: Bits(kinds),
+    tree: try Parens.of(tree),
+    others: try Parens.of(others),
+  }
+
+  if map.kinds.ones != map.tree.bits.size { return none }
+  if map.kinds.size - map.kinds.ones != map.others.bits.size { return none }
+
+  var start = Side { parens: 0, brackets: 0 }
+  while start.position() < map.kinds.size {
+    if not map.is_paren(start) { return none }
+    end = map.opposite(start)
+    if end.position() == start.position() + 1 or map.others.depth(end.brackets) > 0 { return none }
+    map.islands += 1
+    start = Side { ..end, parens: end.parens + 1 }
+  }
+
+  map
+}
+
+pub fn PlanarMap.strings(self) -> Strings {
+  Strings { kinds: @kinds.packed(), tree: @tree.bits.packed(), others: @others.bits.packed() }
+}
+
+pub fn PlanarMap.ring_count(self) -> Size { @tree.bits.ones }
+
+pub fn PlanarMap.border_count(self) -> Int { @kinds.size / 2 - @islands }
+
+pub fn PlanarMap.string_bits(self) -> Int { @kinds.size + @tree.bits.size + @others.bits.size }
+
+pub fn PlanarMap.directory_bits(self) -> Int {
+  @kinds.directory_bits() + @tree.directory_bits() + @others.directory_bits()
+}
+
+// Spells out the two strings, interleaved.
+pub fn PlanarMap.symbols(self) -> Text {
+  var text = "", parens = 0
+  for at in 0..@kinds.size {
+    if @kinds.is_set(at) {
+      text.push(if @tree.bits.is_set(parens) { '(' } else { ')' })
+      parens += 1
+    } else {
+      text.push(if @others.bits.is_set(at - parens) { '[' } else { ']' })
+    }
+  }
+
+  text
+}
+
+// Whether a ring is the one at which its island's tour begins.
+pub fn PlanarMap.is_root(self, ring: Size) -> Bool { @tree.bits.select(true, ring) == 2 * ring }
+
+pub fn PlanarMap.ring_of(self, side: Side) -> Size {
+  @tree.bits.rank(@tree.open_before(side.parens))
+}
+
+// Returns the other side of the same border.
+pub fn PlanarMap.opposite(self, side: Side) -> Side {
+  if @is_paren(side) { return @paren_at(@tree.partner(side.parens)) }
+
+  brackets = @others.partner(side.brackets)
+  Side { parens: @kinds.select(false, brackets) - brackets, brackets }
+}
+
+// Returns the side that follows in the same ring.
+fn PlanarMap.next(self, side: Side) -> Side {
+  @side_after(if @is_paren(side) { @opposite(side) } else { side })
+}
+
+// Calls `visit` with each side of a ring in order, and the side that's opposite it.
+pub fn PlanarMap.each_side(self, ring: Size, visit: fn(Side, Side)) {
+  first = @side_after(@paren_at(@tree.bits.select(true, ring)))
+  var side = first
+  loop {
+    opposite = @opposite(side)
+    visit(side, opposite)
+    side = @side_after(if @is_paren(side) { opposite } else { side })
+    if side == first { break }
+  }
+}
+
+// Calls `visit` with each ring that reaches the corner where a side ends, other than the side's own
+// and the two that border it there. They come counterclockwise.
+pub fn PlanarMap.each_ring_at_corner(self, side: Side, visit: fn(Size)) {
+  // Each step goes from one side that ends at this corner to the next one that does.
+  var current = @turn(side)
+  if current == side { return }
+
+  current = @turn(current)
+  while current != side {
+    following = @turn(current)
+    if following != side { visit(@ring_of(current)) }
+    current = following
+  }
+}
+
+fn PlanarMap.turn(self, side: Side) -> Side { @opposite(@next(side)) }
+
+fn PlanarMap.is_paren(self, side: Side) -> Bool { @kinds.is_set(side.position()) }
+
+fn PlanarMap.paren_at(self, parens: Size) -> Side {
+  Side { parens, brackets: @kinds.select(true, parens) - parens }
+}
+
+// Returns the tour's next side. The pair around an island isn't a border, so the tour wraps there.
+fn PlanarMap.side_after(self, side: Side) -> Side {
+  is_paren = Int(@is_paren(side))
+  after = Side { parens: side.parens + is_paren, brackets: side.brackets + 1 - is_paren }
+  if @is_paren(after) and not @tree.bits.is_set(after.parens) and @tree.depth(after.parens) == 1 {
+    start = @opposite(after)
+    return Side { ..start, parens: start.parens + 1 }
+  }
+
+  after
+}
