@@ -1,0 +1,45 @@
+// Points on a flat grid, where x runs east and y runs north. Lengths count thousandths of the
+// survey's unit, so every test of which way a line turns is exact.
+
+const steps_per_unit = 1000
+
+// Up to here, a float holds every coordinate and every difference exactly.
+const max_steps = 1_000_000_000_000_000
+
+pub type Coordinate = Int where -max_steps <= it <= max_steps
+
+// Rounds to the nearest step. Returns none if the text isn't a number, or is out of range.
+pub fn read_coordinate(text: Str) -> Coordinate? {
+  ((try text.to_float()) * F64(steps_per_unit)).round().to_int(-max_steps, max_steps)
+}
+
+type Thousandths = Decimal(3)
+pub type Distance = Thousandths where it >= 0, "can't be negative"
+
+pub data Point { x: Coordinate, y: Coordinate }
+
+// Points are ordered from west to east, and then from south to north.
+pub Point is Ordered
+
+pub Point is Shown {
+  fn text(self) -> Text { "({coordinate_text(@x)} {coordinate_text(@y)})" }
+}
+
+fn coordinate_text(steps: Int) -> Text { Thousandths.units(steps).text().without_trailing_zeros() }
+
+// The cross product of a→b and a→c, which is positive if c is to the left of the line from a to b.
+pub fn cross(a: Point, b: Point, c: Point) -> i128 {
+  i128(b.x - a.x) * (c.y - a.y) - i128(b.y - a.y) * (c.x - a.x)
+}
+
+// Returns twice the area inside a ring of points, which is negative if they run clockwise.
+pub fn signed_area(ring: [Point]) -> i128 {
+  var area = i128(0)
+  for i in 2..ring.size { area += cross(ring[0], ring[i - 1], ring[i]) }
+  area
+}
+
+expect read_coordinate("-12.3456") == -12_346 and read_coordinate("1e3") == 1_000_000
+expect read_coordinate("1e12") == max_steps
+expect ["", "1,5", "nan", "inf", "1.1e12"].all(text => read_coordinate(text) is none)
+expect "{Point { x: 10_000, y: -250 }}" == "(10 -0.25)"
