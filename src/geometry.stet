@@ -39,7 +39,33 @@ pub fn signed_area(ring: [Point]) -> i128 {
   area
 }
 
+// The dot product of a→b and a→c, which grows as c moves in the direction from a to b.
+pub fn dot(a: Point, b: Point, c: Point) -> i128 {
+  i128(b.x - a.x) * (c.x - a.x) + i128(b.y - a.y) * (c.y - a.y)
+}
+
+pub data Segment { from: Point, to: Point }
+
+// Returns the distance in steps, which is 0 only for a point that's exactly on the segment.
+pub fn Segment.distance_to(self, point: Point) -> F64 {
+  if dot(@from, @to, point) <= 0 { return length(@from, point) }
+  if dot(@to, @from, point) <= 0 { return length(@to, point) }
+  F64(cross(@from, @to, point)).abs() / length(@from, @to)
+}
+
+fn length(a: Point, b: Point) -> F64 {
+  (width, height) = (F64(b.x - a.x), F64(b.y - a.y))
+  (width * width + height * height).sqrt()
+}
+
 expect read_coordinate("-12.3456") == -12_346 and read_coordinate("1e3") == 1_000_000
 expect read_coordinate("1e12") == max_steps
 expect ["", "1,5", "nan", "inf", "1.1e12"].all(text => read_coordinate(text) is none)
 expect "{Point { x: 10_000, y: -250 }}" == "(10 -0.25)"
+
+test "a distance is to the nearest part of a segment" {
+  segment = Segment { from: Point { x: 0, y: 0 }, to: Point { x: 8, y: 6 } }
+  for (x, y, distance) in [(4, 3, 0.0), (1, 7, 5.0), (-3, -4, 5.0), (20, 11, 13.0)] {
+    expect segment.distance_to(Point { x, y }) == distance
+  }
+}
