@@ -13,7 +13,7 @@ pub fn read_coordinate(text: Str) -> Coordinate? {
   ((try text.to_float()) * F64(steps_per_unit)).round().to_int(-max_steps, max_steps)
 }
 
-type Thousandths = Decimal(3)
+pub type Thousandths = Decimal(3)
 pub type Distance = Thousandths where it >= 0, "can't be negative"
 
 pub data Point { x: Coordinate, y: Coordinate }
@@ -53,7 +53,7 @@ pub fn Segment.distance_to(self, point: Point) -> F64 {
   F64(cross(@from, @to, point)).abs() / length(@from, @to)
 }
 
-fn length(a: Point, b: Point) -> F64 {
+pub fn length(a: Point, b: Point) -> F64 {
   (width, height) = (F64(b.x - a.x), F64(b.y - a.y))
   (width * width + height * height).sqrt()
 }

@@ -1,0 +1,37 @@
+fn draw_rings(rings: [Str], tolerance: Distance) -> Drawing {
+  draw(rings.map(ring => outline.parse("POLYGON (({ring}))")), tolerance)
+}
+
+// Counts the strokes that have the first parcel on one side and the second on the other.
+fn shared_strokes(rings: [Str], tolerance: Distance) -> Int {
+  strokes = draw_rings(rings, tolerance).strokes
+  strokes.count(stroke => {
+    stroke.parcel == 0
+      and strokes.has(Stroke { ..stroke, parcel: 1, is_on_right: not stroke.is_on_right })
+  })
+}
+
+test "a side is split where another lot's corners are on it" {
+  expect shared_strokes(["0 0, 9 0, 0 9, 0 0", "3 0, 6 0, 4 -2, 3 0"], 0) == 1
+}
+
+test "a corner that rounding left to either side of a slanted side is put on it" {
+  rings = ["0 0, 3 1, 0 1, 0 0", each("0 0, 1 0.333, 1 0, 0 0", "0 0, 2 0.667, 2 0, 0 0")]
+  expect shared_strokes(rings, 0) == 0
+  expect shared_strokes(rings, 0.001) == 1
+}
+
+test "corners merge up to the tolerance, and no further" {
+  rings = ["0 0, 0 5, -5 0, 0 0", "0.01 0, 0.01 5, 5 0, 0.01 0"]
+  expect shared_strokes(rings, 0.009) == 0
+  expect shared_strokes(rings, 0.01) == 1 and draw_rings(rings, 0.01).strokes.size == 6
+}
+
+test "a repeated point adds no stroke" {
+  expect draw_rings(["0 0, 0 5, 0 5, 5 0, 0 0, 0 0"], 0).strokes.size == 3
+}
+
+test "a finely drawn side isn't shrunk to a point" {
+  ring = List.filled_by(30, x => "{x} 0, ").join("") + "0 30, 0 0"
+  expect draw_rings([ring], 1) fails TooCoarse { .. }
+}
