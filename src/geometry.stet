@@ -53,6 +53,24 @@ pub fn Segment.distance_to(self, point: Point) -> F64 {
   F64(cross(@from, @to, point)).abs() / length(@from, @to)
 }
 
+// If each segment passes from one side of the other to its far side, returns about where they meet.
+pub fn Segment.crossing(self, other: Segment) -> Point? {
+  (start, end) = (cross(other.from, other.to, @from), cross(other.from, other.to, @to))
+  if start.sign() * end.sign() >= 0 { return none }
+  if cross(@from, @to, other.from).sign() * cross(@from, @to, other.to).sign() >= 0 { return none }
+
+  Point {
+    x: part_way(@from.x, @to.x, start, start - end),
+    y: part_way(@from.y, @to.y, start, start - end),
+  }
+}
+
+fn part_way(from: Coordinate, to: Coordinate, part: i128, whole: i128) -> Coordinate {
+  from + Int(
+    i128(to - from).mul_div(part, whole, :half_even) else panic("a part is less than its whole")
+  )
+}
+
 pub fn length(a: Point, b: Point) -> F64 {
   (width, height) = (F64(b.x - a.x), F64(b.y - a.y))
   (width * width + height * height).sqrt()
