@@ -1,0 +1,55 @@
+// Villages for tests, drawn as rows of square cells from north to south. A letter is a lot, a digit
+// is a lane, and a dot is land that isn't mapped. The lots a and A have the same owner.
+import random
+import ./survey
+import ./village { Village }
+
+pub const cell_size = 10
+
+pub data Grid { rows: List<Text> }
+
+pub fn random_grid(seed: Int, size: Size) -> Grid {
+  var rng = random.new(seed), labels = copy "abcdefAB12...".bytes
+  rng.shuffle(edit labels)
+  labels.truncate(2 + rng.below(11))
+
+  // One label is often much the commonest, so that it surrounds others.
+  labels.grow_by(rng.below(3) * labels.size, labels[0])
+  rows = List.filled_by(size, _ => {
+    List.filled_by(size, _ => labels[rng.below(labels.size)]).utf8_lossy()
+  })
+
+  Grid { rows }
+}
+
+pub fn Grid.at(self, column: Int, row: Int) -> Char { Char((@rows.get(row)?.get(column)) else '.') }
+
+// Builds the village, turned by an angle in radians. Each run of cells in a row is one rectangle,
+// so corners fall in the middle of sides, and once they're turned and rounded, a little off them.
+pub fn Grid.village(self, angle: F64 = 0.0) -> Village {
+  var parts = Map<u8, List<Text>>()
+  for row, cells in @rows {
+    var west = 0
+    for run in cells.bytes.chunks_by(label => label) {
+      east = west + run.size
+      corners = [(west, row), (east, row), (east, row + 1), (west, row + 1), (west, row)]
+      ring = corners.map(((x, y)) => turned(x, y, angle)).join(", ")
+      if run[0] != '.' { parts.get_or_insert(run[0], []).push("(({ring}))") }
+      west = east
+    }
+  }
+
+  var text = "id,kind,owner,address,outline\n"
+  for label in parts.keys().sorted() {
+    kind = if label.is_digit() { "lane" } else { "lot" }
+    polygons = (parts.get(label) else panic("it's a key")).join(", ")
+    text.add("{Char(label)},{kind},{Char(label.lower_ascii())},,\"MULTIPOLYGON ({polygons})\"\n")
+  }
+
+  village.build(survey.parse(text), 0.01)
+}
+
+fn turned(column: Int, row: Int, angle: F64) -> Text {
+  (x, y) = (F64(column * cell_size), F64(-row * cell_size))
+  "{500_000.0 + x * angle.cos() - y * angle.sin()} {x * angle.sin() + y * angle.cos()}"
+}

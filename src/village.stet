@@ -1,0 +1,85 @@
+// A village: its parcels and their owners, and the planar map of which borders which.
+import graph { Graph }
+import ./borders { Borders }
+import ./geometry { Distance }
+import ./mesh { Mesh }
+import ./planar { PlanarMap, Side }
+import ./snap
+import ./survey { Owner, Parcel, Survey }
+
+pub type Village {
+  pub readonly parcels: List<Parcel>,
+  pub readonly owners: List<Owner>,
+  pub readonly map: PlanarMap,
+  ring_parcels: List<u32?>,  // Each ring's parcel, or none for land that isn't mapped.
+  parcel_rings: Graph,       // The inverse of that.
+}
+
+pub fn build(take survey: Survey, tolerance: Distance) -> Village {
+  Survey { parcels, outlines, owners } = take survey
+  borders = Borders(Mesh(snap.draw(outlines, tolerance), parcels.size))
+  planar.Encoding { strings, first_sides } = planar.encode(borders.links)
+  map = PlanarMap.of(strings) else panic("a mesh is planar")
+  ring_parcels = first_sides.map(side => borders.parcel(side))
+  Village { parcels, owners, map, parcel_rings: invert(ring_parcels), ring_parcels }
+}
+
+fn invert(ring_parcels: [u32?]) -> Graph {
+  var pairs = List<(Int, Int)>()
+  for ring, land in ring_parcels {
+    if land is some(parcel) { pairs.push((parcel, ring)) }
+  }
+
+  Graph.from_edges(ring_parcels.size, pairs) else panic("there are no more parcels than rings")
+}
+
+pub fn Village.find(self, id: Str) -> u32? {
+  u32(try @parcels.find_where(parcel => parcel.id == id))
+}
+
+// Something that's met on a walk. A border has the parcel beyond it, if that land is mapped, and
+// that parcel's side of it.
+pub type Contact = border(u32?, Side) | corner(u32)
+
+// A parcel has a boundary around each of its parts, and one around each of its holes.
+pub data Boundary { is_hole: Bool, contacts: List<Contact> }
+
+// Walks each of a parcel's boundaries clockwise, with the holes last.
+pub fn Village.walk(self, parcel: u32) -> List<Boundary> {
+  var boundaries = @parcel_rings.successors(parcel).map(ring => @walk_ring(ring, parcel))
+  boundaries.sort_by(boundary => boundary.is_hole)
+  boundaries
+}
+
+fn Village.walk_ring(self, ring: Size, parcel: u32) -> Boundary {
+  var contacts = List<Contact>()
+  @map.each_side(ring, (side, opposite) => {
+    contacts.push(:border(@parcel_at(opposite), opposite))
+    corner_start = contacts.size
+    @map.each_ring_at_corner(side, met => {
+      if @ring_parcels[met] is some(other) and other != parcel { contacts.push(:corner(other)) }
+    })
+
+    contacts[corner_start..].reverse()
+  })
+
+  // A root is the outside of its island, so it's a hole in this parcel, and runs counterclockwise.
+  is_hole = @map.is_root(ring)
+  if is_hole { contacts.reverse() }
+  begin_at_first_listed(edit contacts)
+  Boundary { is_hole, contacts }
+}
+
+// Where the bits begin a ring depends on the spanning tree, which a change to any lot can move. So
+// a walk begins at the bordering parcel that's first in the village's table.
+fn begin_at_first_listed(edit contacts: [Contact]) {
+  first = contacts.find_min_by(contact => {
+    if contact is :border(some(parcel), _) { Int(parcel) } else { Int.max_value() }
+  }) else panic("a ring has a side")
+
+  contacts[..first].reverse()
+  contacts[first..].reverse()
+  contacts.reverse()
+}
+
+fn Village.parcel_at(self, side: Side) -> u32? { @ring_parcels[@map.ring_of(side)] }

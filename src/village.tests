@@ -1,0 +1,134 @@
+import ./grids { Grid, random_grid }
+
+// A walk is written as a word for each contact: the parcel's label, in parentheses for a corner.
+fn words(village: Village, boundary: Boundary) -> List<Text> {
+  boundary.contacts.map(contact => match contact {
+    :border(some(parcel), _) => "{village.parcels[parcel].id}"
+    :border(none, _) => "."
+    :corner(parcel) => "({village.parcels[parcel].id})"
+  })
+}
+
+fn sentence(is_hole: Bool, walked: [Text]) -> Text {
+  (if is_hole { "hole " } else { "" }) + walked.join(" ")
+}
+
+fn walk_x(take rows: List<Text>) -> List<Text> {
+  village = Grid { rows }.village()
+  lot = village.find("x") else panic("the grid has an x")
+  village.walk(lot).map(boundary => sentence(boundary.is_hole, words(village, boundary)))
+}
+
+test "a walk goes clockwise, from the first bordering parcel in the table" {
+  expect walk_x(["abc", "hxd", "gfe"]) == ["b (c) d (e) f (g) h (a)"]
+  expect walk_x(["cdd", "cxx", "bba"]) == ["a b c d ."]
+}
+
+test "a neighbor that's met twice is there twice" {
+  expect walk_x(["aaa", "aba", "xxx"]).map(walked => walked.words().list().sorted())
+    == [[".", "a", "a", "b"]]
+}
+
+test "each part and each hole has its own walk, and holes are clockwise too" {
+  expect walk_x(["ax.xb"]) == ["a .", "b ."]
+  expect walk_x(["xxxx", "xabx", "xccx", "xxxx"]) == [".", "hole a b c"]
+}
+
+// Writes a closed walk in a way that doesn't depend on where it began.
+fn least_rotation(is_hole: Bool, walked: [Text]) -> Text {
+  List.filled_by(walked.size, i => sentence(is_hole, walked[i..] + walked[..i])).sorted()[0]
+}
+
+// A walker stands in a cell of the parcel, with the boundary on their left.
+data Walker { column: Int, row: Int, east: Int, south: Int }
+
+fn Walker.moved(self, ahead: Int, left: Int) -> Walker {
+  Walker {
+    ..self,
+    column: @column + ahead * @east + left * @south,
+    row: @row + ahead * @south - left * @east,
+  }
+}
+
+fn Walker.sees(self, grid: Grid, ahead: Int, left: Int) -> Char {
+  grid.at(@moved(ahead, left).column, @moved(ahead, left).row)
+}
+
+// The plain version of a walk, which goes a cell at a time.
+fn pace_out(grid: Grid, start: Walker, edit seen: Set<Walker>) -> Text {
+  own = start.sees(grid, 0, 0)
+  var walker = start, walked = List<Text>(), right_turns = 0
+  while seen.add(walker) {
+    (beside, diagonal, ahead) =
+      (walker.sees(grid, 0, 1), walker.sees(grid, 1, 1), walker.sees(grid, 1, 0))
+    if ahead != own {
+      if not [beside, ahead, own, '.'].has(diagonal) { walked.push("({diagonal})") }
+      if diagonal != beside or diagonal != ahead { walked.push("{ahead}") }
+      walker = Walker { ..walker, east: -walker.south, south: walker.east }
+      right_turns += 1
+    } else if diagonal != own {
+      if diagonal != beside { walked.push("{diagonal}") }
+      walker = walker.moved(1, 0)
+    } else {
+      walker = Walker { ..walker.moved(1, 1), east: walker.south, south: -walker.east }
+      right_turns -= 1
+    }
+  }
+
+  if walked.is_empty() { walked.push("{start.sees(grid, 0, 1)}") }
+
+  // In a hole, the walker went counterclockwise.
+  if right_turns < 0 { walked.reverse() }
+  least_rotation(right_turns < 0, walked)
+}
+
+fn pace_out_all(grid: Grid) -> List<Text> {
+  var walks = List<Text>(), seen = Set<Walker>()
+  for row, cells in grid.rows {
+    for column in 0..cells.size {
+      own = grid.at(column, row)
+      walker = Walker { column, row, east: 1, south: 0 }
+      if own == '.' or walker.sees(grid, 0, 1) == own or seen.has(walker) { continue }
+      walks.push("{own}: {pace_out(grid, walker, edit seen)}")
+    }
+  }
+
+  walks.sorted()
+}
+
+fn expect_matches_pacing(grid: Grid, angle: F64) {
+  village = grid.village(angle)
+  var walks = List<Text>()
+  for index, parcel in village.parcels {
+    for boundary in village.walk(u32(index)) {
+      walks.push("{parcel.id}: {least_rotation(boundary.is_hole, words(village, boundary))}")
+    }
+  }
+
+  expect walks.sorted() == pace_out_all(grid)
+}
+
+test "walks match pacing out the cells, however the village is turned" (
+  seed: Int,
+  size: u8,
+  angle: u8,
+) {
+  expect_matches_pacing(random_grid(seed, size % 8), F64(angle))
+}
+
+test "walks match pacing out the cells of a large village" {
+  expect_matches_pacing(random_grid(each(1, 2, 3), 50), 0.4)
+}
+
+test "borders and corners are mutual" (seed: Int) {
+  village = random_grid(seed, 6).village(1.0)
+  var meetings = List<(Bool, Int, Int)>()
+  for parcel in 0..village.parcels.size {
+    for contact in village.walk(u32(parcel)).flat_map(boundary => boundary.contacts) {
+      if contact is :border(some(other), _) { meetings.push((true, parcel, other)) }
+      if contact is :corner(other) { meetings.push((false, parcel, other)) }
+    }
+  }
+
+  expect meetings.sorted() == meetings.map(((is_border, a, b)) => (is_border, b, a)).sorted()
+}
