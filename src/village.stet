@@ -1,4 +1,5 @@
 // A village: its parcels and their owners, and the planar map of which borders which.
+import bytes { Bytes }
 import graph { Graph }
 import ./borders { Borders }
 import ./geometry { Distance }
@@ -21,6 +22,31 @@ pub fn build(take survey: Survey, tolerance: Distance) -> Village {
   planar.Encoding { strings, first_sides } = planar.encode(borders.links)
   map = PlanarMap.of(strings) else panic("a mesh is planar")
   ring_parcels = first_sides.map(side => borders.parcel(side))
+  Village { parcels, owners, map, parcel_rings: invert(ring_parcels), ring_parcels }
+}
+
+// What a map file holds. The directories are quick to work out again, so it leaves them out.
+pub data Saved {
+  parcels: List<Parcel>,
+  owners: List<Owner>,
+  strings: planar.Strings,
+  ring_parcels: List<u32?>,
+}
+
+pub Saved is Bytes { is_saved = true }
+
+pub fn Village.into_saved(take self) -> Saved {
+  Saved { parcels: @parcels, owners: @owners, strings: @map.strings(), ring_parcels: @ring_parcels }
+}
+
+// Returns none unless the parts fit together.
+pub fn Village.from_saved(take saved: Saved) -> Village? {
+  Saved { parcels, owners, strings, ring_parcels } = take saved
+  map = try PlanarMap.of(strings)
+  if ring_parcels.size != map.ring_count() or parcels.size > ring_parcels.size { return none }
+  if ring_parcels.any(land => land is some(parcel) and parcel >= parcels.size) { return none }
+  if parcels.any(parcel => parcel.kind is :lot(owner) and owner >= owners.size) { return none }
+
   Village { parcels, owners, map, parcel_rings: invert(ring_parcels), ring_parcels }
 }
 

@@ -1,0 +1,43 @@
+import ./grids { Grid, random_grid }
+
+const sample: List<u8> = encode(Grid { rows: ["ab.c", "11.."] }.village())
+
+fn all_walks(village: Village) -> List<List<village.Boundary>> {
+  List.filled_by(village.parcels.size, parcel => village.walk(u32(parcel)))
+}
+
+test "a saved village reads back the same" (seed: Int, size: u8) {
+  built = random_grid(seed, size % 6).village()
+  loaded = decode(encode(built))
+  expect loaded.parcels == built.parcels and loaded.owners == built.owners
+  expect all_walks(loaded) == all_walks(built)
+}
+
+test "a file that's cut short, or has any bit flipped, is refused" {
+  for at in 0..sample.size {
+    reason: Unreadable = if at < signature.size { :not_a_map } else { :damaged }
+    expect refusal(sample[..at]) == reason
+    for bit in 0..8 {
+      var file = copy sample
+      file[at] ^= u8(1) << bit
+      expect refusal(file) == reason
+    }
+  }
+}
+
+fn refusal(file: [u8]) -> Unreadable? {
+  _ = decode(file) catch reason { return reason }
+  none
+}
+
+test "a forged file with a good checksum is refused, or else safe to walk" {
+  body = sample[signature.size + 4..]
+  for at in 0..body.size {
+    for byte in 0..256 {
+      var forged = copy body
+      forged[at] = u8(byte)
+      loaded = decode(seal(forged)) catch :damaged { continue }
+      for walk in all_walks(loaded) { expect walk.all(boundary => boundary.contacts.size > 0) }
+    }
+  }
+}
