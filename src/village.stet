@@ -16,8 +16,8 @@ pub type Village {
   parcel_rings: Graph,       // The inverse of that.
 }
 
-pub fn build(take survey: Survey, tolerance: Distance) -> Village {
-  Survey { parcels, outlines, owners } = take survey
+pub fn build(survey: Survey, tolerance: Distance) -> Village {
+  Survey { parcels, outlines, owners } = survey
   borders = Borders(Mesh(snap.draw(outlines, tolerance), parcels.size))
   planar.Encoding { strings, first_sides } = planar.encode(borders.links)
   map = PlanarMap.of(strings) else panic("a mesh is planar")
