@@ -14,6 +14,7 @@ import ./village { Village }
 // Maps a village's lots, and lists the neighbors to notify about a fence.
 type Command =
   | build(table: cli.File, BuildOptions)  // make a map from a CSV table of outlines
+  | walk(map: cli.File, ids: List<Text>)  // go clockwise around some lots or lanes, or all of them
   | info(map: cli.File, InfoOptions)      // show a map's size
 
 data BuildOptions {
@@ -46,6 +47,7 @@ fn main() -> u8 {
 fn run(command: Command) {
   match command {
     :build(table, options) => build(table, options)
+    :walk(map, ids) => walk(load(map), ids)
     :info(map, options) => {
       loaded = load(map)
       print(report.summary(loaded))
@@ -83,6 +85,20 @@ fn map_out(surveyed: Survey, tolerance: Distance) -> Village {
 
     fail Refusal { message }
   }
+}
+
+fn walk(loaded: Village, ids: [Text]) {
+  parcels = if ids.is_empty() {
+    List.filled_by(loaded.parcels.size, parcel => u32(parcel))
+  } else {
+    ids.map(id => find(loaded, id))
+  }
+
+  for parcel in parcels { print(report.walk(loaded, parcel)) }
+}
+
+fn find(loaded: Village, id: Str) -> u32 {
+  loaded.find(id) else fail Refusal { message: "nothing on the map has the id {id}" }
 }
 
 fn load(map: cli.File) -> Village {

@@ -90,3 +90,34 @@ test "two commands at once act as if one ran after the other" with scenarios {
   other = each("info map", "build upton.csv -o map")
   with_upton(() => check_concurrent("build empty.csv -o map", other))
 }
+
+test "a walk names each border and corner" with scenarios {
+  with_upton(() => {
+    expected = """
+      Around lot 11:
+        border  lot 7
+        border  unmapped land
+        border  lot 10
+        corner  lot 6
+      Around a hole in lot 11:
+        border  lot 12
+      Around lot 2:
+        border  Mill Lane (lane)
+        border  lot 1
+        border  unmapped land
+        border  lot 3
+      """
+    expect run_command("walk map 11 2") == printed(expected)
+    expect run_command("walk map").stdout.count("Around") == 14
+    expect run_command("walk map 2 99") == refused("nothing on the map has the id 99")
+  })
+}
+
+test "a name can't control the terminal" with scenarios {
+  with_upton(() => {
+    write_file("odd.csv", upton.replace("Mill Lane", "\u{1b}[2J"))
+    expect run_command("build odd.csv -o map").exit_code == 0
+    walked = run_command("walk map 2").stdout
+    expect walked.contains("[2J (lane)") and not walked.contains("\u{1b}")
+  })
+}

@@ -1,6 +1,6 @@
 // Words the commands' answers, as lines for the clerk to read.
 import ./survey { Parcel }
-import ./village { Village }
+import ./village { Contact, Village }
 
 pub fn parcel_name(parcel: Parcel) -> Text {
   match parcel.kind {
@@ -32,5 +32,24 @@ fn size_text(bits: Int, borders: Int) -> Text {
     total
   } else {
     "{total}, {(F64(bits) / F64(borders)).to_fixed(2)} per border"
+  }
+}
+
+pub fn walk(village: Village, parcel: u32) -> List<Text> {
+  name = parcel_name(village.parcels[parcel])
+  var lines = List<Text>()
+  for boundary in village.walk(parcel) {
+    lines.push(if boundary.is_hole { "Around a hole in {name}:" } else { "Around {name}:" })
+    for contact in boundary.contacts { lines.push(contact_line(village, contact)) }
+  }
+
+  lines
+}
+
+fn contact_line(village: Village, contact: Contact) -> Text {
+  match contact {
+    :border(some(parcel), _) => "  border  {parcel_name(village.parcels[parcel])}"
+    :border(none, _) => "  border  unmapped land"
+    :corner(parcel) => "  corner  {parcel_name(village.parcels[parcel])}"
   }
 }
