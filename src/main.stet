@@ -3,6 +3,7 @@ import cli
 import io
 import printf
 import system
+import ./fence
 import ./geometry { Distance }
 import ./map_file
 import ./mesh
@@ -14,12 +15,17 @@ import ./village { Village }
 // Maps a village's lots, and lists the neighbors to notify about a fence.
 type Command =
   | build(table: cli.File, BuildOptions)  // make a map from a CSV table of outlines
+  | notices(map: cli.File, lot: Text, RuleOptions)  // list whom to notify about a fence on a lot
   | walk(map: cli.File, ids: List<Text>)  // go clockwise around some lots or lanes, or all of them
-  | info(map: cli.File, InfoOptions)      // show a map's size
+  | info(map: cli.File, InfoOptions)  // show a map's size
 
 data BuildOptions {
   out: cli.File,          // where to save the map
   snap: Distance = 0.01,  // outlines that come this close count as touching
+}
+
+data RuleOptions {
+  corners: Bool,  // include lots that touch only at a corner
 }
 
 data InfoOptions {
@@ -47,6 +53,7 @@ fn main() -> u8 {
 fn run(command: Command) {
   match command {
     :build(table, options) => build(table, options)
+    :notices(map, lot, options) => list_notices(load(map), lot, options)
     :walk(map, ids) => walk(load(map), ids)
     :info(map, options) => {
       loaded = load(map)
@@ -85,6 +92,13 @@ fn map_out(surveyed: Survey, tolerance: Distance) -> Village {
 
     fail Refusal { message }
   }
+}
+
+fn list_notices(loaded: Village, id: Str, options: RuleOptions) {
+  lot = find(loaded, id)
+  :lot(owner) = loaded.parcels[lot].kind else fail Refusal { message: "{id} is a lane, not a lot" }
+  rule = fence.Rule { counts_corners: options.corners }
+  print(report.notice_list(loaded, lot, owner, rule))
 }
 
 fn walk(loaded: Village, ids: [Text]) {

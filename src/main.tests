@@ -121,3 +121,56 @@ test "a name can't control the terminal" with scenarios {
     expect walked.contains("[2J (lane)") and not walked.contains("\u{1b}")
   })
 }
+
+test "with no rule, only lots that share a border are listed" with scenarios {
+  with_upton(() => {
+    expected = """
+      Fence on lot 11, owned by Gita Shah
+      Corners: not counted
+
+      Affected lots, clockwise: 3
+        lot 7   shares a border
+        lot 10  shares a border
+        lot 12  shares a border
+
+      Notices: 3
+        Gita Shah, 6 Mill Lane: lot 7 (also owns lot 11)
+        Ines Costa, The Old Forge: lot 10
+        Upton Water Board, PO Box 9: lot 12
+
+      Check by hand: lot 11 also borders land that isn't on the map.
+      """
+    expect run_command("notices map 11") == printed(expected)
+  })
+}
+
+test "an owner of a side and a corner gets one notice for both" with scenarios {
+  with_upton(() => {
+    expected = """
+      Fence on lot 6, owned by Finn Doyle
+      Corners: counted
+
+      Affected lots, clockwise: 6
+        lot 7   shares a border
+        lot 11  touches at a corner
+        lot 10  shares a border
+        lot 9   shares a border
+        lot 8   touches at a corner
+        lot 5   shares a border
+
+      Notices: 4
+        Gita Shah, 6 Mill Lane: lots 7, 11
+        Ines Costa, The Old Forge: lot 10
+        Elsa Marsh, 2 Mill Lane: lots 9, 5
+        Hugo Brandt, Orchard House: lot 8
+      """
+    expect run_command("notices map 6 --corners") == printed(expected)
+  })
+}
+
+test "a fence has to be on a lot" with scenarios {
+  with_upton(() => {
+    expect run_command("notices map 99") == refused("nothing on the map has the id 99")
+    expect run_command("notices map 'Mill Lane'") == refused("Mill Lane is a lane, not a lot")
+  })
+}

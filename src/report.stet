@@ -1,4 +1,7 @@
 // Words the commands' answers, as lines for the clerk to read.
+import unicode
+import ./fence { Rule }
+import ./notices { Neighbor }
 import ./survey { Parcel }
 import ./village { Contact, Village }
 
@@ -52,4 +55,41 @@ fn contact_line(village: Village, contact: Contact) -> Text {
     :border(none, _) => "  border  unmapped land"
     :corner(parcel) => "  corner  {parcel_name(village.parcels[parcel])}"
   }
+}
+
+pub fn notice_list(village: Village, fence_lot: u32, fence_owner: u32, rule: Rule) -> List<Text> {
+  fence.Findings { list, borders_unmapped_land } = fence.find_neighbors(village, fence_lot, rule)
+  name = parcel_name(village.parcels[fence_lot])
+  var lines: List<Text> = [
+    "Fence on {name}, owned by {village.owners[fence_owner].name}",
+    if rule.counts_corners { "Corners: counted" } else { "Corners: not counted" },
+    "",
+    "Affected lots, clockwise: {list.affected.size}",
+  ]
+
+  rows = list.affected.map(listed => neighbor_row(village, listed))
+  for row in unicode.format_table(rows, [:left, :left]).lines() { lines.push("  {row}") }
+
+  lines.extend(["", "Notices: {list.by_owner.size}"])
+  for owner, lots in list.by_owner {
+    remark = if owner == fence_owner { " (also owns {name})" } else { "" }
+    lines.push("  {notice(village, owner, lots)}{remark}")
+  }
+
+  if borders_unmapped_land {
+    lines.extend(["", "Check by hand: {name} also borders land that isn't on the map."])
+  }
+
+  lines
+}
+
+fn neighbor_row(village: Village, listed: Neighbor) -> List<Text> {
+  [parcel_name(village.parcels[listed.lot]), listed.reason.text]
+}
+
+fn notice(village: Village, owner: u32, lots: [Neighbor]) -> Text {
+  survey.Owner { name, address } = village.owners[owner]
+  addressee = if address.is_empty() { name } else { "{name}, {address}" }
+  noun = if lots.size == 1 { "lot" } else { "lots" }
+  "{addressee}: {noun} " + lots.map(listed => village.parcels[listed.lot].id).join(", ")
 }

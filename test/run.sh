@@ -28,6 +28,9 @@ END
 expect_exit 0 "$PROGRAM" build lots.csv -o village.map
 expect_text out '3 lots, 0 lanes, 2 owners, 5 borders'
 
+expect_exit 0 "$PROGRAM" notices village.map 1 --corners
+expect_text out 'Bo, 2 Elm St: lots 2, 3'
+
 expect_exit 1 "$PROGRAM" info lots.csv
 expect_text err "this isn't a map"
 
