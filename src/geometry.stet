@@ -1,5 +1,6 @@
 // Points on a flat grid, where x runs east and y runs north. Lengths count thousandths of the
 // survey's unit, so every test of which way a line turns is exact.
+import bytes { Bytes }
 
 const steps_per_unit = 1000
 
@@ -20,6 +21,8 @@ pub data Point { x: Coordinate, y: Coordinate }
 
 // Points are ordered from west to east, and then from south to north.
 pub Point is Ordered
+
+pub Point is Bytes
 
 pub Point is Shown {
   fn text(self) -> Text { "({coordinate_text(@x)} {coordinate_text(@y)})" }

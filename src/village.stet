@@ -2,7 +2,7 @@
 import bytes { Bytes }
 import graph { Graph }
 import ./borders { Borders }
-import ./geometry { Distance }
+import ./geometry { Distance, Point }
 import ./mesh { Mesh }
 import ./planar { PlanarMap, Side }
 import ./snap
@@ -14,6 +14,11 @@ pub type Village {
   pub readonly map: PlanarMap,
   ring_parcels: List<u32?>,  // Each ring's parcel, or none for land that isn't mapped.
   parcel_rings: Graph,       // The inverse of that.
+  pub readonly tolerance: Distance,
+
+  // The bits can't say how far apart two lots are, so the shape of each border between a lane and a
+  // lot is kept, under the position of the lane's side. No other coordinates are.
+  frontages: Map<Int, List<Point>>,
 }
 
 pub fn build(survey: Survey, tolerance: Distance) -> Village {
@@ -22,7 +27,38 @@ pub fn build(survey: Survey, tolerance: Distance) -> Village {
   planar.Encoding { strings, first_sides } = planar.encode(borders.links)
   map = PlanarMap.of(strings) else panic("a mesh is planar")
   ring_parcels = first_sides.map(side => borders.parcel(side))
-  Village { parcels, owners, map, parcel_rings: invert(ring_parcels), ring_parcels }
+  parcel_rings = invert(ring_parcels)
+  var village = Village {
+    parcels,
+    owners,
+    map,
+    ring_parcels,
+    parcel_rings,
+    tolerance,
+    frontages: Map(),
+  }
+
+  village.frontages = village.trace_frontages(borders, first_sides)
+  village
+}
+
+// Goes around each lane on the bits and on the links together, to pair positions with shapes.
+fn Village.trace_frontages(self, borders: Borders, first_sides: [u32]) -> Map<Int, List<Point>> {
+  var frontages = Map<Int, List<Point>>()
+  for ring, land in @ring_parcels {
+    if not (land is some(parcel) and @is_lane(parcel)) { continue }
+
+    var link = first_sides[ring]
+    @map.each_side(ring, (side, _) => {
+      if borders.parcel(link ^ 1) is some(other) and not @is_lane(other) {
+        frontages[side.position()] = borders.path(link)
+      }
+
+      link = borders.links.next[link]
+    })
+  }
+
+  frontages
 }
 
 // What a map file holds. The directories are quick to work out again, so it leaves them out.
@@ -31,23 +67,46 @@ pub data Saved {
   owners: List<Owner>,
   strings: planar.Strings,
   ring_parcels: List<u32?>,
+  tolerance: Distance,
+  frontages: Map<Int, List<Point>>,
 }
 
 pub Saved is Bytes { is_saved = true }
 
 pub fn Village.into_saved(take self) -> Saved {
-  Saved { parcels: @parcels, owners: @owners, strings: @map.strings(), ring_parcels: @ring_parcels }
+  Saved {
+    parcels: @parcels,
+    owners: @owners,
+    strings: @map.strings(),
+    ring_parcels: @ring_parcels,
+    tolerance: @tolerance,
+    frontages: @frontages,
+  }
 }
 
 // Returns none unless the parts fit together.
 pub fn Village.from_saved(take saved: Saved) -> Village? {
-  Saved { parcels, owners, strings, ring_parcels } = take saved
+  Saved { parcels, owners, strings, ring_parcels, tolerance, frontages } = take saved
   map = try PlanarMap.of(strings)
   if ring_parcels.size != map.ring_count() or parcels.size > ring_parcels.size { return none }
   if ring_parcels.any(land => land is some(parcel) and parcel >= parcels.size) { return none }
   if parcels.any(parcel => parcel.kind is :lot(owner) and owner >= owners.size) { return none }
 
-  Village { parcels, owners, map, parcel_rings: invert(ring_parcels), ring_parcels }
+  parcel_rings = invert(ring_parcels)
+  village = Village { parcels, owners, map, ring_parcels, parcel_rings, tolerance, frontages }
+  if village.has_every_frontage() { village } else { none }
+}
+
+fn Village.has_every_frontage(self) -> Bool {
+  var has_all = true
+  for lane, parcel in @parcels {
+    if parcel.kind is not :lane { continue }
+    @each_border(u32(lane), (side, other) => {
+      if not (@is_lane(other) or @frontages.has(side.position())) { has_all = false }
+    })
+  }
+
+  has_all
 }
 
 fn invert(ring_parcels: [u32?]) -> Graph {
@@ -61,6 +120,22 @@ fn invert(ring_parcels: [u32?]) -> Graph {
 
 pub fn Village.find(self, id: Str) -> u32? {
   u32(try @parcels.find_where(parcel => parcel.id == id))
+}
+
+pub fn Village.is_lane(self, parcel: u32) -> Bool { @parcels[parcel].kind is :lane }
+
+// Calls `visit` with each of a parcel's sides that has another parcel beyond it, and that parcel.
+pub fn Village.each_border(self, parcel: u32, visit: fn(Side, u32)) {
+  for ring in @parcel_rings.successors(parcel) {
+    @map.each_side(ring, (side, opposite) => {
+      if @parcel_at(opposite) is some(other) { visit(side, other) }
+    })
+  }
+}
+
+// Returns the points along a lane's side of its border with a lot. The lane is on their right.
+pub fn Village.frontage(self, lane_side: Side) -> [Point] {
+  @frontages.get(lane_side.position()) else panic("a village has every frontage")
 }
 
 // Something that's met on a walk. A border has the parcel beyond it, if that land is mapped, and

@@ -132,3 +132,19 @@ test "borders and corners are mutual" (seed: Int) {
 
   expect meetings.sorted() == meetings.map(((is_border, a, b)) => (is_border, b, a)).sorted()
 }
+
+test "a lane keeps the shape of its borders with lots, and no others" {
+  village = Grid { rows: ["ab.", "112"] }.village()
+  var shapes = List<Text>()
+  village.each_border(0, (side, other) => {
+    if village.is_lane(other) { return }
+    shapes.push(village.parcels[other].id + village.frontage(side).map(point => "{point}").join(""))
+  })
+
+  expect shapes.sorted() == ["a(500000 -10)(500010 -10)", "b(500010 -10)(500020 -10)"]
+  expect village.frontages.size == 2
+
+  var saved = village.into_saved()
+  _ = saved.frontages.swap_remove(saved.frontages.keys()[0])
+  expect Village.from_saved(saved) is none
+}
