@@ -1,8 +1,10 @@
 // Walks around a fence's lot, and applies the clerk's rule to what's there.
+import ./lanes { LaneRule }
 import ./notices { Neighbor, NoticeList, Reason }
-import ./village { Village }
+import ./planar { Side }
+import ./village { Boundary, Village }
 
-pub data Rule { counts_corners: Bool = false }
+pub data Rule { counts_corners: Bool = false, lanes: LaneRule = :stop }
 
 pub data Findings {
   list: NoticeList,
@@ -19,20 +21,37 @@ pub fn find_neighbors(village: Village, fence_lot: u32, rule: Rule) -> Findings 
     }
   }
 
-  contacts = village.walk(fence_lot).flat_map(boundary => boundary.contacts)
+  boundaries = village.walk(fence_lot)
+  met = parcels_met(boundaries, lanes.lots_reached(village, fence_lot, rule.lanes))
+  Findings {
+    list: notices.list(other_lots(village, fence_lot, met), rule.counts_corners),
+    borders_unmapped_land: boundaries.any(
+      it => it.contacts.any(contact => contact is :border(none, _))
+    ),
+  }
+}
+
+// Lists what a walk met, with the lots that are reached by a lane in that lane's place.
+fn parcels_met(boundaries: [Boundary], reached: Map<Side, List<u32>>) -> List<(u32, Reason)> {
   var met = List<(u32, Reason)>()
-  for contact in contacts {
-    match contact {
-      :border(some(parcel), _) => met.push((parcel, :border))
-      :border(none, _) => {}
-      :corner(parcel) => met.push((parcel, :corner))
+  for boundary in boundaries {
+    for contact in boundary.contacts {
+      match contact {
+        :border(some(parcel), side) => {
+          met.push((parcel, :border))
+          lots = reached.get(side) else continue
+
+          // For someone who looks into a hole, clockwise is from right to left.
+          clockwise = if boundary.is_hole { lots.reversed() } else { lots }
+          for lot in clockwise { met.push((lot, :lane)) }
+        }
+        :border(none, _) => {}
+        :corner(parcel) => met.push((parcel, :corner))
+      }
     }
   }
 
-  Findings {
-    list: notices.list(other_lots(village, fence_lot, met), rule.counts_corners),
-    borders_unmapped_land: contacts.any(contact => contact is :border(none, _)),
-  }
+  met
 }
 
 // Leaves out lanes and the fence's own lot, and looks up the owners of the rest.

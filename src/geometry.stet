@@ -2,7 +2,7 @@
 // survey's unit, so every test of which way a line turns is exact.
 import bytes { Bytes }
 
-const steps_per_unit = 1000
+pub const steps_per_unit = 1000
 
 // Up to here, a float holds every coordinate and every difference exactly.
 const max_steps = 1_000_000_000_000_000
@@ -54,6 +54,27 @@ pub fn Segment.distance_to(self, point: Point) -> F64 {
   if dot(@from, @to, point) <= 0 { return length(@from, point) }
   if dot(@to, @from, point) <= 0 { return length(@to, point) }
   F64(cross(@from, @to, point)).abs() / length(@from, @to)
+}
+
+// Returns the distance between two segments that don't cross, unless it's more than `limit`.
+pub fn Segment.gap_within(self, other: Segment, limit: F64) -> F64? {
+  // Most pairs are too far apart along one axis alone, which is much quicker to see.
+  if F64(max(@lead_over(other), other.lead_over(self))) > limit { return none }
+
+  gap = min(
+    min(@distance_to(other.from), @distance_to(other.to)),
+    min(other.distance_to(@from), other.distance_to(@to)),
+  )
+
+  if gap <= limit { gap } else { none }
+}
+
+// How far all of this segment is to the east or the north of all of the other.
+fn Segment.lead_over(self, other: Segment) -> Int {
+  max(
+    min(@from.x, @to.x) - max(other.from.x, other.to.x),
+    min(@from.y, @to.y) - max(other.from.y, other.to.y),
+  )
 }
 
 // If each segment passes from one side of the other to its far side, returns about where they meet.

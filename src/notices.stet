@@ -4,6 +4,7 @@
 pub table Reason | rank: Int | text: Str {
   border         | 0         | "shares a border"
   corner         | 1         | "touches at a corner"
+  lane           | 2         | "is across or along a lane"
 }
 
 pub data Neighbor { lot: u32, owner: u32, reason: Reason }

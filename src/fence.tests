@@ -1,0 +1,122 @@
+import ./geometry { Thousandths }
+import ./grids { Grid, cell_size, random_grid }
+
+// The lots that a fence on x affects, in order.
+fn around_x(take rows: List<Text>, lanes: LaneRule, angle: F64 = 0.0) -> Text {
+  village = Grid { rows }.village(angle)
+  lot = village.find("x") else panic("the grid has an x")
+  affected = find_neighbors(village, lot, Rule { lanes }).list.affected
+  affected.map(listed => village.parcels[listed.lot].id).join("")
+}
+
+test "lots along a street come clockwise, however it's turned" (angle: u8) {
+  street: List<Text> = ["abcdefg", "1111111", "1111111", "mlkxjih"]
+  expect around_x(street, :stop, F64(angle)) == "jk"
+  expect around_x(street, :within(19.9), F64(angle)) == "lijk"
+  expect around_x(street, :within(20), F64(angle)) == "lmcdehijk"
+  expect around_x(street, :whole, F64(angle)) == "lmabcdefghijk"
+}
+
+test "lots beyond a lane that bends come clockwise" (angle: u8) {
+  expect around_x([".abc.", "1111d", "hxx1e", ".xx1f", ".gg1."], :within(10), F64(angle))
+    == "abcdefgh"
+}
+
+test "lots beyond a lane in a hole come clockwise" {
+  listed = around_x(
+    ["xxxxxx", "x1111x", "x1ab1x", "x1dc1x", "x1111x", "xxxxxx"],
+    :within(10),
+    F64(each(0..7)),
+  )
+  expect listed.size == 4 and "abcdabc".contains(listed)
+}
+
+test "a distance reaches over lanes that are joined, but not to one that's apart" {
+  rows: List<Text> = ["a", "2", "1", "x", "b", "3", "c"]
+  expect around_x(rows, :within(100)) == "ab"
+  expect around_x(rows, :whole) == "b"
+}
+
+// The plain version works on cells, and knows nothing of borders or rings.
+data Cell { column: Int, row: Int, label: Char }
+
+fn cells_of(grid: Grid) -> List<Cell> {
+  size = grid.rows.size
+  List.filled_by(size * size, i => Cell {
+    column: i % size,
+    row: i / size,
+    label: grid.at(i % size, i / size),
+  })
+}
+
+fn squared_distance(a: Cell, b: Cell) -> Int {
+  (a.column - b.column).pow(2) + (a.row - b.row).pow(2)
+}
+
+// Each pair of a parcel's cell and a lane's cell that's beside it.
+fn fronts(cells: [Cell], label: Char) -> List<(Cell, Cell)> {
+  cells.filter(cell => cell.label == label).flat_map(cell => {
+    cells
+      .filter(lane => lane.label.is_digit() and squared_distance(cell, lane) == 1)
+      .map(lane => (cell, lane))
+  })
+}
+
+// Along one axis, the edge that two cells share runs from the larger index to the smaller plus one.
+fn gap_along(a: (Cell, Cell), b: (Cell, Cell), axis: fn(Cell) -> Int) -> Int {
+  a_past_b = max(axis(a.0), axis(a.1)) - min(axis(b.0), axis(b.1)) - 1
+  b_past_a = max(axis(b.0), axis(b.1)) - min(axis(a.0), axis(a.1)) - 1
+  cell_size * max(0, max(a_past_b, b_past_a))
+}
+
+fn plain_reason(cells: [Cell], own: Char, other: Char, rule: Rule) -> Reason? {
+  distances = cells.filter(a => a.label == own).flat_map(a => {
+    cells.filter(b => b.label == other).map(b => squared_distance(a, b))
+  })
+
+  if distances.has(1) { return :border }
+  if distances.has(2) and rule.counts_corners { return :corner }
+
+  are_lanes_joined = fronts(cells, '1').any(front => front.1.label == '2')
+  other_fronts = fronts(cells, other)
+  for a in fronts(cells, own) {
+    for b in other_fronts {
+      squared_gap =
+        gap_along(a, b, cell => cell.column).pow(2) + gap_along(a, b, cell => cell.row).pow(2)
+      is_reached = match rule.lanes {
+        :stop => false
+        :whole => a.1.label == b.1.label
+        :within(reach) => (a.1.label == b.1.label or are_lanes_joined)
+          and squared_gap <= (reach.units / 1000).pow(2)
+      }
+
+      if is_reached { return :lane }
+    }
+  }
+
+  none
+}
+
+// The plain version treats its two lots alike, so this also shows that every rule is mutual.
+test "every lot's list matches a plain version, under every rule" (
+  seed: Int,
+  counts_corners: Bool,
+  reach: u8,
+  angle: u8,
+) {
+  grid = random_grid(seed, 5)
+  (village, cells) = (grid.village(F64(angle)), cells_of(grid))
+  labels = village.parcels.map(parcel => Char(parcel.id[0]))
+  lots = List.filled_by(labels.size, i => u32(i)).filter(i => not labels[i].is_digit())
+  for lanes in [LaneRule.stop, :whole, :within(Thousandths.units(5000 * Int(reach % 8)))] {
+    rule = Rule { counts_corners, lanes }
+    for own in lots {
+      expected = lots.filter(other => other != own).filter_map(other => {
+        plain_reason(cells, labels[own], labels[other], rule).map(reason => (other, reason))
+      })
+
+      affected = find_neighbors(village, own, rule).list.affected
+      expect affected.sorted_by(it => it.lot).map(it => (it.lot, it.reason)) == expected
+    }
+  }
+}
