@@ -5,6 +5,7 @@ import printf
 import system
 import ./fence
 import ./geometry { Distance }
+import ./lanes { LaneRule }
 import ./map_file
 import ./mesh
 import ./report
@@ -25,8 +26,10 @@ data BuildOptions {
 }
 
 data RuleOptions {
-  corners: Bool,  // include lots that touch only at a corner
-}
+  corners: Bool,      // include lots that touch only at a corner
+  across: Distance?,  // include lots whose frontage on a lane is this near the lot's own
+  whole_lane: Bool,   // include every lot on the lot's lanes
+} where across is none or not whole_lane, "choose either --across or --whole-lane"
 
 data InfoOptions {
   parens: Bool,  // print the two interleaved strings too
@@ -34,6 +37,7 @@ data InfoOptions {
 
 Command is cli.Cli
 BuildOptions is cli.Cli { out as "-o --out MAP", snap as "--snap DISTANCE" }
+RuleOptions is cli.Cli { across as "--across DISTANCE" }
 
 // Input that can't be used, and what to tell the clerk about it.
 type Refusal { message: Text }
@@ -97,8 +101,12 @@ fn map_out(surveyed: Survey, tolerance: Distance) -> Village {
 fn list_notices(loaded: Village, id: Str, options: RuleOptions) {
   lot = find(loaded, id)
   :lot(owner) = loaded.parcels[lot].kind else fail Refusal { message: "{id} is a lane, not a lot" }
-  rule = fence.Rule { counts_corners: options.corners }
+  rule = fence.Rule { counts_corners: options.corners, lanes: options.lane_rule() }
   print(report.notice_list(loaded, lot, owner, rule))
+}
+
+fn RuleOptions.lane_rule(self) -> LaneRule {
+  if @across is some(distance) { :within(distance) } else if @whole_lane { :whole } else { :stop }
 }
 
 fn walk(loaded: Village, ids: [Text]) {

@@ -127,6 +127,7 @@ test "with no rule, only lots that share a border are listed" with scenarios {
     expected = """
       Fence on lot 11, owned by Gita Shah
       Corners: not counted
+      Lanes: not crossed
 
       Affected lots, clockwise: 3
         lot 7   shares a border
@@ -149,6 +150,7 @@ test "an owner of a side and a corner gets one notice for both" with scenarios {
     expected = """
       Fence on lot 6, owned by Finn Doyle
       Corners: counted
+      Lanes: not crossed
 
       Affected lots, clockwise: 6
         lot 7   shares a border
@@ -172,5 +174,34 @@ test "a fence has to be on a lot" with scenarios {
   with_upton(() => {
     expect run_command("notices map 99") == refused("nothing on the map has the id 99")
     expect run_command("notices map 'Mill Lane'") == refused("Mill Lane is a lane, not a lot")
+  })
+}
+
+test "the clerk chooses one rule about lanes" with scenarios {
+  with_upton(() => {
+    expected = """
+      Fence on lot 6, owned by Finn Doyle
+      Corners: not counted
+      Lanes: frontages within 10
+
+      Affected lots, clockwise: 6
+        lot 2   is across or along a lane
+        lot 3   is across or along a lane
+        lot 7   shares a border
+        lot 10  shares a border
+        lot 9   shares a border
+        lot 5   shares a border
+
+      Notices: 5
+        Ben Okafor, 3 Mill Lane: lot 2
+        Cora Lind, 5 Mill Lane: lot 3
+        Gita Shah, 6 Mill Lane: lot 7
+        Ines Costa, The Old Forge: lot 10
+        Elsa Marsh, 2 Mill Lane: lots 9, 5
+      """
+    expect run_command("notices map 6 --across 10") == printed(expected)
+    expect run_command("notices map 6 --whole-lane").stdout.contains("clockwise: 8\n")
+    expect run_command("notices map 6 --whole-lane --across 10").exit_code == 2
+    expect run_command("notices map 6 --across -1").exit_code == 2
   })
 }

@@ -1,6 +1,7 @@
 // Words the commands' answers, as lines for the clerk to read.
 import unicode
 import ./fence { Rule }
+import ./lanes { LaneRule }
 import ./notices { Neighbor }
 import ./survey { Parcel }
 import ./village { Contact, Village }
@@ -63,6 +64,7 @@ pub fn notice_list(village: Village, fence_lot: u32, fence_owner: u32, rule: Rul
   var lines: List<Text> = [
     "Fence on {name}, owned by {village.owners[fence_owner].name}",
     if rule.counts_corners { "Corners: counted" } else { "Corners: not counted" },
+    "Lanes: {lane_rule_text(rule.lanes)}",
     "",
     "Affected lots, clockwise: {list.affected.size}",
   ]
@@ -81,6 +83,14 @@ pub fn notice_list(village: Village, fence_lot: u32, fence_owner: u32, rule: Rul
   }
 
   lines
+}
+
+fn lane_rule_text(rule: LaneRule) -> Text {
+  match rule {
+    :stop => "not crossed"
+    :within(distance) => "frontages within {distance.text().without_trailing_zeros()}"
+    :whole => "every lot on the same lane"
+  }
 }
 
 fn neighbor_row(village: Village, listed: Neighbor) -> List<Text> {
