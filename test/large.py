@@ -1,0 +1,92 @@
+#!/usr/bin/env python3
+"""Runs large and lopsided maps through the built program, $PROGRAM, and prints the times.
+
+An argument sets the number of lots along each side of the town. 1000 makes a million lots.
+"""
+import math
+import os
+import re
+import subprocess
+import sys
+import time
+
+SIDE = int(sys.argv[1]) if len(sys.argv) > 1 else 300
+
+
+def run(*args):
+    start = time.monotonic()
+    done = subprocess.run([os.environ["PROGRAM"], *args], check=True, stdout=subprocess.PIPE)
+    print(f"{time.monotonic() - start:7.3f} s  {' '.join(args)}")
+    return done.stdout.decode()
+
+
+def build(name, parcels):
+    with open(f"{name}.csv", "w") as table:
+        table.write("id,kind,owner,address,outline\n")
+        for label, kind, ring in parcels:
+            points = ", ".join(f"{x:.3f} {y:.3f}" for x, y in ring + ring[:1])
+            table.write(f'{label},{kind},Owner {label},,"POLYGON (({points}))"\n')
+    summary = run("build", f"{name}.csv", "-o", name)
+    print(summary, end="")
+    return [float(size) for size in re.findall(r"([\d.]+) per border", summary)]
+
+
+def affected(*args):
+    return re.findall(r"^  lot (\S+)", run("notices", *args), re.MULTILINE)
+
+
+def rectangle(x, y, width, depth, angle=0.0):
+    corners = [(x, y), (x + width, y), (x + width, y + depth), (x, y + depth)]
+    cos, sin = math.cos(angle), math.sin(angle)
+    return [(east * cos - north * sin, east * sin + north * cos) for east, north in corners]
+
+
+def town():
+    """Rows of lots that are staggered like bricks, with a lane after every second row."""
+    for row in range(SIDE):
+        y = 30 * row + 10 * (row // 2)
+        for column in range(SIDE):
+            yield f"{row}-{column}", "lot", rectangle(20 * column + 10 * (row % 2), y, 20, 30, 0.3)
+        if row % 2 == 1:
+            yield f"Lane {row}", "lane", rectangle(0, y + 30, 20 * SIDE + 10, 10, 0.3)
+
+
+def test_town():
+    strings, directories = build("town", town())
+    assert strings == 4.0 and directories < 0.6, (strings, directories)
+    expected = ["4-5", "5-4", "6-5", "6-6", "5-6", "4-6"]
+    assert affected("town", "5-5", "--corners", "--across", "10") == expected
+    assert len(affected("town", "5-5", "--whole-lane")) == 2 * SIDE + 1
+
+    borders = set()
+    for line in run("walk", "town").splitlines():
+        word, name = line.split(maxsplit=1)
+        if word == "Around":
+            here = name.removesuffix(":")
+        elif word == "border" and name != "unmapped land":
+            borders.add((here, name))
+    assert len(borders) > 5 * SIDE * SIDE
+    assert all((there, here) in borders for here, there in borders)
+
+
+def test_pie():
+    """Every lot meets every other at one corner."""
+    count = 5 * SIDE
+    angles = [math.tau * i / count for i in range(count)]
+    rim = [(1e5 * math.sin(angle), 1e5 * math.cos(angle)) for angle in angles]
+    build("pie", ((i, "lot", [(0, 0), rim[i - 1], rim[i]]) for i in range(count)))
+    assert affected("pie", "0") == ["1", str(count - 1)]
+    assert affected("pie", "0", "--corners") == [str(i) for i in range(1, count)]
+
+
+def test_strips():
+    """The sweep line cuts every lot at once, and the spanning tree is one long path."""
+    count = SIDE * SIDE // 5
+    build("strips", ((i, "lot", rectangle(0, 10 * i, 500, 10)) for i in range(count)))
+    assert affected("strips", "7", "--corners") == ["6", "8"]
+    assert run("walk", "strips").count("Around") == count
+
+
+test_town()
+test_pie()
+test_strips()
