@@ -16,8 +16,8 @@ pub data Stroke {
 }
 
 pub data Drawing {
-  points: List<Point>,  // In order, and each only once.
-  strokes: List<Stroke>,
+  points: List<Point>,    // In order, and each only once.
+  strokes: List<Stroke>,  // In the order of their parcels.
 }
 
 // A long run of points, each within the tolerance of the next, would shrink to a single point, and
@@ -37,29 +37,58 @@ pub fn draw(outlines: [List<Ring>], tolerance: Distance) -> Drawing {
   points.sort()
   points.dedup()
   tree = PointTree(points)
-  merged = merge_points(points, tree, tolerance)
+  var strokes = trace(outlines, points)
 
-  var strokes = List<Stroke>(), path = List<u32>()
+  // A point at the edge of the tolerance could bend one lot's side and not the neighbor's copy of
+  // it, which would open a gap. The narrower passes first make such copies the same stroke.
+  for reach in [tolerance.units / 4, tolerance.units / 2, tolerance.units] {
+    merged = merge_points(points, tree, reach)
+    if reach == tolerance.units { check_drift(points, merged, tolerance) }
+    strokes = bend(strokes, points, tree, merged, reach)
+  }
+
+  Drawing { points, strokes }
+}
+
+// The parcel is on the right, going from `from` to `to`.
+fn add_stroke(edit strokes: List<Stroke>, from: u32, to: u32, parcel: u32) {
+  if from == to { return }
+  strokes.push(Stroke { low: min(from, to), high: max(from, to), parcel, is_on_right: from < to })
+}
+
+fn trace(outlines: [List<Ring>], points: [Point]) -> List<Stroke> {
+  var strokes = List<Stroke>()
   for parcel, rings in outlines {
     for ring in rings {
-      for i, from in ring {
-        // The neighbor draws this side the other way, and has to get the same path.
-        to = ring[(i + 1) % ring.size]
-        side = if from < to { Segment { from, to } } else { Segment { from: to, to: from } }
-        tree.find_near(side, tolerance.units, edit path)
-        path.sort_by(index => (place_along(side, points[index]), index))
-        for step in 1..path.size {
-          (a, b) = (merged[path[step - 1]], merged[path[step]])
-          if a == b { continue }
-
-          is_on_right = (a < b) == (from < to)
-          strokes.push(Stroke { low: min(a, b), high: max(a, b), parcel: u32(parcel), is_on_right })
-        }
+      indexes = ring.map(point => u32(points.partition_point(other => other < point)))
+      for i, from in indexes {
+        add_stroke(edit strokes, from, indexes[(i + 1) % ring.size], u32(parcel))
       }
     }
   }
 
-  Drawing { points, strokes }
+  strokes
+}
+
+fn bend(
+  strokes: [Stroke],
+  points: [Point],
+  tree: PointTree,
+  merged: [u32],
+  reach: Int,
+) -> List<Stroke> {
+  var bent = List<Stroke>(), path = List<u32>()
+  for stroke in strokes {
+    side = Segment { from: points[stroke.low], to: points[stroke.high] }
+    tree.find_near(side, reach, edit path)
+    path.sort_by(index => (place_along(side, points[index]), index))
+    if not stroke.is_on_right { path.reverse() }
+    for step in 1..path.size {
+      add_stroke(edit bent, merged[path[step - 1]], merged[path[step]], stroke.parcel)
+    }
+  }
+
+  bent
 }
 
 // Orders the points near a side, with its own ends first and last.
@@ -70,18 +99,19 @@ fn place_along(side: Segment, point: Point) -> i128 {
 }
 
 // Returns, for each point, the index of the one that stands in for it.
-fn merge_points(points: [Point], tree: PointTree, tolerance: Distance) -> List<u32> {
+fn merge_points(points: [Point], tree: PointTree, reach: Int) -> List<u32> {
   var groups = graph.UnionFind.new(), near = List<u32>()
   for index, point in points {
-    tree.find_near(Segment { from: point, to: point }, tolerance.units, edit near)
+    tree.find_near(Segment { from: point, to: point }, reach, edit near)
     for other in near { _ = groups.union(index, other) }
   }
 
-  merged = List.filled_by(points.size, index => u32(groups.find(index)))
+  List.filled_by(points.size, index => u32(groups.find(index)))
+}
+
+fn check_drift(points: [Point], merged: [u32], tolerance: Distance) {
   for index, point in points {
     drift = geometry.length(point, points[merged[index]])
     if drift > max_drift * F64(tolerance.units) { fail TooCoarse { near: point } }
   }
-
-  merged
 }

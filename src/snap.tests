@@ -35,3 +35,11 @@ test "a finely drawn side isn't shrunk to a point" {
   ring = List.filled_by(30, x => "{x} 0, ").join("") + "0 30, 0 0"
   expect draw_rings([ring], 1) fails TooCoarse { .. }
 }
+
+test "a corner at the edge of the tolerance doesn't pull a shared side apart" {
+  // The second lot's corner at (5 0.01) is within the tolerance of its own south side, but not of
+  // the first lot's north side, which is 0.001 further off.
+  rings = ["-1 -0.001, 11 -0.001, 5 -5, -1 -0.001", "0 0, 10 0, 10 5, 5 0.01, 0 5, 0 0"]
+
+  expect shared_strokes(rings, 0.01) == 2
+}

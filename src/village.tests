@@ -1,3 +1,4 @@
+import random
 import ./grids { Grid, random_grid }
 
 // A walk is written as a word for each contact: the parcel's label, in parentheses for a corner.
@@ -147,4 +148,41 @@ test "a lane keeps the shape of its borders with lots, and no others" {
   var saved = village.into_saved()
   _ = saved.frontages.swap_remove(saved.frontages.keys()[0])
   expect Village.from_saved(saved) is none
+}
+
+// Cuts a convex plot in two, along a line through its middle.
+fn halves(plot: [(F64, F64)], angle: F64) -> List<List<(F64, F64)>> {
+  heights = plot.map(((x, y)) => x * angle.cos() + y * angle.sin())
+  middle = heights.sum() / F64(plot.size)
+  var parts = List.filled(2, List<(F64, F64)>())
+  for i, (x, y) in plot {
+    j = (i + 1) % plot.size
+    parts[Int(heights[i] > middle)].push((x, y))
+    if (heights[i] > middle) == (heights[j] > middle) { continue }
+
+    share = (middle - heights[i]) / (heights[j] - heights[i])
+    for edit part in parts {
+      part.push((x + share * (plot[j].0 - x), y + share * (plot[j].1 - y)))
+    }
+  }
+
+  parts
+}
+
+// The field is so small that corners often fall within the tolerance of sides that they aren't on.
+test "a field that's cut at random and measured with errors has no gaps or overlaps" {
+  var rng = random.new(each(0..100))
+  var plots: List<List<(F64, F64)>> = [[(0.0, 0.0), (0.0, 20.0), (20.0, 20.0), (20.0, 0.0)]]
+  for _ in 0..6 {
+    plots = plots.flat_map(plot => halves(plot, 6.28 * rng.float()))
+  }
+
+  var text = "id,kind,owner,address,outline\n"
+  for id, plot in plots {
+    ring = plot.map(((x, y)) => "{x + 0.004 * rng.float()} {y + 0.004 * rng.float()}")
+    text.add("{id},lot,Al,,\"POLYGON (({ring.join(", ")}, {ring[0]}))\"\n")
+  }
+
+  village = build(survey.parse(text), 0.01)
+  expect village.ring_parcels.count(land => land is none) == 1
 }
