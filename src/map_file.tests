@@ -1,3 +1,4 @@
+import ./fence
 import ./grids { Grid, random_grid }
 
 const sample: List<u8> = encode(Grid { rows: ["ab.c", "11.."] }.village())
@@ -38,6 +39,9 @@ test "a forged file with a good checksum is refused, or else safe to walk" {
       forged[at] = u8(byte)
       loaded = decode(seal(forged)) catch :damaged { continue }
       for walk in all_walks(loaded) { expect walk.all(boundary => boundary.contacts.size > 0) }
+      lot = loaded.find("a") else continue
+      findings = fence.find_neighbors(loaded, lot, fence.Rule { lanes: :within(10) })
+      expect findings.list.by_owner.all((owner, _) => owner < loaded.owners.size)
     }
   }
 }
