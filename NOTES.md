@@ -13,3 +13,14 @@
 5. An owner gets one notice, and it names all of their affected lots.
 6. Outlines that overlap and map files that are damaged are refused, and never give a wrong list.
 7. Who borders whom takes about four bits for each border, plus small directories.
+
+## Other rules
+- A walk begins at the bordering lot or lane that comes first in the table. Each part and each hole has its own walk, with the holes last.
+- A hole that touches its lot's outer edge at a point is walked as a bay in that edge, with the lot on the right hand as usual.
+- A lot that's met more than once is listed at its first border, or failing that at its first corner, or else in its lane's place.
+- `--across` measures in a straight line, and allows the map's snap distance on top. It reaches lots on the fence's own side of the lane too.
+- A lane that a lot touches only at a corner isn't that lot's lane. A lot that a lane rule reaches is listed without `--corners`, even if it also touches at a corner.
+- A lane gets no notice, even if its row names an owner. A lot has to have an owner, but the address may be blank.
+- Ids are compared exactly, once runs of spaces in the table are made single. A lane in several pieces is one `MULTIPOLYGON`, or has an id for each piece.
+- Coordinates are rounded to 0.001, and may be up to 1e12 either way.
+- Snapping removes any tip or neck that's thinner than the snap distance, so a border along such a tip becomes a corner. A table is refused if a whole lot would vanish, or a point would move more than ten times that distance.
