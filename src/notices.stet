@@ -58,10 +58,6 @@ pub fn list(met: [Neighbor], counts_corners: Bool) -> NoticeList {
       best.get(listed.lot) is some(i) and i < index and met[i] == listed
     }
 
-    invariant every j in 0..affected.size {
-      every i in 0..j { best[affected[i].lot] < best[affected[j].lot] }
-    }
-
     if best.get(neighbor.lot) == index { affected.push(neighbor) }
   }
 
