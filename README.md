@@ -62,7 +62,7 @@ src/planar.stet describes the encoding. The directories add about half a bit for
 
 | Lots | `build` | `notices` | `walk` around all |
 |-|-|-|-|
-| 4,900 | 40 ms | 2 ms | 12 ms |
+| 4,900 | 65 ms | 3 ms | 17 ms |
 | 1,000,000 | 14 s | 0.3 s | 3 s |
 
 ## What's proved
