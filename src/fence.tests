@@ -120,3 +120,31 @@ test "every lot's list matches a plain version, under every rule" (
     }
   }
 }
+
+fn is_warned(take rows: List<Text>) -> Bool {
+  village = Grid { rows }.village()
+  lot = village.find("x") else panic("the grid has an x")
+  find_neighbors(village, lot, Rule {}).borders_unmapped_land
+}
+
+test "unmapped land in a hole or by a second part gets a warning, but not at a corner" {
+  expect is_warned(["aaaaa", "axxxa", "ax.xa", "axxxa", "aaaaa"])
+  expect not is_warned(["aaaaa", "axxxa", "axbxa", "axxxa", "aaaaa"])
+  expect is_warned(["aaaa", each("axax", "xaxa"), "aaaa"])
+  expect not is_warned([".a.", "axa", ".a."])
+}
+
+test "a lot gets a warning exactly if one of its cells is beside an unmapped one" (seed: Int) {
+  // A lot all around keeps the edge of the map from warning nearly everyone.
+  edge: List<Text> = ["zzzzzzz"]
+  grid = Grid { rows: edge + random_grid(seed, 5).rows.map(row => "z{row}z") + edge }
+  (village, cells) = (grid.village(), cells_of(grid))
+  for lot, parcel in village.parcels {
+    is_beside_a_gap = cells.filter(own => own.label == Char(parcel.id[0])).any(own => {
+      cells.any(other => other.label == '.' and squared_distance(own, other) == 1)
+    })
+
+    expect find_neighbors(village, u32(lot), Rule {}).borders_unmapped_land
+      == (is_beside_a_gap or parcel.id == "z")
+  }
+}
