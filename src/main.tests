@@ -205,3 +205,14 @@ test "the clerk chooses one rule about lanes" with scenarios {
     expect run_command("notices map 6 --across -1").exit_code == 2
   })
 }
+
+// Lot 2 is opposite lot 6, and the lane is 10 wide.
+test "--across allows the map's own snap distance on top, and no more" with scenarios {
+  (snap_distance, enough, too_little) =
+    each(("0", "10", "9.999"), ("0.01", "9.99", "9.989"), ("0.5", "9.5", "9.499"))
+  with_upton(() => {
+    expect run_command("build upton.csv -o map --snap {snap_distance}").exit_code == 0
+    expect run_command("notices map 6 --across {enough}").stdout.contains("clockwise: 6\n  lot 2 ")
+    expect run_command("notices map 6 --across {too_little}").stdout.contains("clockwise: 4\n")
+  })
+}
