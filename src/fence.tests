@@ -31,6 +31,12 @@ test "lots beyond a lane in a hole come clockwise" {
   expect listed.size == 4 and "abcdabc".contains(listed)
 }
 
+test "a lot that's on two of the fence's lanes is listed in the nearer one's place" (angle: u8) {
+  rule = each(LaneRule.whole, :within(100))
+  expect around_x(["....a", "11111", "wxe..", "22222", ".a..."], rule, F64(angle)) == "eaw"
+  expect around_x([".a...", "11111", "wxe..", "22222", "....a"], rule, F64(angle)) == "aew"
+}
+
 test "a distance reaches over lanes that are joined, but not to one that's apart" {
   rows: List<Text> = ["a", "2", "1", "x", "b", "3", "c"]
   expect around_x(rows, :within(100)) == "ab"
