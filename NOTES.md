@@ -19,7 +19,7 @@
 - A hole that touches its lot's outer edge at a point is walked as a bay in that edge, with the lot on the right hand as usual.
 - A lot that's met more than once is listed at its first border, or failing that at its first corner, or else in its lane's place.
 - A lot that a lane rule reaches is placed by the two straight pieces of frontage, its own and the fence lot's, that are nearest each other. Of equally near pieces in one frontage, the one that's further clockwise around the lane counts. Lots go in the clockwise order of the fence lot's pieces, and at one piece, from left to right by the bearing of their own pieces' middles. So past a bend, the order is by direction and not by the way along the lane.
-- That bearing is taken from one unit out in the lane, in front of the middle of the fence lot's piece.
+- That bearing is taken from one unit out in the lane, in front of the middle of the fence lot's piece. For a lot on the far side, it's taken from no more than halfway over.
 - `--across` measures in a straight line, and allows the map's snap distance on top. It reaches lots on the fence's own side of the lane too.
 - A lane that a lot touches only at a corner isn't that lot's lane. A lot that a lane rule reaches is listed without `--corners`, even if it also touches at a corner.
 - A lane gets no notice, even if its row names an owner. A lot has to have an owner, but the address may be blank.

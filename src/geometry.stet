@@ -77,6 +77,13 @@ fn Segment.lead_over(self, other: Segment) -> Int {
   )
 }
 
+// Whether two segments run in opposite directions, to within 45°.
+pub fn Segment.runs_against(self, other: Segment) -> Bool {
+  along = dot(@from, @to, other.to) - dot(@from, @to, other.from)
+  sideways = cross(@from, @to, other.to) - cross(@from, @to, other.from)
+  -along > sideways.abs()
+}
+
 // If each segment passes from one side of the other to its far side, returns about where they meet.
 pub fn Segment.crossing(self, other: Segment) -> Point? {
   (start, end) = (cross(other.from, other.to, @from), cross(other.from, other.to, @to))

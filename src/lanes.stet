@@ -90,5 +90,10 @@ fn Approach.bearing(self) -> F64 {
   rightward = geometry.dot(to, from, other.from) - geometry.dot(from, to, other.to)
   outward = geometry.cross(to, from, other.from) + geometry.cross(to, from, other.to)
   scale = 2.0 * geometry.length(from, to)
-  (F64(rightward) / scale).atan2(F64(outward) / scale - viewpoint_offset)
+  ahead = F64(outward) / scale
+
+  // From beyond the far side of a narrow lane, the lots there would be seen in the wrong order.
+  is_far_side = @own.segment.runs_against(other)
+  offset = if is_far_side { (ahead / 2.0).clamp(0.0, viewpoint_offset) } else { viewpoint_offset }
+  (F64(rightward) / scale).atan2(ahead - offset)
 }

@@ -33,7 +33,7 @@ fn random_row(edit rng: random.Rng, start: F64) -> List<List<F64>> {
   row
 }
 
-fn random_bend(seed: Int, width: F64) -> Bend {
+fn random_bend(seed: Int, width: F64, scale: F64 = 1.0) -> Bend {
   var rng = random.new(seed)
   (radius, start) = (100.0 + 200.0 * rng.float(), 6.28 * rng.float())
   outer = random_row(edit rng, start)
@@ -42,9 +42,11 @@ fn random_bend(seed: Int, width: F64) -> Bend {
   var frontages = List<List<Point>>()
   for lot, angles in outer + inner {
     (front, back) = if lot < outer.size { (radius + width, 400.0) } else { (radius, 50.0) }
-    frontages.push(angles.map(angle => polar(front, angle)))
+    frontages.push(angles.map(angle => polar(scale * front, angle)))
     survey.parcels.push(Parcel { id: "{lot}", kind: :lot(0) })
-    survey.outlines.push([angles.map(angle => polar(back, angle)) + frontages[lot].reversed()])
+    survey.outlines.push([
+      angles.map(angle => polar(scale * back, angle)) + frontages[lot].reversed(),
+    ])
   }
 
   around = frontages[..outer.size] + frontages[outer.size..].reversed()
@@ -59,12 +61,14 @@ fn reached_in_order(village: Village, lot: Size, rule: LaneRule) -> List<Int> {
 
 // This knows nothing of how the order is worked out.
 test "lots that are side by side across a curved lane come out side by side" (seed: Int) {
-  bend = random_bend(seed, each(6.0, 12.0))
+  percent = each(100, 15, 5)
+  bend = random_bend(seed, each(6.0, 12.0), scale: F64(percent) / 100.0)
+  nearby = LaneRule.within(Thousandths.units(130 * percent))
   for lot in 0..bend.frontages.size {
     is_outer = lot < bend.outer_lots
 
     // From the outside of a bend, only the nearer lots are in sight.
-    var across = reached_in_order(bend.village, lot, if is_outer { :within(13) } else { :whole })
+    var across = reached_in_order(bend.village, lot, if is_outer { nearby } else { :whole })
     across.retain(other => (other < bend.outer_lots) != is_outer)
     if is_outer { across.reverse() } else { expect across.size == bend.outer_lots }
     expect across.size > 0 and across == List.filled_by(across.size, i => across[0] + i)
@@ -77,6 +81,8 @@ data Spot { x: F64, y: F64 }
 fn between(a: Point, b: Point, share: F64) -> Spot {
   Spot { x: F64(a.x) + share * F64(b.x - a.x), y: F64(a.y) + share * F64(b.y - a.y) }
 }
+
+fn direction(a: Point, b: Point) -> F64 { F64(b.x - a.x).atan2(F64(b.y - a.y)) }
 
 fn distance_to_line(point: Point, a: Point, b: Point) -> F64 {
   (east, north) = (b.x - a.x, b.y - a.y)
@@ -98,14 +104,18 @@ fn plain_place(own: [Point], other: [Point]) -> (Int, F64) {
 
   (_, i, j) = pairs.sorted_by(pair => (pair.0, -pair.2, -pair.1))[0]
   (middle, target) = (between(own[i - 1], own[i], 0.5), between(other[j - 1], other[j], 0.5))
-  ahead = F64(own[i].x - own[i - 1].x).atan2(F64(own[i].y - own[i - 1].y)) + F64(90).to_radians()
-  eye = Spot { x: middle.x + 1000.0 * ahead.sin(), y: middle.y + 1000.0 * ahead.cos() }
+  heading = direction(own[i - 1], own[i])
+  ahead = heading + F64(90).to_radians()
+  depth = (target.x - middle.x) * ahead.sin() + (target.y - middle.y) * ahead.cos()
+  is_far_side = (direction(other[j], other[j - 1]) - heading).cos() > F64(45).to_radians().cos()
+  out = if is_far_side { (depth / 2.0).clamp(0.0, 1000.0) } else { 1000.0 }
+  eye = Spot { x: middle.x + out * ahead.sin(), y: middle.y + out * ahead.cos() }
   turn = (target.x - eye.x).atan2(target.y - eye.y) - ahead
   (own.size - 1 - i, turn.sin().atan2(turn.cos()))
 }
 
 test "the order on a curved lane matches a plain version" (seed: Int, reach: u8) {
-  bend = random_bend(seed, each(3.0, 12.0))
+  bend = random_bend(seed, each(0.7, 3.0, 12.0))
   for lot, own in bend.frontages {
     others = List.filled_by(bend.frontages.size, other => Int(other)).filter(other => other != lot)
     expected = others.sorted_by(other => plain_place(own, bend.frontages[other]))

@@ -216,3 +216,13 @@ test "--across allows the map's own snap distance on top, and no more" with scen
     expect run_command("notices map 6 --across {too_little}").stdout.contains("clockwise: 4\n")
   })
 }
+
+test "lots across a footpath come clockwise, however narrow it is" with scenarios {
+  far_side = each("30.05", "30.9", "31", "31.5")
+  with_upton(() => {
+    write_file("path.csv", upton.replace(" 40,", " {far_side},").replace(" 40)", " {far_side})"))
+    expect run_command("build path.csv -o map").exit_code == 0
+    rows = run_command("notices map 6 --whole-lane").stdout.lines()[5..9]
+    expect rows.map(row => row.words().list()[1]) == ["1", "2", "3", "4"]
+  })
+}
