@@ -2,7 +2,7 @@
 import ./lanes { LaneRule }
 import ./notices { Neighbor, NoticeList, Reason }
 import ./planar { Side }
-import ./village { Boundary, Village }
+import ./village { Boundary, Contact, Village }
 
 pub data Rule { counts_corners: Bool = false, lanes: LaneRule = :stop }
 
@@ -11,8 +11,57 @@ pub data Findings {
   borders_unmapped_land: Bool,  // If so, there may be a neighbor whom the map doesn't know.
 }
 
+// Whether something on a walk is a way to meet a lot, for the given reason.
+spec fn leads_to(
+  contact: Contact,
+  reached: Map<Side, List<u32>>,
+  lot: u32,
+  reason: Reason,
+) -> Bool {
+  match reason {
+    :border => contact is :border(some(parcel), _) and parcel == lot
+    :corner => contact is :corner(parcel) and parcel == lot
+    :lane => contact is :border(some(_), side) and reached.get(side) is some(lots) and lots.has(lot)
+  }
+}
+
+spec fn is_met(walk: [Boundary], reached: Map<Side, List<u32>>, lot: u32, reason: Reason) -> Bool {
+  any boundary in walk {
+    any contact in boundary.contacts { leads_to(contact, reached, lot, reason) }
+  }
+}
+
 pub fn find_neighbors(village: Village, fence_lot: u32, rule: Rule) -> Findings {
+  spec walk = village.walk(fence_lot)
+  spec reached = lanes.lots_reached(village, fence_lot, rule.lanes)
+
+  // No neighbor is left off: every other lot that's met in a way that the rule covers is listed.
+  claim every lot: u32 {
+    every reason: Reason {
+      if is_met(walk, reached, lot, reason)
+          and lot != fence_lot
+          and village.parcels.get(lot)?.kind is some(:lot(_))
+          and (rule.counts_corners or reason is not :corner) {
+        any listed in result.list.affected {
+          listed.lot == lot and listed.reason.rank <= reason.rank
+        }
+      }
+    }
+  }
+
+  // Nobody else is listed, and nobody twice.
+  claim every listed in result.list.affected { is_met(walk, reached, listed.lot, listed.reason) }
+  claim every j, listed in result.list.affected {
+    every i in 0..j { result.list.affected[i].lot != listed.lot }
+  }
+
   claim every listed in result.list.affected { rule.counts_corners or listed.reason is not :corner }
+
+  // Each listed lot's owner has a notice, which names all of their listed lots.
+  claim every listed in result.list.affected { result.list.by_owner.has(listed.owner) }
+  claim every owner, lots in result.list.by_owner {
+    lots.size > 0 and lots == result.list.affected.filter(listed => listed.owner == owner)
+  }
 
   // Every notice goes to the owner of the lots that it names, and isn't about the fence's own lot.
   claim every owner, lots in result.list.by_owner {
@@ -33,9 +82,31 @@ pub fn find_neighbors(village: Village, fence_lot: u32, rule: Rule) -> Findings 
 
 // Lists what a walk met, with the lots that are reached by a lane in that lane's place.
 fn parcels_met(boundaries: [Boundary], reached: Map<Side, List<u32>>) -> List<(u32, Reason)> {
+  claim every lot: u32 {
+    every reason: Reason {
+      result.has((lot, reason)) == is_met(boundaries, reached, lot, reason)
+    }
+  }
+
   var met = List<(u32, Reason)>()
-  for boundary in boundaries {
-    for contact in boundary.contacts {
+  for done, boundary in boundaries {
+    invariant every lot: u32 {
+      every reason: Reason {
+        met.has((lot, reason)) == is_met(boundaries[..done], reached, lot, reason)
+      }
+    }
+
+    spec earlier = met
+    for at, contact in boundary.contacts {
+      invariant every lot: u32 {
+        every reason: Reason {
+          met.has((lot, reason))
+            == (earlier.has((lot, reason))
+              or any passed in boundary.contacts[..at] { leads_to(passed, reached, lot, reason) })
+        }
+      }
+
+      spec before = met
       match contact {
         :border(some(parcel), side) => {
           met.push((parcel, :border))
@@ -43,10 +114,17 @@ fn parcels_met(boundaries: [Boundary], reached: Map<Side, List<u32>>) -> List<(u
 
           // For someone who looks into a hole, clockwise is from right to left.
           clockwise = if boundary.is_hole { lots.reversed() } else { lots }
-          for lot in clockwise { met.push((lot, :lane)) }
+          met.extend(clockwise.map(lot => (lot, Reason.lane)))
         }
         :border(none, _) => {}
         :corner(parcel) => met.push((parcel, :corner))
+      }
+
+      prove every lot: u32 {
+        every reason: Reason {
+          met.has((lot, reason))
+            == (before.has((lot, reason)) or leads_to(contact, reached, lot, reason))
+        }
       }
     }
   }
@@ -58,6 +136,13 @@ fn parcels_met(boundaries: [Boundary], reached: Map<Side, List<u32>>) -> List<(u
 fn other_lots(village: Village, fence_lot: u32, met: [(u32, Reason)]) -> List<Neighbor> {
   claim every neighbor in result {
     neighbor.lot != fence_lot and village.parcels.get(neighbor.lot)?.kind == :lot(neighbor.owner)
+  }
+
+  claim every neighbor in result { met.has((neighbor.lot, neighbor.reason)) }
+  claim every (lot, reason) in met {
+    if lot != fence_lot and village.parcels.get(lot)?.kind is some(:lot(owner)) {
+      result.has(Neighbor { lot, owner, reason })
+    }
   }
 
   var neighbors = List<Neighbor>()

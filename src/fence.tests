@@ -127,6 +127,27 @@ test "every lot's list matches a plain version, under every rule" (
   }
 }
 
+test "lots are listed in the walk's order, each where it's first met for its reason" (
+  seed: Int,
+  counts_corners: Bool,
+) {
+  village = random_grid(seed, 6).village(1.0)
+  for own in 0..u32(village.parcels.size) {
+    if village.is_lane(own) { continue }
+
+    contacts = village.walk(own).flat_map(boundary => boundary.contacts)
+    reached = lanes.lots_reached(village, own, :whole)
+    affected = find_neighbors(village, own, Rule { counts_corners, lanes: :whole }).list.affected
+    places = affected.filter_map(listed => contacts.find_where(contact => match listed.reason {
+      :border => contact is :border(land, _) and land == listed.lot
+      :corner => contact == :corner(listed.lot)
+      :lane => contact is :border(_, side) and reached.get(side)?.has(listed.lot) == true
+    }))
+
+    expect places.size == affected.size and places.is_sorted()
+  }
+}
+
 fn is_warned(take rows: List<Text>) -> Bool {
   village = Grid { rows }.village()
   lot = village.find("x") else panic("the grid has an x")
