@@ -5,6 +5,8 @@
 // of each block's least depth leads to the nearest block that gets shallow enough.
 import ./bits { Bits, block_bits }
 
+part proofs/parens
+
 const fan_out = 16
 
 pub type Parens {
@@ -14,6 +16,26 @@ pub type Parens {
   // level is the least of 16 in the level below.
   least_depths: List<List<u32>>,
 }
+  claim depth_in(@bits, @bits.size) == 0 and stays_deep(@bits, 0, @bits.size, 0)
+  claim @least_depths.size > 0 and @least_depths[0].size == block_count(@bits)
+  claim every level, entries in @least_depths { is_level(entries, level, @bits) }
+
+pub spec fn depth_in(symbols: Bits, gap: Int) -> Int { 2 * symbols.count(true, gap) - gap }
+
+// Whether every gap from `first` to `last` is at least as deep as `floor`.
+pub spec fn stays_deep(symbols: Bits, first: Int, last: Int, floor: Int) -> Bool {
+  every gap in first..=last { depth_in(symbols, gap) >= floor }
+}
+
+// Going forward from a gap, the symbol `at` is the first to take the depth below `floor`.
+pub spec fn falls_after(symbols: Bits, gap: Int, at: Int, floor: Int) -> Bool {
+  gap <= at and stays_deep(symbols, gap, at, floor) and depth_in(symbols, at + 1) < floor
+}
+
+// The same, going backward.
+pub spec fn falls_before(symbols: Bits, gap: Int, at: Int, floor: Int) -> Bool {
+  0 <= at < gap and stays_deep(symbols, at + 1, gap, floor) and depth_in(symbols, at) < floor
+}
 
 // Returns none unless the string is balanced.
 pub fn Parens.of(take packed: bits.Packed) -> Parens? {
@@ -21,9 +43,21 @@ pub fn Parens.of(take packed: bits.Packed) -> Parens? {
   if 2 * symbols.ones != symbols.size { return none }
 
   var level = List<u32>(), least_depths = List<List<u32>>()
-  for start in 0..symbols.size by block_bits { level.push(try u32.of(least_depth(symbols, start))) }
+  for block in 0..symbols.size.ceil_div(block_bits) {
+    invariant level.size == block
+      and every done in 0..block { level[done] <= least_in_block(symbols, done) }
+
+    level.push(try u32.of(least_depth(symbols, block)))
+  }
+
+  proof never_too_shallow(symbols)
   while level.size > fan_out {
+    invariant is_level(level, least_depths.size, symbols)
+    invariant every done, entries in least_depths { is_level(entries, done, symbols) }
+    invariant (least_depths.first() else level).size == block_count(symbols)
+
     above = level.chunks(fan_out).map(group => group.min() else panic("a chunk isn't empty"))
+    prove every i in 0..level.size { i / fan_out < above.size and above[i / fan_out] <= level[i] }
     least_depths.push(replace(edit level, above))
   }
 
@@ -31,16 +65,30 @@ pub fn Parens.of(take packed: bits.Packed) -> Parens? {
   Parens { bits: symbols, least_depths }
 }
 
-// Returns the least depth in the block that begins at `start`.
-fn least_depth(symbols: Bits, start: Size) -> Int {
+fn least_depth(symbols: Bits, block: Size) -> Int {
+  claim result <= least_in_block(symbols, block)
+
+  (start, end) = (block * block_bits, min((block + 1) * block_bits, symbols.size))
   var depth = 2 * symbols.rank(start) - start, least = depth
-  for at in start..min(start + block_bits, symbols.size) by 8 {
+  for index in start / 8..(end + 7) / 8 {
+    invariant 8 * index > end or depth == depth_in(symbols, 8 * index)
+    invariant stays_deep(symbols, start, min(8 * index, end), least)
+
+    at = 8 * index
     var byte = u8.wrap(symbols.word(at / 64) >> (at % 64))
     if symbols.size - at < 8 { byte |= u8(0xff) <<% (symbols.size - at) }
+    spec count = min(symbols.size - at, 8)
+    prove every i in 0..8 { has_bit(byte, i) == (i >= count or symbols.bit(at + i)) } by {
+      padded_bit(symbols.word(at / 64), at % 64, count, i)
+    }
+
+    proof depths_ahead(symbols, at, count, byte, 8)
+    proof byte_summary_is_right(byte)
     least = min(least, depth - byte_table[byte].unmatched)
     depth += byte_table[byte].depth_change
   }
 
+  proof least_is_greatest_floor(symbols, start, end, least)
   least
 }
 
@@ -48,7 +96,11 @@ pub fn Parens.directory_bits(self) -> Int {
   @bits.directory_bits() + 32 * @least_depths.sum(level => level.size)
 }
 
-pub fn Parens.depth(self, gap: Size) -> Int { 2 * @bits.rank(gap) - gap }
+pub fn Parens.depth(self, gap: Size) -> Int {
+  claim gap <= @bits.size and result == depth_in(@bits, gap)
+
+  2 * @bits.rank(gap) - gap
+}
 
 // Returns the position of a symbol's partner.
 pub fn Parens.partner(self, at: Size) -> Size {
@@ -57,29 +109,51 @@ pub fn Parens.partner(self, at: Size) -> Size {
 
 // Returns where the innermost pair around a gap closes. There has to be such a pair.
 pub fn Parens.close_after(self, gap: Size) -> Size {
+  claim falls_after(@bits, gap, result, depth_in(@bits, gap))
+
   if @scan_forward(gap, 0) is some(found) { return found }
 
   depth = @depth(gap)
   start = @nearest_block_below(depth, gap / block_bits, 1) * block_bits
+  proof blocks_stay_deep(@bits, gap / block_bits + 1, start / block_bits, depth)
   @scan_forward(start, @depth(start) - depth) else panic("the block gets that shallow")
 }
 
 // Returns where the innermost pair around a gap opens. There has to be such a pair.
 pub fn Parens.open_before(self, gap: Size) -> Size {
+  claim falls_before(@bits, gap, result, depth_in(@bits, gap))
+
   if @scan_backward(gap - 1, 0) is some(found) { return found }
 
   depth = @depth(gap)
   end = (@nearest_block_below(depth, (gap - 1) / block_bits, -1) + 1) * block_bits
+  proof blocks_stay_deep(@bits, end / block_bits, (gap - 1) / block_bits, depth)
   @scan_backward(end - 1, @depth(end) - depth) else panic("the block gets that shallow")
 }
 
 // Reads from `first` to the end of its block, passes `skip` unmatched closes, and finds the next.
 fn Parens.scan_forward(self, first: Size, skip: Size) -> Size? {
+  spec floor = depth_in(@bits, first) - skip
+  claim if result is some(found) {
+    falls_after(@bits, first, found, floor)
+  } else {
+    stays_deep(@bits, first, (first / block_bits + 1) * block_bits, floor)
+  }
+
   var at = first, left = skip
   loop {
+    invariant first <= at and at / block_bits == first / block_bits
+    invariant left == depth_in(@bits, at) - floor and stays_deep(@bits, first, at, floor)
+
     // The bits that are shifted in are opens, which can't be the answer.
     offset = at % 64
     word = ~(~@bits.word(at / 64) >> offset)
+    prove every i in 0..64 { has_bit(word, i) == (i >= 64 - offset or @bits.bit(at + i)) } by {
+      shifted_bit(@bits.word(at / 64), offset, i)
+    }
+
+    proof depths_ahead(@bits, at, 64 - offset, word, 64)
+    proof bits.whole_word_count(word)
     if unmatched_close(word, left) is some(distance) { return at + distance }
     left += 2 * word.count_ones() - 64 - offset
     at += 64 - offset
@@ -89,10 +163,29 @@ fn Parens.scan_forward(self, first: Size, skip: Size) -> Size? {
 
 // The mirror image of `scan_forward`. A word that's reversed and inverted has closes for its opens.
 fn Parens.scan_backward(self, first: Size, skip: Size) -> Size? {
+  spec floor = depth_in(@bits, first + 1) - skip
+  claim if result is some(found) {
+    falls_before(@bits, first + 1, found, floor)
+  } else {
+    stays_deep(@bits, first / block_bits * block_bits, first + 1, floor)
+  }
+
   var at: Int = first, left = skip
   loop {
+    invariant 0 <= at <= first and at / block_bits == first / block_bits
+    invariant left == depth_in(@bits, at + 1) - floor
+      and stays_deep(@bits, at + 1, first + 1, floor)
+
     offset = 63 - at % 64
     word = ~(@bits.word(at / 64).reverse_bits() >> offset)
+    prove every i in 0..64 {
+      has_bit(word, i) == (i >= 64 - offset or not @bits.bit(at - i))
+    } by {
+      mirrored_bit(@bits.word(at / 64), offset, i)
+    }
+
+    proof depths_behind(@bits, at + 1, 64 - offset, word, 64)
+    proof bits.whole_word_count(word)
     if unmatched_close(word, left) is some(distance) { return at - distance }
     left += 2 * word.count_ones() - 64 - offset
     at -= 64 - offset
@@ -103,9 +196,14 @@ fn Parens.scan_backward(self, first: Size, skip: Size) -> Size? {
 // Finds the nearest block with a gap that's shallower than `depth`, after `block` if `step` is 1,
 // and before it if `step` is -1.
 inline fn Parens.nearest_block_below(self, depth: Int, block: Size, step: Int) -> Size {
+  proved require step == 1 or step == -1
+  claim result < block_count(@bits) and has_searched(@bits, depth, block, step, 0, result)
+
   first_in_group = if step > 0 { 0 } else { fan_out - 1 }
   var level = 0, at = block + step
   while @least_depths[level][at] >= depth {
+    invariant has_searched(@bits, depth, block, step, level, at)
+
     at += step
     if at % fan_out == first_in_group and level + 1 < @least_depths.size {
       at /= fan_out
@@ -113,9 +211,15 @@ inline fn Parens.nearest_block_below(self, depth: Int, block: Size, step: Int) -
     }
   }
 
-  for depths in reverse @least_depths[..level] {
+  for lower, depths in reverse @least_depths[..level] {
+    invariant at < @least_depths[lower].size and has_searched(@bits, depth, block, step, lower, at)
+
     at = at * fan_out + first_in_group
-    while depths[at] >= depth { at += step }
+    while depths[at] >= depth {
+      invariant has_searched(@bits, depth, block, step, lower, at)
+
+      at += step
+    }
   }
 
   at
@@ -123,13 +227,30 @@ inline fn Parens.nearest_block_below(self, depth: Int, block: Size, step: Int) -
 
 // Finds the close that follows `skip` others whose opens aren't in the word either.
 inline fn unmatched_close(word: u64, skip: Size) -> Size? {
+  claim if result is some(at) {
+    at < 64 and word_stays_deep(word, at, -skip) and word_depth(word, at + 1) < -skip
+  } else {
+    word_stays_deep(word, 64, -skip)
+  }
+
+  proof bits.whole_word_count(~word)
+  proof depth_falls_by_closes(word, 64)
   if skip >= (~word).count_ones() { return none }
 
   var left: Int = skip
-  for shift in 0..64 by 8 {
-    byte = byte_table[u8.wrap(word >> shift)]
-    if left < byte.unmatched { return shift + byte.positions[left] }
-    left += byte.depth_change
+  for index in 0..8 {
+    invariant left == skip + word_depth(word, 8 * index) and word_stays_deep(word, 8 * index, -skip)
+
+    byte = u8.wrap(word >> (8 * index))
+    summary = byte_table[byte]
+    proof depths_in_byte(word, 8 * index, 8 * index + 8)
+    proof byte_summary_is_right(byte)
+    if left < summary.unmatched {
+      proof byte_position_is_right(byte, left)
+      return 8 * index + summary.positions[left]
+    }
+
+    left += summary.depth_change
   }
 
   none

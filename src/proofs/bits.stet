@@ -7,7 +7,7 @@ spec fn byte_of(word: u64, index: Int) -> u8 {
   u8.wrap(word >> (8 * index))
 }
 
-proof fn whole_word_count(word: u64) {
+pub proof fn whole_word_count(word: u64) {
   claim word.count_ones() == ones_below(word, 64)
 
   masked_count(word, 63)
@@ -15,7 +15,7 @@ proof fn whole_word_count(word: u64) {
     == (word & ((u64(1) << 63) - 1)).count_ones() + Int(has_bit(word, 63)) by bits
 }
 
-proof fn masked_count(word: u64, end: Int) {
+pub proof fn masked_count(word: u64, end: Int) {
   require 0 <= end < 64
   claim (word & u64((u64(1) << end) - 1)).count_ones() == ones_below(word, end)
 
