@@ -52,6 +52,17 @@ pub spec fn Bits.bit(self, at: Int) -> Bool { bit_in(@words, at) }
 // How many of the bits before a position equal `bit`.
 pub spec fn Bits.count(self, bit: Bool, end: Int) -> Int { count_in(@words, bit, end) }
 
+// The position of the bit that equals `bit`, and has n such bits before it.
+pub spec fn Bits.position_of(self, bit: Bool, n: Int) -> Int {
+  opaque
+
+  claim if 0 <= n < @count(bit, @size) {
+    0 <= result < @size and @bit(result) == bit and @count(bit, result) == n
+  }
+
+  @position_before(bit, n, @size)
+}
+
 pub fn Bits.new(take packed: Packed) -> Bits {
   require packed.is_well_formed()
 
@@ -117,6 +128,7 @@ pub fn Bits.rank(self, at: Size) -> Size {
 pub inline fn Bits.select(self, bit: Bool, n: Size) -> Size {
   require n < if bit { @ones } else { @size - @ones }
   claim result < @size and @bit(result) == bit and @count(bit, result) == n
+  claim result == @position_of(bit, n) by { @position_undoes_count(result) }
 
   // The claim doesn't depend on the samples. A wrong one could only cost time, or cause a panic.
   samples = @samples[Int(bit)]

@@ -102,8 +102,56 @@ pub fn Parens.depth(self, gap: Size) -> Int {
   2 * @bits.rank(gap) - gap
 }
 
+// Where the innermost pair around a gap opens.
+pub spec fn Parens.opening(self, gap: Int) -> Int {
+  opaque
+  spec depth = depth_in(@bits, gap)
+  claim if gap >= 0 and depth > 0 { falls_before(@bits, gap, result, depth) }
+
+  search_backward(@bits, gap, depth_in(@bits, gap))
+}
+
+// Where it closes.
+pub spec fn Parens.closing(self, gap: Int) -> Int {
+  opaque
+  spec depth = depth_in(@bits, gap)
+  claim if gap <= @bits.size and depth > 0 {
+    result < @bits.size and falls_after(@bits, gap, result, depth)
+  }
+
+  search_forward(@bits, gap, depth_in(@bits, gap))
+}
+
+pub spec fn Parens.partner_of(self, at: Int) -> Int {
+  if @bits.bit(at) { @closing(at + 1) } else { @opening(at) }
+}
+
+// An open's partner is a later close, a close's is an earlier open, and each is the other's.
+pub proof fn Parens.partners_are_mutual(self, at: Int) {
+  require 0 <= at < @bits.size
+
+  spec partner = @partner_of(at)
+  claim 0 <= partner < @bits.size and @partner_of(partner) == at
+  claim @bits.bit(partner) != @bits.bit(at) and (at < partner) == @bits.bit(at)
+
+  // Just outside the pair, the depth is the same at both ends, and all of the inside is deeper.
+  spec outside = depth_in(@bits, min(at, partner))
+  claim depth_in(@bits, max(at, partner) + 1) == outside
+  claim stays_deep(@bits, min(at, partner) + 1, max(at, partner), outside + 1)
+
+  depth_steps(@bits, at)
+  prove depth_in(@bits, at) >= 0 and depth_in(@bits, at + 1) >= 0
+  prove 0 <= partner < @bits.size
+  depth_steps(@bits, partner)
+  prove depth_in(@bits, partner) == depth_in(@bits, at + 1)
+    and depth_in(@bits, partner + 1) == depth_in(@bits, at)
+}
+
 // Returns the position of a symbol's partner.
 pub fn Parens.partner(self, at: Size) -> Size {
+  claim at < @bits.size and result == @partner_of(at)
+
+  proof depth_steps(@bits, at)
   if @bits.is_set(at) { @close_after(at + 1) } else { @open_before(at) }
 }
 

@@ -13,7 +13,9 @@
 // slices of a pie come out as ((([([[))])]]). Borders don't cross, so the brackets are balanced
 // too. A symbol takes one bit to say which kind it is, and one to say whether it opens.
 import ./bits { Bits, Packed }
-import ./parens { Parens }
+import ./parens { Parens, depth_in }
+
+part proofs/planar
 
 // A map as plain links. The sides of border b are numbered 2b and 2b + 1.
 pub data Links {
@@ -90,12 +92,16 @@ fn mark_ring(links: Links, first: u32, edit is_reached: [Bool]) {
 }
 
 pub type PlanarMap { kinds: Bits, tree: Parens, others: Parens, pub readonly islands: Size = 0 }
+  claim @kinds.ones == @tree.bits.size and @kinds.size - @kinds.ones == @others.bits.size
 
 // A side, given by how many symbols of each kind come before it. Keeping both counts saves a rank
 // at every step.
 pub type Side { parens: Size, brackets: Size }
 
 pub fn Side.position(self) -> Size { @parens + @brackets }
+
+// The same, for claims.
+pub spec fn Side.at(self) -> Int { @parens + @brackets }
 
 // Returns none unless the strings spell a series of whole islands.
 pub fn PlanarMap.of(take strings: Strings) -> PlanarMap? {
@@ -161,8 +167,34 @@ pub fn PlanarMap.ring_of(self, side: Side) -> Size {
   @tree.bits.rank(@tree.open_before(side.parens))
 }
 
+// Whether a side's two counts are those of one of this map's symbols.
+pub spec fn PlanarMap.has(self, side: Side) -> Bool {
+  side.at() < @kinds.size and side.parens == @kinds.count(true, side.at())
+}
+
+// The position of the symbol that's paired with the one at `at`.
+pub spec fn PlanarMap.opposite_at(self, at: Int) -> Int {
+  opaque
+  kind = @kinds.bit(at)
+  index = @kinds.count(kind, at)
+  @kinds.position_of(kind, if kind { @tree.partner_of(index) } else { @others.partner_of(index) })
+}
+
+// Every border has exactly two sides: the opposite of a side's opposite is that side.
+pub proof fn PlanarMap.borders_have_two_sides(self, side: Side) {
+  require @has(side)
+  claim if @opposite(side) returns far and @opposite(far) returns back {
+    far != side and back == side
+  }
+
+  @opposites_are_mutual(side.at())
+}
+
 // Returns the other side of the same border.
 pub fn PlanarMap.opposite(self, side: Side) -> Side {
+  claim if @has(side) { @has(result) and result.at() == @opposite_at(side.at()) }
+
+  proof unfold @opposite_at(side.at())
   if @is_paren(side) { return @paren_at(@tree.partner(side.parens)) }
 
   brackets = @others.partner(side.brackets)

@@ -176,3 +176,29 @@ pub proof fn Bits.count_grows(self, bit: Bool, start: Int, end: Int) {
 
   if end > start { @count_grows(bit, start, end - 1) }
 }
+
+spec fn Bits.position_before(self, bit: Bool, n: Int, end: Int) -> Int {
+  claim if end >= 0 and 0 <= n < @count(bit, end) {
+    0 <= result < end and @bit(result) == bit and @count(bit, result) == n
+  }
+
+  if end <= 0 or @count(bit, end - 1) <= n { end - 1 } else { @position_before(bit, n, end - 1) }
+}
+
+pub proof fn Bits.count_steps(self, at: Int) {
+  require at >= 0
+  claim @count(true, at + 1) == @count(true, at) + Int(@bit(at))
+}
+
+pub proof fn Bits.position_undoes_count(self, at: Int) {
+  require 0 <= at < @size
+
+  spec bit = @bit(at)
+  spec found = @position_of(bit, @count(bit, at))
+  claim @count(bit, at) < @count(bit, @size) and found == at
+
+  @count_steps(at)
+  @count_grows(bit, at + 1, @size)
+  @count_steps(found)
+  if found != at { @count_grows(bit, min(at, found) + 1, max(at, found)) }
+}

@@ -199,3 +199,28 @@ proof fn never_too_shallow(symbols: Bits) {
     unfold least_in_block(symbols, gap / block_bits)
   }
 }
+
+pub proof fn depth_steps(symbols: Bits, at: Int) {
+  require at >= 0
+  claim depth_in(symbols, at + 1) == depth_in(symbols, at) + if symbols.bit(at) { 1 } else { -1 }
+}
+
+spec fn search_backward(symbols: Bits, gap: Int, floor: Int) -> Int {
+  claim if gap >= 0 and 0 < floor <= depth_in(symbols, gap) {
+    falls_before(symbols, gap, result, floor)
+  }
+
+  if gap <= 0 or depth_in(symbols, gap - 1) < floor { return gap - 1 }
+  search_backward(symbols, gap - 1, floor)
+}
+
+spec fn search_forward(symbols: Bits, gap: Int, floor: Int) -> Int {
+  decreases symbols.size - gap
+  claim if gap <= symbols.size
+      and depth_in(symbols, symbols.size) < floor <= depth_in(symbols, gap) {
+    result < symbols.size and falls_after(symbols, gap, result, floor)
+  }
+
+  if gap >= symbols.size or depth_in(symbols, gap + 1) < floor { return gap }
+  search_forward(symbols, gap + 1, floor)
+}
