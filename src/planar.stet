@@ -163,7 +163,27 @@ pub fn PlanarMap.symbols(self) -> Text {
 // Whether a ring is the one at which its island's tour begins.
 pub fn PlanarMap.is_root(self, ring: Size) -> Bool { @tree.bits.select(true, ring) == 2 * ring }
 
+pub spec fn PlanarMap.symbol_count(self) -> Int { @kinds.size }
+
+// The ring of the symbol at a position, which is the innermost pair of parentheses around the gap
+// before it. The symbol that opens an island has none.
+pub spec fn PlanarMap.ring_at(self, at: Int) -> Int? {
+  opaque
+  gap = @kinds.count(true, at)
+  if depth_in(@tree.bits, gap) > 0 { @tree.bits.count(true, @tree.opening(gap)) } else { none }
+}
+
+// The pair around an island isn't a border, since only one of its symbols is in a ring.
+pub spec fn PlanarMap.is_side_of(self, ring: Int, at: Int) -> Bool {
+  @ring_at(at) == ring and @ring_at(@opposite_at(at)) is not none
+}
+
 pub fn PlanarMap.ring_of(self, side: Side) -> Size {
+  claim if @has(side) { @ring_at(side.at()) == result } by {
+    unfold @ring_at(side.at())
+    @kinds.count_grows(true, side.at(), @kinds.size)
+  }
+
   @tree.bits.rank(@tree.open_before(side.parens))
 }
 
@@ -206,15 +226,41 @@ fn PlanarMap.next(self, side: Side) -> Side {
   @side_after(if @is_paren(side) { @opposite(side) } else { side })
 }
 
-// Calls `visit` with each side of a ring in order, and the side that's opposite it.
-pub fn PlanarMap.each_side(self, ring: Size, visit: fn(Side, Side)) {
+// Returns each side of a ring in order, with the side that's opposite it.
+pub fn PlanarMap.sides(self, ring: Size) -> List<(Side, Side)> {
+  claim every (side, opposite) in result {
+    @has(side)
+      and @ring_at(side.at()) == ring
+      and @has(opposite)
+      and opposite.at() == @opposite_at(side.at())
+  }
+
+  // No side is missed, and none comes twice.
+  claim every at in 0..@symbol_count() {
+    if @is_side_of(ring, at) {
+      any (side, _) in result { side.at() == at }
+    }
+  }
+
+  claim every i in 1..result.size { result[i - 1].0.at() < result[i].0.at() }
+
   first = @side_after(@paren_at(@tree.bits.select(true, ring)))
-  var side = first
+  proof @walk_begins(ring)
+  var side = first, sides = List<(Side, Side)>()
   loop {
+    invariant @has(side) and @ring_at(side.at()) == ring and first.at() <= side.at()
+    invariant if sides.last() is some((last, _)) { last.at() < side.at() }
+    invariant every at in 0..side.at() {
+      if @is_side_of(ring, at) {
+        any (passed, _) in sides { passed.at() == at }
+      }
+    }
+
     opposite = @opposite(side)
-    visit(side, opposite)
+    sides.push((side, opposite))
+    proof @walk_skips_nothing(ring, side.at())
     side = @side_after(if @is_paren(side) { opposite } else { side })
-    if side == first { break }
+    if side == first { return sides }
   }
 }
 
@@ -243,6 +289,11 @@ fn PlanarMap.paren_at(self, parens: Size) -> Side {
 
 // Returns the tour's next side. The pair around an island isn't a border, so the tour wraps there.
 fn PlanarMap.side_after(self, side: Side) -> Side {
+  claim if @has(side) { @has(result) and result.at() == @after_at(side.at()) } by {
+    @kinds.count_steps(side.at())
+    if @ends_island(side.at() + 1) { @parens_pair_up(side.at() + 1) }
+  }
+
   is_paren = Int(@is_paren(side))
   after = Side { parens: side.parens + is_paren, brackets: side.brackets + 1 - is_paren }
   if @is_paren(after) and not @tree.bits.is_set(after.parens) and @tree.depth(after.parens) == 1 {

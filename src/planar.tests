@@ -45,11 +45,11 @@ fn expect_walks_like_links(links: Links) {
   var sides = Map<u32, Side>(), rings = List.filled(links.next.size, 0)
   for ring, first in encoding.first_sides {
     var link = first
-    map.each_side(ring, (side, _) => {
+    for (side, _) in map.sides(ring) {
       sides[link] = side
       rings[link] = ring
       link = links.next[link]
-    })
+    }
 
     expect link == first
     expect map.is_root(ring) == links.starts.chunks(2).any(pair => pair[0] == first)

@@ -49,13 +49,13 @@ fn Village.trace_frontages(self, borders: Borders, first_sides: [u32]) -> Map<In
     if not (land is some(parcel) and @is_lane(parcel)) { continue }
 
     var link = first_sides[ring]
-    @map.each_side(ring, (side, _) => {
+    for (side, _) in @map.sides(ring) {
       if borders.parcel(link ^ 1) is some(other) and not @is_lane(other) {
         frontages[side.position()] = borders.path(link)
       }
 
       link = borders.links.next[link]
-    })
+    }
   }
 
   frontages
@@ -127,9 +127,9 @@ pub fn Village.is_lane(self, parcel: u32) -> Bool { @parcels[parcel].kind is :la
 // Calls `visit` with each of a parcel's sides that has another parcel beyond it, and that parcel.
 pub fn Village.each_border(self, parcel: u32, visit: fn(Side, u32)) {
   for ring in @parcel_rings.successors(parcel) {
-    @map.each_side(ring, (side, opposite) => {
+    for (side, opposite) in @map.sides(ring) {
       if @parcel_at(opposite) is some(other) { visit(side, other) }
-    })
+    }
   }
 }
 
@@ -154,7 +154,7 @@ pub fn Village.walk(self, parcel: u32) -> List<Boundary> {
 
 fn Village.walk_ring(self, ring: Size, parcel: u32) -> Boundary {
   var contacts = List<Contact>()
-  @map.each_side(ring, (side, opposite) => {
+  for (side, opposite) in @map.sides(ring) {
     contacts.push(:border(@parcel_at(opposite), opposite))
     corner_start = contacts.size
     @map.each_ring_at_corner(side, met => {
@@ -162,7 +162,7 @@ fn Village.walk_ring(self, ring: Size, parcel: u32) -> Boundary {
     })
 
     contacts[corner_start..].reverse()
-  })
+  }
 
   // A root is the outside of its island, so it's a hole in this parcel, and runs counterclockwise.
   is_hole = @map.is_root(ring)
