@@ -11,6 +11,31 @@ pub data Findings {
   borders_unmapped_land: Bool,  // If so, there may be a neighbor whom the map doesn't know.
 }
 
+spec fn is_lot(village: Village, parcel: u32) -> Bool {
+  village.parcels.get(parcel)?.kind is some(:lot(_))
+}
+
+spec fn Findings.lists_border(self, lot: u32) -> Bool {
+  any listed in @list.affected { listed.lot == lot and listed.reason is :border }
+}
+
+// If my list says that we share a border, so does yours, whichever rules the clerk chose.
+pub proof fn lists_agree_on_borders(
+  village: Village,
+  mine: u32,
+  yours: u32,
+  my_rule: Rule,
+  your_rule: Rule,
+) {
+  require is_lot(village, mine), is_lot(village, yours)
+  claim if find_neighbors(village, mine, my_rule) returns my
+      and find_neighbors(village, yours, your_rule) returns your {
+    my.lists_border(yours) == your.lists_border(mine)
+  }
+
+  village.bordering_is_mutual(mine, yours)
+}
+
 // Whether something on a walk is a way to meet a lot, for the given reason.
 spec fn leads_to(
   contact: Contact,
@@ -35,12 +60,21 @@ pub fn find_neighbors(village: Village, fence_lot: u32, rule: Rule) -> Findings 
   spec walk = village.walk(fence_lot)
   spec reached = lanes.lots_reached(village, fence_lot, rule.lanes)
 
+  // Another lot is listed for a border exactly if the map has a border between the two.
+  claim every lot: u32 {
+    if lot != fence_lot and is_lot(village, lot) {
+      result.lists_border(lot) == village.has_border(fence_lot, lot)
+    }
+  }
+
+  claim result.borders_unmapped_land == village.has_border(fence_lot, none)
+
   // No neighbor is left off: every other lot that's met in a way that the rule covers is listed.
   claim every lot: u32 {
     every reason: Reason {
       if is_met(walk, reached, lot, reason)
           and lot != fence_lot
-          and village.parcels.get(lot)?.kind is some(:lot(_))
+          and is_lot(village, lot)
           and (rule.counts_corners or reason is not :corner) {
         any listed in result.list.affected {
           listed.lot == lot and listed.reason.rank <= reason.rank

@@ -20,6 +20,50 @@ pub type Village {
   // lot is kept, under the position of the lane's side. No other coordinates are.
   frontages: Map<Int, List<Point>>,
 }
+  claim is_inverse(@parcel_rings, @ring_parcels)
+
+spec fn is_inverse(parcel_rings: Graph, ring_parcels: [u32?]) -> Bool {
+  opaque
+  every parcel in 0..parcel_rings.node_count {
+    rings = parcel_rings.successors(parcel)
+    (every ring in rings {
+      ring < ring_parcels.size and ring_parcels[ring] is some(land) and land == parcel
+    })
+      and every ring, land in ring_parcels {
+        if land is some(own) and own == parcel {
+          any listed in rings { listed == ring }
+        }
+      }
+  }
+}
+
+// Whether the symbol at a position is in a ring of this parcel, or for none, of unmapped land.
+spec fn Village.belongs_to(self, at: Int, land: u32?) -> Bool {
+  @map.ring_at(at) is some(ring) and 0 <= ring < @ring_parcels.size and @ring_parcels[ring] == land
+}
+
+// Whether the strings have a border with one of these on each side.
+pub spec fn Village.has_border(self, near: u32?, far: u32?) -> Bool {
+  any at in 0..@map.symbol_count() {
+    @belongs_to(at, near) and @belongs_to(@map.opposite_at(at), far)
+  }
+}
+
+pub proof fn Village.bordering_is_mutual(self, a: u32?, b: u32?) {
+  claim @has_border(a, b) == @has_border(b, a)
+
+  prove every at in 0..@map.symbol_count() {
+    if @belongs_to(at, a) and @belongs_to(@map.opposite_at(at), b) { @has_border(b, a) }
+  } by {
+    @map.opposites_are_mutual(at)
+  }
+
+  prove every at in 0..@map.symbol_count() {
+    if @belongs_to(at, b) and @belongs_to(@map.opposite_at(at), a) { @has_border(a, b) }
+  } by {
+    @map.opposites_are_mutual(at)
+  }
+}
 
 pub fn build(survey: Survey, tolerance: Distance) -> Village {
   Survey { parcels, outlines, owners } = survey
@@ -110,8 +154,18 @@ fn Village.has_every_frontage(self) -> Bool {
 }
 
 fn invert(ring_parcels: [u32?]) -> Graph {
+  claim is_inverse(result, ring_parcels)
+
   var pairs = List<(Int, Int)>()
   for ring, land in ring_parcels {
+    invariant every (parcel, listed) in pairs {
+      0 <= listed < ring and ring_parcels[listed] is some(own) and own == parcel
+    }
+
+    invariant every done in 0..ring {
+      if ring_parcels[done] is some(parcel) { pairs.has((Int(parcel), done)) }
+    }
+
     if land is some(parcel) { pairs.push((parcel, ring)) }
   }
 
@@ -145,24 +199,45 @@ pub type Contact = border(u32?, Side) | corner(u32)
 // A parcel has a boundary around each of its parts, and one around each of its holes.
 pub data Boundary { is_hole: Bool, contacts: List<Contact> }
 
+pub spec fn names_border(contacts: [Contact], land: u32?) -> Bool {
+  any contact in contacts { contact is :border(beyond, _) and beyond == land }
+}
+
 // Walks each of a parcel's boundaries clockwise, with the holes last.
 pub fn Village.walk(self, parcel: u32) -> List<Boundary> {
+  // It names everything that the parcel borders, and nothing else as a border.
+  claim every land: u32? {
+    (any boundary in result { names_border(boundary.contacts, land) }) == @has_border(parcel, land)
+  }
+
   var boundaries = @parcel_rings.successors(parcel).map(ring => @walk_ring(ring, parcel))
   boundaries.sort_by(boundary => boundary.is_hole)
   boundaries
 }
 
-fn Village.walk_ring(self, ring: Size, parcel: u32) -> Boundary {
-  var contacts = List<Contact>()
-  for (side, opposite) in @map.sides(ring) {
-    contacts.push(:border(@parcel_at(opposite), opposite))
-    corner_start = contacts.size
-    @map.each_ring_at_corner(side, met => {
-      if @ring_parcels[met] is some(other) and other != parcel { contacts.push(:corner(other)) }
-    })
-
-    contacts[corner_start..].reverse()
+spec fn Village.ring_borders(self, ring: Int, land: u32?) -> Bool {
+  any at in 0..@map.symbol_count() {
+    @map.ring_at(at) == ring and @belongs_to(@map.opposite_at(at), land)
   }
+}
+
+fn Village.walk_ring(self, ring: Size, parcel: u32) -> Boundary {
+  claim every land: u32? {
+    names_border(result.contacts, land) == @ring_borders(ring, land)
+  }
+
+  sides = @map.sides(ring)
+  var contacts = List<Contact>()
+  for done, (side, opposite) in sides {
+    invariant every land: u32? {
+      names_border(contacts, land) == any (_, far) in sides[..done] { @belongs_to(far.at(), land) }
+    }
+
+    contacts.push(:border(@parcel_at(opposite), opposite))
+    @add_corners(side, parcel, edit contacts)
+  }
+
+  prove every land: u32? { names_border(contacts, land) == @ring_borders(ring, land) }
 
   // A root is the outside of its island, so it's a hole in this parcel, and runs counterclockwise.
   is_hole = @map.is_root(ring)
@@ -171,9 +246,28 @@ fn Village.walk_ring(self, ring: Size, parcel: u32) -> Boundary {
   Boundary { is_hole, contacts }
 }
 
+// Adds the other parcels that touch the corner where a side ends, clockwise.
+fn Village.add_corners(self, side: Side, parcel: u32, edit contacts: List<Contact>) {
+  claim every land: u32? {
+    names_border(contacts, land) == names_border(old contacts, land)
+  }
+
+  start = contacts.size
+  @map.each_ring_at_corner(side, met => {
+    invariant contacts.size >= start and contacts[..start] == old contacts
+    invariant every contact in contacts[start..] { contact is :corner(_) }
+
+    if @ring_parcels[met] is some(other) and other != parcel { contacts.push(:corner(other)) }
+  })
+
+  contacts[start..].reverse()
+}
+
 // Where the bits begin a ring depends on the spanning tree, which a change to any lot can move. So
 // a walk begins at the bordering parcel that's first in the village's table.
 fn begin_at_first_listed(edit contacts: [Contact]) {
+  claim is_permutation(contacts, old contacts)
+
   first = contacts.find_min_by(contact => {
     if contact is :border(some(parcel), _) { Int(parcel) } else { Int.max_value() }
   }) else panic("a ring has a side")
@@ -183,4 +277,8 @@ fn begin_at_first_listed(edit contacts: [Contact]) {
   contacts.reverse()
 }
 
-fn Village.parcel_at(self, side: Side) -> u32? { @ring_parcels[@map.ring_of(side)] }
+fn Village.parcel_at(self, side: Side) -> u32? {
+  claim if @map.has(side) { @belongs_to(side.at(), result) }
+
+  @ring_parcels[@map.ring_of(side)]
+}
