@@ -43,6 +43,11 @@ test "a distance reaches over lanes that are joined, but not to one that's apart
   expect around_x(rows, :whole) == "b"
 }
 
+test "a distance reaches along a chain of lanes, and down every branch" {
+  expect around_x(["a", "4", "3", "2", "1", "x"], :within(40)) == "a"
+  expect around_x(["a.b.c", "2.3.4", "11111", "..x.."], :within(30)) == "abc"
+}
+
 // The plain version works on cells, and knows nothing of borders or rings.
 data Cell { column: Int, row: Int, label: Char }
 
@@ -75,6 +80,17 @@ fn gap_along(a: (Cell, Cell), b: (Cell, Cell), axis: fn(Cell) -> Int) -> Int {
   cell_size * max(0, max(a_past_b, b_past_a))
 }
 
+// A lane, and all that can be reached from it without leaving the lanes.
+fn joined_lanes(cells: [Cell], lane: Char) -> List<Char> {
+  var joined: List<Char> = [lane], done = 0
+  while done < joined.size {
+    for (_, beside) in fronts(cells, joined[done]) { _ = joined.push_unique(beside.label) }
+    done += 1
+  }
+
+  joined
+}
+
 fn plain_reason(cells: [Cell], own: Char, other: Char, rule: Rule) -> Reason? {
   distances = cells.filter(a => a.label == own).flat_map(a => {
     cells.filter(b => b.label == other).map(b => squared_distance(a, b))
@@ -83,17 +99,16 @@ fn plain_reason(cells: [Cell], own: Char, other: Char, rule: Rule) -> Reason? {
   if distances.has(1) { return :border }
   if distances.has(2) and rule.counts_corners { return :corner }
 
-  are_lanes_joined = fronts(cells, '1').any(front => front.1.label == '2')
   other_fronts = fronts(cells, other)
   for a in fronts(cells, own) {
+    joined = joined_lanes(cells, a.1.label)
     for b in other_fronts {
       squared_gap =
         gap_along(a, b, cell => cell.column).pow(2) + gap_along(a, b, cell => cell.row).pow(2)
       is_reached = match rule.lanes {
         :stop => false
         :whole => a.1.label == b.1.label
-        :within(reach) => (a.1.label == b.1.label or are_lanes_joined)
-          and squared_gap <= (reach.units / 1000).pow(2)
+        :within(reach) => joined.has(b.1.label) and squared_gap <= (reach.units / 1000).pow(2)
       }
 
       if is_reached { return :lane }
@@ -109,8 +124,9 @@ test "every lot's list matches a plain version, under every rule" (
   counts_corners: Bool,
   reach: u8,
   angle: u8,
+  has_many_lanes: Bool,
 ) {
-  grid = random_grid(seed, 5)
+  grid = if has_many_lanes { random_grid(seed, 5, "abcd1234567..") } else { random_grid(seed, 5) }
   (village, cells) = (grid.village(F64(angle)), cells_of(grid))
   labels = village.parcels.map(parcel => Char(parcel.id[0]))
   lots = List.filled_by(labels.size, i => u32(i)).filter(i => not labels[i].is_digit())

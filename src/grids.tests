@@ -8,8 +8,8 @@ pub const cell_size = 10
 
 pub data Grid { rows: List<Text> }
 
-pub fn random_grid(seed: Int, size: Size) -> Grid {
-  var rng = random.new(seed), labels = copy "abcdefAB12...".bytes
+pub fn random_grid(seed: Int, size: Size, choices: Str = "abcdefAB12...") -> Grid {
+  var rng = random.new(seed), labels = copy choices.bytes
   rng.shuffle(edit labels)
   labels.truncate(2 + rng.below(11))
 
