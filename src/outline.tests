@@ -14,6 +14,11 @@ test "a hole comes out counterclockwise, and the next part clockwise again" {
   ) == "(0 0)(0 9)(9 0), (2 1)(1 2)(1 1), (9 9)(9 8)(8 9)"
 }
 
+test "every ring after a polygon's first is a hole" {
+  expect describe("POLYGON ((0 0, 0 9, 9 0, 0 0), (1 1, 1 2, 2 1, 1 1), (3 3, 3 4, 4 3, 3 3))")
+    == "(0 0)(0 9)(9 0), (2 1)(1 2)(1 1), (4 3)(3 4)(3 3)"
+}
+
 test "a mistake is reported with its place" {
   expect describe("POINT (1 2)") == "1: expected POLYGON or MULTIPOLYGON"
   expect describe("POLYGON ((0 0, 0 1, 1 0))") == "10: a ring has to end where it starts"

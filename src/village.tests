@@ -33,6 +33,21 @@ test "a neighbor that's met twice is there twice" {
 test "each part and each hole has its own walk, and holes are clockwise too" {
   expect walk_x(["ax.xb"]) == ["a .", "b ."]
   expect walk_x(["xxxx", "xabx", "xccx", "xxxx"]) == [".", "hole a b c"]
+  expect walk_x(["xxx..", "xax.x", "xxx.b"]) == [".", "b .", "hole a"]
+}
+
+test "holes come last, and each walk begins at its first parcel in the table" (seed: Int) {
+  village = random_grid(seed, 8).village(1.0)
+  for parcel in 0..village.parcels.size {
+    boundaries = village.walk(u32(parcel))
+    expect boundaries.map(boundary => boundary.is_hole).is_sorted()
+    for boundary in boundaries {
+      :border(first, _) = boundary.contacts[0] else panic("a walk begins with a border")
+      for contact in boundary.contacts {
+        if contact is :border(some(other), _) { expect first is some(least) and least <= other }
+      }
+    }
+  }
 }
 
 // Writes a closed walk in a way that doesn't depend on where it began.
