@@ -21,6 +21,12 @@ test "an owner is the same whatever the case or spacing, but not at another addr
   expect survey.owners.map(owner => owner.address) == ["1 Elm St Upton", "9 Oak St"]
 }
 
+test "two people at one address are two owners" {
+  survey =
+    parse(table_of(["1,lot,Al Ash,1 Elm St", "2,lot,Bo Ash,1 Elm St", "3,lot,Al Ash,1 Elm St"]))
+  expect survey.parcels.map(parcel => parcel.kind) == [:lot(0), :lot(1), :lot(0)]
+}
+
 test "columns may come in any order, with others among them" {
   text =
     "\u{feff}Outline,Acres, ID ,Kind,Address,Owner\r\n\"POLYGON((0 0,0 1,1 0,0 0))\",2,7,lot,,Al"
