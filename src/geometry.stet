@@ -118,3 +118,17 @@ test "a distance is to the nearest part of a segment" {
     expect segment.distance_to(Point { x, y }) == distance
   }
 }
+
+test "a segment runs against another only within 45° of the opposite way" {
+  north = Segment { from: Point { x: 7, y: 1 }, to: Point { x: 7, y: 9 } }
+  for (x, y, is_against) in [
+    (0, -5, true),
+    (4, -5, true),
+    (-6, -5, false),
+    (6, -5, false),
+    (0, 5, false),
+  ] {
+    expect north.runs_against(Segment { from: Point { x: 0, y: 0 }, to: Point { x, y } })
+      == is_against
+  }
+}

@@ -12,6 +12,23 @@ test "a saved village reads back the same" (seed: Int, size: u8) {
   loaded = decode(encode(built))
   expect loaded.parcels == built.parcels and loaded.owners == built.owners
   expect all_walks(loaded) == all_walks(built)
+  for lot in 0..u32(built.parcels.size) {
+    if built.is_lane(lot) { continue }
+
+    rule = fence.Rule { lanes: :within(9.995) }
+    expect fence.find_neighbors(loaded, lot, rule) == fence.find_neighbors(built, lot, rule)
+  }
+}
+
+test "a file whose lists don't fit its strings is refused" {
+  var saved = decode(sample).into_saved()
+  match each(0..3) {
+    0 => _ = saved.ring_parcels.pop()
+    1 => saved.ring_parcels.push(none)
+    else => saved.parcels.grow_to(saved.ring_parcels.size + 1, copy saved.parcels[1])
+  }
+
+  expect refusal(seal(bytes.encode(saved))) == :damaged
 }
 
 test "a file that's cut short, or has any bit flipped, is refused" {

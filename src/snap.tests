@@ -36,6 +36,12 @@ test "a finely drawn side isn't shrunk to a point" {
   expect draw_rings([ring], 1) fails TooCoarse { .. }
 }
 
+test "a point may move ten times the tolerance, and no further" {
+  run = List.filled_by(11, x => "{x} 0, ").join("")
+  expect draw_rings(["{run}30 30, 0 30, 0 0"], 1) succeeds
+  expect draw_rings(["{run}10.001 0, 30 30, 0 30, 0 0"], 1) fails TooCoarse { .. }
+}
+
 test "a corner at the edge of the tolerance doesn't pull a shared side apart" {
   // The second lot's corner at (5 0.01) is within the tolerance of its own south side, but not of
   // the first lot's north side, which is 0.001 further off.
