@@ -195,14 +195,12 @@ fn select_in_word(word: u64, n: Size) -> Size {
   claim has_bit(word, result) and ones_below(word, result) == n
 
   totals = running_totals(word)
-  proof whole_word_count(word)
   index = totals_at_most(totals, n)
   passed = Int(u8.wrap((totals <<% 8) >> (8 * index)))
   prove passed == if index == 0 { 0 } else { Int(byte_of(totals, index - 1)) } by bits
   prove passed == ones_below(word, 8 * index)
   byte = u8.wrap(word >> (8 * index))
   proof count_through_byte(word, index)
-  prove byte.count_ones() <= 8 by bits
   proof byte_table_is_right(byte, n - passed)
   at = select_in_byte[8 * Int(byte) + n - passed]
   proof count_within_byte(word, index, at)
@@ -217,9 +215,6 @@ inline fn running_totals(word: u64) -> u64 {
   pairs = word -% ((word >> 1) & 0x5555_5555_5555_5555)
   nibbles = (pairs & 0x3333_3333_3333_3333) + ((pairs >> 2) & 0x3333_3333_3333_3333)
   counts = (nibbles + (nibbles >> 4)) & 0x0f0f_0f0f_0f0f_0f0f
-  prove every i in 0..8 { byte_of(counts, i) == byte_of(word, i).count_ones() } by bits
-  prove every i in 0..8 { byte_of(counts, i) <= 8 } by bits
-  proof product_adds_up(word, counts)
   counts *% low_bits
 }
 

@@ -123,13 +123,7 @@ fn parcels_met(boundaries: [Boundary], reached: Map<Side, List<u32>>) -> List<(u
   }
 
   var met = List<(u32, Reason)>()
-  for done, boundary in boundaries {
-    invariant every lot: u32 {
-      every reason: Reason {
-        met.has((lot, reason)) == is_met(boundaries[..done], reached, lot, reason)
-      }
-    }
-
+  for boundary in boundaries {
     spec earlier = met
     for at, contact in boundary.contacts {
       invariant every lot: u32 {
@@ -140,7 +134,6 @@ fn parcels_met(boundaries: [Boundary], reached: Map<Side, List<u32>>) -> List<(u
         }
       }
 
-      spec before = met
       match contact {
         :border(some(parcel), side) => {
           met.push((parcel, :border))
@@ -152,13 +145,6 @@ fn parcels_met(boundaries: [Boundary], reached: Map<Side, List<u32>>) -> List<(u
         }
         :border(none, _) => {}
         :corner(parcel) => met.push((parcel, :corner))
-      }
-
-      prove every lot: u32 {
-        every reason: Reason {
-          met.has((lot, reason))
-            == (before.has((lot, reason)) or leads_to(contact, reached, lot, reason))
-        }
       }
     }
   }

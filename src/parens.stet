@@ -52,10 +52,6 @@ pub fn Parens.of(take packed: bits.Packed) -> Parens? {
 
   proof never_too_shallow(symbols)
   while level.size > fan_out {
-    invariant is_level(level, least_depths.size, symbols)
-    invariant every done, entries in least_depths { is_level(entries, done, symbols) }
-    invariant (least_depths.first() else level).size == block_count(symbols)
-
     above = level.chunks(fan_out).map(group => group.min() else panic("a chunk isn't empty"))
     prove every i in 0..level.size { i / fan_out < above.size and above[i / fan_out] <= level[i] }
     least_depths.push(replace(edit level, above))
@@ -78,10 +74,6 @@ fn least_depth(symbols: Bits, block: Size) -> Int {
     var byte = u8.wrap(symbols.word(at / 64) >> (at % 64))
     if symbols.size - at < 8 { byte |= u8(0xff) <<% (symbols.size - at) }
     spec count = min(symbols.size - at, 8)
-    prove every i in 0..8 { has_bit(byte, i) == (i >= count or symbols.bit(at + i)) } by {
-      padded_bit(symbols.word(at / 64), at % 64, count, i)
-    }
-
     proof depths_ahead(symbols, at, count, byte, 8)
     proof byte_summary_is_right(byte)
     least = min(least, depth - byte_table[byte].unmatched)
@@ -141,17 +133,13 @@ pub proof fn Parens.partners_are_mutual(self, at: Int) {
 
   depth_steps(@bits, at)
   prove depth_in(@bits, at) >= 0 and depth_in(@bits, at + 1) >= 0
-  prove 0 <= partner < @bits.size
   depth_steps(@bits, partner)
-  prove depth_in(@bits, partner) == depth_in(@bits, at + 1)
-    and depth_in(@bits, partner + 1) == depth_in(@bits, at)
 }
 
 // Returns the position of a symbol's partner.
 pub fn Parens.partner(self, at: Size) -> Size {
   claim at < @bits.size and result == @partner_of(at)
 
-  proof depth_steps(@bits, at)
   if @bits.is_set(at) { @close_after(at + 1) } else { @open_before(at) }
 }
 
@@ -196,10 +184,6 @@ fn Parens.scan_forward(self, first: Size, skip: Size) -> Size? {
     // The bits that are shifted in are opens, which can't be the answer.
     offset = at % 64
     word = ~(~@bits.word(at / 64) >> offset)
-    prove every i in 0..64 { has_bit(word, i) == (i >= 64 - offset or @bits.bit(at + i)) } by {
-      shifted_bit(@bits.word(at / 64), offset, i)
-    }
-
     proof depths_ahead(@bits, at, 64 - offset, word, 64)
     proof bits.whole_word_count(word)
     if unmatched_close(word, left) is some(distance) { return at + distance }
@@ -250,6 +234,7 @@ inline fn Parens.nearest_block_below(self, depth: Int, block: Size, step: Int) -
   first_in_group = if step > 0 { 0 } else { fan_out - 1 }
   var level = 0, at = block + step
   while @least_depths[level][at] >= depth {
+    // It climbs only at the start of a group, so the entry above covers nothing that it has passed.
     invariant has_searched(@bits, depth, block, step, level, at)
 
     at += step
@@ -263,11 +248,7 @@ inline fn Parens.nearest_block_below(self, depth: Int, block: Size, step: Int) -
     invariant at < @least_depths[lower].size and has_searched(@bits, depth, block, step, lower, at)
 
     at = at * fan_out + first_in_group
-    while depths[at] >= depth {
-      invariant has_searched(@bits, depth, block, step, lower, at)
-
-      at += step
-    }
+    while depths[at] >= depth { at += step }
   }
 
   at

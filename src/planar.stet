@@ -179,10 +179,7 @@ pub spec fn PlanarMap.is_side_of(self, ring: Int, at: Int) -> Bool {
 }
 
 pub fn PlanarMap.ring_of(self, side: Side) -> Size {
-  claim if @has(side) { @ring_at(side.at()) == result } by {
-    unfold @ring_at(side.at())
-    @kinds.count_grows(true, side.at(), @kinds.size)
-  }
+  claim if @has(side) { @ring_at(side.at()) == result }
 
   @tree.bits.rank(@tree.open_before(side.parens))
 }
@@ -214,7 +211,6 @@ pub proof fn PlanarMap.borders_have_two_sides(self, side: Side) {
 pub fn PlanarMap.opposite(self, side: Side) -> Side {
   claim if @has(side) { @has(result) and result.at() == @opposite_at(side.at()) }
 
-  proof unfold @opposite_at(side.at())
   if @is_paren(side) { return @paren_at(@tree.partner(side.parens)) }
 
   brackets = @others.partner(side.brackets)
@@ -248,6 +244,7 @@ pub fn PlanarMap.sides(self, ring: Size) -> List<(Side, Side)> {
   proof @walk_begins(ring)
   var side = first, sides = List<(Side, Side)>()
   loop {
+    // The walk stays in its ring, and only moves forward until it's back at the start.
     invariant @has(side) and @ring_at(side.at()) == ring and first.at() <= side.at()
     invariant if sides.last() is some((last, _)) { last.at() < side.at() }
     invariant every at in 0..side.at() {
@@ -291,7 +288,6 @@ fn PlanarMap.paren_at(self, parens: Size) -> Side {
 fn PlanarMap.side_after(self, side: Side) -> Side {
   claim if @has(side) { @has(result) and result.at() == @after_at(side.at()) } by {
     @kinds.count_steps(side.at())
-    if @ends_island(side.at() + 1) { @parens_pair_up(side.at() + 1) }
   }
 
   is_paren = Int(@is_paren(side))

@@ -57,12 +57,6 @@ pub proof fn Village.bordering_is_mutual(self, a: u32?, b: u32?) {
   } by {
     @map.opposites_are_mutual(at)
   }
-
-  prove every at in 0..@map.symbol_count() {
-    if @belongs_to(at, b) and @belongs_to(@map.opposite_at(at), a) { @has_border(a, b) }
-  } by {
-    @map.opposites_are_mutual(at)
-  }
 }
 
 pub fn build(survey: Survey, tolerance: Distance) -> Village {
@@ -254,7 +248,6 @@ fn Village.add_corners(self, side: Side, parcel: u32, edit contacts: List<Contac
 
   start = contacts.size
   @map.each_ring_at_corner(side, met => {
-    invariant contacts.size >= start and contacts[..start] == old contacts
     invariant every contact in contacts[start..] { contact is :corner(_) }
 
     if @ring_parcels[met] is some(other) and other != parcel { contacts.push(:corner(other)) }

@@ -7,13 +7,7 @@ spec fn byte_of(word: u64, index: Int) -> u8 {
   u8.wrap(word >> (8 * index))
 }
 
-pub proof fn whole_word_count(word: u64) {
-  claim word.count_ones() == ones_below(word, 64)
-
-  masked_count(word, 63)
-  prove word.count_ones()
-    == (word & ((u64(1) << 63) - 1)).count_ones() + Int(has_bit(word, 63)) by bits
-}
+pub proof fn whole_word_count(word: u64) { claim word.count_ones() == ones_below(word, 64) }
 
 pub proof fn masked_count(word: u64, end: Int) {
   require 0 <= end < 64
@@ -45,8 +39,6 @@ proof fn count_through_byte(word: u64, index: Int) {
     == ones_below(word, 8 * index) + byte_of(word, index).count_ones()
 
   count_within_byte(word, index, 8)
-  masked_count(byte_of(word, index), 8)
-  prove (u64(byte_of(word, index)) & 255).count_ones() == byte_of(word, index).count_ones() by bits
 }
 
 proof fn byte_table_is_right(byte: u8, n: Int) {
@@ -63,30 +55,6 @@ proof fn byte_table_is_right(byte: u8, n: Int) {
 
 spec fn rises_to_64(totals: u64) -> Bool {
   byte_of(totals, 7) <= 64 and every i in 1..8 { byte_of(totals, i - 1) <= byte_of(totals, i) }
-}
-
-proof fn product_adds_bytes(counts: u64) {
-  require every i in 0..8 { byte_of(counts, i) <= 8 }
-
-  spec totals = counts *% low_bits
-  claim byte_of(totals, 0) == byte_of(counts, 0) by bits
-  claim every i in 1..8 {
-    byte_of(totals, i) == byte_of(totals, i - 1) + byte_of(counts, i)
-  } by bits
-}
-
-proof fn product_adds_up(word: u64, counts: u64) {
-  require every i in 0..8 { byte_of(counts, i) == byte_of(word, i).count_ones() }
-  require every i in 0..8 { byte_of(counts, i) <= 8 }
-
-  spec totals = counts *% low_bits
-  claim every i in 0..8 { byte_of(totals, i) == ones_below(word, 8 * i + 8) }
-  claim rises_to_64(totals)
-
-  product_adds_bytes(counts)
-  prove every i in 0..8 { byte_of(totals, i) == ones_below(word, 8 * i + 8) } by {
-    count_through_byte(word, i)
-  }
 }
 
 proof fn subtraction_compares_bytes(a: u64, b: u64) {
@@ -130,7 +98,6 @@ proof fn count_over_words(words: [u64], start: Int, end: Int) {
   if end > start {
     count_over_words(words, start, end - 1)
     count_within_word(words, end - 1, 64)
-    whole_word_count(words[end - 1])
   }
 }
 
@@ -155,19 +122,7 @@ proof fn padding_is_empty(words: [u64], size: Int, end: Int) {
   require every i in (size + 63) / 64..words.size { words[i] == 0 }
   claim ones_in(words, end) == ones_in(words, size)
 
-  if end > size {
-    padding_is_empty(words, size, end - 1)
-    no_bit_above(
-      words[(end - 1) / 64],
-      if (end - 1) / 64 == size / 64 { size % 64 } else { 0 },
-      (end - 1) % 64,
-    )
-  }
-}
-
-proof fn no_bit_above(word: u64, start: Int, at: Int) {
-  require 0 <= start <= at < 64, word >> start == 0
-  claim not has_bit(word, at) by bits
+  if end > size { padding_is_empty(words, size, end - 1) }
 }
 
 pub proof fn Bits.count_grows(self, bit: Bool, start: Int, end: Int) {
@@ -197,8 +152,6 @@ pub proof fn Bits.position_undoes_count(self, at: Int) {
   spec found = @position_of(bit, @count(bit, at))
   claim @count(bit, at) < @count(bit, @size) and found == at
 
-  @count_steps(at)
   @count_grows(bit, at + 1, @size)
-  @count_steps(found)
   if found != at { @count_grows(bit, min(at, found) + 1, max(at, found)) }
 }

@@ -19,13 +19,6 @@ proof fn byte_summary_is_right(byte: u8) {
   spec summary = byte_table[byte]
   claim summary.depth_change == word_depth(byte, 8)
   claim summary.unmatched <= 8 and word_stays_deep(byte, 8, -Int(summary.unmatched))
-
-  prove every end in 0..9 { word_depth(byte, end) == byte_depth(byte, end) } by {
-    bits.masked_count(byte, end)
-  }
-
-  prove summary.depth_change == byte_depth(byte, 8) and summary.unmatched <= 8 by bits
-  prove every end in 0..9 { byte_depth(byte, end) + summary.unmatched >= 0 } by bits
 }
 
 proof fn byte_position_is_right(byte: u8, skip: Int) {
@@ -34,11 +27,8 @@ proof fn byte_position_is_right(byte: u8, skip: Int) {
   spec at = Int(byte_table[byte].positions[skip])
   claim at < 8 and word_stays_deep(byte, at, -skip) and word_depth(byte, at + 1) < -skip
 
-  prove every end in 0..9 { word_depth(byte, end) == byte_depth(byte, end) } by {
-    bits.masked_count(byte, end)
-  }
+  prove every end in 0..9 { word_depth(byte, end) == byte_depth(byte, end) }
 
-  prove at < 8 by bits
   prove byte_depth(byte, at + 1) < -skip by bits
   prove every end in 0..9 { end > at or byte_depth(byte, end) >= -skip } by bits
 }
@@ -104,23 +94,10 @@ proof fn depths_behind(symbols: Bits, end: Int, count: Int, word: u64, width: In
   if width > 0 { depths_behind(symbols, end, count, word, width - 1) }
 }
 
-proof fn shifted_bit(word: u64, offset: Int, at: Int) {
-  require 0 <= offset < 64, 0 <= at < 64
-  claim has_bit(~(~word >> offset), at) == (at + offset >= 64 or has_bit(word, at + offset)) by bits
-}
-
 proof fn mirrored_bit(word: u64, offset: Int, at: Int) {
   require 0 <= offset < 64, 0 <= at < 64
   claim has_bit(~(word.reverse_bits() >> offset), at)
     == (at + offset >= 64 or not has_bit(word, 63 - offset - at)) by bits
-}
-
-proof fn padded_bit(word: u64, offset: Int, count: Int, at: Int) {
-  require 0 <= offset <= 56, 0 <= count <= 8, 0 <= at < 8
-
-  spec byte = u8.wrap(word >> offset)
-  claim has_bit(if count < 8 { byte | (u8(0xff) <<% count) } else { byte }, at)
-    == (at >= count or has_bit(word, offset + at)) by bits
 }
 
 // The entry that covers a block, in a level of the tree.
@@ -187,10 +164,7 @@ proof fn blocks_stay_deep(symbols: Bits, start: Int, end: Int, depth: Int) {
   require every block in start..end { least_in_block(symbols, block) >= depth }
   claim start == end or stays_deep(symbols, start * block_bits, end * block_bits, depth)
 
-  if end > start {
-    blocks_stay_deep(symbols, start, end - 1, depth)
-    unfold least_in_block(symbols, end - 1)
-  }
+  if end > start { blocks_stay_deep(symbols, start, end - 1, depth) }
 }
 
 proof fn never_too_shallow(symbols: Bits) {

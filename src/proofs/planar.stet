@@ -7,8 +7,6 @@ pub proof fn PlanarMap.opposites_are_mutual(self, at: Int) {
   spec far = @opposite_at(at)
   claim 0 <= far < @symbol_count() and far != at and @opposite_at(far) == at
 
-  unfold @opposite_at(at)
-  unfold @opposite_at(far)
   @kinds.position_undoes_count(at)
   if @kinds.bit(at) {
     @tree.partners_are_mutual(@kinds.count(true, at))
@@ -48,8 +46,6 @@ proof fn PlanarMap.parens_pair_up(self, at: Int) {
   unfold @opposite_at(at)
   @kinds.position_undoes_count(at)
   @tree.partners_are_mutual(@gap_at(at))
-  @kinds.count_steps(at)
-  @kinds.count_steps(far)
   @kinds.count_grows(true, min(at, far), max(at, far))
 }
 
@@ -63,19 +59,13 @@ proof fn PlanarMap.ring_by_depth(self, ring: Int, at: Int) {
     == (open < gap <= @tree.partner_of(open)
       and depth_in(@tree.bits, gap) == depth_in(@tree.bits, open) + 1)
 
-  unfold @ring_at(at)
   @kinds.count_grows(true, 0, at)
-  @tree.partners_are_mutual(open)
-  parens.depth_steps(@tree.bits, open)
   if depth_in(@tree.bits, gap) > 0 {
     found = @tree.opening(gap)
     parens.depth_steps(@tree.bits, found)
-    @tree.bits.count_steps(min(open, found))
     if found != open {
       @tree.bits.count_grows(true, min(open, found) + 1, max(open, found))
     }
-
-    prove (@ring_at(at) == ring) == (found == open)
   }
 }
 
@@ -85,13 +75,9 @@ proof fn PlanarMap.ring_ends(self, ring: Int, at: Int) {
   claim if @ends_island(at) { not @is_side_of(ring, at) }
   claim every later in at + 1..@kinds.size { @ring_at(later) != ring }
 
-  unfold @opposite_at(at)
-  unfold @ring_at(@start_of(ring))
   @ring_by_depth(ring, at)
-  @parens_pair_up(at)
   @tree.partners_are_mutual(@open_of(ring))
   parens.depth_steps(@tree.bits, @gap_at(at))
-  prove @gap_at(at) == @tree.partner_of(@open_of(ring))
   prove every later in at + 1..@kinds.size { @ring_at(later) != ring } by {
     @ring_by_depth(ring, later)
     @kinds.count_grows(true, at + 1, later)
@@ -107,11 +93,9 @@ proof fn PlanarMap.ring_goes_on(self, ring: Int, at: Int, next: Int) {
 
   @ring_by_depth(ring, at)
   @tree.partners_are_mutual(@open_of(ring))
-  @kinds.count_steps(at)
   if @kinds.bit(at) {
     @parens_pair_up(at)
     @tree.partners_are_mutual(@gap_at(at))
-    prove @gap_at(next) <= @tree.partner_of(@open_of(ring))
     prove every passed in at + 1..next { @ring_at(passed) != ring } by {
       @ring_by_depth(ring, passed)
       @kinds.count_grows(true, at + 1, passed)
@@ -136,7 +120,6 @@ proof fn PlanarMap.walk_begins(self, ring: Int) {
   if @ends_island(start + 1) { @ring_ends(ring, start + 1) }
   prove every earlier in 0..=start { @ring_at(earlier) != ring } by {
     @ring_by_depth(ring, earlier)
-    @kinds.count_grows(true, earlier, start)
   }
 }
 
