@@ -90,6 +90,9 @@ pub fn find_neighbors(village: Village, fence_lot: u32, rule: Rule) -> Findings 
   }
 
   claim every listed in result.list.affected { rule.counts_corners or listed.reason is not :corner }
+  claim every listed in result.list.affected {
+    rule.lanes is not :stop or listed.reason is not :lane
+  }
 
   // Each listed lot's owner has a notice, which names all of their listed lots.
   claim every listed in result.list.affected { result.list.by_owner.has(listed.owner) }

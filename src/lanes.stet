@@ -17,6 +17,8 @@ type Approach { own: Piece, other: Piece, gap: F64 }
 // Returns each lot that the rule reaches, under the lane's side of the nearest of the fence's
 // frontages. They're from left to right, for someone who looks out from there into the lane.
 pub fn lots_reached(village: Village, fence_lot: u32, rule: LaneRule) -> Map<Side, List<u32>> {
+  claim if rule is :stop { result.is_empty() }
+
   reach = match rule {
     :stop => return Map()
     // With the tolerance, rounding can't put the far side of a 10 m lane out of a reach of 10.
