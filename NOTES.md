@@ -2,6 +2,7 @@
 
 ## Open questions
 - **What is the village's rule about lanes?** SPEC.md doesn't give it, so the clerk chooses on each run: stop at a lane, reach a given distance over it, or write to the whole lane. With no option, only lots that share a border are listed.
+- **Does clockwise go by direction, or by the way along a lane?** Here it's by direction from the fence's lot. The two differ for lots that are out of sight past a bend, so there, lots that are side by side may not be listed in the order in which they stand.
 - **When are two owners the same?** Here it's when both the name and the mailing address match, apart from case and spacing. One person who is listed at two addresses gets two notices, since merging two people of one name would leave one of them without a letter.
 - **Does the owner of the fence's lot get a notice for their other lots?** Here they do, since the applicant may be a tenant. The list marks that notice.
 
@@ -18,8 +19,8 @@
 - A walk begins at the bordering lot or lane that comes first in the table. Each part and each hole has its own walk, with the holes last.
 - A hole that touches its lot's outer edge at a point is walked as a bay in that edge, with the lot on the right hand as usual.
 - A lot that's met more than once is listed at its first border, or failing that at its first corner, or else in its lane's place.
-- A lot that a lane rule reaches is placed by the two straight pieces of frontage, its own and the fence lot's, that are nearest each other. Of equally near pieces in one frontage, the one that's further clockwise around the lane counts. Lots go in the clockwise order of the fence lot's pieces, and at one piece, from left to right by the bearing of their own pieces' middles. So past a bend, the order is by direction and not by the way along the lane.
-- That bearing is taken from one unit out in the lane, in front of the middle of the fence lot's piece. For a lot on the far side, it's taken from no more than halfway over.
+- A lot that a lane rule reaches is placed by the two straight pieces of frontage, its own and the fence lot's, that are nearest each other. Of equally near pieces in one frontage, the one that's further clockwise around the lane counts. Lots go in the clockwise order of the fence lot's pieces, and at one piece, from left to right by the bearing of their own pieces' middles.
+- That bearing is taken from one unit out in the lane, in front of the middle of the fence lot's piece. For a piece that faces it to within 45°, it's taken from no more than halfway over.
 - `--across` measures in a straight line, and allows the map's snap distance on top. It reaches lots on the fence's own side of the lane too.
 - A lane that a lot touches only at a corner isn't that lot's lane. A lot that a lane rule reaches is listed without `--corners`, even if it also touches at a corner.
 - A lane gets no notice, even if its row names an owner. A lot has to have an owner, but the address may be blank.

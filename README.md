@@ -66,14 +66,22 @@ src/planar.stet describes the encoding. The directories add about half a bit for
 | 1,000,000 | 14 s | 0.3 s | 3 s |
 
 ## What's proved
-Given the lots that the walk and the lane rule found:
-- Each one that the clerk's rule covers is listed exactly once, in an order in which they were found, and nothing else is. None is listed for its corner unless corners count.
-- Each owner has one notice, which names all of their listed lots and nobody else's. The fence's own lot is never listed.
+These hold for every map that's built or loaded, from its strings of parentheses up to the list that `notices` is about to print (`find_neighbors` in src/fence.stet). They're about the answers that are given, and don't rule out a crash, an endless walk or a refused map.
+
+- Another lot is listed as sharing a border exactly if the strings have a border between it and the fence's lot. With no option, nothing else is listed.
+- Bordering is mutual. If my list says that we share a border, so does yours, whatever the clerk's rule.
+- The warning is raised exactly if the strings have a border between the lot and unmapped land, on any of its parts or holes.
+- No lot is listed twice, and the fence's own lot never is. Each owner has one notice, which names all of their listed lots and nobody else's.
+- Of the lots that were found at a corner or beyond one of the lot's borders with a lane, each that the clerk's rule covers is listed, and no others are added. None is listed for its corner unless corners count. Finding them is only tested.
+- On the bits, rank and select match counting, and a parenthesis's partner is the one that balances it. The opposite of a side's opposite is that side, and a walk around a boundary passes each of its sides once, and no other's.
 
 ## What's only tested
-- Finding those lots, the clockwise order, and that bordering is mutual. Random villages are compared with plain versions that pace out a grid.
-- The bits: rank, select, matching and walking are compared with counting, a stack and plain links. The size is measured on large maps.
-- Reading tables, telling owners apart, snapping, refusing overlaps, and printing the list.
+- That the strings and their lot numbers match the outlines: reading tables, snapping, refusing overlaps, encoding, saving and loading. Random villages are compared with plain versions that pace out a grid, and the bits with plain links.
+- Which lots touch at a corner, which a lane rule reaches, and that those two are mutual, against plain versions on the same grids.
+- The clockwise order. For a lane's lots, that's on random curved lanes, against a plain version of the rule in NOTES.md.
+- Telling owners apart, passing the options on, and printing the list.
+- That good maps are accepted, and that walks end without a crash, even in a forged map.
+- The size, which is measured on large maps.
 - That a crash during `build` leaves the old map or the new one.
 
 A map file's checksum and structure are checked each time it's loaded.
