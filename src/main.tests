@@ -226,3 +226,22 @@ test "lots across a footpath come clockwise, however narrow it is" with scenario
     expect rows.map(row => row.words().list()[1]) == ["1", "2", "3", "4"]
   })
 }
+
+// The lane's north side is straight, at 10. The fronts of lots 2 and 3 miss it in opposite ways.
+test "a lot within the snap distance of a lane is on it, wherever the next lot is" with scenarios {
+  (second, third) = each(("9.995", "10.008"), ("10.005", "9.992"))
+  with_upton(() => {
+    write_file(
+      "street.csv",
+      header + """
+        Elm St,lane,,,"POLYGON ((0 0, 100 0, 100 10, 0 10, 0 0))"
+        1,lot,Al,,"POLYGON ((0 0, 100 0, 100 -30, 0 -30, 0 0))"
+        2,lot,Bo,,"POLYGON ((20 {second}, 40 {second}, 30 40, 20 {second}))"
+        3,lot,Cy,,"POLYGON ((50 {third}, 60 {third}, 55 40, 50 {third}))"
+        """,
+    )
+
+    expect run_command("build street.csv -o map").stderr == ""
+    expect run_command("notices map 1 --whole-lane").stdout.contains("  Bo: lot 2\n  Cy: lot 3\n")
+  })
+}
