@@ -1,5 +1,6 @@
 import random
 import ./grids { Grid, random_grid }
+import ./streets { Street, rough_street }
 
 // A walk is written as a word for each contact: the parcel's label, in parentheses for a corner.
 fn words(village: Village, boundary: Boundary) -> List<Text> {
@@ -200,4 +201,15 @@ test "a field that's cut at random and measured with errors has no gaps or overl
 
   village = build(survey.parse(text), 0.01)
   expect village.ring_parcels.count(land => land is none) == 1
+}
+
+test "a front that's within the tolerance of a lane borders it from end to end" (seed: Int) {
+  Street { village, plots } = rough_street(seed, each(0.01, 0.1, 0.5))
+  var lengths = List.filled(plots.size, 0.0)
+  village.each_border(u32(plots.size), (side, lot) => {
+    path = village.frontage(side)
+    lengths[lot] += geometry.length(path[0], path[path.size - 1]) / F64(geometry.steps_per_unit)
+  })
+
+  expect lengths.map(length => length.round()) == plots.map(plot => F64(plot.east - plot.west))
 }

@@ -1,0 +1,50 @@
+// Villages for tests that are surveyed roughly: a straight lane, with a row of lots on each side.
+import random
+import ./geometry { Distance }
+import ./survey
+import ./village { Village }
+
+pub const lane_width = 10
+const lane_length = 200
+
+// A lot's front runs from `west` to `east`, before the street is turned.
+pub data Plot { is_north: Bool, west: Int, east: Int }
+
+// The lane is the parcel after the last plot.
+pub data Street { village: Village, plots: List<Plot> }
+
+// The lane is drawn exactly. Each point of a front misses it, either way, by anything up to the
+// tolerance, less 0.002 to leave room for rounding.
+pub fn rough_street(seed: Int, tolerance: Distance) -> Street {
+  var rng = random.new(seed), plots = List<Plot>(), text = "id,kind,owner,address,outline\n"
+  angle = 6.28 * rng.float()
+  worst = F64(tolerance.units - 2) / 1000.0
+  for is_north in [true, false] {
+    (edge, back) = if is_north { (F64(lane_width), 40.0) } else { (0.0, -30.0) }
+    var front = List<(Int, F64)>()
+    for x in 5..lane_length by 5 {
+      front.push((x, edge + worst * (2.0 * rng.float() - 1.0)))
+      west = front[0].0
+      if x == west or rng.below(2) == 0 { continue }
+
+      text.add("{plots.size},lot,Al,,{polygon(front + [(x, back), (west, back)], angle)}\n")
+      plots.push(Plot { is_north, west, east: x })
+
+      // The next lot shares this one's corner, or begins further on.
+      front = if rng.below(4) == 0 { [] } else { front.last_items(1) }
+    }
+  }
+
+  width = F64(lane_width)
+  lane = polygon([(0, 0.0), (0, width), (lane_length, width), (lane_length, 0.0)], angle)
+  text.add("lane,lane,,,{lane}\n")
+  Street { village: village.build(survey.parse(text), tolerance), plots }
+}
+
+fn polygon(corners: [(Int, F64)], angle: F64) -> Text {
+  points = corners.map(((x, y)) => {
+    "{F64(x) * angle.cos() - y * angle.sin()} {F64(x) * angle.sin() + y * angle.cos()}"
+  })
+
+  "\"POLYGON (({points.join(", ")}, {points[0]}))\""
+}
