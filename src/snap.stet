@@ -26,6 +26,13 @@ const max_drift = 10.0
 
 pub data TooCoarse { near: Point }
 
+// One round of snapping. `merged` has, for each point, the index of the one that stands in for it.
+type Pass { reach: Int, merged: List<u32> }
+
+// Points that a stroke has to go through although they're out of its reach. They're kept under the
+// stroke's two ends, so that a neighbor's copy of it goes the same way.
+type Detours = Map<(u32, u32), List<u32>>
+
 // Merges points that are within the tolerance of each other, and bends each side through the points
 // that are within the tolerance of it.
 pub fn draw(outlines: [List<Ring>], tolerance: Distance) -> Drawing {
@@ -37,16 +44,27 @@ pub fn draw(outlines: [List<Ring>], tolerance: Distance) -> Drawing {
   points.sort()
   points.dedup()
   tree = PointTree(points)
-  var strokes = trace(outlines, points)
+  widest = Pass(points, tree, tolerance.units)
+  check_drift(points, widest.merged, tolerance)
 
   // A point at the edge of the tolerance could bend one lot's side and not the neighbor's copy of
   // it, which would open a gap. The narrower passes first make such copies the same stroke.
-  for reach in [tolerance.units / 4, tolerance.units / 2, tolerance.units] {
-    merged = merge_points(points, tree, reach)
-    if reach == tolerance.units { check_drift(points, merged, tolerance) }
-    strokes = bend(strokes, points, tree, merged, reach)
+  narrower = [tolerance.units / 4, tolerance.units / 2].map(reach => Pass(points, tree, reach))
+  var aligned = List<Stroke>(), detours = Detours(), near = List<u32>()
+  for side in trace(outlines, points) {
+    var pieces: List<Stroke> = [side]
+    tree.find_near(side.segment(points), widest.reach, edit near)
+
+    // Many sides have nothing near them but their own two ends.
+    if near.size > 2 {
+      for pass in narrower { pieces = bend(pieces, points, tree, pass, detours: Map()) }
+      add_detours(edit detours, side, pieces, near, points, widest.reach)
+    }
+
+    aligned.extend(pieces)
   }
 
+  strokes = bend(aligned, points, tree, widest, detours)
   Drawing { points, strokes }
 }
 
@@ -74,13 +92,15 @@ fn bend(
   strokes: [Stroke],
   points: [Point],
   tree: PointTree,
-  merged: [u32],
-  reach: Int,
+  pass: Pass,
+  detours: Detours,
 ) -> List<Stroke> {
+  Pass { reach, merged } = pass
   var bent = List<Stroke>(), path = List<u32>()
   for stroke in strokes {
     side = Segment { from: points[stroke.low], to: points[stroke.high] }
     tree.find_near(side, reach, edit path)
+    if detours.get((stroke.low, stroke.high)) is some(further) { path.extend(further) }
     path.sort_by(index => (place_along(side, points[index]), index))
     if not stroke.is_on_right { path.reverse() }
     for step in 1..path.size {
@@ -91,6 +111,34 @@ fn bend(
   bent
 }
 
+// Bending a side one way takes it further from the points on its other hand. Any that were `near`
+// it as it was drawn, and are now out of reach, become detours for the piece that's beside them.
+fn add_detours(
+  edit detours: Detours,
+  side: Stroke,
+  pieces: [Stroke],
+  near: [u32],
+  points: [Point],
+  reach: Int,
+) {
+  if pieces.is_empty() { return }
+
+  drawn = side.segment(points)
+  bends = pieces[1..].map(piece => place_along(drawn, piece.segment(points).from))
+  for index in near {
+    beside = pieces[bends.partition_point(place => place < place_along(drawn, points[index]))]
+    if beside.segment(points).distance_to(points[index]) > F64(reach) {
+      detours.get_or_insert((beside.low, beside.high), []).push(index)
+    }
+  }
+}
+
+// The parcel is on the segment's right.
+fn Stroke.segment(self, points: [Point]) -> Segment {
+  (from, to) = if @is_on_right { (@low, @high) } else { (@high, @low) }
+  Segment { from: points[from], to: points[to] }
+}
+
 // Orders the points near a side, with its own ends first and last.
 fn place_along(side: Segment, point: Point) -> i128 {
   if point == side.from { return i128.min_value() }
@@ -98,15 +146,14 @@ fn place_along(side: Segment, point: Point) -> i128 {
   geometry.dot(side.from, side.to, point)
 }
 
-// Returns, for each point, the index of the one that stands in for it.
-fn merge_points(points: [Point], tree: PointTree, reach: Int) -> List<u32> {
+fn Pass.new(points: [Point], tree: PointTree, reach: Int) -> Pass {
   var groups = graph.UnionFind.new(), near = List<u32>()
   for index, point in points {
     tree.find_near(Segment { from: point, to: point }, reach, edit near)
     for other in near { _ = groups.union(index, other) }
   }
 
-  List.filled_by(points.size, index => u32(groups.find(index)))
+  Pass { reach, merged: List.filled_by(points.size, index => u32(groups.find(index))) }
 }
 
 fn check_drift(points: [Point], merged: [u32], tolerance: Distance) {
