@@ -49,3 +49,8 @@ test "a corner at the edge of the tolerance doesn't pull a shared side apart" {
 
   expect shared_strokes(rings, 0.01) == 2
 }
+
+test "copies of a side that are over half the tolerance apart stay together at such a corner" {
+  rings = ["-1 -0.007, 11 -0.007, 5 -5, -1 -0.007", "0 0, 10 0, 10 5, 5 0.01, 0 5, 0 0"]
+  expect shared_strokes(rings, 0.01) == 2
+}
