@@ -2,13 +2,15 @@ fn draw_rings(rings: [Str], tolerance: Distance) -> Drawing {
   draw(rings.map(ring => outline.parse("POLYGON (({ring}))")), tolerance)
 }
 
-// Counts the strokes that have the first parcel on one side and the second on the other.
+// Whether a stroke has the first parcel on one side and the second on the other.
+fn is_shared(stroke: Stroke, strokes: [Stroke]) -> Bool {
+  stroke.parcel == 0
+    and strokes.has(Stroke { ..stroke, parcel: 1, is_on_right: not stroke.is_on_right })
+}
+
 fn shared_strokes(rings: [Str], tolerance: Distance) -> Int {
   strokes = draw_rings(rings, tolerance).strokes
-  strokes.count(stroke => {
-    stroke.parcel == 0
-      and strokes.has(Stroke { ..stroke, parcel: 1, is_on_right: not stroke.is_on_right })
-  })
+  strokes.count(stroke => is_shared(stroke, strokes))
 }
 
 test "a side is split where another lot's corners are on it" {
@@ -53,4 +55,16 @@ test "a corner at the edge of the tolerance doesn't pull a shared side apart" {
 test "copies of a side that are over half the tolerance apart stay together at such a corner" {
   rings = ["-1 -0.007, 11 -0.007, 5 -5, -1 -0.007", "0 0, 10 0, 10 5, 5 0.01, 0 5, 0 0"]
   expect shared_strokes(rings, 0.01) == 2
+}
+
+// The first lot's side is drawn to either hand of the second's, and perhaps askew.
+test "copies of a side that are within the tolerance are shared, wherever a corner is" {
+  (west, east) = (F64(each(-10..=10)) / 1000.0, F64(each(-10..=10)) / 1000.0)
+  for notch in 1..=20 {
+    first = "-1 {west}, 11 {east}, 5 -5, -1 {west}"
+    second = "0 0, 10 0, 10 5, 5 {F64(notch) / 1000.0}, 0 5, 0 0"
+    Drawing { points, strokes } = draw_rings([first, second], 0.01)
+    shared = strokes.filter(stroke => is_shared(stroke, strokes))
+    expect shared.sum(stroke => points[stroke.high].x - points[stroke.low].x) == 10_000
+  }
 }

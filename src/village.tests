@@ -188,14 +188,15 @@ fn halves(plot: [(F64, F64)], angle: F64) -> List<List<(F64, F64)>> {
 // The field is so small that corners often fall within the tolerance of sides that they aren't on.
 test "a field that's cut at random and measured with errors has no gaps or overlaps" {
   var rng = random.new(each(0..100))
+  (rounds, error) = each((6, 0.004), (7, 0.006))
   var plots: List<List<(F64, F64)>> = [[(0.0, 0.0), (0.0, 20.0), (20.0, 20.0), (20.0, 0.0)]]
-  for _ in 0..6 {
+  for _ in 0..rounds {
     plots = plots.flat_map(plot => halves(plot, 6.28 * rng.float()))
   }
 
   var text = "id,kind,owner,address,outline\n"
   for id, plot in plots {
-    ring = plot.map(((x, y)) => "{x + 0.004 * rng.float()} {y + 0.004 * rng.float()}")
+    ring = plot.map(((x, y)) => "{x + error * rng.float()} {y + error * rng.float()}")
     text.add("{id},lot,Al,,\"POLYGON (({ring.join(", ")}, {ring[0]}))\"\n")
   }
 
