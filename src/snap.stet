@@ -2,7 +2,7 @@
 //
 // One lot's corner is often in the middle of another's side, and rounding leaves it a little off
 // that side. Without snapping, that would be an overlap, or a gap that hides a neighbor.
-import graph
+import graph { Graph }
 import ./geometry { Distance, Point, Segment }
 import ./outline { Ring }
 import ./point_tree { PointTree }
@@ -26,8 +26,17 @@ const max_drift = 10.0
 
 pub data TooCoarse { near: Point }
 
-// One round of snapping. `merged` has, for each point, the index of the one that stands in for it.
-type Pass { reach: Int, merged: List<u32> }
+// Two sides are copies of one border if they stay within the tolerance of each other for more than
+// this many times the tolerance. Over a shorter run, any two that meet at a corner might.
+const min_shared_run = 10.0
+
+type Snapper {
+  points: [Point],
+  tree: PointTree,
+  reach: Int,         // The tolerance, in steps.
+  merged: List<u32>,  // For each point, the index of the one that stands in for it.
+  linked: Graph,      // For each point, the other ends of the sides that were drawn from it.
+}
 
 // Points that a stroke has to go through although they're out of its reach. They're kept under the
 // stroke's two ends, so that a neighbor's copy of it goes the same way.
@@ -44,27 +53,29 @@ pub fn draw(outlines: [List<Ring>], tolerance: Distance) -> Drawing {
   points.sort()
   points.dedup()
   tree = PointTree(points)
-  widest = Pass(points, tree, tolerance.units)
-  check_drift(points, widest.merged, tolerance)
+  sides = trace(outlines, points)
+  merged = merge_points(points, tree, tolerance.units)
+  check_drift(points, merged, tolerance)
+  snapper = Snapper { points, tree, reach: tolerance.units, merged, linked: link(sides, points) }
 
   // A point at the edge of the tolerance could bend one lot's side and not the neighbor's copy of
-  // it, which would open a gap. The narrower passes first make such copies the same stroke.
-  narrower = [tolerance.units / 4, tolerance.units / 2].map(reach => Pass(points, tree, reach))
+  // it, which would open a gap. So such copies are first made the same strokes.
   var aligned = List<Stroke>(), detours = Detours(), near = List<u32>()
-  for side in trace(outlines, points) {
-    var pieces: List<Stroke> = [side]
-    tree.find_near(side.segment(points), widest.reach, edit near)
+  for side in sides {
+    snapper.tree.find_near(side.segment(points), snapper.reach, edit near)
 
     // Many sides have nothing near them but their own two ends.
-    if near.size > 2 {
-      for pass in narrower { pieces = bend(pieces, points, tree, pass, detours: Map()) }
-      add_detours(edit detours, side, pieces, near, points, widest.reach)
+    if near.size == 2 {
+      snapper.route(side, edit near, edit aligned)
+      continue
     }
 
+    pieces = snapper.align(side, near)
+    snapper.add_detours(side, pieces, near, edit detours)
     aligned.extend(pieces)
   }
 
-  strokes = bend(aligned, points, tree, widest, detours)
+  strokes = snapper.bend(aligned, snapper.reach, detours)
   Drawing { points, strokes }
 }
 
@@ -88,48 +99,70 @@ fn trace(outlines: [List<Ring>], points: [Point]) -> List<Stroke> {
   strokes
 }
 
-fn bend(
-  strokes: [Stroke],
-  points: [Point],
-  tree: PointTree,
-  pass: Pass,
-  detours: Detours,
-) -> List<Stroke> {
-  Pass { reach, merged } = pass
+fn link(sides: [Stroke], points: [Point]) -> Graph {
+  var pairs = List<(Int, Int)>()
+  for side in sides { pairs.extend([(side.low, side.high), (side.high, side.low)]) }
+  Graph.from_edges(points.size, pairs) else panic("a side's ends are among the points")
+}
+
+// Bends a side through the ends of its copies, which are among the points that are `near` it.
+fn Snapper.align(self, side: Stroke, near: [u32]) -> List<Stroke> {
+  drawn = side.segment(@points)
+  var path =
+    near.filter(index => index == side.low or index == side.high or @ends_copy(index, drawn))
+  var pieces = List<Stroke>()
+  @route(side, edit path, edit pieces)
+
+  // Copies that are too short to be recognized are joined if they're well within the tolerance.
+  @bend(pieces, @reach / 2, detours: Map())
+}
+
+// Whether a point that's near a side has a side of its own that runs along that one.
+fn Snapper.ends_copy(self, index: u32, drawn: Segment) -> Bool {
+  @linked.successors(index).any(next => {
+    other = Segment { from: @points[index], to: @points[next] }
+    [other.to, drawn.from, drawn.to].any(end => {
+      geometry.length(other.from, end) > min_shared_run * F64(@reach)
+        and max(drawn.distance_to(end), other.distance_to(end)) <= F64(@reach)
+    })
+  })
+}
+
+// Bending a side one way takes it further from the points on its other hand. Any that were `near`
+// it as it was drawn, and are now out of reach, become detours for the piece that's beside them.
+fn Snapper.add_detours(self, side: Stroke, pieces: [Stroke], near: [u32], edit detours: Detours) {
+  if pieces.is_empty() { return }
+
+  drawn = side.segment(@points)
+  bends = pieces[1..].map(piece => place_along(drawn, piece.segment(@points).from))
+  for index in near {
+    beside = pieces[bends.partition_point(place => place < place_along(drawn, @points[index]))]
+    if beside.segment(@points).distance_to(@points[index]) > F64(@reach) {
+      detours.get_or_insert((beside.low, beside.high), []).push(index)
+    }
+  }
+}
+
+// Bends each stroke through the points that are within `reach` of it, and through its detours.
+fn Snapper.bend(self, strokes: [Stroke], reach: Int, detours: Detours) -> List<Stroke> {
   var bent = List<Stroke>(), path = List<u32>()
   for stroke in strokes {
-    side = Segment { from: points[stroke.low], to: points[stroke.high] }
-    tree.find_near(side, reach, edit path)
+    @tree.find_near(stroke.segment(@points), reach, edit path)
     if detours.get((stroke.low, stroke.high)) is some(further) { path.extend(further) }
-    path.sort_by(index => (place_along(side, points[index]), index))
-    if not stroke.is_on_right { path.reverse() }
-    for step in 1..path.size {
-      add_stroke(edit bent, merged[path[step - 1]], merged[path[step]], stroke.parcel)
-    }
+    @route(stroke, edit path, edit bent)
   }
 
   bent
 }
 
-// Bending a side one way takes it further from the points on its other hand. Any that were `near`
-// it as it was drawn, and are now out of reach, become detours for the piece that's beside them.
-fn add_detours(
-  edit detours: Detours,
-  side: Stroke,
-  pieces: [Stroke],
-  near: [u32],
-  points: [Point],
-  reach: Int,
-) {
-  if pieces.is_empty() { return }
-
-  drawn = side.segment(points)
-  bends = pieces[1..].map(piece => place_along(drawn, piece.segment(points).from))
-  for index in near {
-    beside = pieces[bends.partition_point(place => place < place_along(drawn, points[index]))]
-    if beside.segment(points).distance_to(points[index]) > F64(reach) {
-      detours.get_or_insert((beside.low, beside.high), []).push(index)
-    }
+// Adds the pieces of a stroke that goes through the points in `path`, which has both of its ends.
+fn Snapper.route(self, stroke: Stroke, edit path: [u32], edit pieces: List<Stroke>) {
+  // Going from low to high puts the points in the same order for the parcels on both hands.
+  side = Segment { from: @points[stroke.low], to: @points[stroke.high] }
+  path.sort_by(index => (place_along(side, @points[index]), index))
+  if not stroke.is_on_right { path.reverse() }
+  for step in 1..path.size {
+    add_stroke(edit pieces, @merged[path[step - 1]], @merged[path[step]], stroke.parcel)
   }
 }
 
@@ -146,14 +179,15 @@ fn place_along(side: Segment, point: Point) -> i128 {
   geometry.dot(side.from, side.to, point)
 }
 
-fn Pass.new(points: [Point], tree: PointTree, reach: Int) -> Pass {
+// Returns, for each point, the index of the one that stands in for it.
+fn merge_points(points: [Point], tree: PointTree, reach: Int) -> List<u32> {
   var groups = graph.UnionFind.new(), near = List<u32>()
   for index, point in points {
     tree.find_near(Segment { from: point, to: point }, reach, edit near)
     for other in near { _ = groups.union(index, other) }
   }
 
-  Pass { reach, merged: List.filled_by(points.size, index => u32(groups.find(index))) }
+  List.filled_by(points.size, index => u32(groups.find(index)))
 }
 
 fn check_drift(points: [Point], merged: [u32], tolerance: Distance) {
