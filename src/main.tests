@@ -245,3 +245,20 @@ test "a lot within the snap distance of a lane is on it, wherever the next lot i
     expect run_command("notices map 1 --whole-lane").stdout.contains("  Bo: lot 2\n  Cy: lot 3\n")
   })
 }
+
+// The lane is 10 wide, and both lots stop 0.006 short of it.
+test "the lane's width reaches the lot opposite, if both lots touch the lane" with scenarios {
+  with_upton(() => {
+    write_file(
+      "street.csv",
+      header + """
+        Elm St,lane,,,"POLYGON ((0 0, 100 0, 100 10, 0 10, 0 0))"
+        1,lot,Al,,"POLYGON ((20 -0.006, 40 -0.006, 30 -30, 20 -0.006))"
+        2,lot,Bo,,"POLYGON ((20 10.006, 40 10.006, 30 40, 20 10.006))"
+        """,
+    )
+
+    expect run_command("build street.csv -o map").stderr == ""
+    expect run_command("notices map 1 --across 10").stdout.contains("  Bo: lot 2\n")
+  })
+}
