@@ -1,5 +1,7 @@
 import ./geometry { Thousandths }
 import ./grids { Grid, cell_size, random_grid }
+import ./streets { Street, rough_street }
+import ./survey
 
 // The lots that a fence on x affects, in order.
 fn around_x(take rows: List<Text>, lanes: LaneRule, angle: F64 = 0.0) -> Text {
@@ -46,6 +48,35 @@ test "a distance reaches over lanes that are joined, but not to one that's apart
 test "a distance reaches along a chain of lanes, and down every branch" {
   expect around_x(["a", "4", "3", "2", "1", "x"], :within(40)) == "a"
   expect around_x(["a.b.c", "2.3.4", "11111", "..x.."], :within(30)) == "abc"
+}
+
+const lane_width = Thousandths.units(1000 * streets.lane_width)
+
+fn lists_across(village: Village, own: Size, other: Size) -> Bool {
+  rule = Rule { lanes: :within(lane_width) }
+  find_neighbors(village, u32(own), rule).list.affected.any(listed => listed.lot == other)
+}
+
+test "the lane's width reaches every lot opposite, however rough the survey" (seed: Int) {
+  Street { village, plots } = rough_street(seed, each(0.01, 0.1, 0.5))
+  for own, here in plots {
+    for other, there in plots {
+      if here.is_north != there.is_north and here.west < there.east and there.west < here.east {
+        expect lists_across(village, own, other)
+      }
+    }
+  }
+}
+
+test "the lane's width reaches the lot opposite with no snapping, at any slant" (angle: u8) {
+  var text = "id,kind,owner,address,outline\n"
+  for (id, kind, south) in [("a", "lot", -1), ("b", "lot", 1), ("c", "lane", 0)] {
+    (low, high) = (F64(south * streets.lane_width), F64((south + 1) * streets.lane_width))
+    outline = streets.polygon([(3, low), (3, high), (20, high), (20, low)], F64(angle))
+    text.add("{id},{kind},Al,,{outline}\n")
+  }
+
+  expect lists_across(village.build(survey.parse(text), 0), 0, 1)
 }
 
 // The plain version works on cells, and knows nothing of borders or rings.

@@ -41,7 +41,8 @@ pub fn rough_street(seed: Int, tolerance: Distance) -> Street {
   Street { village: village.build(survey.parse(text), tolerance), plots }
 }
 
-fn polygon(corners: [(Int, F64)], angle: F64) -> Text {
+// Returns a table's cell for an outline that's turned by an angle in radians.
+pub fn polygon(corners: [(Int, F64)], angle: F64) -> Text {
   points = corners.map(((x, y)) => {
     "{F64(x) * angle.cos() - y * angle.sin()} {F64(x) * angle.sin() + y * angle.cos()}"
   })
