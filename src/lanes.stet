@@ -21,8 +21,9 @@ pub fn lots_reached(village: Village, fence_lot: u32, rule: LaneRule) -> Map<Sid
 
   reach = match rule {
     :stop => return Map()
-    // With the tolerance, rounding can't put the far side of a 10 m lane out of a reach of 10.
-    :within(distance) => F64(distance.units) + F64(village.tolerance.units)
+    // Each of the two frontages may be off the lane's edge by the tolerance, and by a step for
+    // rounding. That mustn't put the far side of a 10 m lane out of a reach of 10.
+    :within(distance) => F64(distance.units) + 2.0 * (F64(village.tolerance.units) + 1.0)
     :whole => F64.infinity()
   }
 

@@ -207,9 +207,9 @@ test "the clerk chooses one rule about lanes" with scenarios {
 }
 
 // Lot 2 is opposite lot 6, and the lane is 10 wide.
-test "--across allows the map's own snap distance on top, and no more" with scenarios {
+test "--across allows for snapping and rounding at both frontages, and no more" with scenarios {
   (snap_distance, enough, too_little) =
-    each(("0", "10", "9.999"), ("0.01", "9.99", "9.989"), ("0.5", "9.5", "9.499"))
+    each(("0", "9.998", "9.997"), ("0.01", "9.978", "9.977"), ("0.5", "8.998", "8.997"))
   with_upton(() => {
     expect run_command("build upton.csv -o map --snap {snap_distance}").exit_code == 0
     expect run_command("notices map 6 --across {enough}").stdout.contains("clockwise: 6\n  lot 2 ")
