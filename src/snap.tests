@@ -68,3 +68,8 @@ test "copies of a side that are within the tolerance are shared, wherever a corn
     expect shared.sum(stroke => points[stroke.high].x - points[stroke.low].x) == 10_000
   }
 }
+
+test "a third corner doesn't pull apart a shared side that's only a few tolerances long" {
+  rings = ["-2 -0.5, 10 -0.5, 4 -50, -2 -0.5", "0 0, 8 0, 20 50, 4 1, -12 50, 0 0"]
+  expect shared_strokes(rings, 1) == 2
+}
