@@ -1,9 +1,11 @@
 # Notes
 
 ## Open questions
+- **Should the list warn of unmapped land at a corner, or over a lane?** Here it warns only if the fence's own lot borders such land. So a lot that's drawn 0.02 short of the lane or of the corner, or isn't in the table, is left off under `--across`, `--whole-lane` or `--corners` with no warning. Warning of those too would catch that, but would also flag lots near any lane that runs off the map.
 - **What is the village's rule about lanes?** SPEC.md doesn't give it, so the clerk chooses on each run: stop at a lane, reach a given distance over it, or write to the whole lane. With no option, only lots that share a border are listed.
-- **Does clockwise go by direction, or by the way along a lane?** Here it's by direction from the fence's lot. The two differ for lots that are out of sight past a bend, so there, lots that are side by side may not be listed in the order in which they stand.
-- **When are two owners the same?** Here it's when both the name and the mailing address match, apart from case and spacing. One person who is listed at two addresses gets two notices, since merging two people of one name would leave one of them without a letter.
+- **Does clockwise go by direction, or by the way along a lane?** Here it's by direction from the fence's lot. The two differ past a bend, even a gentle one: on the inside of a curve of radius 500, the next few lots on the fence's own side come in reverse. On a straight lane, distant lots can swap places if their fronts are uneven by 0.1 or so. Who is listed isn't affected.
+- **When are two owners the same?** Here it's when both the name and the mailing address match, apart from case and extra spaces, so "J.R. Ash" and "J. R. Ash" are two. One person who is listed at two addresses gets two notices, since merging two people of one name would leave one of them without a letter. But two people of one name whose addresses are both blank share a notice.
+- **Should a table be refused if snapping removes one part of a lot?** Here it's refused only if the whole lot would vanish. With `--snap 0.5`, a strip 0.4 wide between two lots is dropped without a word if its lot has another part, and its owner gets no notice.
 - **Does the owner of the fence's lot get a notice for their other lots?** Here they do, since the applicant may be a tenant. The list marks that notice.
 
 ## Rules that must always hold
@@ -26,4 +28,5 @@
 - A lane gets no notice, even if its row names an owner. A lot has to have an owner, but the address may be blank.
 - Ids are compared exactly, once runs of spaces in the table are made single. A lane in several pieces is one `MULTIPOLYGON`, or has an id for each piece.
 - Coordinates are rounded to 0.001, and may be up to 1e12 either way.
-- Snapping removes any tip or neck that's thinner than the snap distance, so a border along such a tip becomes a corner. A table is refused if a whole lot would vanish, or a point would move more than ten times that distance.
+- Where different corners crowd within a few snap distances of each other, and the survey is off by most of that distance, a sliver of gap or overlap is occasionally left. It gets the usual warning or refusal.
+- Snapping removes any part, tip or neck that's thinner than the snap distance, so a border along such a tip becomes a corner. A table is refused if a whole lot would vanish, or a point would move more than ten times that distance.

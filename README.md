@@ -55,7 +55,7 @@ Lots that share a border are always listed. Options add more:
 ## The table
 It's a CSV file in UTF-8, with the columns `id`, `kind` (`lot` or `lane`), `owner`, `address` (the owner's mailing address) and `outline`. An outline is a `POLYGON` or a `MULTIPOLYGON` in well-known text (WKT), and may have holes. Coordinates are in a flat unit such as meters or feet, not in degrees, with x running east and y north.
 
-Neighbors needn't list the same points. Outlines that come within 0.01 of each other count as touching, and `build --snap DISTANCE` changes that for a rougher survey. An overlap that's left is refused, with its place. A gap that's left is unmapped land, and the notice list of a lot beside it has a warning.
+Neighbors needn't list the same points. Outlines that come within 0.01 of each other count as touching, and `build --snap DISTANCE` changes that for a rougher survey. An overlap that's left is refused, with its place. A gap that's left is unmapped land, and the notice list of a lot beside it has a warning. There's no warning for a gap that's only at the lot's corner or over a lane, though it can hide a lot from the options above. `walk` shows every border with unmapped land.
 
 ## Size and speed
 src/planar.stet describes the encoding. The directories add about half a bit for each border from a thousand lots up, and are worked out when a map is loaded. Most of a map file is names, addresses, each boundary's lot number, and the shapes of the frontages, which the lane rules need.
@@ -63,7 +63,7 @@ src/planar.stet describes the encoding. The directories add about half a bit for
 | Lots | `build` | `notices` | `walk` around all |
 |-|-|-|-|
 | 4,900 | 65 ms | 3 ms | 17 ms |
-| 1,000,000 | 14 s | 0.3 s | 3 s |
+| 1,000,000 | 13 s | 0.3 s | 3 s |
 
 ## What's proved
 These hold for every map that's built or loaded, from its strings of parentheses up to the list that `notices` is about to print (`find_neighbors` in src/fence.stet). They're about the answers that are given, and don't rule out a crash, an endless walk or a refused map.
@@ -72,12 +72,12 @@ These hold for every map that's built or loaded, from its strings of parentheses
 - Bordering is mutual. If my list says that we share a border, so does yours, whatever the clerk's rule.
 - The warning is raised exactly if the strings have a border between the lot and unmapped land, on any of its parts or holes.
 - No lot is listed twice, and the fence's own lot never is. Each owner has one notice, which names all of their listed lots and nobody else's.
-- Of the lots that were found at a corner or beyond one of the lot's borders with a lane, each that the clerk's rule covers is listed, and no others are added. None is listed for its corner unless corners count. Finding them is only tested.
+- A lot that's found at a corner is listed if corners count, and is never listed for that corner if they don't. A lot that's found over one of the fence lot's lanes is listed. Nothing else is added. Finding those lots is only tested.
 - On the bits, rank and select match counting, and a parenthesis's partner is the one that balances it. The opposite of a side's opposite is that side, and a walk around a boundary passes each of its sides once, and no other's.
 
 ## What's only tested
-- That the strings and their lot numbers match the outlines: reading tables, snapping, refusing overlaps, encoding, saving and loading. Random villages are compared with plain versions that pace out a grid, and the bits with plain links.
-- Which lots touch at a corner, which a lane rule reaches, and that those two are mutual, against plain versions on the same grids.
+- That the strings and their lot numbers match the outlines: reading tables, snapping, refusing overlaps, encoding, saving and loading. Random villages are compared with plain versions that pace out a grid, and the bits with plain links. Snapping is also tried on random streets and fields that have survey errors.
+- Which lots touch at a corner, which a lane rule reaches, and that those two are mutual, against plain versions on the same grids. That a lane's width reaches the lots opposite is tried on those streets.
 - The clockwise order. For a lane's lots, that's on random curved lanes, against a plain version of the rule in NOTES.md.
 - Telling owners apart, passing the options on, and printing the list.
 - That good maps are accepted, and that walks end without a crash, even in a forged map.
