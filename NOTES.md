@@ -2,11 +2,7 @@
 
 ## Open questions
 - **Should the list warn of unmapped land at a corner, or over a lane?** Here it warns only if the fence's own lot borders such land. So a lot that's drawn 0.02 short of the lane or of the corner, or isn't in the table, is left off under `--across`, `--whole-lane` or `--corners` with no warning. Warning of those too would catch that, but would also flag lots near any lane that runs off the map.
-- **What is the village's rule about lanes?** SPEC.md doesn't give it, so the clerk chooses on each run: stop at a lane, reach a given distance over it, or write to the whole lane. With no option, only lots that share a border are listed.
-- **Does clockwise go by direction, or by the way along a lane?** Here it's by direction from the fence's lot. The two differ past a bend, even a gentle one: on the inside of a curve of radius 500, the next few lots on the fence's own side come in reverse. On a straight lane, distant lots can swap places if their fronts are uneven by 0.1 or so. Who is listed isn't affected.
-- **When are two owners the same?** Here it's when both the name and the mailing address match, apart from case and extra spaces, so "J.R. Ash" and "J. R. Ash" are two. One person who is listed at two addresses gets two notices, since merging two people of one name would leave one of them without a letter. But two people of one name whose addresses are both blank share a notice.
 - **Should a table be refused if snapping removes one part of a lot?** Here it's refused only if the whole lot would vanish. With `--snap 0.5`, a strip 0.4 wide between two lots is dropped without a word if its lot has another part, and its owner gets no notice.
-- **Does the owner of the fence's lot get a notice for their other lots?** Here they do, since the applicant may be a tenant. The list marks that notice.
 
 ## Rules that must always hold
 1. No neighbor is left off the list, and nobody is on it whom the clerk's rule doesn't name.
@@ -18,6 +14,10 @@
 7. Who borders whom takes about four bits for each border, plus small directories.
 
 ## Other rules
+- The clerk chooses the lane rule on each run. With no option, the list stops at lanes.
+- Clockwise goes by direction from the fence's lot, and not by the way along a lane.
+- An owner is a name and a mailing address, compared apart from case and extra spaces. So "J.R. Ash" and "J. R. Ash" are two owners, and so is one person at two addresses.
+- The owner of the fence's lot gets a notice for their other affected lots, since the applicant may be a tenant. The list marks that notice.
 - A walk begins at the bordering lot or lane that comes first in the table. Each part and each hole has its own walk, with the holes last.
 - A hole that touches its lot's outer edge at a point is walked as a bay in that edge, with the lot on the right hand as usual.
 - A lot that's met more than once is listed at its first border, or failing that at its first corner, or else in its lane's place.

@@ -52,6 +52,8 @@ Lots that share a border are always listed. Options add more:
 | `--across DISTANCE` | lots whose frontage comes within that distance of the lot's own, on the same lane or on lanes that join it. Give the lane's width to get the lots opposite |
 | `--whole-lane` | every lot on a lane that the lot is on, in place of `--across` |
 
+Clockwise goes by direction from the fence's lot. Past a bend, even a gentle one, that can differ from the order along the lane. So can the order of distant lots whose fronts are uneven.
+
 ## The table
 It's a CSV file in UTF-8, with the columns `id`, `kind` (`lot` or `lane`), `owner`, `address` (the owner's mailing address) and `outline`. An outline is a `POLYGON` or a `MULTIPOLYGON` in well-known text (WKT), and may have holes. Coordinates are in a flat unit such as meters or feet, not in degrees, with x running east and y north.
 
