@@ -262,3 +262,32 @@ test "the lane's width reaches the lot opposite, if both lots touch the lane" wi
     expect run_command("notices map 1 --across 10").stdout.contains("  Bo: lot 2\n")
   })
 }
+
+// Runs a test's commands on a machine where a table's village is in `map`.
+fn with_map(table: Str, scene: fn()) {
+  scenarios.run(main, autostart: false, files: [("lots.csv", table)], () => {
+    expect run_command("build lots.csv -o map").exit_code == 0
+    scene()
+  })
+}
+
+// Lot 4 stops 0.02 short of Elm, and lot 6 stops 0.02 short of lot 2's corner.
+const elm = header + """
+  Elm,lane,,,"POLYGON ((0 30, 60 30, 60 40, 0 40, 0 30))"
+  Ash,lane,,,"POLYGON ((60 -30, 70 -30, 70 70, 60 70, 60 -30))"
+  1,lot,John Smith,,"POLYGON ((0 0, 20 0, 20 30, 0 30, 0 0))"
+  2,lot,Bo Lind,2 Elm,"POLYGON ((20 0, 40 0, 40 30, 20 30, 20 0))"
+  3,lot,John Smith,,"POLYGON ((40 0, 60 0, 60 30, 40 30, 40 0))"
+  4,lot,Di Rao,4 Elm,"POLYGON ((0 40.02, 60 40.02, 60 70, 0 70, 0 40.02))"
+  5,lot,Eva Marsh,Mill House,"POLYGON ((20 -30, 40 -30, 40 0, 20 0, 20 -30))"
+  6,lot,Finn Doyle,6 Ash,"POLYGON ((40.02 -30, 60 -30, 60 -0.02, 40.02 -0.02, 40.02 -30))"
+  7,lot,Gita Shah,The Forge,"POLYGON ((0 -30, 20 -30, 20 0, 0 0, 0 -30))"
+  """
+
+test "a gap at a corner gets a warning if corners count" with scenarios {
+  with_map(elm, () => {
+    warning = "\n\nCheck by hand: lot 2 touches land that isn't on the map at a corner.\n"
+    expect run_command("notices map 2 --corners").stdout.contains(warning)
+    expect not run_command("notices map 2").stdout.contains("on the map")
+  })
+}
