@@ -1,5 +1,6 @@
 import ./geometry { Thousandths }
 import ./grids { Grid, cell_size, random_grid }
+import ./report
 import ./streets { Street, rough_street }
 import ./survey
 
@@ -210,8 +211,7 @@ test "unmapped land in a hole or by a second part gets a warning, but not at a c
 
 test "a lot gets a warning exactly if one of its cells is beside an unmapped one" (seed: Int) {
   // A lot all around keeps the edge of the map from warning nearly everyone.
-  edge: List<Text> = ["zzzzzzz"]
-  grid = Grid { rows: edge + random_grid(seed, 5).rows.map(row => "z{row}z") + edge }
+  grid = random_grid(seed, 5).framed("z")
   (village, cells) = (grid.village(), cells_of(grid))
   for lot, parcel in village.parcels {
     is_beside_a_gap = cells.filter(own => own.label == Char(parcel.id[0])).any(own => {
@@ -220,5 +220,39 @@ test "a lot gets a warning exactly if one of its cells is beside an unmapped one
 
     expect find_neighbors(village, u32(lot), Rule {}).borders_unmapped_land
       == (is_beside_a_gap or parcel.id == "z")
+  }
+}
+
+fn unmapped_warnings(village: Village, lot: Size, rule: Rule) -> List<Text> {
+  :lot(owner) = village.parcels[lot].kind else panic("a fence is on a lot")
+  report.notice_list(village, u32(lot), owner, rule)
+    .filter(line => line.contains("isn't on the map"))
+    .map(line => "{line.trim_prefix("Check by hand: ")}")
+}
+
+// Asks the plain version about the unmapped cells, as if they were one more lot.
+fn plain_warnings(cells: [Cell], own: Char, rule: Rule) -> List<Text> {
+  match plain_reason(cells, own, '.', rule) {
+    some(:border) => ["lot {own} also borders land that isn't on the map."]
+    some(:corner) => ["lot {own} touches land that isn't on the map at a corner."]
+    else => []
+  }
+}
+
+test "a list warns of unmapped land exactly where the rule would reach a lot" (
+  seed: Int,
+  reach: u8,
+  angle: u8,
+) {
+  grid = random_grid(seed, 5, each("abcdefAB12...", "abcd1234567..")).framed(".")
+  (village, cells) = (grid.village(F64(angle)), cells_of(grid))
+  for lanes in [LaneRule.stop, :whole, :within(Thousandths.units(5000 * Int(reach % 8)))] {
+    for rule in [Rule { lanes }, Rule { counts_corners: true, lanes }] {
+      for lot, parcel in village.parcels {
+        if parcel.kind is :lane { continue }
+        expect unmapped_warnings(village, lot, rule)
+          == plain_warnings(cells, Char(parcel.id[0]), rule)
+      }
+    }
   }
 }

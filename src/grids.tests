@@ -22,6 +22,12 @@ pub fn random_grid(seed: Int, size: Size, choices: Str = "abcdefAB12...") -> Gri
   Grid { rows }
 }
 
+// Adds a row or a column of one label on each side.
+pub fn Grid.framed(self, label: Str) -> Grid {
+  edge: List<Text> = [label.repeat(@rows[0].size + 2)]
+  Grid { rows: edge + @rows.map(row => "{label}{row}{label}") + edge }
+}
+
 pub fn Grid.at(self, column: Int, row: Int) -> Char { Char((@rows.get(row)?.get(column)) else '.') }
 
 // Builds the village, turned by an angle in radians. Each run of cells in a row is one rectangle,
