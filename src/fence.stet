@@ -6,9 +6,12 @@ import ./village { Boundary, Contact, Village }
 
 pub data Rule { counts_corners: Bool = false, lanes: LaneRule = :stop }
 
+// A list, and what the clerk has to check by hand. Where the rule reaches unmapped land, there may
+// be a neighbor whom the map doesn't know.
 pub data Findings {
   list: NoticeList,
-  borders_unmapped_land: Bool,  // If so, there may be a neighbor whom the map doesn't know.
+  borders_unmapped_land: Bool,
+  has_unmapped_corner: Bool,  // Only if corners count, and no such land is on a border.
 }
 
 spec fn is_lot(village: Village, parcel: u32) -> Bool {
@@ -45,7 +48,7 @@ spec fn leads_to(
 ) -> Bool {
   match reason {
     :border => contact is :border(some(parcel), _) and parcel == lot
-    :corner => contact is :corner(parcel) and parcel == lot
+    :corner => contact is :corner(some(parcel)) and parcel == lot
     :lane => contact is :border(some(_), side) and reached.get(side) is some(lots) and lots.has(lot)
   }
 }
@@ -68,6 +71,10 @@ pub fn find_neighbors(village: Village, fence_lot: u32, rule: Rule) -> Findings 
   }
 
   claim result.borders_unmapped_land == village.has_border(fence_lot, none)
+  claim result.has_unmapped_corner
+    == (rule.counts_corners
+      and not village.has_border(fence_lot, none)
+      and any boundary in walk { boundary.contacts.has(:corner(none)) })
 
   // No neighbor is left off: every other lot that's met in a way that the rule covers is listed.
   claim every lot: u32 {
@@ -109,11 +116,15 @@ pub fn find_neighbors(village: Village, fence_lot: u32, rule: Rule) -> Findings 
 
   boundaries = village.walk(fence_lot)
   met = parcels_met(boundaries, lanes.lots_reached(village, fence_lot, rule.lanes))
+  borders_unmapped_land =
+    boundaries.any(it => it.contacts.any(contact => contact is :border(none, _)))
+  touches_unmapped_land = boundaries.any(it => it.contacts.has(:corner(none)))
   Findings {
     list: notices.list(other_lots(village, fence_lot, met), rule.counts_corners),
-    borders_unmapped_land: boundaries.any(
-      it => it.contacts.any(contact => contact is :border(none, _))
-    ),
+    borders_unmapped_land,
+    has_unmapped_corner: rule.counts_corners
+      and touches_unmapped_land
+      and not borders_unmapped_land,
   }
 }
 
@@ -146,8 +157,8 @@ fn parcels_met(boundaries: [Boundary], reached: Map<Side, List<u32>>) -> List<(u
           clockwise = if boundary.is_hole { lots.reversed() } else { lots }
           met.extend(clockwise.map(lot => (lot, Reason.lane)))
         }
-        :border(none, _) => {}
-        :corner(parcel) => met.push((parcel, :corner))
+        :corner(some(parcel)) => met.push((parcel, :corner))
+        :border(none, _) | :corner(none) => {}
       }
     }
   }

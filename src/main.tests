@@ -291,3 +291,17 @@ test "a gap at a corner gets a warning if corners count" with scenarios {
     expect not run_command("notices map 2").stdout.contains("on the map")
   })
 }
+
+test "a walk names only the corners that are mapped" with scenarios {
+  with_map(elm, () => {
+    expected = """
+      Around lot 2:
+        border  Elm (lane)
+        border  lot 3
+        border  lot 5
+        corner  lot 7
+        border  lot 1
+      """
+    expect run_command("walk map 2") == printed(expected)
+  })
+}

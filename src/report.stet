@@ -1,6 +1,6 @@
 // Words the commands' answers, as lines for the clerk to read.
 import unicode
-import ./fence { Rule }
+import ./fence { Findings, Rule }
 import ./lanes { LaneRule }
 import ./notices { Neighbor }
 import ./survey { Parcel }
@@ -44,22 +44,24 @@ pub fn walk(village: Village, parcel: u32) -> List<Text> {
   var lines = List<Text>()
   for boundary in village.walk(parcel) {
     lines.push(if boundary.is_hole { "Around a hole in {name}:" } else { "Around {name}:" })
-    for contact in boundary.contacts { lines.push(contact_line(village, contact)) }
+    lines.append(boundary.contacts.filter_map(contact => contact_line(village, contact)))
   }
 
   lines
 }
 
-fn contact_line(village: Village, contact: Contact) -> Text {
+fn contact_line(village: Village, contact: Contact) -> Text? {
   match contact {
     :border(some(parcel), _) => "  border  {parcel_name(village.parcels[parcel])}"
     :border(none, _) => "  border  unmapped land"
-    :corner(parcel) => "  corner  {parcel_name(village.parcels[parcel])}"
+    :corner(some(parcel)) => "  corner  {parcel_name(village.parcels[parcel])}"
+    :corner(none) => none
   }
 }
 
 pub fn notice_list(village: Village, fence_lot: u32, fence_owner: u32, rule: Rule) -> List<Text> {
-  fence.Findings { list, borders_unmapped_land } = fence.find_neighbors(village, fence_lot, rule)
+  findings = fence.find_neighbors(village, fence_lot, rule)
+  list = findings.list
   name = parcel_name(village.parcels[fence_lot])
   var lines: List<Text> = [
     "Fence on {name}, owned by {village.owners[fence_owner].name}",
@@ -78,8 +80,21 @@ pub fn notice_list(village: Village, fence_lot: u32, fence_owner: u32, rule: Rul
     lines.push("  {notice(village, owner, lots)}{remark}")
   }
 
-  if borders_unmapped_land {
-    lines.extend(["", "Check by hand: {name} also borders land that isn't on the map."])
+  checks = warnings(name, findings)
+  if not checks.is_empty() { lines.push("") }
+  for warning in checks { lines.push("Check by hand: {warning}") }
+
+  lines
+}
+
+fn warnings(lot_name: Str, findings: Findings) -> List<Text> {
+  var lines = List<Text>()
+  if findings.borders_unmapped_land {
+    lines.push("{lot_name} also borders land that isn't on the map.")
+  }
+
+  if findings.has_unmapped_corner {
+    lines.push("{lot_name} touches land that isn't on the map at a corner.")
   }
 
   lines

@@ -186,9 +186,9 @@ pub fn Village.frontage(self, lane_side: Side) -> [Point] {
   @frontages.get(lane_side.position()) else panic("a village has every frontage")
 }
 
-// Something that's met on a walk. A border has the parcel beyond it, if that land is mapped, and
-// that parcel's side of it.
-pub type Contact = border(u32?, Side) | corner(u32)
+// Something that's met on a walk, with the parcel there, if that land is mapped. A border also has
+// that land's side of it.
+pub type Contact = border(u32?, Side) | corner(u32?)
 
 // A parcel has a boundary around each of its parts, and one around each of its holes.
 pub data Boundary { is_hole: Bool, contacts: List<Contact> }
@@ -240,7 +240,7 @@ fn Village.walk_ring(self, ring: Size, parcel: u32) -> Boundary {
   Boundary { is_hole, contacts }
 }
 
-// Adds the other parcels that touch the corner where a side ends, clockwise.
+// Adds the other land that touches the corner where a side ends, clockwise.
 fn Village.add_corners(self, side: Side, parcel: u32, edit contacts: List<Contact>) {
   claim every land: u32? {
     names_border(contacts, land) == names_border(old contacts, land)
@@ -250,7 +250,8 @@ fn Village.add_corners(self, side: Side, parcel: u32, edit contacts: List<Contac
   @map.each_ring_at_corner(side, met => {
     invariant every contact in contacts[start..] { contact is :corner(_) }
 
-    if @ring_parcels[met] is some(other) and other != parcel { contacts.push(:corner(other)) }
+    other = @ring_parcels[met]
+    if other != parcel { contacts.push(:corner(other)) }
   })
 
   contacts[start..].reverse()

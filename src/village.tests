@@ -7,7 +7,8 @@ fn words(village: Village, boundary: Boundary) -> List<Text> {
   boundary.contacts.map(contact => match contact {
     :border(some(parcel), _) => "{village.parcels[parcel].id}"
     :border(none, _) => "."
-    :corner(parcel) => "({village.parcels[parcel].id})"
+    :corner(some(parcel)) => "({village.parcels[parcel].id})"
+    :corner(none) => "(.)"
   })
 }
 
@@ -79,7 +80,7 @@ fn pace_out(grid: Grid, start: Walker, edit seen: Set<Walker>) -> Text {
     (beside, diagonal, ahead) =
       (walker.sees(grid, 0, 1), walker.sees(grid, 1, 1), walker.sees(grid, 1, 0))
     if ahead != own {
-      if not [beside, ahead, own, '.'].has(diagonal) { walked.push("({diagonal})") }
+      if not [beside, ahead, own].has(diagonal) { walked.push("({diagonal})") }
       if diagonal != beside or diagonal != ahead { walked.push("{ahead}") }
       walker = Walker { ..walker, east: -walker.south, south: walker.east }
       right_turns += 1
@@ -143,7 +144,7 @@ test "borders and corners are mutual" (seed: Int) {
   for parcel in 0..village.parcels.size {
     for contact in village.walk(u32(parcel)).flat_map(boundary => boundary.contacts) {
       if contact is :border(some(other), _) { meetings.push((true, parcel, other)) }
-      if contact is :corner(other) { meetings.push((false, parcel, other)) }
+      if contact is :corner(some(other)) { meetings.push((false, parcel, other)) }
     }
   }
 
