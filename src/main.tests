@@ -305,3 +305,39 @@ test "a walk names only the corners that are mapped" with scenarios {
     expect run_command("walk map 2") == printed(expected)
   })
 }
+
+test "a gap over a lane gets a warning if the lane rule reaches it" with scenarios {
+  with_map(elm, () => {
+    warning = "Check by hand: the lane rule reaches land beside Elm (lane) that isn't on the map."
+    expect run_command("notices map 2 --across 10").stdout.contains(warning)
+    expect run_command("notices map 2 --across 9.978").stdout.contains(warning)
+    expect not run_command("notices map 2 --across 9.977").stdout.contains("on the map")
+  })
+}
+
+test "each lane gets its warning, in the table's order, after the lot's own" with scenarios {
+  with_map(elm, () => {
+    expected = """
+      Fence on lot 3, owned by John Smith
+      Corners: not counted
+      Lanes: every lot on the same lane
+
+      Affected lots, clockwise: 4
+        lot 1  is across or along a lane
+        lot 4  is across or along a lane
+        lot 6  is across or along a lane
+        lot 2  shares a border
+
+      Notices: 4
+        John Smith: lot 1 (also owns lot 3)
+        Di Rao, 4 Elm: lot 4
+        Finn Doyle, 6 Ash: lot 6
+        Bo Lind, 2 Elm: lot 2
+
+      Check by hand: lot 3 also borders land that isn't on the map.
+      Check by hand: the lane rule reaches land beside Elm (lane) that isn't on the map.
+      Check by hand: the lane rule reaches land beside Ash (lane) that isn't on the map.
+      """
+    expect run_command("notices map 3 --whole-lane") == printed(expected)
+  })
+}
