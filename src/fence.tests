@@ -130,24 +130,29 @@ fn plain_reason(cells: [Cell], own: Char, other: Char, rule: Rule) -> Reason? {
 
   if distances.has(1) { return :border }
   if distances.has(2) and rule.counts_corners { return :corner }
+  if plain_lanes(cells, own, other, rule.lanes).is_empty() { none } else { :lane }
+}
 
+// The lanes on which the rule reaches one of the other's fronts, in the table's order.
+fn plain_lanes(cells: [Cell], own: Char, other: Char, rule: LaneRule) -> List<Char> {
+  var found = List<Char>()
   other_fronts = fronts(cells, other)
   for a in fronts(cells, own) {
     joined = joined_lanes(cells, a.1.label)
     for b in other_fronts {
       squared_gap =
         gap_along(a, b, cell => cell.column).pow(2) + gap_along(a, b, cell => cell.row).pow(2)
-      is_reached = match rule.lanes {
+      is_reached = match rule {
         :stop => false
         :whole => a.1.label == b.1.label
         :within(reach) => joined.has(b.1.label) and squared_gap <= (reach.units / 1000).pow(2)
       }
 
-      if is_reached { return :lane }
+      if is_reached { _ = found.push_unique(b.1.label) }
     }
   }
 
-  none
+  found.sorted()
 }
 
 // The plain version treats its two lots alike, so this also shows that every rule is mutual.
@@ -232,11 +237,15 @@ fn unmapped_warnings(village: Village, lot: Size, rule: Rule) -> List<Text> {
 
 // Asks the plain version about the unmapped cells, as if they were one more lot.
 fn plain_warnings(cells: [Cell], own: Char, rule: Rule) -> List<Text> {
-  match plain_reason(cells, own, '.', rule) {
+  at_lot: List<Text> = match plain_reason(cells, own, '.', rule) {
     some(:border) => ["lot {own} also borders land that isn't on the map."]
     some(:corner) => ["lot {own} touches land that isn't on the map at a corner."]
     else => []
   }
+
+  at_lot + plain_lanes(cells, own, '.', rule.lanes).map(lane => {
+    "the lane rule reaches land beside {lane} (lane) that isn't on the map."
+  })
 }
 
 test "a list warns of unmapped land exactly where the rule would reach a lot" (
