@@ -1,7 +1,6 @@
 # Notes
 
 ## Open questions
-- **Should the list warn of unmapped land at a corner, or over a lane?** Here it warns only if the fence's own lot borders such land. So a lot that's drawn 0.02 short of the lane or of the corner, or isn't in the table, is left off under `--across`, `--whole-lane` or `--corners` with no warning. Warning of those too would catch that, but would also flag lots near any lane that runs off the map.
 - **Should a table be refused if snapping removes one part of a lot?** Here it's refused only if the whole lot would vanish. With `--snap 0.5`, a strip 0.4 wide between two lots is dropped without a word if its lot has another part, and its owner gets no notice.
 
 ## Rules that must always hold
@@ -12,6 +11,8 @@
 5. An owner gets one notice, and it names all of their affected lots.
 6. Outlines that overlap and map files that are damaged are refused, and never give a wrong list.
 7. Who borders whom takes about four bits for each border, plus small directories.
+8. If the clerk's rule reaches unmapped land, the list says so, and otherwise it doesn't.
+9. A warning never changes who is listed, their order or their notices.
 
 ## Other rules
 - The clerk chooses the lane rule on each run. With no option, the list stops at lanes.

@@ -54,10 +54,16 @@ Lots that share a border are always listed. Options add more:
 
 Clockwise goes by direction from the fence's lot. Past a bend, even a gentle one, that can differ from the order along the lane. So can the order of distant lots whose fronts are uneven.
 
+## Warnings
+A lot that's drawn a little short, or isn't in the table, leaves unmapped land. So a list ends with a "Check by hand" line for each of these, in this order. The exit code is still 0.
+
+- The fence's lot borders unmapped land. Or, with `--corners`, it touches some only at a corner.
+- `--across` or `--whole-lane` reaches a lane's border with unmapped land, just as it would a lot's frontage. A lane's end at the edge of the map counts. Each such lane has a line, in the table's order.
+
 ## The table
 It's a CSV file in UTF-8, with the columns `id`, `kind` (`lot` or `lane`), `owner`, `address` (the owner's mailing address) and `outline`. An outline is a `POLYGON` or a `MULTIPOLYGON` in well-known text (WKT), and may have holes. Coordinates are in a flat unit such as meters or feet, not in degrees, with x running east and y north.
 
-Neighbors needn't list the same points. Outlines that come within 0.01 of each other count as touching, and `build --snap DISTANCE` changes that for a rougher survey. An overlap that's left is refused, with its place. A gap that's left is unmapped land, and the notice list of a lot beside it has a warning. There's no warning for a gap that's only at the lot's corner or over a lane, though it can hide a lot from the options above. `walk` shows every border with unmapped land.
+Neighbors needn't list the same points. Outlines that come within 0.01 of each other count as touching, and `build --snap DISTANCE` changes that for a rougher survey. An overlap that's left is refused, with its place. A gap that's left is unmapped land, and a list whose rule reaches it has a warning. `walk` shows every border with unmapped land.
 
 ## Size and speed
 src/planar.stet describes the encoding. The directories add about half a bit for each border from a thousand lots up, and are worked out when a map is loaded. Most of a map file is names, addresses, each boundary's lot number, and the shapes of the frontages, which the lane rules need.

@@ -12,6 +12,7 @@ pub data Findings {
   list: NoticeList,
   borders_unmapped_land: Bool,
   has_unmapped_corner: Bool,  // Only if corners count, and no such land is on a border.
+  lanes_by_unmapped_land: List<u32>,
 }
 
 spec fn is_lot(village: Village, parcel: u32) -> Bool {
@@ -61,7 +62,7 @@ spec fn is_met(walk: [Boundary], reached: Map<Side, List<u32>>, lot: u32, reason
 
 pub fn find_neighbors(village: Village, fence_lot: u32, rule: Rule) -> Findings {
   spec walk = village.walk(fence_lot)
-  spec reached = lanes.lots_reached(village, fence_lot, rule.lanes)
+  spec reached = lanes.search(village, fence_lot, rule.lanes).lots
 
   // Another lot is listed for a border exactly if the map has a border between the two.
   claim every lot: u32 {
@@ -75,6 +76,8 @@ pub fn find_neighbors(village: Village, fence_lot: u32, rule: Rule) -> Findings 
     == (rule.counts_corners
       and not village.has_border(fence_lot, none)
       and any boundary in walk { boundary.contacts.has(:corner(none)) })
+
+  claim if rule.lanes is :stop { result.lanes_by_unmapped_land.is_empty() }
 
   // No neighbor is left off: every other lot that's met in a way that the rule covers is listed.
   claim every lot: u32 {
@@ -115,7 +118,8 @@ pub fn find_neighbors(village: Village, fence_lot: u32, rule: Rule) -> Findings 
   }
 
   boundaries = village.walk(fence_lot)
-  met = parcels_met(boundaries, lanes.lots_reached(village, fence_lot, rule.lanes))
+  over_lanes = lanes.search(village, fence_lot, rule.lanes)
+  met = parcels_met(boundaries, over_lanes.lots)
   borders_unmapped_land =
     boundaries.any(it => it.contacts.any(contact => contact is :border(none, _)))
   touches_unmapped_land = boundaries.any(it => it.contacts.has(:corner(none)))
@@ -125,6 +129,7 @@ pub fn find_neighbors(village: Village, fence_lot: u32, rule: Rule) -> Findings 
     has_unmapped_corner: rule.counts_corners
       and touches_unmapped_land
       and not borders_unmapped_land,
+    lanes_by_unmapped_land: over_lanes.lanes_by_unmapped_land,
   }
 }
 

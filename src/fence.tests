@@ -189,7 +189,7 @@ test "lots are listed in the walk's order, each where it's first met for its rea
     if village.is_lane(own) { continue }
 
     contacts = village.walk(own).flat_map(boundary => boundary.contacts)
-    reached = lanes.lots_reached(village, own, :whole)
+    reached = lanes.search(village, own, :whole).lots
     affected = find_neighbors(village, own, Rule { counts_corners, lanes: :whole }).list.affected
     places = affected.filter_map(listed => contacts.find_where(contact => match listed.reason {
       :border => contact is :border(land, _) and land == listed.lot

@@ -1,4 +1,5 @@
 // Finds the lots that a fence affects by way of a lane. A *frontage* is a lot's border with a lane.
+// Unmapped land has frontages too, since it may hide a lot.
 import ./geometry { Distance, Segment }
 import ./planar { Side }
 import ./village { Village }
@@ -11,49 +12,73 @@ pub type LaneRule =
 // A straight piece of a frontage. `step` counts the pieces that come before it in the lane's side.
 type Piece { lot: u32, side: Side, step: Size, segment: Segment }
 
+// The frontages on a lane, or on lanes that are joined.
+type Frontages {
+  own: List<Piece> = [],  // Those of the fence's lot.
+  others: List<Piece> = [],
+  unmapped: List<(u32, Segment)> = [],  // Each piece with its lane.
+}
+
 // Where another lot's frontage comes nearest to that of the fence's lot.
 type Approach { own: Piece, other: Piece, gap: F64 }
 
-// Returns each lot that the rule reaches, under the lane's side of the nearest of the fence's
-// frontages. They're from left to right, for someone who looks out from there into the lane.
-pub fn lots_reached(village: Village, fence_lot: u32, rule: LaneRule) -> Map<Side, List<u32>> {
-  claim if rule is :stop { result.is_empty() }
+pub data Reached {
+  // Each lot is under the lane's side of the nearest of the fence's frontages. They're from left to
+  // right, for someone who looks out from there into the lane.
+  lots: Map<Side, List<u32>> = Map(),
+  lanes_by_unmapped_land: List<u32> = [],  // In the table's order.
+}
+
+pub fn search(village: Village, fence_lot: u32, rule: LaneRule) -> Reached {
+  claim if rule is :stop {
+    result.lots.is_empty() and result.lanes_by_unmapped_land.is_empty()
+  }
 
   reach = match rule {
-    :stop => return Map()
+    :stop => return Reached {}
     // Each of the two frontages may be off the lane's edge by the tolerance, and by a step for
     // rounding. That mustn't put the far side of a 10 m lane out of a reach of 10.
     :within(distance) => F64(distance.units) + 2.0 * (F64(village.tolerance.units) + 1.0)
     :whole => F64.infinity()
   }
 
-  var seen_lanes = Set<u32>(), nearest = Map<u32, Approach>()
-  village.each_border(fence_lot, (_, parcel) => {
-    if village.is_lane(parcel) and seen_lanes.add(parcel) {
-      pieces = frontage_pieces(village, parcel, follows_joins: rule is :within(_), edit seen_lanes)
-      note_approaches(pieces, fence_lot, reach, edit nearest)
+  follows_joins = rule is :within(_)
+  var seen_lanes = Set<u32>(), nearest = Map<u32, Approach>(), by_unmapped_land = Set<u32>()
+  village.each_border(fence_lot, (_, land) => {
+    if land is some(parcel) and village.is_lane(parcel) and seen_lanes.add(parcel) {
+      frontages = find_frontages(village, fence_lot, parcel, follows_joins, edit seen_lanes)
+      frontages.note_approaches(reach, edit nearest)
+      frontages.note_unmapped_land(reach, edit by_unmapped_land)
     }
   })
 
+  Reached {
+    lots: lots_reached(nearest.values()),
+    lanes_by_unmapped_land: by_unmapped_land.keys().sorted(),
+  }
+}
+
+fn lots_reached(approaches: [Approach]) -> Map<Side, List<u32>> {
   // A lane's side runs against the lot's, so its last step is the leftmost.
   var reached = Map<Side, List<u32>>()
-  for approach in nearest.values().sorted_by(it => (-it.own.step, it.bearing(), it.other.lot)) {
+  for approach in approaches.sorted_by(it => (-it.own.step, it.bearing(), it.other.lot)) {
     reached.get_or_insert(approach.own.side, []).push(approach.other.lot)
   }
 
   reached
 }
 
-fn frontage_pieces(
+fn find_frontages(
   village: Village,
+  fence_lot: u32,
   first_lane: u32,
   follows_joins: Bool,
   edit seen_lanes: Set<u32>,
-) -> List<Piece> {
-  var pieces = List<Piece>(), waiting: List<u32> = [first_lane]
+) -> Frontages {
+  var found = Frontages {}, waiting: List<u32> = [first_lane]
   while waiting.pop() is some(lane) {
-    village.each_border(lane, (side, parcel) => {
-      if village.is_lane(parcel) {
+    village.each_border(lane, (side, land) => {
+      if land is some(parcel) and village.is_lane(parcel) {
         if follows_joins and seen_lanes.add(parcel) { waiting.push(parcel) }
         return
       }
@@ -61,24 +86,32 @@ fn frontage_pieces(
       path = village.frontage(side)
       for step in 0..path.size - 1 {
         segment = Segment { from: path[step], to: path[step + 1] }
-        pieces.push(Piece { lot: parcel, side, step, segment })
+        match land {
+          some(lot) if lot == fence_lot => found.own.push(Piece { lot, side, step, segment })
+          some(lot) => found.others.push(Piece { lot, side, step, segment })
+          none => found.unmapped.push((lane, segment))
+        }
       }
     })
   }
 
-  pieces
+  found
 }
 
-fn note_approaches(pieces: [Piece], fence_lot: u32, reach: F64, edit nearest: Map<u32, Approach>) {
-  own_pieces = pieces.filter(piece => piece.lot == fence_lot)
-  for other in pieces {
-    if other.lot == fence_lot { continue }
-
+fn Frontages.note_approaches(self, reach: F64, edit nearest: Map<u32, Approach>) {
+  for other in @others {
     var limit = nearest.get(other.lot)?.gap else reach
-    for own in own_pieces {
+    for own in @own {
       limit = own.segment.gap_within(other.segment, limit) else continue
       nearest[other.lot] = Approach { own, other, gap: limit }
     }
+  }
+}
+
+fn Frontages.note_unmapped_land(self, reach: F64, edit lanes: Set<u32>) {
+  for (lane, segment) in @unmapped {
+    if lanes.has(lane) { continue }
+    if @own.any(own => own.segment.gap_within(segment, reach) is not none) { lanes.add(lane) }
   }
 }
 

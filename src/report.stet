@@ -80,14 +80,14 @@ pub fn notice_list(village: Village, fence_lot: u32, fence_owner: u32, rule: Rul
     lines.push("  {notice(village, owner, lots)}{remark}")
   }
 
-  checks = warnings(name, findings)
+  checks = warnings(village, name, findings)
   if not checks.is_empty() { lines.push("") }
   for warning in checks { lines.push("Check by hand: {warning}") }
 
   lines
 }
 
-fn warnings(lot_name: Str, findings: Findings) -> List<Text> {
+fn warnings(village: Village, lot_name: Str, findings: Findings) -> List<Text> {
   var lines = List<Text>()
   if findings.borders_unmapped_land {
     lines.push("{lot_name} also borders land that isn't on the map.")
@@ -95,6 +95,11 @@ fn warnings(lot_name: Str, findings: Findings) -> List<Text> {
 
   if findings.has_unmapped_corner {
     lines.push("{lot_name} touches land that isn't on the map at a corner.")
+  }
+
+  for lane in findings.lanes_by_unmapped_land {
+    lane_name = parcel_name(village.parcels[lane])
+    lines.push("the lane rule reaches land beside {lane_name} that isn't on the map.")
   }
 
   lines

@@ -17,7 +17,7 @@ pub type Village {
   pub readonly tolerance: Distance,
 
   // The bits can't say how far apart two lots are, so the shape of each border between a lane and a
-  // lot is kept, under the position of the lane's side. No other coordinates are.
+  // lot or unmapped land is kept, under the position of the lane's side. No other coordinates are.
   frontages: Map<Int, List<Point>>,
 }
   claim is_inverse(@parcel_rings, @ring_parcels)
@@ -88,9 +88,7 @@ fn Village.trace_frontages(self, borders: Borders, first_sides: [u32]) -> Map<In
 
     var link = first_sides[ring]
     for (side, _) in @map.sides(ring) {
-      if borders.parcel(link ^ 1) is some(other) and not @is_lane(other) {
-        frontages[side.position()] = borders.path(link)
-      }
+      if @can_front(borders.parcel(link ^ 1)) { frontages[side.position()] = borders.path(link) }
 
       link = borders.links.next[link]
     }
@@ -140,7 +138,7 @@ fn Village.has_every_frontage(self) -> Bool {
   for lane, parcel in @parcels {
     if parcel.kind is not :lane { continue }
     @each_border(u32(lane), (side, other) => {
-      if not (@is_lane(other) or @frontages.has(side.position())) { has_all = false }
+      if @can_front(other) and not @frontages.has(side.position()) { has_all = false }
     })
   }
 
@@ -172,16 +170,17 @@ pub fn Village.find(self, id: Str) -> u32? {
 
 pub fn Village.is_lane(self, parcel: u32) -> Bool { @parcels[parcel].kind is :lane }
 
-// Calls `visit` with each of a parcel's sides that has another parcel beyond it, and that parcel.
-pub fn Village.each_border(self, parcel: u32, visit: fn(Side, u32)) {
+// Whether a lane's border with this land is a frontage.
+fn Village.can_front(self, land: u32?) -> Bool { not (land is some(parcel) and @is_lane(parcel)) }
+
+// Calls `visit` with each of a parcel's sides, and the parcel beyond it, if that land is mapped.
+pub fn Village.each_border(self, parcel: u32, visit: fn(Side, u32?)) {
   for ring in @parcel_rings.successors(parcel) {
-    for (side, opposite) in @map.sides(ring) {
-      if @parcel_at(opposite) is some(other) { visit(side, other) }
-    }
+    for (side, opposite) in @map.sides(ring) { visit(side, @parcel_at(opposite)) }
   }
 }
 
-// Returns the points along a lane's side of its border with a lot. The lane is on their right.
+// Returns the points along a lane's side of a frontage. The lane is on their right.
 pub fn Village.frontage(self, lane_side: Side) -> [Point] {
   @frontages.get(lane_side.position()) else panic("a village has every frontage")
 }

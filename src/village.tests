@@ -151,19 +151,26 @@ test "borders and corners are mutual" (seed: Int) {
   expect meetings.sorted() == meetings.map(((is_border, a, b)) => (is_border, b, a)).sorted()
 }
 
-test "a lane keeps the shape of its borders with lots, and no others" {
+test "a lane keeps the shape of its borders with lots and unmapped land, and no others" {
   village = Grid { rows: ["ab.", "112"] }.village()
   var shapes = List<Text>()
-  village.each_border(0, (side, other) => {
-    if village.is_lane(other) { return }
-    shapes.push(village.parcels[other].id + village.frontage(side).map(point => "{point}").join(""))
+  village.each_border(0, (side, land) => {
+    if land is some(other) and village.is_lane(other) { return }
+    label = if land is some(lot) { "{village.parcels[lot].id}" } else { "." }
+    shapes.push(label + village.frontage(side).map(point => "{point}").join(""))
   })
 
-  expect shapes.sorted() == ["a(500000 -10)(500010 -10)", "b(500010 -10)(500020 -10)"]
-  expect village.frontages.size == 2
+  expect shapes.sorted() == [
+    ".(500020 -20)(500000 -20)(500000 -10)",
+    "a(500000 -10)(500010 -10)",
+    "b(500010 -10)(500020 -10)",
+  ]
+
+  // The fourth is lane 2's.
+  expect village.frontages.size == 4
 
   var saved = village.into_saved()
-  _ = saved.frontages.swap_remove(saved.frontages.keys()[0])
+  _ = saved.frontages.swap_remove(saved.frontages.keys()[each(0..4)])
   expect Village.from_saved(saved) is none
 }
 
@@ -208,7 +215,8 @@ test "a field that's cut at random and measured with errors has no gaps or overl
 test "a front that's within the tolerance of a lane borders it from end to end" (seed: Int) {
   Street { village, plots } = rough_street(seed, each(0.01, 0.1, 0.5))
   var lengths = List.filled(plots.size, 0.0)
-  village.each_border(u32(plots.size), (side, lot) => {
+  village.each_border(u32(plots.size), (side, land) => {
+    lot = land else return
     path = village.frontage(side)
     lengths[lot] += geometry.length(path[0], path[path.size - 1]) / F64(geometry.steps_per_unit)
   })
