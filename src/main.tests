@@ -341,3 +341,47 @@ test "each lane gets its warning, in the table's order, after the lot's own" wit
     expect run_command("notices map 3 --whole-lane") == printed(expected)
   })
 }
+
+test "a notice with no address and several lots gets a warning, after the others" with scenarios {
+  with_map(elm, () => {
+    alone = """
+      Fence on lot 2, owned by Bo Lind
+      Corners: not counted
+      Lanes: frontages within 9
+
+      Affected lots, clockwise: 3
+        lot 3  shares a border
+        lot 5  shares a border
+        lot 1  shares a border
+
+      Notices: 2
+        John Smith: lots 3, 1
+        Eva Marsh, Mill House: lot 5
+
+      Check by hand: John Smith has no address, so lots 3, 1 may have different owners.
+      """
+    expect run_command("notices map 2 --across 9") == printed(alone)
+
+    with_others = """
+      Fence on lot 2, owned by Bo Lind
+      Corners: counted
+      Lanes: frontages within 10
+
+      Affected lots, clockwise: 4
+        lot 3  shares a border
+        lot 5  shares a border
+        lot 7  touches at a corner
+        lot 1  shares a border
+
+      Notices: 3
+        John Smith: lots 3, 1
+        Eva Marsh, Mill House: lot 5
+        Gita Shah, The Forge: lot 7
+
+      Check by hand: lot 2 touches land that isn't on the map at a corner.
+      Check by hand: the lane rule reaches land beside Elm (lane) that isn't on the map.
+      Check by hand: John Smith has no address, so lots 3, 1 may have different owners.
+      """
+    expect run_command("notices map 2 --corners --across 10") == printed(with_others)
+  })
+}
