@@ -1,4 +1,6 @@
+import random
 import ./grids { random_grid }
+import ./streets
 
 // In a grid, a lot's owner is named by its id in lower case, and has no address.
 test "each affected lot is printed in order, and again in its owner's one notice" (seed: Int) {
@@ -29,4 +31,39 @@ test "each affected lot is printed in order, and again in its owner's one notice
       "  {owner}: {noun} {lots.join(", ")}{remark}"
     })
   }
+}
+
+// Lot 0 has a row of lots along its north side, which are numbered clockwise from 1.
+fn terrace(owners: [(Text, Text)]) -> Village {
+  var text = "id,kind,owner,address,outline\n"
+  text.add("0,lot,Al,,{streets.polygon([(0, 0.0), (99, 0.0), (0, -9.0)], 0.0)}\n")
+  for x, (name, address) in owners {
+    outline = streets.polygon([(x, 0.0), (x + 1, 0.0), (x, 9.0)], 0.0)
+    text.add("{x + 1},lot,{name},{address},{outline}\n")
+  }
+
+  village.build(survey.parse(text), 0.01)
+}
+
+test "lots share a notice on a name alone exactly where the list says so" (seed: Int) {
+  var rng = random.new(seed)
+  names: List<Text> = ["Al", "Bo", "Cy"]
+  addresses: List<Text> = ["", " ", "1 Elm"]
+  owners = List.filled_by(rng.below(12), _ => (names[rng.below(3)], addresses[rng.below(3)]))
+
+  var unaddressed = Map<Text, List<Text>>()
+  for index, (name, address) in owners {
+    if address.is_blank() { unaddressed.get_or_insert(name, []).push("{index + 1}") }
+  }
+
+  var expected: List<Text> = ["lot 0 also borders land that isn't on the map."]
+  for name, lots in unaddressed {
+    if lots.size == 1 { continue }
+    expected.push("{name} has no address, so lots {lots.join(", ")} may have different owners.")
+  }
+
+  lines = notice_list(terrace(owners), 0, 0, Rule {})
+  sections = lines.split_where(line => line.is_empty())
+  expect sections.size == 4
+  expect sections[3] == expected.map(warning => "Check by hand: {warning}")
 }
