@@ -55,10 +55,11 @@ Lots that share a border are always listed. Options add more:
 Clockwise goes by direction from the fence's lot. Past a bend, even a gentle one, that can differ from the order along the lane. So can the order of distant lots whose fronts are uneven.
 
 ## Warnings
-A lot that's drawn a little short, or isn't in the table, leaves unmapped land. So a list ends with a "Check by hand" line for each of these, in this order. The exit code is still 0.
+A list ends with a "Check by hand" line wherever a neighbor could miss their letter, and the exit code is still 0. Unmapped land may hide a lot that's drawn a little short, or isn't in the table. The lines come in this order:
 
 - The fence's lot borders unmapped land. Or, with `--corners`, it touches some only at a corner.
 - `--across` or `--whole-lane` reaches a lane's border with unmapped land, just as it would a lot's frontage. A lane's end at the edge of the map counts. Each such lane has a line, in the table's order.
+- A notice has no address and names several lots, which may belong to different people of one name.
 
 ## The table
 It's a CSV file in UTF-8, with the columns `id`, `kind` (`lot` or `lane`), `owner`, `address` (the owner's mailing address) and `outline`. An outline is a `POLYGON` or a `MULTIPOLYGON` in well-known text (WKT), and may have holes. Coordinates are in a flat unit such as meters or feet, not in degrees, with x running east and y north.

@@ -13,6 +13,7 @@ pub data Findings {
   borders_unmapped_land: Bool,
   has_unmapped_corner: Bool,  // Only if corners count, and no such land is on a border.
   lanes_by_unmapped_land: List<u32>,
+  doubtful_notices: Map<u32, List<Neighbor>>,  // Those whose lots have only a name in common.
 }
 
 spec fn is_lot(village: Village, parcel: u32) -> Bool {
@@ -117,19 +118,31 @@ pub fn find_neighbors(village: Village, fence_lot: u32, rule: Rule) -> Findings 
     }
   }
 
+  // A notice is doubted exactly if it has no address and names several lots.
+  claim every owner, lots in result.doubtful_notices { result.list.by_owner.get(owner) == lots }
+  claim every owner, lots in result.list.by_owner {
+    result.doubtful_notices.has(owner)
+      == (lots.size >= 2 and village.owners.get(owner)?.address == "")
+  }
+
   boundaries = village.walk(fence_lot)
   over_lanes = lanes.search(village, fence_lot, rule.lanes)
   met = parcels_met(boundaries, over_lanes.lots)
   borders_unmapped_land =
     boundaries.any(it => it.contacts.any(contact => contact is :border(none, _)))
   touches_unmapped_land = boundaries.any(it => it.contacts.has(:corner(none)))
+  list = notices.list(other_lots(village, fence_lot, met), rule.counts_corners)
+  doubtful_notices = list.by_owner.filter(
+    (owner, lots) => lots.size > 1 and village.owners[owner].address.is_empty()
+  )
   Findings {
-    list: notices.list(other_lots(village, fence_lot, met), rule.counts_corners),
+    list,
     borders_unmapped_land,
     has_unmapped_corner: rule.counts_corners
       and touches_unmapped_land
       and not borders_unmapped_land,
     lanes_by_unmapped_land: over_lanes.lanes_by_unmapped_land,
+    doubtful_notices,
   }
 }
 

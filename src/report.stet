@@ -102,6 +102,11 @@ fn warnings(village: Village, lot_name: Str, findings: Findings) -> List<Text> {
     lines.push("the lane rule reaches land beside {lane_name} that isn't on the map.")
   }
 
+  for owner, lots in findings.doubtful_notices {
+    name = village.owners[owner].name
+    lines.push("{name} has no address, so {lots_text(village, lots)} may have different owners.")
+  }
+
   lines
 }
 
@@ -120,6 +125,10 @@ fn neighbor_row(village: Village, listed: Neighbor) -> List<Text> {
 fn notice(village: Village, owner: u32, lots: [Neighbor]) -> Text {
   survey.Owner { name, address } = village.owners[owner]
   addressee = if address.is_empty() { name } else { "{name}, {address}" }
+  "{addressee}: {lots_text(village, lots)}"
+}
+
+fn lots_text(village: Village, lots: [Neighbor]) -> Text {
   noun = if lots.size == 1 { "lot" } else { "lots" }
-  "{addressee}: {noun} " + lots.map(listed => village.parcels[listed.lot].id).join(", ")
+  "{noun} " + lots.map(listed => village.parcels[listed.lot].id).join(", ")
 }
