@@ -1,6 +1,7 @@
 // These tests run the real main on a simulated machine.
 import server/scenarios {
-  CommandResult, check_all_or_nothing, check_concurrent, read_file, run_command, write_file,
+  CommandResult, check_all_or_nothing, check_concurrent, read_file, read_file_bytes, run_command,
+  write_file,
 }
 
 const upton: Str = embed "../examples/upton.csv"
@@ -383,5 +384,21 @@ test "a notice with no address and several lots gets a warning, after the others
       Check by hand: John Smith has no address, so lots 3, 1 may have different owners.
       """
     expect run_command("notices map 2 --corners --across 10") == printed(with_others)
+  })
+}
+
+// Lot 2's first part is a strip 0.4 wide, between lots 1 and 3.
+const strip = header + """
+  1,lot,Ann Finch,1 Elm,"POLYGON ((0 0, 20 0, 20 30, 0 30, 0 0))"
+  2,lot,Bo Lind,2 Elm,"MULTIPOLYGON (((20 0, 20.4 0, 20.4 30, 20 30, 20 0)), ((100 0, 120 0, 120 30, 100 30, 100 0)))"
+  3,lot,Cy Brandt,3 Elm,"POLYGON ((20.4 0, 40 0, 40 30, 20.4 30, 20.4 0))"
+  """
+
+test "a table is refused if snapping would drop one part of a lot" with scenarios {
+  with_map(strip, () => {
+    expect run_command("notices map 1").stdout.contains("  Bo Lind, 2 Elm: lot 2\n")
+    expect run_command("build lots.csv -o strip.map --snap 0.5")
+      == refused("part 1 of lot 2 has no area left with --snap 0.500")
+    expect read_file_bytes("strip.map") is none
   })
 }
