@@ -1,8 +1,10 @@
 // These tests run the real main on a simulated machine.
+import random
 import server/scenarios {
   CommandResult, check_all_or_nothing, check_concurrent, read_file, read_file_bytes, run_command,
   write_file,
 }
+import ./streets
 
 const upton: Str = embed "../examples/upton.csv"
 const header = "id,kind,owner,address,outline\n"
@@ -401,4 +403,53 @@ test "a table is refused if snapping would drop one part of a lot" with scenario
       == refused("part 1 of lot 2 has no area left with --snap 0.500")
     expect read_file_bytes("strip.map") is none
   })
+}
+
+fn rectangle(west: F64, south: F64, east: F64, north: F64, angle: F64) -> Text {
+  corners = [(west, south), (east, south), (east, north), (west, north), (west, south)]
+  "({corners.map(((x, y)) => streets.turned(x, y, angle)).join(", ")})"
+}
+
+// Returns a strip, a square or a hollow frame of a given thickness, and where its east side is.
+fn random_part(edit rng: random.Rng, west: F64, thickness: F64, angle: F64) -> (Text, F64) {
+  if rng.below(3) > 0 {
+    (east, north) = (west + thickness, if rng.below(2) == 0 { 30.0 } else { thickness })
+    return ("({rectangle(west, 0.0, east, north, angle)})", east)
+  }
+
+  east = west + 30.0
+  hole = rectangle(west + thickness, thickness, east - thickness, 30.0 - thickness, angle)
+  ("({rectangle(west, 0.0, east, 30.0, angle)}, {hole})", east)
+}
+
+// Each part adjoins the one before it, of its own row or the last, or else stands apart.
+test "a table is refused exactly if a part is too thin, and the first is named" {
+  var rng = random.new(each(0..150)), text = copy header, west = 0.0, lost = List<Text>()
+  tolerance: Distance = each(0.01, 0.5)
+  (reach, angle) = (F64(tolerance.units) / 1000.0, F64(rng.below(4)))
+  for id in 0..3 {
+    (kind, name) = if rng.below(3) == 0 { ("lane", "{id} (lane)") } else { ("lot", "lot {id}") }
+    are_thin = List.filled_by(1 + rng.below(4), _ => rng.below(5) == 0)
+    var parts = List<Text>()
+    for is_thin in are_thin {
+      thickness = reach * if is_thin { 0.3 + 0.5 * rng.float() } else { 1.5 + 20.0 * rng.float() }
+      (polygon, east) = random_part(edit rng, west, thickness, angle)
+      parts.push(polygon)
+      west = if rng.below(3) == 0 { east + 10.0 } else { east }
+    }
+
+    text.add("{id},{kind},Al,,\"MULTIPOLYGON ({parts.join(", ")})\"\n")
+    if are_thin.find(true) is some(index) {
+      lost.push(if are_thin.has(false) { "part {index + 1} of {name}" } else { name })
+    }
+  }
+
+  expect refusal_of(text, tolerance)
+    == lost.first().map(name => "{name} has no area left with --snap {tolerance}")
+}
+
+fn refusal_of(table: Str, tolerance: Distance) -> Text? {
+  surveyed = survey.parse(table)
+  _ = map_out(surveyed, tolerance) catch e { return e.message }
+  none
 }

@@ -43,9 +43,10 @@ pub fn rough_street(seed: Int, tolerance: Distance) -> Street {
 
 // Returns a table's cell for an outline that's turned by an angle in radians.
 pub fn polygon(corners: [(Int, F64)], angle: F64) -> Text {
-  points = corners.map(((x, y)) => {
-    "{F64(x) * angle.cos() - y * angle.sin()} {F64(x) * angle.sin() + y * angle.cos()}"
-  })
-
+  points = corners.map(((x, y)) => turned(F64(x), y, angle))
   "\"POLYGON (({points.join(", ")}, {points[0]}))\""
+}
+
+pub fn turned(x: F64, y: F64, angle: F64) -> Text {
+  "{x * angle.cos() - y * angle.sin()} {x * angle.sin() + y * angle.cos()}"
 }
