@@ -1,7 +1,7 @@
 # Notes
 
 ## Open questions
-- **Should a table be refused if snapping removes one part of a lot?** Here it's refused only if the whole lot would vanish. With `--snap 0.5`, a strip 0.4 wide between two lots is dropped without a word if its lot has another part, and its owner gets no notice.
+None.
 
 ## Rules that must always hold
 1. No neighbor is left off the list, and nobody is on it whom the clerk's rule doesn't name.
@@ -30,4 +30,5 @@
 - Ids are compared exactly, once runs of spaces in the table are made single. A lane in several pieces is one `MULTIPOLYGON`, or has an id for each piece.
 - Coordinates are rounded to 0.001, and may be up to 1e12 either way.
 - Where different corners crowd within a few snap distances of each other, and the survey is off by most of that distance, a sliver of gap or overlap is occasionally left. It gets the usual warning or refusal.
-- Snapping removes any part, tip or neck that's thinner than the snap distance, so a border along such a tip becomes a corner. A table is refused if a whole lot would vanish, or a point would move more than ten times that distance.
+- A border along a tip that snapping removes becomes a corner. A table is refused if a point would move more than ten times the snap distance.
+- If several parts or whole rows would vanish, the refusal names whichever is first in the table.

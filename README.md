@@ -66,6 +66,8 @@ It's a CSV file in UTF-8, with the columns `id`, `kind` (`lot` or `lane`), `owne
 
 Neighbors needn't list the same points. Outlines that come within 0.01 of each other count as touching, and `build --snap DISTANCE` changes that for a rougher survey. An overlap that's left is refused, with its place. A gap that's left is unmapped land, and a list whose rule reaches it has a warning. `walk` shows every border with unmapped land.
 
+A table is refused if snapping would leave a lot, a lane or any polygon of a `MULTIPOLYGON` with no area. The message counts a row's parts from 1. Tips and necks that are thinner than the snap distance still go, with no message, and a border along one can go with it.
+
 ## Size and speed
 src/planar.stet describes the encoding. The directories add about half a bit for each border from a thousand lots up, and are worked out when a map is loaded. Most of a map file is names, addresses, each boundary's lot number, and the shapes of the frontages, which the lane rules need.
 

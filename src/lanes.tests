@@ -44,14 +44,13 @@ fn random_bend(seed: Int, width: F64, scale: F64 = 1.0) -> Bend {
     (front, back) = if lot < outer.size { (radius + width, 400.0) } else { (radius, 50.0) }
     frontages.push(angles.map(angle => polar(scale * front, angle)))
     survey.parcels.push(Parcel { id: "{lot}", kind: :lot(0) })
-    survey.outlines.push([
-      angles.map(angle => polar(scale * back, angle)) + frontages[lot].reversed(),
-    ])
+    ring = angles.map(angle => polar(scale * back, angle)) + frontages[lot].reversed()
+    survey.outlines.push([[ring]])
   }
 
   around = frontages[..outer.size] + frontages[outer.size..].reversed()
   survey.parcels.push(Parcel { id: "lane", kind: :lane })
-  survey.outlines.push([around.flat_map(points => points)])
+  survey.outlines.push([[around.flat_map(points => points)]])
   Bend { village: village.build(survey, 0.01), outer_lots: outer.size, frontages }
 }
 

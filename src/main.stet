@@ -91,6 +91,10 @@ fn map_out(surveyed: Survey, tolerance: Distance) -> Village {
       }
       mesh.Collapsed { parcel } =>
         "{report.parcel_name(surveyed.parcels[parcel])} has no area left with --snap {tolerance}"
+      snap.LostPart { parcel, part } => {
+        name = report.parcel_name(surveyed.parcels[parcel])
+        "part {part + 1} of {name} has no area left with --snap {tolerance}"
+      }
       snap.TooCoarse { near } => "--snap {tolerance} is too coarse for the outlines near {near}"
     }
 

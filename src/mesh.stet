@@ -17,7 +17,7 @@ pub data Overlap { first: u32, second: u32, near: Point }
 pub data Collapsed { parcel: Size }
 
 pub fn Mesh.new(take drawing: Drawing, parcel_count: Size) -> Mesh {
-  Drawing { points, strokes } = take drawing
+  Drawing { points, strokes, first_lost } = take drawing
   var edges = join_strokes(strokes, points)
   edges.sort_with((a, b) => {
     if a.low != b.low { return a.low < b.low }
@@ -30,10 +30,16 @@ pub fn Mesh.new(take drawing: Drawing, parcel_count: Size) -> Mesh {
     if edge.right is some(parcel) { has_edge[parcel] = true }
   }
 
-  if has_edge.find(false) is some(parcel) { fail Collapsed { parcel } }
+  if has_edge.find(false) is some(parcel) {
+    if first_lost is some(lost) and lost.parcel < parcel { fail lost }
+    fail Collapsed { parcel }
+  }
 
   mesh = Mesh { points, edges }
   mesh.check_for_overlaps()
+
+  // This comes last because a hole that's outside its polygon cancels that polygon's area too.
+  if first_lost is some(lost) { fail lost }
   mesh
 }
 

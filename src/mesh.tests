@@ -28,6 +28,7 @@ test "an outline that crosses itself, repeats a part or has a hole outside it is
   expect overlap(["0 0, 6 6, 6 3, 0 9, 0 0"]) == "0 and 0 near (4.5 4.5)"
   expect overlap(["{square})), (({square}"]) == "0 and 0 near (0 0)"
   expect overlap(["{square}), (11 1, 12 1, 11 2, 11 1"]) == "0 and 0 near (11 1)"
+  expect overlap(["{square}), (11 0, 20 0, 20 9, 11 9, 11 0"]) == "0 and 0 near (11 0)"
 }
 
 test "there's no edge between two parts of one parcel" {
@@ -45,15 +46,16 @@ fn is_beyond_a_side(a: [Point], b: [Point]) -> Bool {
 
 // On so small a grid, triangles often share a point, a line or part of a side.
 test "a triangle is refused exactly if it overlaps one that's there" (seed: Int) {
-  var rng = random.new(seed), placed = List<List<outline.Ring>>()
+  var rng = random.new(seed), placed = List<List<outline.Polygon>>()
   for _ in 0..20 {
     (x, y) = (rng.below(4), rng.below(4))
     var ring = List.filled_by(3, _ => Point { x: x + rng.below(4), y: y + rng.below(4) })
     if geometry.signed_area(ring) == 0 { continue }
     if geometry.signed_area(ring) > 0 { ring.reverse() }
 
-    fits = placed.all(other => is_beyond_a_side(ring, other[0]) or is_beyond_a_side(other[0], ring))
-    placed.push([ring])
+    others = placed.map(parts => parts[0][0])
+    fits = others.all(other => is_beyond_a_side(ring, other) or is_beyond_a_side(other, ring))
+    placed.push([[ring]])
     if fits {
       _ = Mesh(snap.draw(placed, 0), placed.size)
     } else {

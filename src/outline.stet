@@ -8,20 +8,23 @@ import ./geometry { Point }
 // The points of a closed line, without the first one again at the end.
 pub type Ring = List<Point>
 
+// One part of an outline: its outer ring, and then its holes.
+pub type Polygon = List<Ring>
+
 const letters = ascii_set_where(c => c.is_letter())
 const number_chars = ascii_set("0123456789+-.eE")
 
-// Returns the rings, each turned so that the land is on its right: clockwise, except for a hole.
-pub fn parse(text: Str) -> List<Ring> {
-  var input = scan.new(text), rings = List<Ring>()
+// Each ring is turned so that the land is on its right: clockwise, except for a hole.
+pub fn parse(text: Str) -> List<Polygon> {
+  var input = scan.new(text), parts = List<Polygon>()
   match input.eat_word(letters).upper_ascii() {
-    "POLYGON" => read_polygon(edit input, edit rings)
-    "MULTIPOLYGON" => read_list(edit input, (edit item, _) => read_polygon(edit item, edit rings))
+    "POLYGON" => parts = [read_polygon(edit input)]
+    "MULTIPOLYGON" => read_list(edit input, (edit item, _) => parts.push(read_polygon(edit item)))
     else => fail input.error_at(0, "expected POLYGON or MULTIPOLYGON")
   }
 
   input.expect_end()
-  rings
+  parts
 }
 
 // Reads items that are in parentheses, with commas between them. `read_item` gets each one's index.
@@ -36,8 +39,10 @@ fn read_list(edit input: Scanner, read_item: fn(edit Scanner, Int) fails scan.Pa
   input.expect_token(")")
 }
 
-fn read_polygon(edit input: Scanner, edit rings: List<Ring>) {
+fn read_polygon(edit input: Scanner) -> Polygon {
+  var rings = List<Ring>()
   read_list(edit input, (edit item, index) => rings.push(read_ring(edit item, is_hole: index > 0)))
+  rings
 }
 
 fn read_ring(edit input: Scanner, is_hole: Bool) -> Ring {

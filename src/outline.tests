@@ -1,6 +1,6 @@
 fn describe(text: Str) -> Text {
-  rings = parse(text) catch e { return "{e.column}: {e.message}" }
-  rings.map(ring => ring.map(point => "{point}").join("")).join(", ")
+  parts = parse(text) catch e { return "{e.column}: {e.message}" }
+  parts.map(rings => rings.map(ring => ring.map(point => "{point}").join("")).join(", ")).join("; ")
 }
 
 test "an outer ring comes out clockwise, whichever way it was drawn" {
@@ -11,7 +11,7 @@ test "an outer ring comes out clockwise, whichever way it was drawn" {
 test "a hole comes out counterclockwise, and the next part clockwise again" {
   expect describe(
     "MULTIPOLYGON (((0 0, 0 9, 9 0, 0 0), (1 1, 1 2, 2 1, 1 1)), ((9 9, 9 8, 8 9, 9 9)))"
-  ) == "(0 0)(0 9)(9 0), (2 1)(1 2)(1 1), (9 9)(9 8)(8 9)"
+  ) == "(0 0)(0 9)(9 0), (2 1)(1 2)(1 1); (9 9)(9 8)(8 9)"
 }
 
 test "every ring after a polygon's first is a hole" {

@@ -4,7 +4,7 @@
 // that side. Without snapping, that would be an overlap, or a gap that hides a neighbor.
 import graph { Graph }
 import ./geometry { Distance, Point, Segment }
-import ./outline { Ring }
+import ./outline { Polygon }
 import ./point_tree { PointTree }
 
 // A straight piece of an outline, between two points given by their indexes.
@@ -12,13 +12,18 @@ pub data Stroke {
   low: u32,
   high: u32,
   parcel: u32,
+  part: u32,          // Which of the parcel's polygons it's in.
   is_on_right: Bool,  // Where the parcel is, going from low to high.
 }
 
 pub data Drawing {
   points: List<Point>,    // In order, and each only once.
-  strokes: List<Stroke>,  // In the order of their parcels.
+  strokes: List<Stroke>,  // In the order of their parcels, and then of their parts.
+  first_lost: LostPart?,
 }
+
+// One of a parcel's polygons that has no area once it's snapped.
+pub data LostPart { parcel: Size, part: Size }
 
 // A long run of points, each within the tolerance of the next, would shrink to a single point, and
 // take a border with it. So no point may move more than this many times the tolerance.
@@ -44,10 +49,12 @@ type Detours = Map<(u32, u32), List<u32>>
 
 // Merges points that are within the tolerance of each other, and bends each side through the points
 // that are within the tolerance of it.
-pub fn draw(outlines: [List<Ring>], tolerance: Distance) -> Drawing {
+pub fn draw(outlines: [List<Polygon>], tolerance: Distance) -> Drawing {
   var points = List<Point>()
-  for rings in outlines {
-    for ring in rings { points.extend(ring) }
+  for parts in outlines {
+    for rings in parts {
+      for ring in rings { points.extend(ring) }
+    }
   }
 
   points.sort()
@@ -76,22 +83,50 @@ pub fn draw(outlines: [List<Ring>], tolerance: Distance) -> Drawing {
   }
 
   strokes = snapper.bend(aligned, snapper.reach, detours)
-  Drawing { points, strokes }
+  first_lost = find_lost_part(outlines, strokes, points)
+  Drawing { points, strokes, first_lost }
+}
+
+// A thin part may be left with no strokes, with strokes that double back, or turned inside out.
+fn find_lost_part(outlines: [List<Polygon>], strokes: [Stroke], points: [Point]) -> LostPart? {
+  var next = 0
+  for parcel, parts in outlines {
+    for part, rings in parts {
+      var twice_area = i128(0)
+      while strokes.get(next) is some(stroke) and stroke.parcel == parcel and stroke.part == part {
+        Segment { from, to } = stroke.segment(points)
+        twice_area += geometry.cross(rings[0][0], to, from)
+        next += 1
+      }
+
+      if twice_area <= 0 { return LostPart { parcel, part } }
+    }
+  }
+
+  none
 }
 
 // The parcel is on the right, going from `from` to `to`.
-fn add_stroke(edit strokes: List<Stroke>, from: u32, to: u32, parcel: u32) {
+fn add_stroke(edit strokes: List<Stroke>, from: u32, to: u32, parcel: u32, part: u32) {
   if from == to { return }
-  strokes.push(Stroke { low: min(from, to), high: max(from, to), parcel, is_on_right: from < to })
+  strokes.push(Stroke {
+    low: min(from, to),
+    high: max(from, to),
+    parcel,
+    part,
+    is_on_right: from < to,
+  })
 }
 
-fn trace(outlines: [List<Ring>], points: [Point]) -> List<Stroke> {
+fn trace(outlines: [List<Polygon>], points: [Point]) -> List<Stroke> {
   var strokes = List<Stroke>()
-  for parcel, rings in outlines {
-    for ring in rings {
-      indexes = ring.map(point => u32(points.partition_point(other => other < point)))
-      for i, from in indexes {
-        add_stroke(edit strokes, from, indexes[(i + 1) % ring.size], u32(parcel))
+  for parcel, parts in outlines {
+    for part, rings in parts {
+      for ring in rings {
+        indexes = ring.map(point => u32(points.partition_point(other => other < point)))
+        for i, from in indexes {
+          add_stroke(edit strokes, from, indexes[(i + 1) % ring.size], u32(parcel), u32(part))
+        }
       }
     }
   }
@@ -162,7 +197,8 @@ fn Snapper.route(self, stroke: Stroke, edit path: [u32], edit pieces: List<Strok
   path.sort_by(index => (place_along(side, @points[index]), index))
   if not stroke.is_on_right { path.reverse() }
   for step in 1..path.size {
-    add_stroke(edit pieces, @merged[path[step - 1]], @merged[path[step]], stroke.parcel)
+    (from, to) = (@merged[path[step - 1]], @merged[path[step]])
+    add_stroke(edit pieces, from, to, stroke.parcel, stroke.part)
   }
 }
 

@@ -63,7 +63,7 @@ test "copies of a side that are within the tolerance are shared, wherever a corn
   for notch in 1..=20 {
     first = "-1 {west}, 11 {east}, 5 -5, -1 {west}"
     second = "0 0, 10 0, 10 5, 5 {F64(notch) / 1000.0}, 0 5, 0 0"
-    Drawing { points, strokes } = draw_rings([first, second], 0.01)
+    Drawing { points, strokes, .. } = draw_rings([first, second], 0.01)
     shared = strokes.filter(stroke => is_shared(stroke, strokes))
     expect shared.sum(stroke => points[stroke.high].x - points[stroke.low].x) == 10_000
   }

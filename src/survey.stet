@@ -1,7 +1,7 @@
 // Reads the village's table of lots and lanes, which is a CSV file with a row for each.
 import csv
 import unicode
-import ./outline { Ring }
+import ./outline { Polygon }
 
 pub data Owner { name: Text, address: Text }
 
@@ -12,8 +12,8 @@ pub data Parcel { id: Text, kind: Kind }
 
 pub data Survey {
   parcels: List<Parcel> = [],
-  outlines: List<List<Ring>> = [],  // One for each parcel.
-  owners: List<Owner> = [],         // Each is here once, as first spelled.
+  outlines: List<List<Polygon>> = [],  // One for each parcel.
+  owners: List<Owner> = [],            // Each is here once, as first spelled.
 }
 
 pub data BadRow { line: Int, message: Text }
@@ -51,12 +51,12 @@ pub fn parse(text: Str) -> Survey {
       else => fail bad_row(rows, "the kind has to be lot or lane")
     }
 
-    rings = outline.parse(cell(rows, "outline")) catch e {
+    parts = outline.parse(cell(rows, "outline")) catch e {
       fail bad_row(rows, "outline, character {e.offset + 1}: {e.message}")
     }
 
     survey.parcels.push(Parcel { id, kind })
-    survey.outlines.push(rings)
+    survey.outlines.push(parts)
   }
 
   survey
