@@ -95,4 +95,4 @@ These hold for every map that's built or loaded, from its strings of parentheses
 - The size, which is measured on large maps.
 - That a crash during `build` leaves the old map or the new one.
 
-A map file's checksum and structure are checked each time it's loaded.
+A map file's checksum and structure are checked each time it's loaded. A map in an older format is refused, and has to be built again.

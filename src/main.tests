@@ -1,4 +1,5 @@
 // These tests run the real main on a simulated machine.
+import codec
 import random
 import server/scenarios {
   CommandResult, check_all_or_nothing, check_concurrent, read_file, read_file_bytes, run_command,
@@ -452,4 +453,16 @@ fn refusal_of(table: Str, tolerance: Distance) -> Text? {
   surveyed = survey.parse(table)
   _ = map_out(surveyed, tolerance) catch e { return e.message }
   none
+}
+
+// A map of one lot, in the first format.
+const older_map = "TE9UTUFQMQrIBprhhnhSOl4sZVmGOapjxaECOQXfMEBCQWwKYKECUDvY"
+  + "XcGZKQBBMWLgAINeWVfq3fuCPfb8+kEDBII99vz6QACCPfb8+kEPBA=="
+
+test "an older map is refused, and the clerk is told to build it again" with scenarios {
+  with_upton(() => {
+    write_file("map", codec.from_base64(older_map) else panic("it's base64"))
+    expect run_command("notices map 1")
+      == refused("map: the map is from an older version of lotmap. Build it again")
+  })
 }
