@@ -34,6 +34,33 @@ test "lots beyond a lane in a hole come clockwise" {
   expect listed.size == 4 and "abcdabc".contains(listed)
 }
 
+test "lots beyond a lane come clockwise in every hole, however many parts and holes there are" {
+  extra_parts = ".x".repeat(each(0..3))
+  listed = around_x(
+    [
+      "xxxxxxxxxxxxxxxx{extra_parts}",
+      "x1111x2222x3333x",
+      "x1ab1x2ef2x3ij3x",
+      "x1dc1x2hg2x3lk3x",
+      "x1111x2222x3333x",
+      "xxxxxxxxxxxxxxxx",
+    ],
+    :whole,
+    F64(each(0..7)),
+  )
+
+  expect listed.size == 12
+  for at in 0..12 by 4 {
+    expect "abcdabc efghefg ijklijk".contains(listed[at..at + 4])
+  }
+}
+
+test "lots at the same bearing come in the table's order, whichever is nearest" {
+  labels = each("abc", "acb", "bac", "bca", "cab", "cba")
+  in_line = labels.char_list().map(label => ".1{label}.") + [".1..", ".11."]
+  expect around_x(in_line + ["xxxx"], :whole) == "abc"
+}
+
 test "a lot that's on two of the fence's lanes is listed in the nearer one's place" (angle: u8) {
   rule = each(LaneRule.whole, :within(100))
   expect around_x(["....a", "11111", "wxe..", "22222", ".a..."], rule, F64(angle)) == "eaw"

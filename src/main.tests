@@ -288,6 +288,17 @@ const elm = header + """
   7,lot,Gita Shah,The Forge,"POLYGON ((0 -30, 20 -30, 20 0, 0 0, 0 -30))"
   """
 
+test "a table with gaps is accepted" with scenarios {
+  with_map(elm, () => {
+    summary = """
+      7 lots, 2 lanes, 6 owners, 22 borders
+      parentheses: 92 bits, 4.18 per border
+      directories: 544 bits, 24.73 per border
+      """
+    expect run_command("build lots.csv -o map") == printed(summary)
+  })
+}
+
 test "a gap at a corner gets a warning if corners count" with scenarios {
   with_map(elm, () => {
     warning = "\n\nCheck by hand: lot 2 touches land that isn't on the map at a corner.\n"
@@ -464,5 +475,73 @@ test "an older map is refused, and the clerk is told to build it again" with sce
     write_file("map", codec.from_base64(older_map) else panic("it's base64"))
     expect run_command("notices map 1")
       == refused("map: the map is from an older version of lotmap. Build it again")
+  })
+}
+
+// Close is in lot 1's second hole. Lots 7, 6 and 8 have their fronts straight ahead of lot 5.
+const order = header + """
+  Close,lane,,,"POLYGON ((100 20, 160 20, 160 30, 100 30, 100 20))"
+  1,lot,Ann Finch,Home Farm,"POLYGON ((0 0, 200 0, 200 100, 0 100, 0 0), (10 10, 20 10, 20 20, 10 20, 10 10), (100 20, 160 20, 160 80, 100 80, 100 20))"
+  2,lot,Bo Lind,2 Close,"POLYGON ((100 30, 115 30, 115 60, 145 60, 145 30, 160 30, 160 80, 100 80, 100 30))"
+  3,lot,Cy Brandt,3 Close,"POLYGON ((115 30, 130 30, 130 60, 115 60, 115 30))"
+  4,lot,Di Rao,4 Close,"POLYGON ((130 30, 145 30, 145 60, 130 60, 130 30))"
+  Row,lane,,,"POLYGON ((300 0, 320 0, 320 10, 310 10, 310 65, 300 65, 300 0))"
+  5,lot,Eva Marsh,5 Row,"POLYGON ((300 -30, 320 -30, 320 0, 300 0, 300 -30))"
+  7,lot,Gita Shah,7 Row,"POLYGON ((310 35, 330 35, 330 50, 310 50, 310 35))"
+  6,lot,Finn Doyle,6 Row,"POLYGON ((310 20, 330 20, 330 35, 310 35, 310 20))"
+  8,lot,Hugo Costa,8 Row,"POLYGON ((310 50, 330 50, 330 65, 310 65, 310 50))"
+  """
+
+test "lots over a lane in a second hole go clockwise around it" with scenarios {
+  with_map(order, () => {
+    summary = """
+      8 lots, 2 lanes, 8 owners, 23 borders
+      parentheses: 108 bits, 4.70 per border
+      directories: 544 bits, 23.65 per border
+      """
+    expect run_command("build lots.csv -o map") == printed(summary)
+
+    expected = """
+      Fence on lot 1, owned by Ann Finch
+      Corners: not counted
+      Lanes: every lot on the same lane
+
+      Affected lots, clockwise: 3
+        lot 4  is across or along a lane
+        lot 3  is across or along a lane
+        lot 2  shares a border
+
+      Notices: 3
+        Di Rao, 4 Close: lot 4
+        Cy Brandt, 3 Close: lot 3
+        Bo Lind, 2 Close: lot 2
+
+      Check by hand: lot 1 also borders land that isn't on the map.
+      """
+    expect run_command("notices map 1 --whole-lane") == printed(expected)
+  })
+}
+
+test "lots at the same bearing go in the table's order, and not by id or distance" with scenarios {
+  with_map(order, () => {
+    expected = """
+      Fence on lot 5, owned by Eva Marsh
+      Corners: not counted
+      Lanes: every lot on the same lane
+
+      Affected lots, clockwise: 3
+        lot 7  is across or along a lane
+        lot 6  is across or along a lane
+        lot 8  is across or along a lane
+
+      Notices: 3
+        Gita Shah, 7 Row: lot 7
+        Finn Doyle, 6 Row: lot 6
+        Hugo Costa, 8 Row: lot 8
+
+      Check by hand: lot 5 also borders land that isn't on the map.
+      Check by hand: the lane rule reaches land beside Row (lane) that isn't on the map.
+      """
+    expect run_command("notices map 5 --whole-lane") == printed(expected)
   })
 }
