@@ -59,6 +59,9 @@ test "lots at the same bearing come in the table's order, whichever is nearest" 
   labels = each("abc", "acb", "bac", "bca", "cab", "cba")
   in_line = labels.char_list().map(label => ".1{label}.") + [".1..", ".11."]
   expect around_x(in_line + ["xxxx"], :whole) == "abc"
+
+  in_a_hole = Grid { rows: ["...."] + in_line }.framed("x")
+  expect around_x(in_a_hole.rows, :whole) == "abc"
 }
 
 test "a lot that's on two of the fence's lanes is listed in the nearer one's place" (angle: u8) {
