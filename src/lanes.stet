@@ -53,16 +53,21 @@ pub fn search(village: Village, fence_lot: u32, rule: LaneRule) -> Reached {
   })
 
   Reached {
-    lots: lots_reached(nearest.values()),
+    lots: lots_reached(village, nearest.values()),
     lanes_by_unmapped_land: by_unmapped_land.keys().sorted(),
   }
 }
 
-fn lots_reached(approaches: [Approach]) -> Map<Side, List<u32>> {
-  // A lane's side runs against the lot's, so its last step is the leftmost.
+fn lots_reached(village: Village, approaches: [Approach]) -> Map<Side, List<u32>> {
   var reached = Map<Side, List<u32>>()
-  for approach in approaches.sorted_by(it => (-it.own.step, it.bearing(), it.other.lot)) {
-    reached.get_or_insert(approach.own.side, []).push(approach.other.lot)
+  for side, from_side in approaches.group_by(it => it.own.side) {
+    // A hole's lots are listed from right to left, and ties have to end up in the table's order.
+    tie_order: Int = if village.is_in_hole(side) { -1 } else { 1 }
+
+    // A lane's side runs against the lot's, so its last step is the leftmost.
+    reached[side] = from_side
+      .sorted_by(it => (-it.own.step, it.bearing(), tie_order * it.other.lot))
+      .map(it => it.other.lot)
   }
 
   reached

@@ -185,6 +185,11 @@ pub fn Village.frontage(self, lane_side: Side) -> [Point] {
   @frontages.get(lane_side.position()) else panic("a village has every frontage")
 }
 
+// Whether a side runs along a hole in the land that's beyond it.
+pub fn Village.is_in_hole(self, side: Side) -> Bool {
+  @map.is_root(@map.ring_of(@map.opposite(side)))
+}
+
 // Something that's met on a walk, with the parcel there, if that land is mapped. A border also has
 // that land's side of it.
 pub type Contact = border(u32?, Side) | corner(u32?)
