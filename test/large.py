@@ -35,6 +35,10 @@ def affected(*args):
     return re.findall(r"^  lot (\S+)", run("notices", *args), re.MULTILINE)
 
 
+def warnings(*args):
+    return re.findall(r"^Check by hand: (.*)", run("notices", *args), re.MULTILINE)
+
+
 def rectangle(x, y, width, depth, angle=0.0):
     corners = [(x, y), (x + width, y), (x + width, y + depth), (x, y + depth)]
     cos, sin = math.cos(angle), math.sin(angle)
@@ -87,6 +91,20 @@ def test_strips():
     assert run("walk", "strips").count("Around") == count
 
 
+def test_road():
+    """One lot is on a long chain of joined lanes, with unmapped land on both hands."""
+    count = SIDE * SIDE // 5
+    lanes = [(i, "lane", rectangle(10 * i, 0, 10, 10)) for i in range(count)]
+    build("road", lanes + [("end", "lot", rectangle(-10, 0, 10, 10))])
+    expected = ["lot end also borders land that isn't on the map."] + [
+        f"the lane rule reaches land beside {i} (lane) that isn't on the map." for i in range(count)
+    ]
+    assert warnings("road", "end", "--across", str(10 * count)) == expected
+    assert warnings("road", "end", "--across", "25") == expected[:4]
+    assert warnings("road", "end", "--whole-lane") == expected[:2]
+
+
 test_town()
 test_pie()
 test_strips()
+test_road()
