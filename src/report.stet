@@ -44,7 +44,9 @@ pub fn walk(village: Village, parcel: u32) -> List<Text> {
   var lines = List<Text>()
   for boundary in village.walk(parcel) {
     lines.push(if boundary.is_hole { "Around a hole in {name}:" } else { "Around {name}:" })
-    lines.append(boundary.contacts.filter_map(contact => contact_line(village, contact)))
+    for contact in boundary.contacts {
+      if contact_line(village, contact) is some(line) { lines.push(line) }
+    }
   }
 
   lines
