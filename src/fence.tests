@@ -295,3 +295,20 @@ test "a list warns of unmapped land exactly where the rule would reach a lot" (
     }
   }
 }
+
+test "a list with warnings is what it would be if the gaps were a lot, less that lot" (seed: Int) {
+  grid = random_grid(seed, 5).framed(".")
+  with_gaps = grid.village()
+  filled = Grid { rows: grid.rows.map(row => row.replace(".", "z")) }.village()
+  rule = Rule { counts_corners: true, lanes: each(LaneRule.stop, :whole, :within(10)) }
+  for lot in 0..u32(with_gaps.parcels.size) {
+    if with_gaps.is_lane(lot) { continue }
+
+    // Lot z and its owner are last in the table.
+    list = find_neighbors(with_gaps, lot, rule).list
+    full = find_neighbors(filled, lot, rule).list
+    expect list.affected == full.affected.filter(listed => listed.lot != with_gaps.parcels.size)
+    expect list.by_owner.values()
+      == full.by_owner.filter((owner, _) => owner != with_gaps.owners.size).values()
+  }
+}
