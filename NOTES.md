@@ -19,6 +19,7 @@ None.
 - Clockwise goes by direction from the fence's lot, and not by the way along a lane.
 - An owner is a name and a mailing address, compared apart from case and extra spaces. So "J.R. Ash" and "J. R. Ash" are two owners, and so is one person at two addresses.
 - The owner of the fence's lot gets a notice for their other affected lots, since the applicant may be a tenant. The list marks that notice.
+- `walk` names unmapped land on a border, but not at a corner.
 - A walk begins at the bordering lot or lane that comes first in the table. Each part and each hole has its own walk, with the holes last.
 - A hole that touches its lot's outer edge at a point is walked as a bay in that edge, with the lot on the right hand as usual.
 - A lot that's met more than once is listed at its first border, or failing that at its first corner, or else in its lane's place.

@@ -81,7 +81,9 @@ These hold for every map that's built or loaded, from its strings of parentheses
 
 - Another lot is listed as sharing a border exactly if the strings have a border between it and the fence's lot. With no option, nothing else is listed.
 - Bordering is mutual. If my list says that we share a border, so does yours, whatever the clerk's rule.
-- The warning is raised exactly if the strings have a border between the lot and unmapped land, on any of its parts or holes.
+- The warning of a border is raised exactly if the strings have a border between the lot and unmapped land, on any of its parts or holes.
+- The warning of a corner is raised exactly if corners count, there's no such border, and unmapped land is found at a corner. No lane is warned of without a lane rule. Finding unmapped land at a corner or over a lane is only tested.
+- A notice is warned of exactly if it has no address and names several lots.
 - No lot is listed twice, and the fence's own lot never is. Each owner has one notice, which names all of their listed lots and nobody else's.
 - A lot that's found at a corner is listed if corners count, and is never listed for that corner if they don't. A lot that's found over one of the fence lot's lanes is listed. Nothing else is added. Finding those lots is only tested.
 - On the bits, rank and select match counting, and a parenthesis's partner is the one that balances it. The opposite of a side's opposite is that side, and a walk around a boundary passes each of its sides once, and no other's.
@@ -89,7 +91,9 @@ These hold for every map that's built or loaded, from its strings of parentheses
 ## What's only tested
 - That the strings and their lot numbers match the outlines: reading tables, snapping, refusing overlaps, encoding, saving and loading. Random villages are compared with plain versions that pace out a grid, and the bits with plain links. Snapping is also tried on random streets and fields that have survey errors.
 - Which lots touch at a corner, which a lane rule reaches, and that those two are mutual, against plain versions on the same grids. That a lane's width reaches the lots opposite is tried on those streets.
-- The clockwise order. For a lane's lots, that's on random curved lanes, against a plain version of the rule in NOTES.md.
+- Which corners and lanes are warned of, against those plain versions with the unmapped cells taken for a lot. Also the order of the warnings, and that they leave the list's order alone.
+- That a table is refused exactly if a part would vanish, on random strips, specks and frames.
+- The clockwise order. For a lane's lots, that's on random curved lanes, against a plain version of the rule in NOTES.md. Holes and equal bearings have examples of their own.
 - Telling owners apart, passing the options on, and printing the list.
 - That good maps are accepted, and that walks end without a crash, even in a forged map.
 - The size, which is measured on large maps.
