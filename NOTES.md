@@ -7,27 +7,34 @@ None.
 1. No neighbor is left off the list, and nobody is on it whom the clerk's rule doesn't name.
 2. If my lot borders yours, yours borders mine.
 3. Neighbors come out in clockwise order.
-4. A lot that touches mine only at a corner is listed only if the clerk's rule says so.
+4. A lot that touches my fence only at a corner is listed only if the clerk's rule says so.
 5. An owner gets one notice, and it names all of their affected lots.
 6. Outlines that overlap and map files that are damaged are refused, and never give a wrong list.
 7. Who borders whom takes about four bits for each border, plus small directories.
-8. If the clerk's rule reaches unmapped land, the list says so, and otherwise it doesn't.
+8. If the clerk's rule reaches unmapped land from the fence, the list says so, and otherwise it doesn't.
 9. A warning never changes who is listed, their order or their notices.
+10. Fencing another side never takes a lot off the list.
+11. Naming every side lists the same lots, in the same order, as naming none.
+12. Several lots list the same neighbors, for the same reasons, as one lot of their joint shape.
 
 ## Other rules
 - The clerk chooses the lane rule on each run. With no option, the list stops at lanes.
+- An application's lots count as one row of the table, and "the fence's lot" below means all of them. None is listed, and borders between them aren't fenced.
+- Ids may come in any order, and a repeat counts once. So a lot that's given twice isn't "several lots".
+- If several ids are wrong, the lots are checked before the sides. An unknown id is named first, and otherwise whichever is first in the table, with unmapped land last.
 - Clockwise goes by direction from the fence's lot, and not by the way along a lane.
 - An owner is a name and a mailing address, compared apart from case and extra spaces. So "J.R. Ash" and "J. R. Ash" are two owners, and so is one person at two addresses.
-- The owner of the fence's lot gets a notice for their other affected lots, since the applicant may be a tenant. The list marks that notice.
+- The owner of the fence's lot gets a notice for their other affected lots, since the applicant may be a tenant. The list marks that notice with the owner's lots in the application, in the table's order.
 - `walk` names unmapped land on a border, but not at a corner.
-- A walk begins at the bordering lot or lane that comes first in the table. Each part and each hole has its own walk, with the holes last.
+- A walk begins at the bordering lot or lane that comes first in the table. Each part and each hole has its own walk, with the holes last. Choosing sides doesn't move where it begins.
+- An application's land is in one group as far as borders join it, and a corner doesn't. Groups go in the table's order of their first lots, even a lot that's wholly inside, and then their holes go in the same order. The map doesn't say which part of a lot in several parts has a hole, so such a hole doesn't join that lot's parts to what's in it.
 - A hole that touches its lot's outer edge at a point is walked as a bay in that edge, with the lot on the right hand as usual.
-- A lot that's met more than once is listed at its first border, or failing that at its first corner, or else in its lane's place.
-- A lot that a lane rule reaches is placed by the two straight pieces of frontage, its own and the fence lot's, that are nearest each other. Of equally near pieces in one frontage, the one that's further clockwise around the lane counts. Lots go in the clockwise order of the fence lot's pieces, and at one piece, from left to right by the bearing of their own pieces' middles.
+- A lot that the fence meets more than once is listed at its first fenced border, or failing that at its first corner, or else in its lane's place. The lot next door at a fence's end counts as a corner, in the place of its own border there.
+- A lot that a lane rule reaches is placed by the two straight pieces of frontage, its own and a fenced one, that are nearest each other. Of equally near pieces in one frontage, the one that's further clockwise around the lane counts, and a frontage runs on from one of the application's lots to the next. Lots go in the clockwise order of the fence lot's pieces, and at one piece, from left to right by the bearing of their own pieces' middles.
 - That bearing is taken from one unit out in the lane, in front of the middle of the fence lot's piece. For a piece that faces it to within 45°, it's taken from no more than halfway over.
 - Lots that a lane rule reaches in a hole go clockwise around that hole. Lots at exactly the same bearing go in the table's order, in a hole too.
 - `--across` measures in a straight line, and allows twice the map's snap distance on top, since both frontages may be off the lane's edge, plus 0.002 for rounding. It reaches lots on the fence's own side of the lane too.
-- A lane that a lot touches only at a corner isn't that lot's lane. A lot that a lane rule reaches is listed without `--corners`, even if it also touches at a corner.
+- A lane that a lot touches only at a corner isn't that lot's lane, and a fence that merely ends at a lane doesn't cross it. A lot that a lane rule reaches is listed without `--corners`, even if it also touches at a corner or borders an unfenced side.
 - A lane gets no notice, even if its row names an owner. A lot has to have an owner, but the address may be blank.
 - Ids are compared exactly, once runs of spaces in the table are made single. A lane in several pieces is one `MULTIPOLYGON`, or has an id for each piece.
 - Coordinates are rounded to 0.001, and may be up to 1e12 either way.
