@@ -261,14 +261,73 @@ pub fn PlanarMap.sides(self, ring: Size) -> List<(Side, Side)> {
   }
 }
 
-// Calls `visit` with each ring that reaches the corner where a side ends, other than the side's own
-// and the two that border it there. They come counterclockwise.
-pub fn PlanarMap.each_ring_at_corner(self, side: Side, visit: fn(Size)) {
-  // Each step goes from one side that ends at this corner to the next one that does.
-  var current = @turn(side)
-  if current == side { return }
+// One closed boundary of some land, which may span several rings. Each side comes with its
+// opposite, and has the land on its right hand, so the sides of a hole run counterclockwise.
+pub data Outline { is_hole: Bool, sides: List<(Side, Side)> }
 
-  current = @turn(current)
+// Links sides into the outlines that some rings would have if they were one piece of land. It takes
+// all of their sides, except those of the borders between them, in the order of the strings.
+pub fn PlanarMap.outlines(self, sides: [(Side, Side)]) -> List<Outline> {
+  // No side is lost, and none is added.
+  claim every pair: (Side, Side) {
+    (any outline in result { outline.sides.has(pair) }) == sides.has(pair)
+  }
+
+  var indexes = Map<Side, Size>()
+  for index, (side, _) in sides { indexes[side] = index }
+
+  var outlines = List<Outline>(), is_linked = List.filled(sides.size, false)
+  for first in 0..sides.size {
+    var index = first, linked = List<(Side, Side)>()
+    while not is_linked[index] {
+      is_linked[index] = true
+      linked.push(sides[index])
+      index = @next_among(sides[index].0, indexes)
+    }
+
+    if not linked.is_empty() { outlines.push(@outline_of(linked)) }
+  }
+
+  outlines
+}
+
+// Turns about the corner where a side ends, past any borders between the rings.
+fn PlanarMap.next_among(self, side: Side, indexes: Map<Side, Size>) -> Size {
+  var following = @next(side)
+  loop {
+    if indexes.get(following) is some(index) { return index }
+    following = @next(@opposite(following))
+  }
+}
+
+// `sides` begins with the one that's first in the strings.
+fn PlanarMap.outline_of(self, take sides: List<(Side, Side)>) -> Outline {
+  // The tour comes from outside the island, so it meets a hole from our side first, and an outer
+  // edge from the far side.
+  is_hole = sides.all(((_, opposite)) => sides[0].0.position() < opposite.position())
+
+  // A walk mustn't begin partway along what would be a single border.
+  for start in 0..sides.size {
+    if not @runs_on(sides[(start - 1).floor_mod(sides.size)].1, sides[start].1) {
+      sides.rotate_left(start)
+      break
+    }
+  }
+
+  Outline { is_hole, sides }
+}
+
+// Given the opposites of two sides in a row of an outline, says whether no other land reaches the
+// point between them. They'd be a single border if the outline were one ring.
+pub fn PlanarMap.runs_on(self, earlier: Side, later: Side) -> Bool { @next(later) == earlier }
+
+// Calls `visit` with each ring that reaches the corner between two sides in a row of an outline,
+// other than the outline's own there and the two that border it. They come counterclockwise.
+pub fn PlanarMap.each_ring_at_corner(self, side: Side, next_opposite: Side, visit: fn(Size)) {
+  if next_opposite == side { return }
+
+  // Each step goes from one side that ends at this corner to the next one that does.
+  var current = @turn(next_opposite)
   while current != side {
     following = @turn(current)
     if following != side { visit(@ring_of(current)) }

@@ -1,3 +1,4 @@
+import graph
 import random
 
 fn parse(text: Str) -> PlanarMap? {
@@ -67,7 +68,7 @@ fn expect_walks_like_links(links: Links) {
       turned = links.next[turned] ^ 1
     }
 
-    map.each_ring_at_corner(side, ring => found.push(ring))
+    map.each_ring_at_corner(side, map.turn(side), ring => found.push(ring))
     expect if around.size > 2 { found == around[1..around.size - 1] } else { found.is_empty() }
   }
 }
@@ -78,6 +79,33 @@ test "the bits walk like the links" (seed: Int, borders: u8) {
 
 test "a map of many blocks walks like its links" {
   expect_walks_like_links(random_links(1, 2, 10_000))
+}
+
+// Whether the outside of the island can be reached from an outline's land without crossing it.
+fn faces_inward(map: PlanarMap, outline: Outline) -> Bool {
+  reached = graph.reachable([map.ring_of(outline.sides[0].0)], ring => {
+    map.sides(ring).filter(pair => not outline.sides.has(pair)).map(pair => map.ring_of(pair.1))
+  })
+
+  reached.any(ring => map.is_root(ring))
+}
+
+test "outlines have each outer side once, and a hole is one that shuts the outside out" (
+  seed: Int,
+  borders: u8,
+) {
+  var rng = random.new(seed)
+  strings = encode(random_links(seed, 2, borders % 40)).strings
+  map = PlanarMap.of(strings) else panic("an encoding is a map")
+  rings = List.filled_by(map.ring_count(), ring => ring).filter(_ => rng.below(3) > 0)
+  sides = rings
+    .flat_map(ring => map.sides(ring))
+    .filter(((_, opposite)) => not rings.has(map.ring_of(opposite)))
+    .sorted_by(((side, _)) => side.position())
+
+  outlines = map.outlines(sides)
+  expect outlines.flat_map(it => it.sides).sorted_by(((side, _)) => side.position()) == sides
+  for outline in outlines { expect outline.is_hole == faces_inward(map, outline) }
 }
 
 test "a large map's directories take about half a bit for each border" {

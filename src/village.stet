@@ -232,7 +232,7 @@ fn Village.walk_ring(self, ring: Size, parcel: u32) -> Boundary {
     }
 
     contacts.push(:border(@parcel_at(opposite), opposite))
-    @add_corners(side, parcel, edit contacts)
+    @add_corners(side, sides[(done + 1) % sides.size].1, parcel, edit contacts)
   }
 
   prove every land: u32? { names_border(contacts, land) == @ring_borders(ring, land) }
@@ -245,13 +245,19 @@ fn Village.walk_ring(self, ring: Size, parcel: u32) -> Boundary {
 }
 
 // Adds the other land that touches the corner where a side ends, clockwise.
-fn Village.add_corners(self, side: Side, parcel: u32, edit contacts: List<Contact>) {
+fn Village.add_corners(
+  self,
+  side: Side,
+  next_opposite: Side,
+  parcel: u32,
+  edit contacts: List<Contact>,
+) {
   claim every land: u32? {
     names_border(contacts, land) == names_border(old contacts, land)
   }
 
   start = contacts.size
-  @map.each_ring_at_corner(side, met => {
+  @map.each_ring_at_corner(side, next_opposite, met => {
     invariant every contact in contacts[start..] { contact is :corner(_) }
 
     other = @ring_parcels[met]
