@@ -28,6 +28,24 @@ pub fn Grid.framed(self, label: Str) -> Grid {
   Grid { rows: edge + @rows.map(row => "{label}{row}{label}") + edge }
 }
 
+// Gives the cells of several lots to the first of them, as one lot of their joint shape.
+pub fn Grid.merged(self, labels: Str) -> Grid {
+  rows = @rows.map(row => row.bytes.map(it => if labels.has(it) { labels[0] } else { it }))
+  Grid { rows: rows.map(row => row.utf8_lossy()) }
+}
+
+// Picks some of a village's lots, at least one if there are any, and returns their shuffled labels.
+pub fn random_lots(village: Village, seed: Int) -> Text {
+  var rng = random.new(seed)
+  var labels = village.parcels.filter(it => it.kind is not :lane).map(it => it.id[0])
+  rng.shuffle(edit labels)
+  labels.first_items(1 + rng.below(4)).utf8_lossy()
+}
+
+pub fn parcels_of(village: Village, labels: Str) -> List<u32> {
+  labels.char_list().map(label => village.find("{label}") else panic("the grid has that label"))
+}
+
 pub fn Grid.at(self, column: Int, row: Int) -> Char { Char((@rows.get(row)?.get(column)) else '.') }
 
 // Builds the village, turned by an angle in radians. Each run of cells in a row is one rectangle,

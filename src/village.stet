@@ -1,10 +1,10 @@
 // A village: its parcels and their owners, and the planar map of which borders which.
 import bytes { Bytes }
-import graph { Graph }
+import graph { Graph, UnionFind }
 import ./borders { Borders }
 import ./geometry { Distance, Point }
 import ./mesh { Mesh }
-import ./planar { PlanarMap, Side }
+import ./planar { Outline, PlanarMap, Side }
 import ./snap
 import ./survey { Owner, Parcel, Survey }
 
@@ -224,21 +224,97 @@ fn Village.walk_ring(self, ring: Size, parcel: u32) -> Boundary {
     names_border(result.contacts, land) == @ring_borders(ring, land)
   }
 
-  sides = @map.sides(ring)
-  var contacts = List<Contact>()
-  for done, (side, opposite) in sides {
-    invariant every land: u32? {
-      names_border(contacts, land) == any (_, far) in sides[..done] { @belongs_to(far.at(), land) }
-    }
+  // A root is the outside of its island, so it's a hole in this parcel.
+  outline = Outline { is_hole: @map.is_root(ring), sides: @map.sides(ring) }
+  @walk_outline(outline, land => land == parcel)
+}
 
-    contacts.push(:border(@parcel_at(opposite), opposite))
-    @add_corners(side, sides[(done + 1) % sides.size].1, parcel, edit contacts)
+pub fn is_among(land: u32?, lots: Set<u32>) -> Bool { land is some(parcel) and lots.has(parcel) }
+
+// Whether the strings have a border between one of these lots and land that isn't one of them.
+pub spec fn Village.has_outer_border(self, lots: Set<u32>, land: u32?) -> Bool {
+  not is_among(land, lots) and any lot in lots { @has_border(lot, land) }
+}
+
+// Walks around several lots as if they were one parcel. Separate groups go in the table's order,
+// with all holes last.
+pub fn Village.walk_together(self, lots: Set<u32>) -> List<Boundary> {
+  claim every land: u32? {
+    (any boundary in result { names_border(boundary.contacts, land) })
+      == @has_outer_border(lots, land)
   }
 
-  prove every land: u32? { names_border(contacts, land) == @ring_borders(ring, land) }
+  groups = @groups(lots)
+  outlines = @outlines(lots).sorted_by(outline => {
+    group = groups.get(@map.ring_of(outline.sides[0].0)) else panic("the ring is one of the lots'")
+    (outline.is_hole, group)
+  })
 
-  // A root is the outside of its island, so it's a hole in this parcel, and runs counterclockwise.
-  is_hole = @map.is_root(ring)
+  outlines.map(outline => @walk_outline(outline, land => is_among(land, lots)))
+}
+
+// Returns the outlines of several lots' joint shape, in the order of the strings.
+pub fn Village.outlines(self, lots: Set<u32>) -> List<Outline> {
+  var outer = List<(Side, Side)>()
+  for ring in @rings_of(lots) {
+    for (side, opposite) in @map.sides(ring) {
+      if not is_among(@parcel_at(opposite), lots) { outer.push((side, opposite)) }
+    }
+  }
+
+  outer.sort_by_int(((side, _)) => side.position())
+  @map.outlines(outer)
+}
+
+// The rings come in the table's order of their lots.
+fn Village.rings_of(self, lots: Set<u32>) -> List<u32> {
+  lots.keys().sorted().flat_map(lot => copy @parcel_rings.successors(lot))
+}
+
+// Gives each of the lots' rings the number of its group, which is the land that borders join it to.
+// The numbers are in the table's order of each group's first lot.
+fn Village.groups(self, lots: Set<u32>) -> Map<Size, Size> {
+  rings = Set.of(@rings_of(lots).map(ring => Size(ring)))
+  var joined = UnionFind()
+  for index, ring in rings.keys() {
+    for (_, opposite) in @map.sides(ring) {
+      if rings.position(@map.ring_of(opposite)) is some(beyond) { _ = joined.union(index, beyond) }
+    }
+  }
+
+  // The map doesn't say which part a hole is in, so that's only known for a lot in one part.
+  var first = 0
+  for lot in lots.keys().sorted() {
+    own = @parcel_rings.successors(lot)
+    if own.count(ring => not @map.is_root(ring)) == 1 {
+      for index in first..first + own.size { _ = joined.union(first, index) }
+    }
+
+    first += own.size
+  }
+
+  Map.of_pairs(List.filled_by(rings.size, index => (rings.key_at(index), joined.find(index))))
+}
+
+// Whether the land beyond one of an outline's sides is this.
+spec fn Village.lies_beyond(self, sides: [(Side, Side)], land: u32?) -> Bool {
+  any (_, far) in sides { @belongs_to(far.at(), land) }
+}
+
+fn Village.walk_outline(self, outline: Outline, is_own: fn(u32?) -> Bool) -> Boundary {
+  claim if every (_, far) in outline.sides { @map.has(far) } {
+    every land: u32? {
+      names_border(result.contacts, land) == @lies_beyond(outline.sides, land)
+    }
+  }
+
+  Outline { is_hole, sides } = outline
+  var contacts = List<Contact>()
+  for done, (side, opposite) in sides {
+    contacts.push(:border(@parcel_at(opposite), opposite))
+    @add_corners(side, sides[(done + 1) % sides.size].1, edit contacts, is_own)
+  }
+
   if is_hole { contacts.reverse() }
   begin_at_first_listed(edit contacts)
   Boundary { is_hole, contacts }
@@ -249,8 +325,8 @@ fn Village.add_corners(
   self,
   side: Side,
   next_opposite: Side,
-  parcel: u32,
   edit contacts: List<Contact>,
+  is_own: fn(u32?) -> Bool,
 ) {
   claim every land: u32? {
     names_border(contacts, land) == names_border(old contacts, land)
@@ -261,7 +337,7 @@ fn Village.add_corners(
     invariant every contact in contacts[start..] { contact is :corner(_) }
 
     other = @ring_parcels[met]
-    if other != parcel { contacts.push(:corner(other)) }
+    if not is_own(other) { contacts.push(:corner(other)) }
   })
 
   contacts[start..].reverse()

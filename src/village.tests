@@ -1,5 +1,5 @@
 import random
-import ./grids { Grid, random_grid }
+import ./grids { Grid, parcels_of, random_grid, random_lots }
 import ./streets { Street, rough_street }
 
 // A walk is written as a word for each contact: the parcel's label, in parentheses for a corner.
@@ -136,6 +136,67 @@ test "walks match pacing out the cells, however the village is turned" (
 
 test "walks match pacing out the cells of a large village" {
   expect_matches_pacing(random_grid(each(1, 2, 3), 50), 0.4)
+}
+
+// A border that runs on from one of the lots to the next is written once.
+fn joint_words(village: Village, boundary: Boundary) -> List<Text> {
+  var contacts = boundary.contacts[..1].map(contact => contact)
+  for i in 1..boundary.contacts.size {
+    if boundary.contacts[i - 1] is :border(_, a) and boundary.contacts[i] is :border(_, b) {
+      if boundary.is_hole and village.map.runs_on(b, a) { continue }
+      if not boundary.is_hole and village.map.runs_on(a, b) { continue }
+    }
+
+    contacts.push(boundary.contacts[i])
+  }
+
+  words(village, Boundary { ..boundary, contacts })
+}
+
+fn walk_together(take rows: List<Text>, labels: Str) -> List<Text> {
+  village = Grid { rows }.village()
+  boundaries = village.walk_together(Set.of(parcels_of(village, labels)))
+  boundaries.map(boundary => sentence(boundary.is_hole, joint_words(village, boundary)))
+}
+
+test "lots that adjoin are walked together, and then any hole that they enclose" {
+  expect walk_together(["abbc", "hxyd", "gffe"], "yx") == ["b (c) d (e) f (g) h (a)"]
+  expect walk_together(["xxyy", "xaby", "xccy", "xxyy"], "xy") == [".", "hole a b c"]
+  expect walk_together(["xxx", "xyx", "xxx"], "xy") == ["."]
+}
+
+test "separate groups go in the table's order, with all holes last" {
+  expect walk_together(["ay.xb"], each("xy", "yx")) == ["b .", "a ."]
+  expect walk_together(["ya", "bx"], "xy").size == 2
+  expect walk_together(["zxa.yb.zc"], "xyz") == ["a .", "b .", "c ."]
+  expect walk_together(["yyy..zzzx", "yaycdzbzx", "yyy..zzzx"], "xyz")
+    == ["d .", "c .", "hole b", "hole a"]
+}
+
+test "a group goes by its first lot, even one that's wholly inside it" {
+  expect walk_together(["...zzz.", "ay.zxzb", "...zzz."], "xyz") == ["b .", "a ."]
+  expect walk_together(["...yyz.", "ax.ywzb", "...yzz."], "wxyz") == ["b .", "a ."]
+}
+
+test "one lot is walked together just as it is alone" (seed: Int, angle: u8) {
+  village = random_grid(seed, 7).village(F64(angle))
+  for parcel in 0..u32(village.parcels.size) {
+    expect village.walk_together(Set.of([parcel])) == village.walk(parcel)
+  }
+}
+
+test "several lots are walked like one lot of their joint shape" (seed: Int, size: u8, angle: u8) {
+  grid = random_grid(seed, 3 + size % 6)
+  village = grid.village(F64(angle))
+  labels = random_lots(village, seed)
+  if labels.is_empty() { return }
+
+  boundaries = village.walk_together(Set.of(parcels_of(village, labels)))
+  expect boundaries.map(boundary => boundary.is_hole).is_sorted()
+
+  name = "{labels[..1]}: "
+  walks = boundaries.map(it => name + least_rotation(it.is_hole, joint_words(village, it)))
+  expect walks.sorted() == pace_out_all(grid.merged(labels)).filter(it => it.starts_with(name))
 }
 
 test "borders and corners are mutual" (seed: Int) {
