@@ -1,4 +1,5 @@
-// Walks around a fence's lot, and applies the clerk's rule to what's there.
+// Walks around a fence's lots, and applies the clerk's rule to what's there.
+import ./application { Application }
 import ./lanes { LaneRule }
 import ./notices { Neighbor, NoticeList, Reason }
 import ./planar { Side }
@@ -33,8 +34,8 @@ pub proof fn lists_agree_on_borders(
   your_rule: Rule,
 ) {
   require is_lot(village, mine), is_lot(village, yours)
-  claim if find_neighbors(village, mine, my_rule) returns my
-      and find_neighbors(village, yours, your_rule) returns your {
+  claim if find_neighbors(village, Application([mine]), my_rule) returns my
+      and find_neighbors(village, Application([yours]), your_rule) returns your {
     my.lists_border(yours) == your.lists_border(mine)
   }
 
@@ -61,21 +62,23 @@ spec fn is_met(walk: [Boundary], reached: Map<Side, List<u32>>, lot: u32, reason
   }
 }
 
-pub fn find_neighbors(village: Village, fence_lot: u32, rule: Rule) -> Findings {
-  spec walk = village.walk(fence_lot)
-  spec reached = lanes.search(village, fence_lot, rule.lanes).lots
+pub fn find_neighbors(village: Village, application: Application, rule: Rule) -> Findings {
+  spec own = application.lots
+  spec walk = village.walk_together(application.lots)
+  spec reached = lanes.search(village, application, rule.lanes).lots
 
-  // Another lot is listed for a border exactly if the map has a border between the two.
+  // Another lot is listed for a border exactly if the map has a border between it and the fence's
+  // lots.
   claim every lot: u32 {
-    if lot != fence_lot and is_lot(village, lot) {
-      result.lists_border(lot) == village.has_border(fence_lot, lot)
+    if not own.has(lot) and is_lot(village, lot) {
+      result.lists_border(lot) == village.has_outer_border(own, lot)
     }
   }
 
-  claim result.borders_unmapped_land == village.has_border(fence_lot, none)
+  claim result.borders_unmapped_land == village.has_outer_border(own, none)
   claim result.has_unmapped_corner
     == (rule.counts_corners
-      and not village.has_border(fence_lot, none)
+      and not village.has_outer_border(own, none)
       and any boundary in walk { boundary.contacts.has(:corner(none)) })
 
   claim if rule.lanes is :stop { result.lanes_by_unmapped_land.is_empty() }
@@ -84,7 +87,7 @@ pub fn find_neighbors(village: Village, fence_lot: u32, rule: Rule) -> Findings 
   claim every lot: u32 {
     every reason: Reason {
       if is_met(walk, reached, lot, reason)
-          and lot != fence_lot
+          and not own.has(lot)
           and is_lot(village, lot)
           and (rule.counts_corners or reason is not :corner) {
         any listed in result.list.affected {
@@ -111,10 +114,10 @@ pub fn find_neighbors(village: Village, fence_lot: u32, rule: Rule) -> Findings 
     lots.size > 0 and lots == result.list.affected.filter(listed => listed.owner == owner)
   }
 
-  // Every notice goes to the owner of the lots that it names, and isn't about the fence's own lot.
+  // Every notice goes to the owner of the lots that it names, and isn't about the fence's own lots.
   claim every owner, lots in result.list.by_owner {
     every listed in lots {
-      listed.lot != fence_lot and village.parcels[listed.lot].kind == :lot(owner)
+      not own.has(listed.lot) and village.parcels[listed.lot].kind == :lot(owner)
     }
   }
 
@@ -125,13 +128,13 @@ pub fn find_neighbors(village: Village, fence_lot: u32, rule: Rule) -> Findings 
       == (lots.size >= 2 and village.owners.get(owner)?.address == "")
   }
 
-  boundaries = village.walk(fence_lot)
-  over_lanes = lanes.search(village, fence_lot, rule.lanes)
+  boundaries = village.walk_together(application.lots)
+  over_lanes = lanes.search(village, application, rule.lanes)
   met = parcels_met(boundaries, over_lanes.lots)
   borders_unmapped_land =
     boundaries.any(it => it.contacts.any(contact => contact is :border(none, _)))
   touches_unmapped_land = boundaries.any(it => it.contacts.has(:corner(none)))
-  list = notices.list(other_lots(village, fence_lot, met), rule.counts_corners)
+  list = notices.list(other_lots(village, application.lots, met), rule.counts_corners)
   doubtful_notices = list.by_owner.filter(
     (owner, lots) => lots.size > 1 and village.owners[owner].address.is_empty()
   )
@@ -184,22 +187,22 @@ fn parcels_met(boundaries: [Boundary], reached: Map<Side, List<u32>>) -> List<(u
   met
 }
 
-// Leaves out lanes and the fence's own lot, and looks up the owners of the rest.
-fn other_lots(village: Village, fence_lot: u32, met: [(u32, Reason)]) -> List<Neighbor> {
+// Leaves out lanes and the fence's own lots, and looks up the owners of the rest.
+fn other_lots(village: Village, own: Set<u32>, met: [(u32, Reason)]) -> List<Neighbor> {
   claim every neighbor in result {
-    neighbor.lot != fence_lot and village.parcels.get(neighbor.lot)?.kind == :lot(neighbor.owner)
+    not own.has(neighbor.lot) and village.parcels.get(neighbor.lot)?.kind == :lot(neighbor.owner)
   }
 
   claim every neighbor in result { met.has((neighbor.lot, neighbor.reason)) }
   claim every (lot, reason) in met {
-    if lot != fence_lot and village.parcels.get(lot)?.kind is some(:lot(owner)) {
+    if not own.has(lot) and village.parcels.get(lot)?.kind is some(:lot(owner)) {
       result.has(Neighbor { lot, owner, reason })
     }
   }
 
   var neighbors = List<Neighbor>()
   for (lot, reason) in met {
-    if lot != fence_lot and village.parcels[lot].kind is :lot(owner) {
+    if not own.has(lot) and village.parcels[lot].kind is :lot(owner) {
       neighbors.push(Neighbor { lot, owner, reason })
     }
   }

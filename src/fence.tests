@@ -1,5 +1,5 @@
 import ./geometry { Thousandths }
-import ./grids { Grid, cell_size, random_grid }
+import ./grids { Grid, cell_size, parcels_of, random_grid, random_lots }
 import ./report
 import ./streets { Street, rough_street }
 import ./survey
@@ -8,7 +8,7 @@ import ./survey
 fn around_x(take rows: List<Text>, lanes: LaneRule, angle: F64 = 0.0) -> Text {
   village = Grid { rows }.village(angle)
   lot = village.find("x") else panic("the grid has an x")
-  affected = find_neighbors(village, lot, Rule { lanes }).list.affected
+  affected = find_neighbors(village, Application([lot]), Rule { lanes }).list.affected
   affected.map(listed => village.parcels[listed.lot].id).join("")
 }
 
@@ -85,7 +85,8 @@ const lane_width = Thousandths.units(1000 * streets.lane_width)
 
 fn lists_across(village: Village, own: Size, other: Size) -> Bool {
   rule = Rule { lanes: :within(lane_width) }
-  find_neighbors(village, u32(own), rule).list.affected.any(listed => listed.lot == other)
+  find_neighbors(village, Application([u32(own)]), rule).list.affected
+    .any(listed => listed.lot == other)
 }
 
 test "the lane's width reaches every lot opposite, however rough the survey" (seed: Int) {
@@ -204,7 +205,7 @@ test "every lot's list matches a plain version, under every rule" (
         plain_reason(cells, labels[own], labels[other], rule).map(reason => (other, reason))
       })
 
-      affected = find_neighbors(village, own, rule).list.affected
+      affected = find_neighbors(village, Application([own]), rule).list.affected
       expect affected.sorted_by(it => it.lot).map(it => (it.lot, it.reason)) == expected
     }
   }
@@ -219,8 +220,12 @@ test "lots are listed in the walk's order, each where it's first met for its rea
     if village.is_lane(own) { continue }
 
     contacts = village.walk(own).flat_map(boundary => boundary.contacts)
-    reached = lanes.search(village, own, :whole).lots
-    affected = find_neighbors(village, own, Rule { counts_corners, lanes: :whole }).list.affected
+    reached = lanes.search(village, Application([own]), :whole).lots
+    affected = find_neighbors(village, Application([own]), Rule {
+      counts_corners,
+      lanes: :whole,
+    }).list.affected
+
     places = affected.filter_map(listed => contacts.find_where(contact => match listed.reason {
       :border => contact is :border(land, _) and land == listed.lot
       :corner => contact == :corner(listed.lot)
@@ -234,7 +239,7 @@ test "lots are listed in the walk's order, each where it's first met for its rea
 fn is_warned(take rows: List<Text>) -> Bool {
   village = Grid { rows }.village()
   lot = village.find("x") else panic("the grid has an x")
-  find_neighbors(village, lot, Rule {}).borders_unmapped_land
+  find_neighbors(village, Application([lot]), Rule {}).borders_unmapped_land
 }
 
 test "unmapped land in a hole or by a second part gets a warning, but not at a corner" {
@@ -253,14 +258,13 @@ test "a lot gets a warning exactly if one of its cells is beside an unmapped one
       cells.any(other => other.label == '.' and squared_distance(own, other) == 1)
     })
 
-    expect find_neighbors(village, u32(lot), Rule {}).borders_unmapped_land
+    expect find_neighbors(village, Application([u32(lot)]), Rule {}).borders_unmapped_land
       == (is_beside_a_gap or parcel.id == "z")
   }
 }
 
 fn unmapped_warnings(village: Village, lot: Size, rule: Rule) -> List<Text> {
-  :lot(owner) = village.parcels[lot].kind else panic("a fence is on a lot")
-  report.notice_list(village, u32(lot), owner, rule)
+  report.notice_list(village, Application([u32(lot)]), rule)
     .filter(line => line.contains("isn't on the map"))
     .map(line => "{line.trim_prefix("Check by hand: ")}")
 }
@@ -305,10 +309,56 @@ test "a list with warnings is what it would be if the gaps were a lot, less that
     if with_gaps.is_lane(lot) { continue }
 
     // Lot z and its owner are last in the table.
-    list = find_neighbors(with_gaps, lot, rule).list
-    full = find_neighbors(filled, lot, rule).list
+    list = find_neighbors(with_gaps, Application([lot]), rule).list
+    full = find_neighbors(filled, Application([lot]), rule).list
     expect list.affected == full.affected.filter(listed => listed.lot != with_gaps.parcels.size)
     expect list.by_owner.values()
       == full.by_owner.filter((owner, _) => owner != with_gaps.owners.size).values()
   }
+}
+
+// Each affected lot's label with its reason, in order.
+fn listed(village: Village, application: Application, rule: Rule) -> List<(Char, Reason)> {
+  affected = find_neighbors(village, application, rule).list.affected
+  affected.map(it => (Char(village.parcels[it.lot].id[0]), it.reason))
+}
+
+fn every_rule(reach: u8) -> List<Rule> {
+  lane_rules = [LaneRule.stop, :whole, :within(Thousandths.units(5000 * Int(reach % 8)))]
+  lane_rules.flat_map(lanes => [Rule { lanes }, Rule { counts_corners: true, lanes }])
+}
+
+test "several lots list the same neighbors and reasons as one lot of their joint shape" (
+  seed: Int,
+  reach: u8,
+  angle: u8,
+) {
+  grid = random_grid(seed, 6, each("abcdefAB12...", "abcdefg12345."))
+  village = grid.village(F64(angle))
+  labels = random_lots(village, seed)
+  if labels.is_empty() { return }
+
+  joint = grid.merged(labels).village(F64(angle))
+  several = Application(parcels_of(village, labels))
+  one = Application(parcels_of(joint, labels[..1]))
+  for rule in every_rule(reach) {
+    expect listed(village, several, rule).sorted_by(it => it.0)
+      == listed(joint, one, rule).sorted_by(it => it.0)
+  }
+}
+
+test "lots beyond a lane come clockwise in a hole that several lots enclose" {
+  rows: List<Text> = ["xxxyyy", "x1111y", "x1ab1y", "x1dc1y", "x1111z", "xxzzzz"]
+  village = Grid { rows }.village(F64(each(0..7)))
+  affected = listed(village, Application(parcels_of(village, "xyz")), Rule { lanes: :within(10) })
+  expect affected.size == 4 and "abcdabc".contains(affected.map(it => "{it.0}").join(""))
+}
+
+test "lots at the same bearing go in the table's order in a hole that several lots enclose" {
+  rows: List<Text> = [
+    "yyyyyy", "y....y", "y.1b.y", "y.1a.y", "y.1c.y", "y.1..y", "y.11.y", "xxxxxx",
+  ]
+  village = Grid { rows }.village(F64(each(0..4)) * F64(90).to_radians())
+  affected = listed(village, Application(parcels_of(village, "xy")), Rule { lanes: :whole })
+  expect affected.map(it => it.0) == ['a', 'b', 'c']
 }

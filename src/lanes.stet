@@ -1,5 +1,6 @@
 // Finds the lots that a fence affects by way of a lane. A *frontage* is a lot's border with a lane.
 // Unmapped land has frontages too, since it may hide a lot.
+import ./application { Application }
 import ./geometry { Distance, Segment }
 import ./planar { Side }
 import ./village { Village }
@@ -7,19 +8,19 @@ import ./village { Village }
 pub type LaneRule =
   | stop              // A lane ends the search.
   | within(Distance)  // Frontages this near each other, on one lane or on lanes that are joined.
-  | whole             // Every lot on a lane that the fence's lot is on.
+  | whole             // Every lot on a lane that the fence is on.
 
 // A straight piece of a frontage. `step` counts the pieces that come before it in the lane's side.
 type Piece { lot: u32, side: Side, step: Size, segment: Segment }
 
 // The frontages on a lane, or on lanes that are joined.
 type Frontages {
-  own: List<Piece> = [],  // Those of the fence's lot.
+  own: List<Piece> = [],  // Those of the fence.
   others: List<Piece> = [],
   unmapped: List<(u32, Segment)> = [],  // Each piece with its lane.
 }
 
-// Where another lot's frontage comes nearest to that of the fence's lot.
+// Where another lot's frontage comes nearest to that of the fence.
 type Approach { own: Piece, other: Piece, gap: F64 }
 
 pub data Reached {
@@ -29,7 +30,7 @@ pub data Reached {
   lanes_by_unmapped_land: List<u32> = [],  // In the table's order.
 }
 
-pub fn search(village: Village, fence_lot: u32, rule: LaneRule) -> Reached {
+pub fn search(village: Village, application: Application, rule: LaneRule) -> Reached {
   claim if rule is :stop {
     result.lots.is_empty() and result.lanes_by_unmapped_land.is_empty()
   }
@@ -44,25 +45,29 @@ pub fn search(village: Village, fence_lot: u32, rule: LaneRule) -> Reached {
 
   follows_joins = rule is :within(_)
   var seen_lanes = Set<u32>(), nearest = Map<u32, Approach>(), by_unmapped_land = Set<u32>()
-  village.each_border(fence_lot, (_, land) => {
-    if land is some(parcel) and village.is_lane(parcel) and seen_lanes.add(parcel) {
-      frontages = find_frontages(village, fence_lot, parcel, follows_joins, edit seen_lanes)
+  outlines = village.outlines(application.lots)
+  for (_, lane_side) in outlines.flat_map(outline => outline.sides) {
+    if village.parcel_at(lane_side) is some(lane)
+        and village.is_lane(lane)
+        and seen_lanes.add(lane) {
+      frontages = find_frontages(village, application, lane, follows_joins, edit seen_lanes)
       frontages.note_approaches(reach, edit nearest)
       frontages.note_unmapped_land(reach, edit by_unmapped_land)
     }
-  })
+  }
 
+  in_holes = outlines.filter(it => it.is_hole).flat_map(it => it.sides.map(pair => pair.1))
   Reached {
-    lots: lots_reached(village, nearest.values()),
+    lots: lots_reached(nearest.values(), Set.of(in_holes)),
     lanes_by_unmapped_land: by_unmapped_land.keys().sorted(),
   }
 }
 
-fn lots_reached(village: Village, approaches: [Approach]) -> Map<Side, List<u32>> {
+fn lots_reached(approaches: [Approach], in_holes: Set<Side>) -> Map<Side, List<u32>> {
   var reached = Map<Side, List<u32>>()
   for side, from_side in approaches.group_by(it => it.own.side) {
     // A hole's lots are listed from right to left, and ties have to end up in the table's order.
-    tie_order: Int = if village.is_in_hole(side) { -1 } else { 1 }
+    tie_order: Int = if in_holes.has(side) { -1 } else { 1 }
 
     // A lane's side runs against the lot's, so its last step is the leftmost.
     reached[side] = from_side
@@ -75,7 +80,7 @@ fn lots_reached(village: Village, approaches: [Approach]) -> Map<Side, List<u32>
 
 fn find_frontages(
   village: Village,
-  fence_lot: u32,
+  application: Application,
   first_lane: u32,
   follows_joins: Bool,
   edit seen_lanes: Set<u32>,
@@ -92,7 +97,8 @@ fn find_frontages(
       for step in 0..path.size - 1 {
         segment = Segment { from: path[step], to: path[step + 1] }
         match land {
-          some(lot) if lot == fence_lot => found.own.push(Piece { lot, side, step, segment })
+          some(lot) if application.lots.has(lot) =>
+            found.own.push(Piece { lot, side, step, segment })
           some(lot) => found.others.push(Piece { lot, side, step, segment })
           none => found.unmapped.push((lane, segment))
         }

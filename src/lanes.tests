@@ -55,7 +55,9 @@ fn random_bend(seed: Int, width: F64, scale: F64 = 1.0) -> Bend {
 }
 
 fn reached_in_order(village: Village, lot: Size, rule: LaneRule) -> List<Int> {
-  search(village, u32(lot), rule).lots.values().flat_map(lots => lots.map(other => Int(other)))
+  search(village, Application([u32(lot)]), rule).lots
+    .values()
+    .flat_map(lots => lots.map(other => Int(other)))
 }
 
 // This knows nothing of how the order is worked out.

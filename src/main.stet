@@ -3,6 +3,7 @@ import cli
 import io
 import printf
 import system
+import ./application { Application }
 import ./fence
 import ./geometry { Distance }
 import ./lanes { LaneRule }
@@ -16,9 +17,11 @@ import ./village { Village }
 // Maps a village's lots, and lists the neighbors to notify about a fence.
 type Command =
   | build(table: cli.File, BuildOptions)  // make a map from a CSV table of outlines
-  | notices(map: cli.File, lot: Text, RuleOptions)  // list whom to notify about a fence on a lot
+  | notices(map: cli.File, lot: Ids, RuleOptions)  // list whom to notify about a fence on some lots
   | walk(map: cli.File, ids: List<Text>)  // go clockwise around some lots or lanes, or all of them
   | info(map: cli.File, InfoOptions)  // show a map's size
+
+type Ids = List<Text> where it.size > 0
 
 data BuildOptions {
   out: cli.File,          // where to save the map
@@ -57,7 +60,7 @@ fn main() -> u8 {
 fn run(command: Command) {
   match command {
     :build(table, options) => build(table, options)
-    :notices(map, lot, options) => list_notices(load(map), lot, options)
+    :notices(map, ids, options) => list_notices(load(map), ids, options)
     :walk(map, ids) => walk(load(map), ids)
     :info(map, options) => {
       loaded = load(map)
@@ -102,11 +105,16 @@ fn map_out(surveyed: Survey, tolerance: Distance) -> Village {
   }
 }
 
-fn list_notices(loaded: Village, id: Str, options: RuleOptions) {
-  lot = find(loaded, id)
-  :lot(owner) = loaded.parcels[lot].kind else fail Refusal { message: "{id} is a lane, not a lot" }
+fn list_notices(loaded: Village, ids: [Text], options: RuleOptions) {
+  application = Application(find(loaded, ids))
+  for lot in application.lots {
+    if loaded.is_lane(lot) {
+      fail Refusal { message: "{loaded.parcels[lot].id} is a lane, not a lot" }
+    }
+  }
+
   rule = fence.Rule { counts_corners: options.corners, lanes: options.lane_rule() }
-  print(report.notice_list(loaded, lot, owner, rule))
+  print(report.notice_list(loaded, application, rule))
 }
 
 fn RuleOptions.lane_rule(self) -> LaneRule {
@@ -117,14 +125,15 @@ fn walk(loaded: Village, ids: [Text]) {
   parcels = if ids.is_empty() {
     List.filled_by(loaded.parcels.size, parcel => u32(parcel))
   } else {
-    ids.map(id => find(loaded, id))
+    find(loaded, ids)
   }
 
   for parcel in parcels { print(report.walk(loaded, parcel)) }
 }
 
-fn find(loaded: Village, id: Str) -> u32 {
-  loaded.find(id) else fail Refusal { message: "nothing on the map has the id {id}" }
+fn find(loaded: Village, ids: [Text]) -> List<u32> {
+  found = loaded.find_all(ids)
+  ids.map(id => found.get(id) else fail Refusal { message: "nothing on the map has the id {id}" })
 }
 
 fn load(map: cli.File) -> Village {

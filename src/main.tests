@@ -545,3 +545,120 @@ test "lots at the same bearing go in the table's order, and not by id or distanc
     expect run_command("notices map 5 --whole-lane") == printed(expected)
   })
 }
+
+// Lots 1 to 3 are north of Elm, and 4 to 7 south of it, with 8 to 10 behind them. Lots 11 and 12
+// enclose 13 to 15.
+const green = header + """
+  Elm,lane,,,"POLYGON ((0 30, 120 30, 120 40, 0 40, 0 30))"
+  1,lot,Ann Finch,1 Elm,"POLYGON ((0 40, 40 40, 40 70, 0 70, 0 40))"
+  2,lot,Bo Lind,2 Elm,"POLYGON ((40 40, 80 40, 80 70, 40 70, 40 40))"
+  3,lot,Cy Brandt,3 Elm,"POLYGON ((80 40, 120 40, 120 70, 80 70, 80 40))"
+  4,lot,Di Rao,4 Elm,"POLYGON ((0 0, 30 0, 30 30, 0 30, 0 0))"
+  5,lot,Eva Marsh,5 Elm,"POLYGON ((30 0, 60 0, 60 30, 30 30, 30 0))"
+  6,lot,Eva Marsh,5 Elm,"POLYGON ((60 0, 90 0, 90 30, 60 30, 60 0))"
+  7,lot,Gita Shah,7 Elm,"POLYGON ((90 0, 120 0, 120 30, 90 30, 90 0))"
+  8,lot,Gita Shah,7 Elm,"POLYGON ((0 -30, 30 -30, 30 0, 0 0, 0 -30))"
+  9,lot,Eva Marsh,5 Elm,"POLYGON ((30 -30, 75 -30, 75 0, 30 0, 30 -30))"
+  10,lot,Hugo Costa,The Forge,"POLYGON ((75 -30, 120 -30, 120 0, 75 0, 75 -30))"
+  11,lot,Ivo Nash,West Farm,"POLYGON ((0 -30, 60 -30, 60 -50, 30 -50, 30 -70, 60 -70, 60 -90, 0 -90, 0 -30))"
+  12,lot,Jo Pike,East Farm,"POLYGON ((120 -30, 60 -30, 60 -50, 90 -50, 90 -70, 60 -70, 60 -90, 120 -90, 120 -30))"
+  13,lot,Kit Orr,The Barn,"POLYGON ((30 -70, 60 -70, 60 -50, 30 -50, 30 -70))"
+  14,lot,Jo Pike,East Farm,"POLYGON ((60 -70, 90 -70, 90 -60, 60 -60, 60 -70))"
+  15,lot,Lea Voss,The Mill,"POLYGON ((60 -60, 90 -60, 90 -50, 60 -50, 60 -60))"
+  """
+
+test "a town block takes four bits for each border" with scenarios {
+  with_map(green, () => {
+    summary = """
+      15 lots, 1 lane, 11 owners, 42 borders
+      parentheses: 172 bits, 4.10 per border
+      directories: 544 bits, 12.95 per border
+      """
+    expect run_command("build lots.csv -o map") == printed(summary)
+  })
+}
+
+test "several lots get one list, and their owner's notice names them all" with scenarios {
+  with_map(green, () => {
+    expected = """
+      Fence on lot 5, owned by Eva Marsh
+      Fence on lot 6, owned by Eva Marsh
+      Corners: counted
+      Lanes: frontages within 10
+
+      Affected lots, clockwise: 8
+        lot 1   is across or along a lane
+        lot 2   is across or along a lane
+        lot 3   is across or along a lane
+        lot 7   shares a border
+        lot 10  shares a border
+        lot 9   shares a border
+        lot 8   touches at a corner
+        lot 4   shares a border
+
+      Notices: 7
+        Ann Finch, 1 Elm: lot 1
+        Bo Lind, 2 Elm: lot 2
+        Cy Brandt, 3 Elm: lot 3
+        Gita Shah, 7 Elm: lots 7, 8
+        Hugo Costa, The Forge: lot 10
+        Eva Marsh, 5 Elm: lot 9 (also owns lots 5, 6)
+        Di Rao, 4 Elm: lot 4
+      """
+    expect run_command("notices map 6 5 --corners --across 10") == printed(expected)
+  })
+}
+
+test "a hole that several lots enclose comes last" with scenarios {
+  with_map(green, () => {
+    expected = """
+      Fence on lot 11, owned by Ivo Nash
+      Fence on lot 12, owned by Jo Pike
+      Corners: not counted
+      Lanes: not crossed
+
+      Affected lots, clockwise: 6
+        lot 8   shares a border
+        lot 9   shares a border
+        lot 10  shares a border
+        lot 13  shares a border
+        lot 15  shares a border
+        lot 14  shares a border
+
+      Notices: 6
+        Gita Shah, 7 Elm: lot 8
+        Eva Marsh, 5 Elm: lot 9
+        Hugo Costa, The Forge: lot 10
+        Kit Orr, The Barn: lot 13
+        Lea Voss, The Mill: lot 15
+        Jo Pike, East Farm: lot 14 (also owns lot 12)
+
+      Check by hand: the fence runs along land that isn't on the map.
+      """
+    expect run_command("notices map 11 12") == printed(expected)
+  })
+}
+
+test "lots may come in any order, and a repeat counts once" with scenarios {
+  with_map(green, () => {
+    expect run_command("notices map 4 4") == run_command("notices map 4")
+    listed = run_command("notices map 10 4 7 10")
+    expect listed == run_command("notices map 4 7 10")
+    expect listed.stdout.lines()[..4] == [
+      "Fence on lot 4, owned by Di Rao",
+      "Fence on lot 7, owned by Gita Shah",
+      "Fence on lot 10, owned by Hugo Costa",
+      "Corners: not counted",
+    ]
+
+    expect listed.stdout.contains("  Gita Shah, 7 Elm: lot 8 (also owns lot 7)\n")
+  })
+}
+
+test "every one of a fence's lots has to be a lot" with scenarios {
+  with_map(green, () => {
+    expect run_command("notices map 5 99 6") == refused("nothing on the map has the id 99")
+    expect run_command("notices map 5 Elm 6") == refused("Elm is a lane, not a lot")
+    expect run_command("notices map").exit_code == 2
+  })
+}

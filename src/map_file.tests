@@ -1,3 +1,4 @@
+import ./application { Application }
 import ./fence
 import ./grids { Grid, random_grid }
 
@@ -16,7 +17,8 @@ test "a saved village reads back the same" (seed: Int, size: u8) {
     if built.is_lane(lot) { continue }
 
     rule = fence.Rule { lanes: :within(9.995) }
-    expect fence.find_neighbors(loaded, lot, rule) == fence.find_neighbors(built, lot, rule)
+    expect fence.find_neighbors(loaded, Application([lot]), rule)
+      == fence.find_neighbors(built, Application([lot]), rule)
   }
 }
 
@@ -57,7 +59,7 @@ test "a forged file with a good checksum is refused, or else safe to walk" {
       loaded = decode(seal(forged)) catch :damaged { continue }
       for walk in all_walks(loaded) { expect walk.all(boundary => boundary.contacts.size > 0) }
       lot = loaded.find("a") else continue
-      findings = fence.find_neighbors(loaded, lot, fence.Rule { lanes: :within(10) })
+      findings = fence.find_neighbors(loaded, Application([lot]), fence.Rule { lanes: :within(10) })
       expect findings.list.by_owner.all((owner, _) => owner < loaded.owners.size)
     }
   }

@@ -1,5 +1,6 @@
 // Words the commands' answers, as lines for the clerk to read.
 import unicode
+import ./application { Application }
 import ./fence { Findings, Rule }
 import ./lanes { LaneRule }
 import ./notices { Neighbor }
@@ -61,42 +62,50 @@ fn contact_line(village: Village, contact: Contact) -> Text? {
   }
 }
 
-pub fn notice_list(village: Village, fence_lot: u32, fence_owner: u32, rule: Rule) -> List<Text> {
-  findings = fence.find_neighbors(village, fence_lot, rule)
+pub fn notice_list(village: Village, application: Application, rule: Rule) -> List<Text> {
+  findings = fence.find_neighbors(village, application, rule)
   list = findings.list
-  name = parcel_name(village.parcels[fence_lot])
-  var lines: List<Text> = [
-    "Fence on {name}, owned by {village.owners[fence_owner].name}",
+  var lines = application.lots.map(lot => fence_line(village, lot))
+  lines.extend([
     if rule.counts_corners { "Corners: counted" } else { "Corners: not counted" },
     "Lanes: {lane_rule_text(rule.lanes)}",
     "",
     "Affected lots, clockwise: {list.affected.size}",
-  ]
+  ])
 
   rows = list.affected.map(listed => neighbor_row(village, listed))
   for row in unicode.format_table(rows, [:left, :left]).lines() { lines.push("  {row}") }
 
   lines.extend(["", "Notices: {list.by_owner.size}"])
+  fenced_lots = application.lots.keys().group_by(lot => village.owner_of(lot))
   for owner, lots in list.by_owner {
-    remark = if owner == fence_owner { " (also owns {name})" } else { "" }
+    remark = fenced_lots.get(owner).map(own => " (also owns {lots_text(village, own)})") else ""
     lines.push("  {notice(village, owner, lots)}{remark}")
   }
 
-  checks = warnings(village, name, findings)
+  checks = warnings(village, application, findings)
   if not checks.is_empty() { lines.push("") }
   for warning in checks { lines.push("Check by hand: {warning}") }
 
   lines
 }
 
-fn warnings(village: Village, lot_name: Str, findings: Findings) -> List<Text> {
-  var lines = List<Text>()
-  if findings.borders_unmapped_land {
-    lines.push("{lot_name} also borders land that isn't on the map.")
+fn fence_line(village: Village, lot: u32) -> Text {
+  owner = village.owners[village.owner_of(lot)]
+  "Fence on {parcel_name(village.parcels[lot])}, owned by {owner.name}"
+}
+
+fn warnings(village: Village, application: Application, findings: Findings) -> List<Text> {
+  (subject, verb) = if application.lots.size == 1 {
+    (parcel_name(village.parcels[application.lots.key_at(0)]), "also borders")
+  } else {
+    ("the fence", "runs along")
   }
 
+  var lines = List<Text>()
+  if findings.borders_unmapped_land { lines.push("{subject} {verb} land that isn't on the map.") }
   if findings.has_unmapped_corner {
-    lines.push("{lot_name} touches land that isn't on the map at a corner.")
+    lines.push("{subject} touches land that isn't on the map at a corner.")
   }
 
   for lane in findings.lanes_by_unmapped_land {
@@ -106,7 +115,8 @@ fn warnings(village: Village, lot_name: Str, findings: Findings) -> List<Text> {
 
   for owner, lots in findings.doubtful_notices {
     name = village.owners[owner].name
-    lines.push("{name} has no address, so {lots_text(village, lots)} may have different owners.")
+    named = lots_text(village, lots.map(listed => listed.lot))
+    lines.push("{name} has no address, so {named} may have different owners.")
   }
 
   lines
@@ -127,10 +137,10 @@ fn neighbor_row(village: Village, listed: Neighbor) -> List<Text> {
 fn notice(village: Village, owner: u32, lots: [Neighbor]) -> Text {
   survey.Owner { name, address } = village.owners[owner]
   addressee = if address.is_empty() { name } else { "{name}, {address}" }
-  "{addressee}: {lots_text(village, lots)}"
+  "{addressee}: {lots_text(village, lots.map(listed => listed.lot))}"
 }
 
-fn lots_text(village: Village, lots: [Neighbor]) -> Text {
+fn lots_text(village: Village, lots: [u32]) -> Text {
   noun = if lots.size == 1 { "lot" } else { "lots" }
-  "{noun} " + lots.map(listed => village.parcels[listed.lot].id).join(", ")
+  "{noun} " + lots.map(lot => village.parcels[lot].id).join(", ")
 }

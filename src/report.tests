@@ -7,11 +7,12 @@ test "each affected lot is printed in order, and again in its owner's one notice
   village = random_grid(seed, 5).village()
   rule = Rule { counts_corners: true, lanes: :whole }
   for parcel in village.parcels {
-    :lot(fence_owner) = parcel.kind else continue
+    if parcel.kind is :lane { continue }
+
     lot = village.find(parcel.id) else panic("it's on the map")
-    affected = fence.find_neighbors(village, lot, rule).list.affected
+    affected = fence.find_neighbors(village, Application([lot]), rule).list.affected
     ids = affected.map(listed => copy village.parcels[listed.lot].id)
-    lines = notice_list(village, lot, fence_owner, rule)
+    lines = notice_list(village, Application([lot]), rule)
     sections = lines.split_where(line => line.is_empty())
     expect sections[0] == [
       "Fence on lot {parcel.id}, owned by {parcel.id.lower_ascii()}",
@@ -62,7 +63,7 @@ test "lots share a notice on a name alone exactly where the list says so" (seed:
     expected.push("{name} has no address, so lots {lots.join(", ")} may have different owners.")
   }
 
-  lines = notice_list(terrace(owners), 0, 0, Rule {})
+  lines = notice_list(terrace(owners), Application([0]), Rule {})
   sections = lines.split_where(line => line.is_empty())
   expect sections.size == 4
   expect sections[3] == expected.map(warning => "Check by hand: {warning}")

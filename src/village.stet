@@ -168,6 +168,23 @@ pub fn Village.find(self, id: Str) -> u32? {
   u32(try @parcels.find_where(parcel => parcel.id == id))
 }
 
+// Looks up many ids in one pass over the table, and leaves out those that are unknown.
+pub fn Village.find_all(self, ids: [Text]) -> Map<Text, u32> {
+  wanted = Set.of(ids)
+  var found = Map<Text, u32>()
+  for index, parcel in @parcels {
+    if found.size == wanted.size { break }
+    if wanted.has(parcel.id) { found[parcel.id] = u32(index) }
+  }
+
+  found
+}
+
+pub fn Village.owner_of(self, lot: u32) -> u32 {
+  :lot(owner) = @parcels[lot].kind else panic("only a lot has an owner")
+  owner
+}
+
 pub fn Village.is_lane(self, parcel: u32) -> Bool { @parcels[parcel].kind is :lane }
 
 // Whether a lane's border with this land is a frontage.
@@ -183,11 +200,6 @@ pub fn Village.each_border(self, parcel: u32, visit: fn(Side, u32?)) {
 // Returns the points along a lane's side of a frontage. The lane is on their right.
 pub fn Village.frontage(self, lane_side: Side) -> [Point] {
   @frontages.get(lane_side.position()) else panic("a village has every frontage")
-}
-
-// Whether a side runs along a hole in the land that's beyond it.
-pub fn Village.is_in_hole(self, side: Side) -> Bool {
-  @map.is_root(@map.ring_of(@map.opposite(side)))
 }
 
 // Something that's met on a walk, with the parcel there, if that land is mapped. A border also has
@@ -357,7 +369,7 @@ fn begin_at_first_listed(edit contacts: [Contact]) {
   contacts.reverse()
 }
 
-fn Village.parcel_at(self, side: Side) -> u32? {
+pub fn Village.parcel_at(self, side: Side) -> u32? {
   claim if @map.has(side) { @belongs_to(side.at(), result) }
 
   @ring_parcels[@map.ring_of(side)]
