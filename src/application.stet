@@ -1,5 +1,61 @@
-// An application for a fence: the lots that it's on, which count as one.
+// An application for a fence: the lots that it's on, which count as one, and where the fence runs.
+import ./village { Boundary, Contact, Village, names_border }
 
-pub type Application { pub readonly lots: Set<u32> }  // They're in the table's order.
+// Both are in the table's order. `along` has none for unmapped land, which is last, and is empty if
+// the fence runs along every border.
+pub type Application { pub readonly lots: Set<u32>, pub readonly along: Set<u32?> }
 
-pub fn Application.new(lots: [u32]) -> Application { Application { lots: Set.of(lots.sorted()) } }
+pub fn Application.new(lots: [u32], along: [u32?] = []) -> Application {
+  Application {
+    lots: Set.of(lots.sorted()),
+    along: Set.of(along.sorted_by(land => if land is some(parcel) {
+      Int(parcel)
+    } else {
+      Int.max_value()
+    })),
+  }
+}
+
+// Whether the lots' borders with this land are fenced.
+pub fn Application.runs_along(self, land: u32?) -> Bool { @along.is_empty() or @along.has(land) }
+
+// Whether the strings have a border between the lots and this land, and it's fenced.
+pub spec fn Application.fences(self, village: Village, land: u32?) -> Bool {
+  (@along.is_empty() or @along.has(land)) and village.has_outer_border(@lots, land)
+}
+
+// Walks around the lots, and keeps what the fence meets.
+pub fn Application.walk(self, village: Village) -> List<Boundary> {
+  claim every land: u32? {
+    (any boundary in result { names_border(boundary.contacts, land) }) == @fences(village, land)
+  }
+
+  village.walk_together(@lots).map(it => Boundary { ..it, contacts: @met_by_fence(it.contacts) })
+}
+
+// Keeps the fenced borders, and the corners at their ends. A border that begins where the fence
+// ends becomes a corner, in its own place.
+fn Application.met_by_fence(self, contacts: [Contact]) -> List<Contact> {
+  claim every land: u32? {
+    names_border(result, land) == (@runs_along(land) and names_border(contacts, land))
+  }
+
+  is_fenced = contacts.filter_map(contact => {
+    if contact is :border(land, _) { @runs_along(land) } else { none }
+  })
+
+  var met = List<Contact>(), borders_passed = 0
+  for contact in contacts {
+    follows_fence = is_fenced[(borders_passed - 1).floor_mod(is_fenced.size)]
+    if contact is :border(_, _) { borders_passed += 1 }
+    precedes_fence = is_fenced[borders_passed % is_fenced.size]
+    match contact {
+      :border(land, _) if @runs_along(land) => met.push(contact)
+      :border(land, _) | :corner(land) => if follows_fence or precedes_fence {
+        met.push(:corner(land))
+      }
+    }
+  }
+
+  met
+}

@@ -25,21 +25,29 @@ spec fn Findings.lists_border(self, lot: u32) -> Bool {
   any listed in @list.affected { listed.lot == lot and listed.reason is :border }
 }
 
-// If my list says that we share a border, so does yours, whichever rules the clerk chose.
+// If my list says that we share a border, so does the list for your fence along my lot, whichever
+// rules the clerk chose.
 pub proof fn lists_agree_on_borders(
   village: Village,
-  mine: u32,
-  yours: u32,
+  mine: Application,
+  yours: Application,
+  my_lot: u32,
+  your_lot: u32,
   my_rule: Rule,
   your_rule: Rule,
 ) {
-  require is_lot(village, mine), is_lot(village, yours)
-  claim if find_neighbors(village, Application([mine]), my_rule) returns my
-      and find_neighbors(village, Application([yours]), your_rule) returns your {
-    my.lists_border(yours) == your.lists_border(mine)
+  require is_lot(village, my_lot), is_only_on(mine, my_lot), mine.runs_along(your_lot)
+  require is_lot(village, your_lot), is_only_on(yours, your_lot), yours.runs_along(my_lot)
+  claim if find_neighbors(village, mine, my_rule) returns my
+      and find_neighbors(village, yours, your_rule) returns your {
+    my.lists_border(your_lot) == your.lists_border(my_lot)
   }
 
-  village.bordering_is_mutual(mine, yours)
+  village.bordering_is_mutual(my_lot, your_lot)
+}
+
+spec fn is_only_on(application: Application, lot: u32) -> Bool {
+  every other: u32 { application.lots.has(other) == (other == lot) }
 }
 
 // Whether something on a walk is a way to meet a lot, for the given reason.
@@ -64,21 +72,20 @@ spec fn is_met(walk: [Boundary], reached: Map<Side, List<u32>>, lot: u32, reason
 
 pub fn find_neighbors(village: Village, application: Application, rule: Rule) -> Findings {
   spec own = application.lots
-  spec walk = village.walk_together(application.lots)
+  spec walk = application.walk(village)
   spec reached = lanes.search(village, application, rule.lanes).lots
 
-  // Another lot is listed for a border exactly if the map has a border between it and the fence's
-  // lots.
+  // Another lot is listed for a border exactly if the map has a fenced border with it.
   claim every lot: u32 {
     if not own.has(lot) and is_lot(village, lot) {
-      result.lists_border(lot) == village.has_outer_border(own, lot)
+      result.lists_border(lot) == application.fences(village, lot)
     }
   }
 
-  claim result.borders_unmapped_land == village.has_outer_border(own, none)
+  claim result.borders_unmapped_land == application.fences(village, none)
   claim result.has_unmapped_corner
     == (rule.counts_corners
-      and not village.has_outer_border(own, none)
+      and not application.fences(village, none)
       and any boundary in walk { boundary.contacts.has(:corner(none)) })
 
   claim if rule.lanes is :stop { result.lanes_by_unmapped_land.is_empty() }
@@ -128,7 +135,7 @@ pub fn find_neighbors(village: Village, application: Application, rule: Rule) ->
       == (lots.size >= 2 and village.owners.get(owner)?.address == "")
   }
 
-  boundaries = village.walk_together(application.lots)
+  boundaries = application.walk(village)
   over_lanes = lanes.search(village, application, rule.lanes)
   met = parcels_met(boundaries, over_lanes.lots)
   borders_unmapped_land =

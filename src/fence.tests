@@ -1,3 +1,4 @@
+import random
 import ./geometry { Thousandths }
 import ./grids { Grid, cell_size, parcels_of, random_grid, random_lots }
 import ./report
@@ -166,9 +167,18 @@ fn plain_reason(cells: [Cell], own: Char, other: Char, rule: Rule) -> Reason? {
 
 // The lanes on which the rule reaches one of the other's fronts, in the table's order.
 fn plain_lanes(cells: [Cell], own: Char, other: Char, rule: LaneRule) -> List<Char> {
+  lanes_from(cells, fronts(cells, own), other, rule)
+}
+
+fn lanes_from(
+  cells: [Cell],
+  own_fronts: [(Cell, Cell)],
+  other: Char,
+  rule: LaneRule,
+) -> List<Char> {
   var found = List<Char>()
   other_fronts = fronts(cells, other)
-  for a in fronts(cells, own) {
+  for a in own_fronts {
     joined = joined_lanes(cells, a.1.label)
     for b in other_fronts {
       squared_gap =
@@ -361,4 +371,188 @@ test "lots at the same bearing go in the table's order in a hole that several lo
   village = Grid { rows }.village(F64(each(0..4)) * F64(90).to_radians())
   affected = listed(village, Application(parcels_of(village, "xy")), Rule { lanes: :whole })
   expect affected.map(it => it.0) == ['a', 'b', 'c']
+}
+
+fn sides_of(village: Village, labels: Str) -> List<u32?> {
+  labels.char_list().map(label => village.find("{label}"))
+}
+
+// Writes a list as its lots' labels, in parentheses for a corner and in brackets for a lane.
+fn along(take rows: List<Text>, lots: Str, sides: Str, rule: Rule) -> Text {
+  village = Grid { rows }.village(F64(each(0..7)))
+  application = Application(parcels_of(village, lots), sides_of(village, sides))
+  words = listed(village, application, rule).map(((label, reason)) => match reason {
+    :border => "{label}"
+    :corner => "({label})"
+    :lane => "[{label}]"
+  })
+
+  words.join(" ")
+}
+
+const corners = Rule { counts_corners: true }
+
+test "the lot next door at a fence's end stands in the place of its own border" {
+  (sides, expected) = each(
+    ("d", "(b) (c) d (e) (f)"),
+    ("h", "(b) (f) (g) h (a)"),
+    ("b", "b (c) (d) (h) (a)"),
+    ("bf", "b (c) (d) (e) f (g) (h) (a)"),
+  )
+
+  expect along(["abc", "hxd", "gfe"], "x", sides, corners) == expected
+}
+
+test "a lot stands where the fence meets it, and not at an unfenced border that's elsewhere" {
+  expect along(["aaaaa", "fxxxb", "edacc"], "x", "d", corners) == "(a) d (e) (f)"
+}
+
+test "a fence in a hole meets its lots clockwise" {
+  expect along(["xxxyy", "xabcy", "xfedy", "xxxyy"], "xy", "f", corners) == "(a) (e) f"
+}
+
+test "a fence that ends at a lane doesn't cross it" {
+  rule = Rule { lanes: each(LaneRule.whole, :within(100)) }
+  expect along(["abc", "111", "dxe"], "x", "e", rule) == "e"
+}
+
+test "a lot on an unfenced side is reached by the lane, unless a counted corner lists it" {
+  (counts_corners, expected) = each((false, "[d] [a] [b] [c] [e]"), (true, "[a] [b] [c] (e) (d)"))
+  expect along(["abc", "111", "dxe"], "x", "1", Rule { counts_corners, lanes: :whole }) == expected
+}
+
+test "a lot over two lanes is placed by the fenced one, though the other is nearer" {
+  rows: List<Text> = ["....a", "11111", "wxe..", "22222", ".a..."]
+  expect along(rows, "x", "1e", Rule { lanes: :whole }) == "[w] [a] e"
+}
+
+// The plain version's fence: each pair of one of the lots' cells and a cell beyond a fenced side.
+fn plain_fence(cells: [Cell], lots: Str, sides: Str) -> List<(Cell, Cell)> {
+  cells.filter(own => lots.char_list().has(own.label)).flat_map(own => {
+    cells
+      .filter(other => squared_distance(own, other) == 1 and not lots.char_list().has(other.label))
+      .filter(other => sides.is_empty() or sides.char_list().has(other.label))
+      .map(other => (own, other))
+  })
+}
+
+fn reason_from(cells: [Cell], fence: [(Cell, Cell)], other: Char, rule: Rule) -> Reason? {
+  if fence.any(((_, beyond)) => beyond.label == other) { return :border }
+
+  // A cell touches the edge between two others if it touches both of them.
+  touches = cells.filter(cell => cell.label == other).any(cell => {
+    fence.any(
+      ((own, beyond)) => max(squared_distance(cell, own), squared_distance(cell, beyond)) <= 2
+    )
+  })
+
+  if touches and rule.counts_corners { return :corner }
+  if lanes_from(cells, on_lanes(fence), other, rule.lanes).is_empty() { none } else { :lane }
+}
+
+fn on_lanes(fence: [(Cell, Cell)]) -> List<(Cell, Cell)> {
+  fence.filter(((_, beyond)) => beyond.label.is_digit())
+}
+
+// Some lots of a random village, and the labels of all that they border, shuffled.
+data Site { village: Village, cells: List<Cell>, lots: Text, sides: Text }
+
+fn random_site(seed: Int, angle: u8) -> Site {
+  var rng = random.new(seed)
+  choices = if rng.below(2) == 0 { "abcdefAB12..." } else { "abcdefg12345." }
+  grid = random_grid(seed, 5, choices).framed(".")
+  (village, cells) = (grid.village(F64(angle)), cells_of(grid))
+  lots = random_lots(village, seed)
+  var sides = Set.of(plain_fence(cells, lots, "").map(((_, beyond)) => "{beyond.label}")).keys()
+  rng.shuffle(edit sides)
+  Site { village, cells, lots, sides: sides.join("") }
+}
+
+// Names the first few sides. With none, the fence runs along them all.
+fn Site.application(self, sides: Size) -> Application {
+  Application(parcels_of(@village, @lots), sides_of(@village, @sides[..sides]))
+}
+
+test "a fence's list and its warnings match a plain version, whichever sides are named" (
+  seed: Int,
+  reach: u8,
+  angle: u8,
+) {
+  site = random_site(seed, angle)
+  Site { village, cells, lots, sides } = site
+  labels = village.parcels.map(parcel => Char(parcel.id[0]))
+  others = labels.filter(label => not label.is_digit() and not lots.char_list().has(label))
+  for count in 0..=min(sides.size, 3) {
+    fence = plain_fence(cells, lots, sides[..count])
+    for rule in every_rule(reach) {
+      expect listed(village, site.application(count), rule).sorted_by(it => it.0)
+        == others.filter_map(other => reason_from(cells, fence, other, rule).map(it => (other, it)))
+
+      findings = find_neighbors(village, site.application(count), rule)
+      unmapped = reason_from(cells, fence, '.', rule)
+      expect findings.borders_unmapped_land == (unmapped == :border)
+      expect findings.has_unmapped_corner == (unmapped == :corner)
+      expect findings.lanes_by_unmapped_land.map(lane => labels[lane])
+        == lanes_from(cells, on_lanes(fence), '.', rule.lanes)
+    }
+  }
+}
+
+test "fencing another side never takes a lot off the list" (seed: Int, reach: u8, angle: u8) {
+  site = random_site(seed, angle)
+  for rule in every_rule(reach) {
+    for count in 1..site.sides.size {
+      more = listed(site.village, site.application(count + 1), rule).map(it => it.0)
+      expect listed(site.village, site.application(count), rule).all(it => more.has(it.0))
+    }
+  }
+}
+
+test "naming every side gives the same list as naming none" (seed: Int, reach: u8, angle: u8) {
+  site = random_site(seed, angle)
+  for rule in every_rule(reach) {
+    expect find_neighbors(site.village, site.application(site.sides.size), rule)
+      == find_neighbors(site.village, site.application(0), rule)
+  }
+}
+
+// Goes both ways from each fenced border, as far as the next border.
+fn plain_meetings(contacts: [Contact], sides: [u32?]) -> List<(u32?, Reason)> {
+  var met = List<(u32?, Reason)?>.filled(contacts.size, none)
+  for start, contact in contacts {
+    if not (contact is :border(fenced, _) and sides.has(fenced)) { continue }
+
+    for direction in [1, -1] {
+      for steps in 1..=contacts.size {
+        at = (start + direction * steps).floor_mod(contacts.size)
+        (:border(land, _) | :corner(land)) = contacts[at]
+        met[at] = (land, :corner)
+        if contacts[at] is :border(_, _) { break }
+      }
+    }
+  }
+
+  for at, contact in contacts {
+    if contact is :border(land, _) and sides.has(land) { met[at] = (land, :border) }
+  }
+
+  met.filter_map(it => it)
+}
+
+test "lots come in the order of the whole walk, each where the fence first meets it" (
+  seed: Int,
+  angle: u8,
+) {
+  site = random_site(seed, angle)
+  for count in 1..=site.sides.size {
+    application = site.application(count)
+    met = site.village.walk_together(application.lots)
+      .flat_map(boundary => plain_meetings(boundary.contacts, application.along.keys()))
+
+    affected = find_neighbors(site.village, application, corners).list.affected
+    places = affected.filter_map(
+      it => met.find_where(((land, reason)) => land == it.lot and reason == it.reason)
+    )
+    expect places.size == affected.size and places.is_sorted()
+  }
 }

@@ -47,9 +47,8 @@ pub fn search(village: Village, application: Application, rule: LaneRule) -> Rea
   var seen_lanes = Set<u32>(), nearest = Map<u32, Approach>(), by_unmapped_land = Set<u32>()
   outlines = village.outlines(application.lots)
   for (_, lane_side) in outlines.flat_map(outline => outline.sides) {
-    if village.parcel_at(lane_side) is some(lane)
-        and village.is_lane(lane)
-        and seen_lanes.add(lane) {
+    lane = village.parcel_at(lane_side) else continue
+    if village.is_lane(lane) and application.runs_along(lane) and seen_lanes.add(lane) {
       frontages = find_frontages(village, application, lane, follows_joins, edit seen_lanes)
       frontages.note_approaches(reach, edit nearest)
       frontages.note_unmapped_land(reach, edit by_unmapped_land)
@@ -97,8 +96,9 @@ fn find_frontages(
       for step in 0..path.size - 1 {
         segment = Segment { from: path[step], to: path[step + 1] }
         match land {
-          some(lot) if application.lots.has(lot) =>
+          some(lot) if application.lots.has(lot) => if application.runs_along(lane) {
             found.own.push(Piece { lot, side, step, segment })
+          }
           some(lot) => found.others.push(Piece { lot, side, step, segment })
           none => found.unmapped.push((lane, segment))
         }
