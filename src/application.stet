@@ -24,6 +24,22 @@ pub spec fn Application.fences(self, village: Village, land: u32?) -> Bool {
   (@along.is_empty() or @along.has(land)) and village.has_outer_border(@lots, land)
 }
 
+// Returns the sides that were named but can't be fenced, since the lots have no border with them.
+pub fn Application.impossible_sides(self, village: Village) -> List<u32?> {
+  claim every land: u32? {
+    result.has(land) == (@along.has(land) and not village.has_outer_border(@lots, land))
+  }
+
+  var bordering = Set<u32?>()
+  for boundary in village.walk_together(@lots) {
+    for contact in boundary.contacts {
+      if contact is :border(land, _) { bordering.add(land) }
+    }
+  }
+
+  @along.keys().filter(land => not bordering.has(land))
+}
+
 // Walks around the lots, and keeps what the fence meets.
 pub fn Application.walk(self, village: Village) -> List<Boundary> {
   claim every land: u32? {

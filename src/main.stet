@@ -17,9 +17,10 @@ import ./village { Village }
 // Maps a village's lots, and lists the neighbors to notify about a fence.
 type Command =
   | build(table: cli.File, BuildOptions)  // make a map from a CSV table of outlines
-  | notices(map: cli.File, lot: Ids, RuleOptions)  // list whom to notify about a fence on some lots
+  // list whom to notify about a fence on some lots
+  | notices(map: cli.File, lot: Ids, NoticeOptions)
   | walk(map: cli.File, ids: List<Text>)  // go clockwise around some lots or lanes, or all of them
-  | info(map: cli.File, InfoOptions)  // show a map's size
+  | info(map: cli.File, InfoOptions)      // show a map's size
 
 type Ids = List<Text> where it.size > 0
 
@@ -28,10 +29,12 @@ data BuildOptions {
   snap: Distance = 0.01,  // outlines that come this close count as touching
 }
 
-data RuleOptions {
-  corners: Bool,      // include lots that touch only at a corner
-  across: Distance?,  // include lots whose frontage on a lane is this near the lot's own
-  whole_lane: Bool,   // include every lot on the lot's lanes
+data NoticeOptions {
+  along: List<Text>,     // fence only the borders with this lot or lane
+  along_unmapped: Bool,  // the same for unmapped land
+  corners: Bool,         // include lots that touch the fence only at a corner
+  across: Distance?,     // include lots whose frontage on a lane is this near a fenced one
+  whole_lane: Bool,      // include every lot on the lanes that the fence runs along
 } where across is none or not whole_lane, "choose either --across or --whole-lane"
 
 data InfoOptions {
@@ -40,7 +43,7 @@ data InfoOptions {
 
 Command is cli.Cli
 BuildOptions is cli.Cli { out as "-o --out MAP", snap as "--snap DISTANCE" }
-RuleOptions is cli.Cli { across as "--across DISTANCE" }
+NoticeOptions is cli.Cli { along as "--along ID", across as "--across DISTANCE" }
 
 // Input that can't be used, and what to tell the clerk about it.
 type Refusal { message: Text }
@@ -105,19 +108,31 @@ fn map_out(surveyed: Survey, tolerance: Distance) -> Village {
   }
 }
 
-fn list_notices(loaded: Village, ids: [Text], options: RuleOptions) {
-  application = Application(find(loaded, ids))
-  for lot in application.lots {
-    if loaded.is_lane(lot) {
-      fail Refusal { message: "{loaded.parcels[lot].id} is a lane, not a lot" }
-    }
-  }
-
+fn list_notices(loaded: Village, ids: [Text], options: NoticeOptions) {
+  application = read_application(loaded, ids, options)
   rule = fence.Rule { counts_corners: options.corners, lanes: options.lane_rule() }
   print(report.notice_list(loaded, application, rule))
 }
 
-fn RuleOptions.lane_rule(self) -> LaneRule {
+fn read_application(loaded: Village, ids: [Text], options: NoticeOptions) -> Application {
+  lots = find(loaded, ids)
+  if lots.filter(lot => loaded.is_lane(lot)).min() is some(lane) {
+    fail Refusal { message: "{loaded.parcels[lane].id} is a lane, not a lot" }
+  }
+
+  var along = List<u32?>()
+  for parcel in find(loaded, options.along) { along.push(parcel) }
+  if options.along_unmapped { along.push(none) }
+
+  application = Application(lots, along)
+  if application.impossible_sides(loaded) is [land, ..] {
+    fail Refusal { message: "the fence can't run along {report.land_name(loaded, land)}" }
+  }
+
+  application
+}
+
+fn NoticeOptions.lane_rule(self) -> LaneRule {
   if @across is some(distance) { :within(distance) } else if @whole_lane { :whole } else { :stop }
 }
 

@@ -14,6 +14,10 @@ pub fn parcel_name(parcel: Parcel) -> Text {
   }
 }
 
+pub fn land_name(village: Village, land: u32?) -> Text {
+  if land is some(parcel) { parcel_name(village.parcels[parcel]) } else { "unmapped land" }
+}
+
 pub fn summary(village: Village) -> List<Text> {
   lanes = village.parcels.count(parcel => parcel.kind is :lane)
   borders = village.map.border_count()
@@ -66,6 +70,9 @@ pub fn notice_list(village: Village, application: Application, rule: Rule) -> Li
   findings = fence.find_neighbors(village, application, rule)
   list = findings.list
   var lines = application.lots.map(lot => fence_line(village, lot))
+  sides = application.along.map(land => land_name(village, land))
+  if not sides.is_empty() { lines.push("Along: {sides.join(", ")}") }
+
   lines.extend([
     if rule.counts_corners { "Corners: counted" } else { "Corners: not counted" },
     "Lanes: {lane_rule_text(rule.lanes)}",
@@ -96,7 +103,7 @@ fn fence_line(village: Village, lot: u32) -> Text {
 }
 
 fn warnings(village: Village, application: Application, findings: Findings) -> List<Text> {
-  (subject, verb) = if application.lots.size == 1 {
+  (subject, verb) = if application.lots.size == 1 and application.along.is_empty() {
     (parcel_name(village.parcels[application.lots.key_at(0)]), "also borders")
   } else {
     ("the fence", "runs along")
