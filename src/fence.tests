@@ -556,3 +556,11 @@ test "lots come in the order of the whole walk, each where the fence first meets
     expect places.size == affected.size and places.is_sorted()
   }
 }
+
+// Lot a is as near to x as to y. Where the bits begin the lane's ring depends on the turn.
+test "a frontage runs on from one of the lots to the next, as it would on one lot" {
+  grid = Grid { rows: [".wwwwwwwwww", ".w..b11111w", ".w.aaaaa.1w", ".w11111111w", "xxxxyywwwww"] }
+  village = grid.village(F64(each(0..4)) * F64(90).to_radians())
+  affected = listed(village, Application(parcels_of(village, "xy")), Rule { lanes: :whole })
+  expect affected.map(it => it.0) == ['a', 'b', 'w']
+}

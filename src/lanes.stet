@@ -2,7 +2,7 @@
 // Unmapped land has frontages too, since it may hide a lot.
 import ./application { Application }
 import ./geometry { Distance, Segment }
-import ./planar { Side }
+import ./planar { Outline, Side }
 import ./village { Village }
 
 pub type LaneRule =
@@ -11,6 +11,7 @@ pub type LaneRule =
   | whole             // Every lot on a lane that the fence is on.
 
 // A straight piece of a frontage. `step` counts the pieces that come before it in the lane's side.
+// On the fence's own frontage, `lot` is any one of its lots.
 type Piece { lot: u32, side: Side, step: Size, segment: Segment }
 
 // The frontages on a lane, or on lanes that are joined.
@@ -46,10 +47,12 @@ pub fn search(village: Village, application: Application, rule: LaneRule) -> Rea
   follows_joins = rule is :within(_)
   var seen_lanes = Set<u32>(), nearest = Map<u32, Approach>(), by_unmapped_land = Set<u32>()
   outlines = village.outlines(application.lots)
+  own_frontages = join_frontages(village, outlines)
   for (_, lane_side) in outlines.flat_map(outline => outline.sides) {
     lane = village.parcel_at(lane_side) else continue
     if village.is_lane(lane) and application.runs_along(lane) and seen_lanes.add(lane) {
-      frontages = find_frontages(village, application, lane, follows_joins, edit seen_lanes)
+      frontages =
+        find_frontages(village, application, own_frontages, lane, follows_joins, edit seen_lanes)
       frontages.note_approaches(reach, edit nearest)
       frontages.note_unmapped_land(reach, edit by_unmapped_land)
     }
@@ -77,36 +80,59 @@ fn lots_reached(approaches: [Approach], in_holes: Set<Side>) -> Map<Side, List<u
   reached
 }
 
+// A frontage may run on from one of the fence's lots to the next, and a lane's ring may begin
+// partway along it. This lists the far sides of each whole border in the lane's order, under their
+// first.
+fn join_frontages(village: Village, outlines: [Outline]) -> Map<Side, List<Side>> {
+  var joined = Map<Side, List<Side>>()
+  for outline in outlines {
+    sides = outline.sides.map(pair => pair.1).reversed()
+    var first = 0
+    for index, side in sides {
+      if index > 0 and not village.map.runs_on(side, sides[index - 1]) { first = index }
+      joined.get_or_insert(sides[first], []).push(side)
+    }
+  }
+
+  joined
+}
+
 fn find_frontages(
   village: Village,
   application: Application,
+  own_frontages: Map<Side, List<Side>>,
   first_lane: u32,
   follows_joins: Bool,
   edit seen_lanes: Set<u32>,
 ) -> Frontages {
   var found = Frontages {}, waiting: List<u32> = [first_lane]
   while waiting.pop() is some(lane) {
-    village.each_border(lane, (side, land) => {
-      if land is some(parcel) and village.is_lane(parcel) {
-        if follows_joins and seen_lanes.add(parcel) { waiting.push(parcel) }
-        return
+    village.each_border(lane, (side, land) => match land {
+      some(other) if village.is_lane(other) => {
+        if follows_joins and seen_lanes.add(other) { waiting.push(other) }
       }
-
-      path = village.frontage(side)
-      for step in 0..path.size - 1 {
-        segment = Segment { from: path[step], to: path[step + 1] }
-        match land {
-          some(lot) if application.lots.has(lot) => if application.runs_along(lane) {
-            found.own.push(Piece { lot, side, step, segment })
-          }
-          some(lot) => found.others.push(Piece { lot, side, step, segment })
-          none => found.unmapped.push((lane, segment))
+      some(lot) if application.lots.has(lot) => {
+        if application.runs_along(lane) and own_frontages.get(side) is some(sides) {
+          for part in sides { add_pieces(village, lot, part, edit found.own) }
         }
       }
+      some(lot) => add_pieces(village, lot, side, edit found.others)
+      none => each_segment(village, side, (_, segment) => found.unmapped.push((lane, segment)))
     })
   }
 
   found
+}
+
+fn add_pieces(village: Village, lot: u32, side: Side, edit pieces: List<Piece>) {
+  each_segment(village, side, (step, segment) => pieces.push(Piece { lot, side, step, segment }))
+}
+
+fn each_segment(village: Village, side: Side, visit: fn(Size, Segment)) {
+  path = village.frontage(side)
+  for step in 0..path.size - 1 {
+    visit(step, Segment { from: path[step], to: path[step + 1] })
+  }
 }
 
 fn Frontages.note_approaches(self, reach: F64, edit nearest: Map<u32, Approach>) {
