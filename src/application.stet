@@ -6,6 +6,9 @@ import ./village { Boundary, Contact, Village, names_border }
 pub type Application { pub readonly lots: Set<u32>, pub readonly along: Set<u32?> }
 
 pub fn Application.new(lots: [u32], along: [u32?] = []) -> Application {
+  claim every lot: u32 { result.lots.has(lot) == lots.has(lot) }
+  claim every land: u32? { result.along.has(land) == along.has(land) }
+
   Application {
     lots: Set.of(lots.sorted()),
     along: Set.of(along.sorted_by(land => if land is some(parcel) {
@@ -30,13 +33,7 @@ pub fn Application.impossible_sides(self, village: Village) -> List<u32?> {
     result.has(land) == (@along.has(land) and not village.has_outer_border(@lots, land))
   }
 
-  var bordering = Set<u32?>()
-  for boundary in village.walk_together(@lots) {
-    for contact in boundary.contacts {
-      if contact is :border(land, _) { bordering.add(land) }
-    }
-  }
-
+  bordering = Set.of(village.outer_sides(@lots).map(pair => village.parcel_at(pair.1)))
   @along.keys().filter(land => not bordering.has(land))
 }
 

@@ -44,6 +44,10 @@ pub proof fn lists_agree_on_borders(
   }
 
   village.bordering_is_mutual(my_lot, your_lot)
+  prove mine.fences(village, your_lot)
+    == (my_lot != your_lot and village.has_border(my_lot, your_lot))
+  prove yours.fences(village, my_lot)
+    == (my_lot != your_lot and village.has_border(your_lot, my_lot))
 }
 
 spec fn is_only_on(application: Application, lot: u32) -> Bool {

@@ -278,8 +278,27 @@ pub fn PlanarMap.outlines(self, sides: [(Side, Side)]) -> List<Outline> {
 
   var outlines = List<Outline>(), is_linked = List.filled(sides.size, false)
   for first in 0..sides.size {
+    invariant every outline in outlines {
+      every pair in outline.sides { sides.has(pair) }
+    }
+
+    invariant every i in 0..first { is_linked[i] }
+    invariant every i, pair in sides {
+      if is_linked[i] {
+        any outline in outlines { outline.sides.has(pair) }
+      }
+    }
+
     var index = first, linked = List<(Side, Side)>()
     while not is_linked[index] {
+      invariant every pair in linked { sides.has(pair) }
+      invariant (index == first or is_linked[first]) and every i in 0..first { is_linked[i] }
+      invariant every i, pair in sides {
+        if is_linked[i] {
+          linked.has(pair) or any outline in outlines { outline.sides.has(pair) }
+        }
+      }
+
       is_linked[index] = true
       linked.push(sides[index])
       index = @next_among(sides[index].0, indexes)
@@ -302,6 +321,8 @@ fn PlanarMap.next_among(self, side: Side, indexes: Map<Side, Size>) -> Size {
 
 // `sides` begins with the one that's first in the strings.
 fn PlanarMap.outline_of(self, take sides: List<(Side, Side)>) -> Outline {
+  claim is_permutation(result.sides, old sides)
+
   // The tour comes from outside the island, so it meets a hole from our side first, and an outer
   // edge from the far side.
   is_hole = sides.all(((_, opposite)) => sides[0].0.position() < opposite.position())

@@ -241,11 +241,11 @@ fn Village.walk_ring(self, ring: Size, parcel: u32) -> Boundary {
   @walk_outline(outline, land => land == parcel)
 }
 
-pub fn is_among(land: u32?, lots: Set<u32>) -> Bool { land is some(parcel) and lots.has(parcel) }
+fn is_among(land: u32?, lots: Set<u32>) -> Bool { land is some(parcel) and lots.has(parcel) }
 
 // Whether the strings have a border between one of these lots and land that isn't one of them.
 pub spec fn Village.has_outer_border(self, lots: Set<u32>, land: u32?) -> Bool {
-  not is_among(land, lots) and any lot in lots { @has_border(lot, land) }
+  not (land is some(parcel) and lots.has(parcel)) and any lot in lots { @has_border(lot, land) }
 }
 
 // Walks around several lots as if they were one parcel. Separate groups go in the table's order,
@@ -267,20 +267,72 @@ pub fn Village.walk_together(self, lots: Set<u32>) -> List<Boundary> {
 
 // Returns the outlines of several lots' joint shape, in the order of the strings.
 pub fn Village.outlines(self, lots: Set<u32>) -> List<Outline> {
-  var outer = List<(Side, Side)>()
-  for ring in @rings_of(lots) {
-    for (side, opposite) in @map.sides(ring) {
-      if not is_among(@parcel_at(opposite), lots) { outer.push((side, opposite)) }
-    }
+  claim every outline in result {
+    every (_, far) in outline.sides { @map.has(far) }
   }
 
-  outer.sort_by_int(((side, _)) => side.position())
-  @map.outlines(outer)
+  claim every land: u32? {
+    (any outline in result { @lies_beyond(outline.sides, land) }) == @has_outer_border(lots, land)
+  }
+
+  @map.outlines(@outer_sides(lots).sorted_by(((side, _)) => side.position()))
+}
+
+// Returns the lots' sides, each with its opposite, apart from those of the borders between them.
+pub fn Village.outer_sides(self, lots: Set<u32>) -> List<(Side, Side)> {
+  claim every (_, far) in result { @map.has(far) }
+  claim every land: u32? { @lies_beyond(result, land) == @has_outer_border(lots, land) }
+
+  rings = @rings_of(lots)
+  var outer = List<(Side, Side)>()
+  for done, ring in rings {
+    invariant every (_, far) in outer { @map.has(far) }
+    invariant every land: u32? {
+      @lies_beyond(outer, land)
+        == (not is_among(land, lots)
+          and any passed in rings[..done] { @ring_borders(passed, land) })
+    }
+
+    sides = @map.sides(ring).filter(((_, far)) => not is_among(@parcel_at(far), lots))
+    prove every land: u32? {
+      @lies_beyond(sides, land) == (not is_among(land, lots) and @ring_borders(ring, land))
+    }
+
+    outer.extend(sides)
+  }
+
+  outer
 }
 
 // The rings come in the table's order of their lots.
 fn Village.rings_of(self, lots: Set<u32>) -> List<u32> {
-  lots.keys().sorted().flat_map(lot => copy @parcel_rings.successors(lot))
+  claim every ring in result {
+    ring < @ring_parcels.size and is_among(@ring_parcels[ring], lots)
+  }
+
+  claim every ring, land in @ring_parcels {
+    if is_among(land, lots) {
+      any listed in result { listed == ring }
+    }
+  }
+
+  in_order = lots.keys().sorted()
+  var rings = List<u32>()
+  for done, lot in in_order {
+    invariant every ring in rings {
+      ring < @ring_parcels.size and is_among(@ring_parcels[ring], lots)
+    }
+
+    invariant every ring, land in @ring_parcels {
+      if land is some(own) and in_order[..done].has(own) {
+        any listed in rings { listed == ring }
+      }
+    }
+
+    rings.extend(@parcel_rings.successors(lot))
+  }
+
+  rings
 }
 
 // Gives each of the lots' rings the number of its group, which is the land that borders join it to.
@@ -309,7 +361,7 @@ fn Village.groups(self, lots: Set<u32>) -> Map<Size, Size> {
 }
 
 // Whether the land beyond one of an outline's sides is this.
-spec fn Village.lies_beyond(self, sides: [(Side, Side)], land: u32?) -> Bool {
+pub spec fn Village.lies_beyond(self, sides: [(Side, Side)], land: u32?) -> Bool {
   any (_, far) in sides { @belongs_to(far.at(), land) }
 }
 
@@ -323,6 +375,12 @@ fn Village.walk_outline(self, outline: Outline, is_own: fn(u32?) -> Bool) -> Bou
   Outline { is_hole, sides } = outline
   var contacts = List<Contact>()
   for done, (side, opposite) in sides {
+    invariant if every (_, far) in sides { @map.has(far) } {
+      every land: u32? {
+        names_border(contacts, land) == @lies_beyond(sides[..done], land)
+      }
+    }
+
     contacts.push(:border(@parcel_at(opposite), opposite))
     @add_corners(side, sides[(done + 1) % sides.size].1, edit contacts, is_own)
   }
