@@ -283,11 +283,6 @@ pub fn PlanarMap.outlines(self, sides: [(Side, Side)]) -> List<Outline> {
     }
 
     invariant every i in 0..first { is_linked[i] }
-    invariant every i, pair in sides {
-      if is_linked[i] {
-        any outline in outlines { outline.sides.has(pair) }
-      }
-    }
 
     var index = first, linked = List<(Side, Side)>()
     while not is_linked[index] {

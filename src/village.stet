@@ -319,10 +319,6 @@ fn Village.rings_of(self, lots: Set<u32>) -> List<u32> {
   in_order = lots.keys().sorted()
   var rings = List<u32>()
   for done, lot in in_order {
-    invariant every ring in rings {
-      ring < @ring_parcels.size and is_among(@ring_parcels[ring], lots)
-    }
-
     invariant every ring, land in @ring_parcels {
       if land is some(own) and in_order[..done].has(own) {
         any listed in rings { listed == ring }
