@@ -58,6 +58,11 @@ test "a forged file with a good checksum is refused, or else safe to walk" {
       forged[at] = u8(byte)
       loaded = decode(seal(forged)) catch :damaged { continue }
       for walk in all_walks(loaded) { expect walk.all(boundary => boundary.contacts.size > 0) }
+      lots = Set.of(["a", "b"].filter_map(id => loaded.find(id)))
+      several = Application(lots.keys(), [loaded.find("1"), none])
+      _ = several.impossible_sides(loaded)
+      _ = fence.find_neighbors(loaded, several, fence.Rule { counts_corners: true, lanes: :whole })
+
       lot = loaded.find("a") else continue
       findings = fence.find_neighbors(loaded, Application([lot]), fence.Rule { lanes: :within(10) })
       expect findings.list.by_owner.all((owner, _) => owner < loaded.owners.size)

@@ -16,7 +16,8 @@ SIDE = int(sys.argv[1]) if len(sys.argv) > 1 else 300
 def run(*args):
     start = time.monotonic()
     done = subprocess.run([os.environ["PROGRAM"], *args], check=True, stdout=subprocess.PIPE)
-    print(f"{time.monotonic() - start:7.3f} s  {' '.join(args)}")
+    shown = args if len(args) < 12 else args[:5] + (f"... ({len(args)} words)",)
+    print(f"{time.monotonic() - start:7.3f} s  {' '.join(shown)}")
     return done.stdout.decode()
 
 
@@ -62,6 +63,19 @@ def test_town():
     assert affected("town", "5-5", "--corners", "--across", "10") == expected
     assert len(affected("town", "5-5", "--whole-lane")) == 2 * SIDE + 1
 
+    assert affected("town", "5-5", "--along", "4-5", "--across", "10") == ["4-5"]
+
+    # Half of the town or 40,000 lots, which is about what fits on a command line.
+    rows = 2 * min(SIDE // 4, 20_000 // SIDE)
+    lots = [f"{row}-{column}" for row in range(rows) for column in range(SIDE)]
+    beyond = [f"{rows}-{column}" for column in range(SIDE)]
+    assert affected("town", *lots, "--corners") == []
+    assert affected("town", *lots, "--across", "10") == beyond
+    assert affected("town", *lots, "--along", f"Lane {rows - 1}", "--whole-lane") == beyond
+    sides = [word for column in range(SIDE) for word in ("--along", f"5-{column}")]
+    backs = affected("town", *(f"4-{column}" for column in range(SIDE)), *sides)
+    assert backs == [f"5-{column}" for column in range(SIDE)]
+
     borders = set()
     for line in run("walk", "town").splitlines():
         word, name = line.split(maxsplit=1)
@@ -82,12 +96,18 @@ def test_pie():
     assert affected("pie", "0") == ["1", str(count - 1)]
     assert affected("pie", "0", "--corners") == [str(i) for i in range(1, count)]
 
+    # Every second slice is a group of its own, and they all touch.
+    even, odd = [[str(i) for i in range(first, count, 2)] for first in (0, 1)]
+    assert affected("pie", *even, "--along", "1", "--corners") == odd
+
 
 def test_strips():
     """The sweep line cuts every lot at once, and the spanning tree is one long path."""
     count = SIDE * SIDE // 5
     build("strips", ((i, "lot", rectangle(0, 10 * i, 500, 10)) for i in range(count)))
     assert affected("strips", "7", "--corners") == ["6", "8"]
+    inner = [str(i) for i in range(1, min(count - 1, 40_000))]
+    assert affected("strips", *inner) == ["0", str(len(inner) + 1)]
     assert run("walk", "strips").count("Around") == count
 
 
