@@ -9,14 +9,8 @@ pub fn Application.new(lots: [u32], along: [u32?] = []) -> Application {
   claim every lot: u32 { result.lots.has(lot) == lots.has(lot) }
   claim every land: u32? { result.along.has(land) == along.has(land) }
 
-  Application {
-    lots: Set.of(lots.sorted()),
-    along: Set.of(along.sorted_by(land => if land is some(parcel) {
-      Int(parcel)
-    } else {
-      Int.max_value()
-    })),
-  }
+  in_order = along.sorted_by(land => (land is none, land else 0))
+  Application { lots: Set.of(lots.sorted()), along: Set.of(in_order) }
 }
 
 // Whether the lots' borders with this land are fenced.
