@@ -41,23 +41,54 @@ Build it with `stet release -o out/lotmap`, and try it on the example village:
     Around a hole in lot 11:
       border  lot 12
 
-`walk` with no id goes around everything, and `info upton.map --parens` prints the strings themselves. The exit code is 1 if a table, a map or an id is refused, and 2 for a wrong option or a file that can't be read or saved.
+`walk` with no id goes around everything, and `info upton.map --parens` prints the strings themselves. The exit code is 1 if a table, a map, an id or a side is refused, and 2 for a wrong option or a file that can't be read or saved.
+
+## Where the fence runs
+`notices MAP LOT [LOT...]` takes all of an application's lots, and treats them as one. None is listed, and borders between them aren't fenced. They needn't adjoin or have one owner. Separate groups go in the table's order, with all holes last.
+
+The fence runs along every border, unless you name its sides. `--along ID` names a lot or a lane, and may be repeated. `--along-unmapped` names unmapped land. A side that the lots don't border is refused, and so is one of the lots themselves.
+
+    $ out/lotmap notices upton.map 5 6 --along 8 --along 9 --along 10 --corners
+    Fence on lot 5, owned by Elsa Marsh
+    Fence on lot 6, owned by Finn Doyle
+    Along: lot 8, lot 9, lot 10
+    Corners: counted
+    Lanes: not crossed
+
+    Affected lots, clockwise: 5
+      lot 7   touches at a corner
+      lot 11  touches at a corner
+      lot 10  shares a border
+      lot 9   shares a border
+      lot 8   shares a border
+
+    Notices: 4
+      Gita Shah, 6 Mill Lane: lots 7, 11
+      Ines Costa, The Old Forge: lot 10
+      Elsa Marsh, 2 Mill Lane: lot 9 (also owns lot 5)
+      Hugo Brandt, Orchard House: lot 8
+
+    Check by hand: the fence touches land that isn't on the map at a corner.
+
+There's one limit: something that's met on two sides is fenced on both. You can't fence just one of the borders with a lane that bends around a lot, with a neighbor that wraps around it, or with unmapped land.
 
 ## The clerk's rule
-Lots that share a border are always listed. Options add more:
+Lots that share a fenced border are always listed. Options add more:
 
 | Option | Also lists |
 |-|-|
-| `--corners` | lots that touch only at a corner |
-| `--across DISTANCE` | lots whose frontage comes within that distance of the lot's own, on the same lane or on lanes that join it. Give the lane's width to get the lots opposite |
-| `--whole-lane` | every lot on a lane that the lot is on, in place of `--across` |
+| `--corners` | lots that meet the fence only at a point, including the lot next door where it ends |
+| `--across DISTANCE` | lots whose frontage comes within that distance of a fenced one, on the same lane or on lanes that join it. Give the lane's width to get the lots opposite |
+| `--whole-lane` | every lot on a lane that the fence runs along, in place of `--across` |
+
+A fence that merely ends at a lane doesn't cross it. A lane rule may reach a lot on an unfenced side.
 
 Clockwise goes by direction from the fence's lot. Past a bend, even a gentle one, that can differ from the order along the lane. So can the order of distant lots whose fronts are uneven.
 
 ## Warnings
 A list ends with a "Check by hand" line wherever a neighbor could miss their letter, and the exit code is still 0. Unmapped land may hide a lot that's drawn a little short, or isn't in the table. The lines come in this order:
 
-- The fence's lot borders unmapped land. Or, with `--corners`, it touches some only at a corner.
+- The fence runs along unmapped land. Or, with `--corners`, it touches some only at a corner.
 - `--across` or `--whole-lane` reaches a lane's border with unmapped land, just as it would a lot's frontage. A lane's end at the edge of the map counts. Each such lane has a line, in the table's order.
 - A notice has no address and names several lots, which may belong to different people of one name.
 
@@ -76,25 +107,30 @@ src/planar.stet describes the encoding. The directories add about half a bit for
 | 4,900 | 65 ms | 3 ms | 17 ms |
 | 1,000,000 | 13 s | 0.3 s | 3 s |
 
+An application of 40,000 of those million lots takes under a second. But `--across` compares each fenced frontage with every other on the lanes that join it. If all of a million lots are on joined lanes, it takes 1.5 s for 100 lots, and 75 s for 10,000.
+
 ## What's proved
 These hold for every map that's built or loaded, from its strings of parentheses up to the list that `notices` is about to print (`find_neighbors` in src/fence.stet). They're about the answers that are given, and don't rule out a crash, an endless walk or a refused map.
 
-- Another lot is listed as sharing a border exactly if the strings have a border between it and the fence's lot. With no option, nothing else is listed.
-- Bordering is mutual. If my list says that we share a border, so does yours, whatever the clerk's rule.
-- The warning of a border is raised exactly if the strings have a border between the lot and unmapped land, on any of its parts or holes.
-- The warning of a corner is raised exactly if corners count, there's no such border, and unmapped land is found at a corner. No lane is warned of without a lane rule. Finding unmapped land at a corner or over a lane is only tested.
+- Another lot is listed as sharing a border exactly if the strings have a border between it and one of the application's lots, and it's named as a side or no side is. With no corner or lane rule, nothing else is listed.
+- Bordering is mutual. If the list for my lot says that we share a border, so does the list for yours, if its fence runs along mine, whatever the clerk's rule.
+- A named side is found to be impossible exactly if it's one of the application's lots, or the strings have no border between it and them. Refusing it is only tested.
+- The warning of a border is raised exactly if the strings have a border between one of the lots and unmapped land, on any part or hole, and that land is named as a side or no side is.
+- The warning of a corner is raised exactly if corners count, there's no such border, and unmapped land is found at a corner of the fence. No lane is warned of without a lane rule. Finding unmapped land at a corner or over a lane is only tested.
 - A notice is warned of exactly if it has no address and names several lots.
-- No lot is listed twice, and the fence's own lot never is. Each owner has one notice, which names all of their listed lots and nobody else's.
-- A lot that's found at a corner is listed if corners count, and is never listed for that corner if they don't. A lot that's found over one of the fence lot's lanes is listed. Nothing else is added. Finding those lots is only tested.
+- No lot is listed twice, and the application's own lots never are. Each owner has one notice, which names all of their listed lots and nobody else's.
+- A lot that's found at a corner of the fence is listed if corners count, and is never listed for that corner if they don't. A lot that's found from a fenced frontage is listed. Nothing else is added. Finding those lots is only tested.
 - On the bits, rank and select match counting, and a parenthesis's partner is the one that balances it. The opposite of a side's opposite is that side, and a walk around a boundary passes each of its sides once, and no other's.
 
 ## What's only tested
 - That the strings and their lot numbers match the outlines: reading tables, snapping, refusing overlaps, encoding, saving and loading. Random villages are compared with plain versions that pace out a grid, and the bits with plain links. Snapping is also tried on random streets and fields that have survey errors.
 - Which lots touch at a corner, which a lane rule reaches, and that those two are mutual, against plain versions on the same grids. That a lane's width reaches the lots opposite is tried on those streets.
+- The same for several lots and named sides, against a plain version that starts from the fence.
+- That fencing another side never takes a lot off the list, that naming every side gives the same list as naming none, and that several lots list the same neighbors for the same reasons as one lot of their joint shape. All three are tried on random villages under every rule.
 - Which corners and lanes are warned of, against those plain versions with the unmapped cells taken for a lot. Also the order of the warnings, and that they leave the list's order alone.
 - That a table is refused exactly if a part would vanish, on random strips, specks and frames.
-- The clockwise order. For a lane's lots, that's on random curved lanes, against a plain version of the rule in NOTES.md. Holes and equal bearings have examples of their own.
-- Telling owners apart, passing the options on, and printing the list.
+- The clockwise order. For a lane's lots, that's on random curved lanes, against a plain version of the rule in NOTES.md. Holes, separate groups and equal bearings have examples of their own.
+- Telling owners apart, looking up ids, passing the options on, and printing the list.
 - That good maps are accepted, and that walks end without a crash, even in a forged map.
 - The size, which is measured on large maps.
 - That a crash during `build` leaves the old map or the new one.
