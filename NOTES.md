@@ -1,7 +1,8 @@
 # Notes
 
 ## Open questions
-None.
+- Where should warnings go with `--csv`? The ticket keeps standard output for the table and doesn't mention them, but rule 8 needs them. They go to standard error.
+- Should `--csv` guard against spreadsheets? The ticket wants each field spelled as in the notice, so a name that begins with `=` is left as it is, though a spreadsheet would run it as a formula.
 
 ## Rules that must always hold
 1. No neighbor is left off the list, and nobody is on it whom the clerk's rule doesn't name.
@@ -16,6 +17,8 @@ None.
 10. Fencing another side never takes a lot off the list.
 11. Naming every side lists the same lots, in the same order, as naming none.
 12. Several lots list the same neighbors, for the same reasons, as one lot of their joint shape.
+13. The rows of `--csv` are the same owners, with the same lots, in the same order, as the notices without it.
+14. Every row of `--csv` reads back as five fields, with the name and address as the notice spells them, whatever commas or quotes they have.
 
 ## Other rules
 - The clerk chooses the lane rule on each run. With no option, the list stops at lanes.
@@ -41,3 +44,5 @@ None.
 - Where different corners crowd within a few snap distances of each other, and the survey is off by most of that distance, a sliver of gap or overlap is occasionally left. It gets the usual warning or refusal.
 - A border along a tip that snapping removes becomes a corner. A table is refused if a point would move more than ten times the snap distance.
 - If several parts or whole rows would vanish, the refusal names whichever is first in the table.
+- A control character or a direction mark in a name, an address or an id is printed as U+FFFD, with `--csv` too.
+- `--csv` doesn't mark off an id that has a comma in it, so the one id "5, 6" reads like two, as it does in a notice.
