@@ -13,6 +13,11 @@ pub fn Application.new(lots: [u32], along: [u32?] = []) -> Application {
   Application { lots: Set.of(lots.sorted()), along: Set.of(in_order) }
 }
 
+// Returns each owner's share of the lots, in the table's order.
+pub fn Application.lots_by_owner(self, village: Village) -> Map<u32, List<u32>> {
+  @lots.keys().group_by(lot => village.owner_of(lot))
+}
+
 // Whether the lots' borders with this land are fenced.
 pub fn Application.runs_along(self, land: u32?) -> Bool { @along.is_empty() or @along.has(land) }
 

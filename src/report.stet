@@ -84,7 +84,7 @@ pub fn notice_list(village: Village, application: Application, rule: Rule) -> Li
   for row in unicode.format_table(rows, [:left, :left]).lines() { lines.push("  {row}") }
 
   lines.extend(["", "Notices: {list.by_owner.size}"])
-  fenced_lots = application.lots.keys().group_by(lot => village.owner_of(lot))
+  fenced_lots = application.lots_by_owner(village)
   for owner, lots in list.by_owner {
     remark = fenced_lots.get(owner).map(own => " (also owns {lots_text(village, own)})") else ""
     lines.push("  {notice(village, owner, lots)}{remark}")
@@ -149,5 +149,9 @@ fn notice(village: Village, owner: u32, lots: [Neighbor]) -> Text {
 
 fn lots_text(village: Village, lots: [u32]) -> Text {
   noun = if lots.size == 1 { "lot" } else { "lots" }
-  "{noun} " + lots.map(lot => village.parcels[lot].id).join(", ")
+  "{noun} {ids_text(village, lots)}"
+}
+
+pub fn ids_text(village: Village, lots: [u32]) -> Text {
+  lots.map(lot => village.parcels[lot].id).join(", ")
 }
