@@ -7,6 +7,7 @@ import ./application { Application }
 import ./fence
 import ./geometry { Distance }
 import ./lanes { LaneRule }
+import ./mail_merge
 import ./map_file
 import ./mesh
 import ./report
@@ -35,6 +36,7 @@ data NoticeOptions {
   corners: Bool,         // include lots that touch the fence only at a corner
   across: Distance?,     // include lots whose frontage on a lane is this near a fenced one
   whole_lane: Bool,      // include every lot on the lanes that the fence runs along
+  csv: Bool,             // print the notices as a table for a mail merge
 } where across is none or not whole_lane, "choose either --across or --whole-lane"
 
 data InfoOptions {
@@ -111,7 +113,20 @@ fn map_out(surveyed: Survey, tolerance: Distance) -> Village {
 fn list_notices(loaded: Village, ids: [Text], options: NoticeOptions) {
   application = read_application(loaded, ids, options)
   rule = fence.Rule { counts_corners: options.corners, lanes: options.lane_rule() }
-  print(report.notice_list(loaded, application, rule))
+  if options.csv {
+    print_table(loaded, application, rule)
+  } else {
+    print(report.notice_list(loaded, application, rule))
+  }
+}
+
+// Standard output is for the table alone, but the clerk still has to see the warnings.
+fn print_table(loaded: Village, application: Application, rule: fence.Rule) {
+  findings = fence.find_neighbors(loaded, application, rule)
+  mail_merge.each_line(loaded, application, findings.list, print_line)
+  for line in report.check_lines(loaded, application, findings) {
+    io.print_error(printf.replace_control_chars(line))
+  }
 }
 
 fn read_application(loaded: Village, ids: [Text], options: NoticeOptions) -> Application {
@@ -156,7 +171,9 @@ fn load(map: cli.File) -> Village {
   map_file.decode(file) catch e { fail Refusal { message: "{map.text()}: {e.message}" } }
 }
 
-// Names come from a file, so they mustn't be able to control the terminal.
 fn print(lines: [Text]) {
-  for line in lines { Console.print(printf.replace_control_chars(line)) }
+  for line in lines { print_line(line) }
 }
+
+// Names come from a file, so they mustn't be able to control the terminal.
+fn print_line(line: Str) { Console.print(printf.replace_control_chars(line)) }

@@ -90,9 +90,9 @@ pub fn notice_list(village: Village, application: Application, rule: Rule) -> Li
     lines.push("  {notice(village, owner, lots)}{remark}")
   }
 
-  checks = warnings(village, application, findings)
+  checks = check_lines(village, application, findings)
   if not checks.is_empty() { lines.push("") }
-  for warning in checks { lines.push("Check by hand: {warning}") }
+  lines.append(checks)
 
   lines
 }
@@ -100,6 +100,10 @@ pub fn notice_list(village: Village, application: Application, rule: Rule) -> Li
 fn fence_line(village: Village, lot: u32) -> Text {
   owner = village.owners[village.owner_of(lot)]
   "Fence on {parcel_name(village.parcels[lot])}, owned by {owner.name}"
+}
+
+pub fn check_lines(village: Village, application: Application, findings: Findings) -> List<Text> {
+  warnings(village, application, findings).map(warning => "Check by hand: {warning}")
 }
 
 fn warnings(village: Village, application: Application, findings: Findings) -> List<Text> {
