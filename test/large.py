@@ -3,6 +3,7 @@
 
 An argument sets the number of lots along each side of the town. 1000 makes a million lots.
 """
+import csv
 import math
 import os
 import re
@@ -38,6 +39,10 @@ def affected(*args):
 
 def warnings(*args):
     return re.findall(r"^Check by hand: (.*)", run("notices", *args), re.MULTILINE)
+
+
+def letters(*args):
+    return list(csv.reader(run("notices", *args, "--csv").splitlines(), strict=True))[1:]
 
 
 def rectangle(x, y, width, depth, angle=0.0):
@@ -99,6 +104,15 @@ def test_pie():
     # Every second slice is a group of its own, and they all touch.
     even, odd = [[str(i) for i in range(first, count, 2)] for first in (0, 1)]
     assert affected("pie", *even, "--along", "1", "--corners") == odd
+
+    # Each of many rows names all of those lots.
+    fence_on = ", ".join(even)
+    sides = [word for lot in odd for word in ("--along", lot)]
+    order = affected("pie", *even, *sides)
+    assert sorted(order, key=int) == odd
+    assert letters("pie", *reversed(even), *sides) == [
+        [f"Owner {lot}", "", lot, fence_on, ""] for lot in order
+    ]
 
 
 def test_strips():
