@@ -15,6 +15,13 @@ pub fn Application.new(lots: [u32], along: [u32?] = []) -> Application {
 
 // Returns each owner's share of the lots, in the table's order.
 pub fn Application.lots_by_owner(self, village: Village) -> Map<u32, List<u32>> {
+  claim every owner: u32 {
+    every lot: u32 {
+      (result.get(owner) is some(own) and own.has(lot))
+        == (@lots.has(lot) and village.parcels.get(lot)?.kind == :lot(owner))
+    }
+  }
+
   @lots.keys().group_by(lot => village.owner_of(lot))
 }
 
