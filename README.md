@@ -92,6 +92,20 @@ A list ends with a "Check by hand" line wherever a neighbor could miss their let
 - `--across` or `--whole-lane` reaches a lane's border with unmapped land, just as it would a lot's frontage. A lane's end at the edge of the map counts. Each such lane has a line, in the table's order.
 - A notice has no address and names several lots, which may belong to different people of one name.
 
+## Mail merge
+`--csv` prints the notices as a table, with a row for each, in the same order. It goes with every other option of `notices`.
+
+    $ out/lotmap notices upton.map 6 --csv > letters.csv
+    $ cat letters.csv
+    owner,address,lots,fence_on,also_owns
+    Gita Shah,6 Mill Lane,7,6,
+    Ines Costa,The Old Forge,10,6,
+    Elsa Marsh,2 Mill Lane,"9, 5",6,
+
+`lots` has the notice's lots. `fence_on` has the application's lots, and `also_owns` those of them that are this owner's, both in the village table's order. If nobody is to be notified, there's just the header. Any "Check by hand" lines go to standard error, so you still see them, and they stay out of the file.
+
+The text is UTF-8 with no byte order mark, and lines end with a line feed. A field is quoted only if it has a comma or a double quote. Names, addresses and ids are spelled as in the notices. So if you open the file in a spreadsheet, import its columns as text, or it may take an id such as 3-4 for a date, or a name that begins with `=` for a formula.
+
 ## The table
 It's a CSV file in UTF-8, with the columns `id`, `kind` (`lot` or `lane`), `owner`, `address` (the owner's mailing address) and `outline`. An outline is a `POLYGON` or a `MULTIPOLYGON` in well-known text (WKT), and may have holes. Coordinates are in a flat unit such as meters or feet, not in degrees, with x running east and y north.
 
@@ -109,6 +123,8 @@ src/planar.stet describes the encoding. The directories add about half a bit for
 
 An application of 40,000 of those million lots takes under a second. But `--across` compares each fenced frontage with every other on the lanes that join it. If all of a million lots are on joined lanes, it takes 1.5 s for 100 lots, and 75 s for 10,000.
 
+Every row of `--csv` names all of the application's lots, so 40,000 lots with 40,000 notices make 11 GB. That takes 5 s, and no more memory than the list.
+
 ## What's proved
 These hold for every map that's built or loaded, from its strings of parentheses up to the list that `notices` is about to print (`find_neighbors` in src/fence.stet). They're about the answers that are given, and don't rule out a crash, an endless walk or a refused map.
 
@@ -119,6 +135,7 @@ These hold for every map that's built or loaded, from its strings of parentheses
 - The warning of a corner is raised exactly if corners count, there's no such border, and unmapped land is found at a corner of the fence. No lane is warned of without a lane rule. Finding unmapped land at a corner or over a lane is only tested.
 - A notice is warned of exactly if it has no address and names several lots.
 - No lot is listed twice, and the application's own lots never are. Each owner has one notice, which names all of their listed lots and nobody else's.
+- The lots that are found for an owner's "also owns" are exactly those of the application's lots that are theirs. Their order, and printing them, are only tested.
 - A lot that's found at a corner of the fence is listed if corners count, and is never listed for that corner if they don't. A lot that's found from a fenced frontage is listed. Nothing else is added. Finding those lots is only tested.
 - On the bits, rank and select match counting, and a parenthesis's partner is the one that balances it. The opposite of a side's opposite is that side, and a walk around a boundary passes each of its sides once, and no other's.
 
@@ -131,6 +148,7 @@ These hold for every map that's built or loaded, from its strings of parentheses
 - That a table is refused exactly if a part would vanish, on random strips, specks and frames.
 - The clockwise order. For a lane's lots, that's on random curved lanes, against a plain version of the rule in NOTES.md. Holes, separate groups and equal bearings have examples of their own.
 - Telling owners apart, looking up ids, passing the options on, and printing the list.
+- That the rows of `--csv` are the list's notices, in order, on random villages under every rule. That a row reads back as its five fields, on random fields full of commas and quotes.
 - That good maps are accepted, and that walks end without a crash, even in a forged map.
 - The size, which is measured on large maps.
 - That a crash during `build` leaves the old map or the new one.
