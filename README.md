@@ -126,18 +126,33 @@ An application of 40,000 of those million lots takes under a second. But `--acro
 Every row of `--csv` names all of the application's lots, so 40,000 lots with 40,000 notices make 11 GB. That takes 5 s, and no more memory than the list.
 
 ## What's proved
-These hold for every map that's built or loaded, from its strings of parentheses up to the list that `notices` is about to print (`find_neighbors` in src/fence.stet). They're about the answers that are given, and don't rule out a crash, an endless walk or a refused map.
+These rules hold for every map, and for the list that `notices` works out from it (`find_neighbors` in src/fence.stet). They share three gaps:
 
-- Another lot is listed as sharing a border exactly if the strings have a border between it and one of the application's lots, and it's named as a side or no side is. With no corner or lane rule, nothing else is listed.
-- Bordering is mutual. If the list for my lot says that we share a border, so does the list for yours, if its fence runs along mine, whatever the clerk's rule.
-- A named side is found to be impossible exactly if it's one of the application's lots, or the strings have no border between it and them. Refusing it is only tested.
-- The warning of a border is raised exactly if the strings have a border between one of the lots and unmapped land, on any part or hole, and that land is named as a side or no side is.
-- The warning of a corner is raised exactly if corners count, there's no such border, and unmapped land is found at a corner of the fence. No lane is warned of without a lane rule. Finding unmapped land at a corner or over a lane is only tested.
+- A "border" here is one that's stored in the map. That `build` finds the right borders in your outlines is only tested.
+- Reading the ids and options is only tested. So is printing the list, its warnings and the `--csv` table.
+- They don't rule out a crash, an endless walk or a refused map.
+
+A border of the application's lots is *fenced* if you name what's beyond it as a side, or if you name no sides.
+
+Who is listed:
+- Another lot is listed as sharing a border exactly if it's beyond a fenced border.
+- Bordering is mutual. If my lot's list says that we share a border, so does the list for your fence along my lot, whatever the clerk's rule.
+- With `--corners`, every other lot that's found at a corner of the fence is listed. With a lane rule, so is every other lot that's found from a fenced frontage. Finding those lots is only tested.
+- Nothing else is listed. No lot is listed twice, and the application's own lots never are.
+- A named side is found to be impossible exactly if it's one of the application's lots, or has no border with them. Refusing it is only tested.
+
+Notices:
+- Each owner of a listed lot has one notice, which names all of their listed lots and nobody else's. Deciding which rows of the table have the same owner is only tested.
+- An owner's "also owns" has exactly those of the application's lots that are theirs. Their order is only tested.
+
+Warnings:
+- A border is warned of exactly if there's a fenced border with unmapped land, on any part or hole.
+- A corner is warned of exactly if corners count, no border is warned of, and unmapped land is found at a corner of the fence. No lane is warned of without a lane rule. Finding unmapped land at a corner or over a lane is only tested.
 - A notice is warned of exactly if it has no address and names several lots.
-- No lot is listed twice, and the application's own lots never are. Each owner has one notice, which names all of their listed lots and nobody else's.
-- The lots that are found for an owner's "also owns" are exactly those of the application's lots that are theirs. Their order, and printing them, are only tested.
-- A lot that's found at a corner of the fence is listed if corners count, and is never listed for that corner if they don't. A lot that's found from a fenced frontage is listed. Nothing else is added. Finding those lots is only tested.
-- On the bits, rank and select match counting, and a parenthesis's partner is the one that balances it. The opposite of a side's opposite is that side, and a walk around a boundary passes each of its sides once, and no other's.
+
+The bits:
+- Counting the ones before a position (rank) and finding the nth one or zero (select) agree with going a bit at a time. A parenthesis's partner is the one that balances it.
+- Crossing a border twice leads back to the same side. A walk around one boundary passes each of its sides once, and no others. That it goes clockwise is only tested.
 
 ## What's only tested
 - That the strings and their lot numbers match the outlines: reading tables, snapping, refusing overlaps, encoding, saving and loading. Random villages are compared with plain versions that pace out a grid, and the bits with plain links. Snapping is also tried on random streets and fields that have survey errors.
