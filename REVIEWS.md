@@ -58,3 +58,73 @@ I saw each of these. They look deliberate, but could hurt a user.
 - Tables that are empty, doubled or not UTF-8, or have a byte order mark, CRLF or blank rows. Odd names, and the largest distances.
 - A map cut at every byte, changed at every byte, doubled, or replaced while it's read. Pipes, a full output device, and saving over the table through a link.
 - A million lots, 50,000 nested lots, and 5,000 lots at one corner. The slowest list took 12 s, for `--across` from a frontage of 40,000 points.
+
+## 2027-01-08, a second review, at 992683c
+Three more bugs, worst first. The code hasn't changed, so the three above still stand. Each table here is exact: it has no survey error, and no thin tip or neck.
+
+### 4. With a rougher snap, a rounded street corner hides the lot opposite
+Lot 1's corner is rounded, with a radius of 2.5, in eight pieces. Lots 2 and 3 face it over Elm, which is 10 wide. Lot 4 just surrounds them all.
+
+    id,kind,owner,address,outline
+    Elm,lane,,,"POLYGON ((-20 -30, 0 -30, 0 -2.5, 0.05 -2.01, 0.19 -1.54, 0.42 -1.11, 0.73 -0.73, 1.11 -0.42, 1.54 -0.19, 2.01 -0.05, 2.5 0, 90 0, 90 10, -20 10, -20 -30))"
+    1,lot,Ann,1 Elm,"POLYGON ((0 -30, 0 -2.5, 0.05 -2.01, 0.19 -1.54, 0.42 -1.11, 0.73 -0.73, 1.11 -0.42, 1.54 -0.19, 2.01 -0.05, 2.5 0, 60 0, 60 -30, 0 -30))"
+    2,lot,Bob,2 Elm,"POLYGON ((0 10, 20 10, 20 40, 0 40, 0 10))"
+    3,lot,Cy,3 Elm,"POLYGON ((20 10, 60 10, 60 40, 20 40, 20 10))"
+    4,lot,Di,4 Elm,"POLYGON ((-30 -40, 99 -40, 99 50, -30 50, -30 -40), (-20 -30, 60 -30, 60 0, 90 0, 90 10, 60 10, 60 40, 0 40, 0 10, -20 10, -20 -30))"
+
+Run `lotmap build round.csv -o round.map --snap 0.5`, and then `lotmap notices round.map 1 --across 10`.
+
+**Right answer:** lots 2, 3 and 4. Lot 2 is straight opposite lot 1, exactly 10 away, for 17.5 units. README.md says "Give the lane's width to get the lots opposite", and NOTES.md says that `--across` allows for snapping.
+
+**What it did:** it lists lots 3 and 4, with no warning at all, and Bob gets no notice. Lot 2's list leaves Ann off too. `--across 10.5` still misses Bob. With `--snap 0.4`, or the default, the list is right.
+
+I also drew 300 towns with rounded blocks (radius 1 to 6, in 4, 8 or 16 pieces, at any slant), and asked for the eight lots of the middle block. A lot opposite was missed with no warning in 12 towns at `--snap 0.5`, in 7 at 0.25, and in none at 0.1 or the default.
+
+### 5. A border that's drawn with many points is lost
+Lots 1 and 2 share a straight border that's 4 long. Lot 1 has a point every 0.5 along it.
+
+    id,kind,owner,address,outline
+    1,lot,Ann,1 Elm,"POLYGON ((0 0, 20 0, 20 16, 20 16.5, 20 17, 20 17.5, 20 18, 20 18.5, 20 19, 20 19.5, 20 20, 0 20, 0 0))"
+    2,lot,Bob,2 Elm,"POLYGON ((20 16, 40 16, 40 40, 20 40, 20 16))"
+    3,lot,Cy,3 Elm,"POLYGON ((20 0, 40 0, 40 16, 20 16, 20 0))"
+    4,lot,Di,4 Elm,"POLYGON ((0 20, 20 20, 20 40, 0 40, 0 20))"
+
+Build it with `--snap 0.5`, and run `notices` for lot 1.
+
+**Right answer:** lots 2, 3 and 4 share a border, as they do if the seven middle points are left out. The border is eight times the snap distance. NOTES.md lets a point move ten times that distance, but it and README.md say only that a border along a thin tip or neck can go.
+
+**What it did:** it lists lots 3 and 4, and Bob gets no notice. The one warning is for lot 1's outer edge, which it gets anyway. `--along 2` is refused. With `--corners`, lot 3's list has lot 4 "at a corner", though they're 4 apart.
+
+### 6. At a crossroads, `--whole-lane` isn't clockwise
+Lot 1 is on the southwest corner. The other lots are named for their directions from the crossroads.
+
+    id,kind,owner,address,outline
+    Main,lane,,,"POLYGON ((-60 0, 100 0, 100 10, -60 10, -60 0))"
+    Side,lane,,,"MULTIPOLYGON (((0 -30, 10 -30, 10 0, 0 0, 0 -30)), ((0 10, 10 10, 10 70, 0 70, 0 10)))"
+    1,lot,Ann,1 Main,"POLYGON ((-30 -30, 0 -30, 0 0, -30 0, -30 -30))"
+    NW,lot,Bob,2 Main,"POLYGON ((-60 10, -30 10, -30 40, -60 40, -60 10))"
+    N,lot,Cy,4 Main,"POLYGON ((-30 10, 0 10, 0 40, -30 40, -30 10))"
+    NE,lot,Di,6 Main,"POLYGON ((10 10, 40 10, 40 40, 10 40, 10 10))"
+    ENE,lot,Ed,8 Main,"POLYGON ((40 10, 70 10, 70 40, 40 40, 40 10))"
+    E,lot,Flo,3 Main,"POLYGON ((10 -30, 40 -30, 40 0, 10 0, 10 -30))"
+
+Build it, and run `notices` for lot 1 with `--whole-lane`.
+
+**Right answer:** NW, N, NE, ENE, E. SPEC.md asks for clockwise order, and README.md says that it goes by direction from the fence's lot. `--across 100` gives that order, and so does `--whole-lane --along Main`. Here the nearest-piece rule in NOTES.md doesn't decide, since all but NW are equally near both of lot 1's frontages.
+
+**What it did:** NW, ENE, N, NE, E, which isn't clockwise from any start. With Side's row first, it's N, NE, E, NW, ENE. Nobody misses a letter.
+
+### For the owner to decide
+I saw each of these. They look deliberate, but could hurt a user.
+
+- **Should "also owns" be warned of when it rests on a name alone?** If the fence's lot and one neighbor both have "John Smith" and no address, the notice says "(also owns lot 1)", with no warning. They may be two people, and a clerk could skip that letter.
+- **Should direction marks be dropped from a letter?** A Hebrew name that ends in U+200F, or an address pasted between U+202A and U+202C, goes into `--csv` with a visible U+FFFD for each, and no warning.
+- **Should a finely drawn curve be refused?** Of those 300 exact towns, 14 were refused as "too coarse" at `--snap 0.1`, and 28 at 0.5. A village with rough sides and fine curves may have no snap distance that works.
+
+### Tried, with nothing else found
+- The order of corner lots, lane lots, holes and separate groups, which the first review left out. I compared 18,981 lists on 1,600 random villages with a separate model of NOTES.md, with several lots, named sides and every rule. Where NOTES.md leaves a tie open, the model took any answer, so it couldn't see bug 6.
+- 16,000 tables of random boxes and triangles. Each was refused exactly if two lots overlap, and the message named such a pair.
+- 3,000 fields cut by random lines, each at four snap distances from 0.01 to 1. No gap opened. Of 13 lost borders over ten snap distances long, the 8 that I checked were along thin tips. One good table was refused as an overlap at `--snap 1`, and I didn't find out whether that's bug 1.
+- Bug 1's quarter circles, with no error but rounding to 0.001. Of 1,500 where lot 3 has no point at the tip, 7 were refused. Of 1,500 where it has one, none was.
+- Repeated columns, short and long rows, stray quotes, CR line ends, spikes and keyhole outlines. Repeated and misspelled options, an id that begins with a dash, saving over the table through standard input, and three builds of one map at once.
+- 80,000 lots on a single lane that has 10,000 holes and a million points. `build` took 5 s, and `--whole-lane` took 0.6 s for one lot and 13 s for 40.
