@@ -944,3 +944,46 @@ test "with --csv, a name can't break its row or control the terminal" with scena
       == "Check by hand: {name} has no address, so lots 3, 1 may have different owners.\n"
   })
 }
+
+// Lots 2 and 5 end in sharp tips. Lot 3 stops 0.001 short of lot 2, and lot 6 is 0.001 over lot 5.
+const tips = header + """
+  1,lot,Ann,1 Elm,"POLYGON ((-20 0, 0 0, 2 0.01, 30 30, -20 30, -20 0))"
+  2,lot,Bob,2 Elm,"POLYGON ((0 0, 30 0, 30 30, 2 0.01, 0 0))"
+  3,lot,Cy,3 Elm,"POLYGON ((-20 -20, 30 -20, 30 -0.001, -20 -0.001, -20 -20))"
+  4,lot,Di,4 Elm,"POLYGON ((80 0, 100 0, 102 0.011, 130 30, 80 30, 80 0))"
+  5,lot,Ed,5 Elm,"POLYGON ((100 0, 130 0, 130 30, 102 0.011, 100 0))"
+  6,lot,Flo,6 Elm,"POLYGON ((80 -20, 130 -20, 130 0.001, 80 0.001, 80 -20))"
+  """
+
+test "the border beyond a sharp tip is kept, over a slight gap or overlap" with scenarios {
+  with_map(tips, () => {
+    summary = """
+      6 lots, 0 lanes, 6 owners, 12 borders
+      parentheses: 56 bits, 4.67 per border
+      directories: 544 bits, 45.33 per border
+      """
+    expect run_command("build lots.csv -o map") == printed(summary)
+
+    expected = """
+      Fence on lot 3, owned by Cy
+      Fence on lot 6, owned by Flo
+      Corners: not counted
+      Lanes: not crossed
+
+      Affected lots, clockwise: 4
+        lot 1  shares a border
+        lot 2  shares a border
+        lot 4  shares a border
+        lot 5  shares a border
+
+      Notices: 4
+        Ann, 1 Elm: lot 1
+        Bob, 2 Elm: lot 2
+        Di, 4 Elm: lot 4
+        Ed, 5 Elm: lot 5
+
+      Check by hand: the fence runs along land that isn't on the map.
+      """
+    expect run_command("notices map 3 6") == printed(expected)
+  })
+}
