@@ -1,3 +1,6 @@
+import random
+import ./sketches { Line, Sketch, arc, between, borders, has_gap }
+
 fn draw_rings(rings: [Str], tolerance: Distance) -> Drawing {
   draw(rings.map(ring => outline.parse("POLYGON (({ring}))")), tolerance)
 }
@@ -72,4 +75,57 @@ test "copies of a side that are within the tolerance are shared, wherever a corn
 test "a third corner doesn't pull apart a shared side that's only a few tolerances long" {
   rings = ["-2 -0.5, 10 -0.5, 4 -50, -2 -0.5", "0 0, 8 0, 20 50, 4 1, -12 50, 0 0"]
   expect shared_strokes(rings, 1) == 2
+}
+
+// Lots a and b share a straight border, and b's copy of it is off by up to 0.8 snap distances at
+// each end. Both taper to a tip where a curve leaves the border, at the same end or at opposite
+// ones. Lots c and d are beyond those curves.
+test "a border is kept beyond the tips at its ends, with no gap or overlap" {
+  var rng = random.new(each(0..300))
+  length = between(edit rng, 100.0, 5000.0)
+  (near, far) = (between(edit rng, -0.8, 0.8), between(edit rng, -0.8, 0.8))
+  upper = arc(length, 8 + rng.below(120))
+  lower = if rng.below(3) == 0 { upper } else { arc(length, 8 + rng.below(120)) }
+  (tip, way) = if rng.below(2) == 0 { (0.0, 1.0) } else { (length, -1.0) }
+  curve = lower.map(((x, y)) => (tip + way * x, near - y))
+  behind = tip - way * 100.0
+  sketch = Sketch {
+    outlines: [
+      ('a', upper + [(length, 0.0)]),
+      ('b', curve + [(tip + way * length, far)]),
+      ('c', upper + [(-100.0, length), (-100.0, 0.0)]),
+      ('d', curve + [(behind, near - length), (behind, near)]),
+    ],
+  }
+
+  village = sketch.village(edit rng, each(0.01, 0.5))
+  expect borders(village, "a", "b") and borders(village, "a", "c") and borders(village, "b", "d")
+  expect not has_gap(village)
+}
+
+// Each wedge has a point or two of its own along each side, where it may still be thin.
+test "each of a fan of thin wedges borders the next, with no gap or overlap" {
+  var rng = random.new(each(0..200)), outlines = List<(Char, Line)>(), angle = 0.0
+  for id in "abcdef".chars {
+    next = angle + between(edit rng, 0.01, 0.15)
+    (out, back) = (between(edit rng, 3.0, 200.0), between(edit rng, 3.0, 200.0))
+    corners = [(0.0, 0.0), (out, angle), (600.0, angle), (600.0, next), (back, next)]
+    outlines.push(
+      (
+        id,
+        corners.map(((radius, turn)) => {
+          (radius * turn.cos(), radius * turn.sin() + between(edit rng, -0.2, 0.2))
+        }),
+      )
+    )
+
+    angle = next
+  }
+
+  village = Sketch { outlines }.village(edit rng, 0.1)
+  for at in 1..outlines.size {
+    expect borders(village, "{outlines[at - 1].0}", "{outlines[at].0}")
+  }
+
+  expect not has_gap(village)
 }
