@@ -1,0 +1,130 @@
+// Bends each side through the points that are near it. Its *route* lists those *stops* in order.
+part of snap
+
+// Three stops this close together, in tolerances, are too close for their order to be clear.
+const max_short_stroke = 3.0
+
+// Returns the strokes of all of the sides, in the same order.
+fn Snapper.bend(self, sides: [Stroke]) -> List<Stroke> {
+  var near = List<u32>(), strokes = List<Stroke>()
+  var routes = sides.map(side => @route(side, edit near))
+  @share_stops(edit routes)
+  for index, side in sides {
+    route = routes[index]
+    for step in 1..route.size {
+      @add_flattened(edit strokes, route[step - 1], route[step], side)
+    }
+  }
+
+  strokes
+}
+
+// Only the side as it was drawn says what's near, so that one bend can't lead to the next.
+fn Snapper.route(self, side: Stroke, edit near: List<u32>) -> List<u32> {
+  (start, end) = side.ends()
+  (from, to) = (@merged[start], @merged[end])
+  if from == to { return [] }
+
+  var route: List<u32> = [from, to]
+  @tree.find_near(side.segment(@points), @reach, edit near)
+  for index in near {
+    if @lead(@merged[index], from, to) > @margin() { @add_stop(edit route, @merged[index]) }
+  }
+
+  route
+}
+
+// A point at the edge of the tolerance may be near one lot's side and not the neighbor's copy of
+// it, which would open a gap or an overlap. But sides are straight, so two that meet at two stops
+// run together between them, and each has to make the other's stops on the way.
+fn Snapper.share_stops(self, edit routes: [List<u32>]) {
+  var passing = List.filled(@points.size, List<u32>())
+  for index, route in routes {
+    for stop in route { passing[stop].push(u32(index)) }
+  }
+
+  var waiting = List.filled_by(routes.size, index => u32(index))
+  while not waiting.is_empty() {
+    skipped = find_skipped_stops(routes, waiting, passing)
+    waiting.clear()
+    for (index, stop) in skipped {
+      edit route = routes[index]
+      if route.has(stop) or @lead(stop, route[0], route[route.size - 1]) < -@margin() { continue }
+
+      @add_stop(edit route, stop)
+      passing[stop].push(index)
+      waiting.extend(passing[stop])
+    }
+
+    waiting.sort()
+    waiting.dedup()
+  }
+}
+
+// Follows some of the routes, and pairs each other route that leaves one and comes back with the
+// stops that it skips. `passing` has the routes through each point.
+fn find_skipped_stops(
+  routes: [List<u32>],
+  followed: [u32],
+  passing: [List<u32>],
+) -> List<(u32, u32)> {
+  var skipped = List<(u32, u32)>()
+  for index in followed {
+    route = routes[index]
+    if route.size <= 2 { continue }
+
+    var last_met = Map<u32, Size>()
+    for at, stop in route {
+      for other in passing[stop] {
+        if last_met.get(other) is some(before) {
+          for between in route[before + 1..at] { skipped.push((other, between)) }
+        }
+
+        last_met[other] = at
+      }
+    }
+  }
+
+  skipped
+}
+
+// How far a stop is inside the nearer end of a stroke. It's positive if the stroke is the longest
+// side of their triangle, which only one of the three can be.
+fn Snapper.lead(self, stop: u32, from: u32, to: u32) -> F64 {
+  @length(from, to) - max(@length(from, stop), @length(stop, to))
+}
+
+// With a lead this small, a stop is level with the stroke's end, and two sides could disagree about
+// which comes first. So a route makes such a stop only to keep up with another.
+fn Snapper.margin(self) -> F64 { F64(@reach) / 3.0 }
+
+fn Snapper.add_stop(self, edit route: List<u32>, stop: u32) {
+  // Measuring from the lower end puts the stops in the same order for the parcels on both hands.
+  (from, to) = (route[0], route[route.size - 1])
+  (low, high) = (@points[min(from, to)], @points[max(from, to)])
+  place = (geometry.dot(low, high, @points[stop]), stop)
+  at = 1 + route[1..route.size - 1].partition_point(other => {
+    other_place = (geometry.dot(low, high, @points[other]), other)
+    if from < to { other_place < place } else { other_place > place }
+  })
+
+  if route[at] != stop { route.insert(at, stop) }
+}
+
+// Routes may go either way around a small, thin triangle of stops. Its longest side is always drawn
+// by way of the third stop, so that it has no area left to be a gap or an overlap.
+fn Snapper.add_flattened(self, edit strokes: List<Stroke>, from: u32, to: u32, side: Stroke) {
+  if @length(from, to) <= max_short_stroke * F64(@reach) {
+    stroke = Segment { from: @points[min(from, to)], to: @points[max(from, to)] }
+    var near = List<u32>()
+    @tree.find_near(stroke, @reach, edit near)
+    near.retain(index => @merged[index] == index and @lead(index, from, to) > 0.0)
+    if near.min_by(index => stroke.distance_to(@points[index])) is some(third) {
+      @add_flattened(edit strokes, from, third, side)
+      @add_flattened(edit strokes, third, to, side)
+      return
+    }
+  }
+
+  add_stroke(edit strokes, from, to, side.parcel, side.part)
+}
