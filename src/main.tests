@@ -987,3 +987,72 @@ test "the border beyond a sharp tip is kept, over a slight gap or overlap" with 
     expect run_command("notices map 3 6") == printed(expected)
   })
 }
+
+// Lot 1 has a rounded corner, and faces lots 2 and 3 over a lane that's 10 wide. Lot 5 has a point
+// every 0.5 along its border with lot 6, which is 4 long.
+const rough = header + """
+  Elm,lane,,,"POLYGON ((-20 -30, 0 -30, 0 -2.5, 0.05 -2.01, 0.19 -1.54, 0.42 -1.11, 0.73 -0.73, 1.11 -0.42, 1.54 -0.19, 2.01 -0.05, 2.5 0, 90 0, 90 10, -20 10, -20 -30))"
+  1,lot,Ann,1 Elm,"POLYGON ((0 -30, 0 -2.5, 0.05 -2.01, 0.19 -1.54, 0.42 -1.11, 0.73 -0.73, 1.11 -0.42, 1.54 -0.19, 2.01 -0.05, 2.5 0, 60 0, 60 -30, 0 -30))"
+  2,lot,Bob,2 Elm,"POLYGON ((0 10, 20 10, 20 40, 0 40, 0 10))"
+  3,lot,Cy,3 Elm,"POLYGON ((20 10, 60 10, 60 40, 20 40, 20 10))"
+  4,lot,Di,4 Elm,"POLYGON ((-30 -40, 99 -40, 99 50, -30 50, -30 -40), (-20 -30, 60 -30, 60 0, 90 0, 90 10, 60 10, 60 40, 0 40, 0 10, -20 10, -20 -30))"
+  5,lot,Ed,5 Elm,"POLYGON ((200 0, 220 0, 220 16, 220 16.5, 220 17, 220 17.5, 220 18, 220 18.5, 220 19, 220 19.5, 220 20, 200 20, 200 0))"
+  6,lot,Flo,6 Elm,"POLYGON ((220 16, 240 16, 240 40, 220 40, 220 16))"
+  7,lot,Gus,7 Elm,"POLYGON ((220 0, 240 0, 240 16, 220 16, 220 0))"
+  8,lot,Hal,8 Elm,"POLYGON ((200 20, 220 20, 220 40, 200 40, 200 20))"
+  """
+
+test "a rounded corner doesn't hide the lot opposite" with scenarios {
+  with_map(rough, () => {
+    expect run_command("build lots.csv -o map --snap {each("0.5", "0.25")}").exit_code == 0
+
+    expected = """
+      Fence on lot 1, owned by Ann
+      Corners: not counted
+      Lanes: frontages within 10
+
+      Affected lots, clockwise: 3
+        lot 2  is across or along a lane
+        lot 3  is across or along a lane
+        lot 4  shares a border
+
+      Notices: 3
+        Bob, 2 Elm: lot 2
+        Cy, 3 Elm: lot 3
+        Di, 4 Elm: lot 4
+      """
+    expect run_command("notices map 1 --across 10") == printed(expected)
+    expect run_command("notices map 2 --across 10").stdout.contains("  Ann, 1 Elm: lot 1\n")
+  })
+}
+
+test "a border that's drawn with many points is kept" with scenarios {
+  with_map(rough, () => {
+    summary = """
+      8 lots, 1 lane, 8 owners, 19 borders
+      parentheses: 88 bits, 4.63 per border
+      directories: 544 bits, 28.63 per border
+      """
+    expect run_command("build lots.csv -o map --snap 0.5") == printed(summary)
+
+    expected = """
+      Fence on lot 5, owned by Ed
+      Corners: not counted
+      Lanes: not crossed
+
+      Affected lots, clockwise: 3
+        lot 6  shares a border
+        lot 7  shares a border
+        lot 8  shares a border
+
+      Notices: 3
+        Flo, 6 Elm: lot 6
+        Gus, 7 Elm: lot 7
+        Hal, 8 Elm: lot 8
+
+      Check by hand: lot 5 also borders land that isn't on the map.
+      """
+    expect run_command("notices map 5") == printed(expected)
+    expect not run_command("notices map 7 --corners").stdout.contains("lot 8")
+  })
+}
