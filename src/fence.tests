@@ -2,6 +2,7 @@ import random
 import ./geometry { Thousandths }
 import ./grids { Grid, cell_size, parcels_of, random_grid, random_lots }
 import ./report
+import ./sketches { Line, Sketch, arc, between, with_more_points }
 import ./streets { Street, rough_street }
 import ./survey
 
@@ -110,6 +111,43 @@ test "the lane's width reaches the lot opposite with no snapping, at any slant" 
   }
 
   expect lists_across(village.build(survey.parse(text), 0), 0, 1)
+}
+
+// The front of a lot that's 60 wide and 50 deep, with both of its corners rounded alike.
+fn rounded_front(radius: F64, pieces: Size) -> Line {
+  corner = arc(radius, pieces).map(((x, y)) => (60.0 - radius + x, y)) + [(60.0, 50.0)]
+  corner.reversed().map(((x, y)) => (60.0 - x, y)) + corner
+}
+
+// Lots a and b face each other over lane 1, and are often mirror images, so that they'd both shrink
+// from it alike. The lane may draw the same curves with other points.
+test "the lane's width reaches the lot opposite, however their corners are drawn" {
+  var rng = random.new(each(0..400)), outlines = List<(Char, Line)>(), lane: Line = []
+  var radius = 0.0, pieces = 0
+  tolerance = each(Thousandths.units(250), Thousandths.units(1000))
+  half_width = F64(lane_width.units) / F64(tolerance.units) / 2.0
+  for (id, way) in [('a', 1.0), ('b', -1.0)] {
+    if id == 'a' or rng.below(3) == 0 {
+      radius = between(edit rng, 0.5, 6.0)
+      pieces = 1 + rng.below(16)
+    }
+
+    own = rounded_front(radius, pieces)
+    front = if pieces == 1 { with_more_points(edit rng, own) } else { own }
+    edge = if pieces < 4 or rng.below(2) == 0 {
+      own
+    } else {
+      rounded_front(radius, 4 + rng.below(12))
+    }
+
+    outlines.push((id, front.map(((x, y)) => (way * (x - 30.0), way * (y + half_width)))))
+    for (x, y) in [(-20.0, 50.0)] + edge + [(80.0, 50.0)] {
+      lane.push((way * (x - 30.0), way * (y + half_width)))
+    }
+  }
+
+  village = Sketch { outlines: outlines + [('1', lane)] }.village(edit rng, tolerance)
+  expect lists_across(village, 0, 1) and lists_across(village, 1, 0)
 }
 
 // The plain version works on cells, and knows nothing of borders or rings.

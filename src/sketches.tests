@@ -49,3 +49,26 @@ pub fn has_gap(village: Village) -> Bool {
   boundaries = List.filled_by(village.parcels.size, parcel => village.walk(u32(parcel)).size)
   village.map.ring_count() > boundaries.sum() + 1
 }
+
+// Adds points along a line for a few snap distances from each corner, each within one of the last.
+pub fn with_more_points(edit rng: random.Rng, line: Line) -> Line {
+  var more: Line = [line[0]]
+  for at in 1..line.size {
+    ((x, y), (next_x, next_y)) = (line[at - 1], line[at])
+    length = (next_x - x).hypot(next_y - y)
+    places = run_of_places(edit rng, length / 2.0)
+      + run_of_places(edit rng, length / 2.0).reversed().map(place => length - place)
+    for place in places {
+      more.push((x + place / length * (next_x - x), y + place / length * (next_y - y)))
+    }
+
+    more.push(line[at])
+  }
+
+  more
+}
+
+fn run_of_places(edit rng: random.Rng, limit: F64) -> List<F64> {
+  (step, length) = (between(edit rng, 0.1, 0.95), min(limit, between(edit rng, 0.0, 2.5)))
+  List.filled_by(25, count => step * F64(count + 1)).filter(place => place < length)
+}

@@ -1,5 +1,7 @@
 import random
-import ./sketches { Line, Sketch, arc, between, borders, has_gap }
+import ./report
+import ./sketches { Line, Sketch, arc, between, borders, has_gap, with_more_points }
+import ./village { Village }
 
 fn draw_rings(rings: [Str], tolerance: Distance) -> Drawing {
   draw(rings.map(ring => outline.parse("POLYGON (({ring}))")), tolerance)
@@ -128,4 +130,61 @@ test "each of a fan of thin wedges borders the next, with no gap or overlap" {
   }
 
   expect not has_gap(village)
+}
+
+// Lots a and b share a border that's a little over four snap distances long. At its ends are lots
+// c, which is beside b, and d, which is beside a. Their sides leave it at up to 35° from square.
+fn short_border(edit rng: random.Rng, border: Line) -> Sketch {
+  (end, _) = border[border.size - 1]
+  (north, south) = (end + between(edit rng, -28.0, 28.0), between(edit rng, -28.0, 28.0))
+  Sketch {
+    outlines: [
+      ('a', border + [(north, 40.0), (-40.0, 40.0), (-40.0, 0.0)]),
+      ('b', border + [(40.0, 0.0), (40.0, -40.0), (south, -40.0)]),
+      ('c', [(0.0, 0.0), (south, -40.0), (-40.0, -40.0), (-40.0, 0.0)]),
+      ('d', [(end, 0.0), (north, 40.0), (40.0, 40.0), (40.0, 0.0)]),
+    ],
+  }
+}
+
+test "a short border is kept, and keeps its ends apart, however it wiggles" {
+  var rng = random.new(each(0..400))
+  (length, pieces) = (between(edit rng, 4.1, 9.0), 1 + rng.below(30))
+  (height, is_saw) = (between(edit rng, 0.0, 0.9), rng.below(2) == 0)
+  border = List.filled_by(pieces + 1, at => {
+    share = if is_saw { F64(at % 2) } else { between(edit rng, -1.0, 1.0) }
+    (length * F64(at) / F64(pieces), if 0 < at < pieces { height * share } else { 0.0 })
+  })
+
+  village = short_border(edit rng, border).village(edit rng, each(0.01, 0.5))
+  expect borders(village, "a", "b") and not has_gap(village)
+  expect not walks(village)[2].any(line => line.ends_with("lot d"))
+}
+
+// Four lots meet at a point, where two lines cross at 50° or more.
+fn crossing(edit rng: random.Rng) -> Sketch {
+  angle = between(edit rng, 50.0, 90.0).to_radians()
+  (x, y) = (40.0 * angle.cos(), 40.0 * angle.sin())
+  arms = [(40.0, 0.0), (x, y), (-40.0, 0.0), (-x, -y), (40.0, 0.0)]
+  Sketch {
+    outlines: List.filled_by(4, at => (Char("abcd"[at]), [(0.0, 0.0), arms[at], arms[at + 1]])),
+  }
+}
+
+fn walks(village: Village) -> List<List<Text>> {
+  List.filled_by(village.parcels.size, parcel => report.walk(village, u32(parcel)))
+}
+
+test "more points along straight sides change no border and no corner" {
+  var rng = random.new(each(0..200))
+  straight: Line = [(0.0, 0.0), (between(edit rng, 4.1, 5.0), 0.0)]
+  plain = if each(true, false) { short_border(edit rng, straight) } else { crossing(edit rng) }
+  fine = Sketch {
+    outlines: plain.outlines.map(
+      ((id, line)) => (id, with_more_points(edit rng, line + line[..1]))
+    ),
+  }
+
+  village = fine.village(edit rng, each(0.01, 0.5))
+  expect walks(village) == walks(plain.village(edit rng, 0.01))
 }
