@@ -19,7 +19,8 @@
 12. Several lots list the same neighbors, for the same reasons, as one lot of their joint shape.
 13. The rows of `--csv` are the same owners, with the same lots, in the same order, as the notices without it.
 14. Every row of `--csv` reads back as five fields, with the name and address as the notice spells them, whatever commas or quotes they have.
-15. A shared border longer than four snap distances is never lost, except along a part that's thinner than the snap distance, or where a rough survey's corners crowd.
+15. A shared border longer than four snap distances is never lost, however many points it's drawn with, except along a part that's thinner than the snap distance, or where a rough survey's corners crowd.
+16. Giving `--across` a lane's width lists the lots opposite, at any snap distance that builds, with those same exceptions.
 
 ## Other rules
 - The clerk chooses the lane rule on each run. With no option, the list stops at lanes.
@@ -43,7 +44,8 @@
 - Ids are compared exactly, once runs of spaces in the table are made single. A lane in several pieces is one `MULTIPOLYGON`, or has an id for each piece.
 - Coordinates are rounded to 0.001, and may be up to 1e12 either way.
 - Where different corners crowd within a few snap distances of each other, and the survey is off by most of that distance, a sliver of gap or overlap is occasionally left. It gets the usual warning or refusal.
-- A border along a tip that snapping removes becomes a corner, and the border beyond the tip stays. A table is refused if a point would move more than ten times the snap distance.
+- A border along a tip that snapping removes becomes a corner, and the border beyond the tip stays.
+- A table is refused as too coarse if a run of points, each within the snap distance of the next, reaches more than ten times that distance from its westernmost.
 - If several parts or whole rows would vanish, the refusal names whichever is first in the table.
 - A control character or a direction mark in a name, an address or an id is printed as U+FFFD, with `--csv` too.
 - `--csv` doesn't mark off an id that has a comma in it, so the one id "5, 6" reads like two, as it does in a notice.

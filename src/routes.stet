@@ -26,9 +26,16 @@ fn Snapper.route(self, side: Stroke, edit near: List<u32>) -> List<u32> {
   if from == to { return [] }
 
   var route: List<u32> = [from, to]
-  @tree.find_near(side.segment(@points), @reach, edit near)
+  drawn = side.segment(@points)
+  @tree.find_near(drawn, @reach, edit near)
   for index in near {
-    if @lead(@merged[index], from, to) > @margin() { @add_stop(edit route, @merged[index]) }
+    stop = @merged[index]
+    if stop == from or stop == to or @lead(stop, from, to) <= @margin() { continue }
+
+    // A point may have merged with one that's out of reach. Only a copy is followed that far.
+    if drawn.distance_to(@points[stop]) <= F64(@reach) or @ends_copy(index, drawn) {
+      @add_stop(edit route, stop)
+    }
   }
 
   route

@@ -2,12 +2,12 @@
 //
 // One lot's corner is often in the middle of another's side, and rounding leaves it a little off
 // that side. Without snapping, that would be an overlap, or a gap that hides a neighbor.
-import graph
+import graph { Graph }
 import ./geometry { Distance, Point, Segment }
 import ./outline { Polygon }
 import ./point_tree { PointTree }
 
-part routes
+part merging, routes
 
 // A straight piece of an outline, between two points given by their indexes.
 pub data Stroke {
@@ -27,17 +27,12 @@ pub data Drawing {
 // One of a parcel's polygons that has no area once it's snapped.
 pub data LostPart { parcel: Size, part: Size }
 
-// A long run of points, each within the tolerance of the next, would shrink to a single point, and
-// take a border with it. So no point may move more than this many times the tolerance.
-const max_drift = 10.0
-
-pub data TooCoarse { near: Point }
-
 type Snapper {
   points: [Point],
   tree: PointTree,
-  reach: Int,         // The tolerance, in steps.
-  merged: List<u32>,  // For each point, the index of the one that stands in for it.
+  reach: Int,              // The tolerance, in steps.
+  linked: Graph,           // For each point, the other ends of the sides that were drawn from it.
+  merged: List<u32> = [],  // For each point, the index of the one that stands in for it.
 }
 
 // Merges points that are within the tolerance of each other, and bends each side through the points
@@ -53,10 +48,12 @@ pub fn draw(outlines: [List<Polygon>], tolerance: Distance) -> Drawing {
   points.sort()
   points.dedup()
   tree = PointTree(points)
+  crowds = find_crowds(points, tree, tolerance.units)
+  check_crowds(points, crowds, tolerance.units)
   sides = trace(outlines, points)
-  merged = merge_points(points, tree, tolerance.units)
-  check_drift(points, merged, tolerance)
-  strokes = Snapper { points, tree, reach: tolerance.units, merged }.bend(sides)
+  var snapper = Snapper { points, tree, reach: tolerance.units, linked: link(sides, points) }
+  snapper.merge_crowds(crowds)
+  strokes = snapper.bend(sides)
   first_lost = find_lost_part(outlines, strokes, points)
   Drawing { points, strokes, first_lost }
 }
@@ -119,21 +116,3 @@ fn Stroke.segment(self, points: [Point]) -> Segment {
 }
 
 fn Snapper.length(self, from: u32, to: u32) -> F64 { geometry.length(@points[from], @points[to]) }
-
-// Returns, for each point, the index of the one that stands in for it.
-fn merge_points(points: [Point], tree: PointTree, reach: Int) -> List<u32> {
-  var groups = graph.UnionFind.new(), near = List<u32>()
-  for index, point in points {
-    tree.find_near(Segment { from: point, to: point }, reach, edit near)
-    for other in near { _ = groups.union(index, other) }
-  }
-
-  List.filled_by(points.size, index => u32(groups.find(index)))
-}
-
-fn check_drift(points: [Point], merged: [u32], tolerance: Distance) {
-  for index, point in points {
-    drift = geometry.length(point, points[merged[index]])
-    if drift > max_drift * F64(tolerance.units) { fail TooCoarse { near: point } }
-  }
-}

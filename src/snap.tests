@@ -43,7 +43,7 @@ test "a finely drawn side isn't shrunk to a point" {
   expect draw_rings([ring], 1) fails TooCoarse { .. }
 }
 
-test "a point may move ten times the tolerance, and no further" {
+test "a run of close points may reach ten times the tolerance, and no further" {
   run = List.filled_by(11, x => "{x} 0, ").join("")
   expect draw_rings(["{run}30 30, 0 30, 0 0"], 1) succeeds
   expect draw_rings(["{run}10.001 0, 30 30, 0 30, 0 0"], 1) fails TooCoarse { .. }
