@@ -43,7 +43,8 @@
 - A lane gets no notice, even if its row names an owner. A lot has to have an owner, but the address may be blank.
 - Ids are compared exactly, once runs of spaces in the table are made single. A lane in several pieces is one `MULTIPOLYGON`, or has an id for each piece.
 - Coordinates are rounded to 0.001, and may be up to 1e12 either way.
-- Where different corners crowd within a few snap distances of each other, and the survey is off by most of that distance, a sliver of gap or overlap is occasionally left. It gets the usual warning or refusal.
+- Where different corners crowd within a few snap distances of each other, and the survey is off by most of that distance, a sliver of gap or overlap is occasionally left. It gets the usual warning or refusal. Lots that only touch there may also be given a short border.
+- Points that crowd along a line are dropped, unless that would move it by more than half the snap distance.
 - A border along a tip that snapping removes becomes a corner, and the border beyond the tip stays.
 - A table is refused as too coarse if a run of points, each within the snap distance of the next, reaches more than ten times that distance from its westernmost.
 - If several parts or whole rows would vanish, the refusal names whichever is first in the table.

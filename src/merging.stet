@@ -35,7 +35,7 @@ fn check_crowds(points: [Point], crowds: [u32], reach: Int) {
 
 fn Snapper.merge_crowds(edit self, crowds: [u32]) {
   @merged = List.filled_by(@points.size, index => u32(index))
-  var indexes = copy @merged
+  var indexes = @merged.filter(index => @is_kept(index))
   indexes.sort_by_int(index => crowds[index])
   for crowd in indexes.chunks_by(index => crowds[index]) {
     if @is_compact(crowd) { @merge(crowd) } else { @merge_in_groups(crowd) }

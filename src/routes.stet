@@ -27,7 +27,7 @@ fn Snapper.route(self, side: Stroke, edit near: List<u32>) -> List<u32> {
 
   var route: List<u32> = [from, to]
   drawn = side.segment(@points)
-  @tree.find_near(drawn, @reach, edit near)
+  @find_near(drawn, edit near)
   for index in near {
     stop = @merged[index]
     if stop == from or stop == to or @lead(stop, from, to) <= @margin() { continue }
@@ -124,7 +124,7 @@ fn Snapper.add_flattened(self, edit strokes: List<Stroke>, from: u32, to: u32, s
   if @length(from, to) <= max_short_stroke * F64(@reach) {
     stroke = Segment { from: @points[min(from, to)], to: @points[max(from, to)] }
     var near = List<u32>()
-    @tree.find_near(stroke, @reach, edit near)
+    @find_near(stroke, edit near)
     near.retain(index => @merged[index] == index and @lead(index, from, to) > 0.0)
     if near.min_by(index => stroke.distance_to(@points[index])) is some(third) {
       @add_flattened(edit strokes, from, third, side)

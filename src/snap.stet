@@ -6,6 +6,7 @@ import graph { Graph }
 import ./geometry { Distance, Point, Segment }
 import ./outline { Polygon }
 import ./point_tree { PointTree }
+import ./thinning { Thinner }
 
 part merging, routes
 
@@ -35,8 +36,8 @@ type Snapper {
   merged: List<u32> = [],  // For each point, the index of the one that stands in for it.
 }
 
-// Merges points that are within the tolerance of each other, and bends each side through the points
-// that are within the tolerance of it.
+// Thins out finely drawn lines, merges points that are within the tolerance of each other, and
+// bends each side through the points that are within the tolerance of it.
 pub fn draw(outlines: [List<Polygon>], tolerance: Distance) -> Drawing {
   var points = List<Point>()
   for parts in outlines {
@@ -50,7 +51,7 @@ pub fn draw(outlines: [List<Polygon>], tolerance: Distance) -> Drawing {
   tree = PointTree(points)
   crowds = find_crowds(points, tree, tolerance.units)
   check_crowds(points, crowds, tolerance.units)
-  sides = trace(outlines, points)
+  sides = trace(outlines, Thinner { points, crowds, reach: F64(tolerance.units) })
   var snapper = Snapper { points, tree, reach: tolerance.units, linked: link(sides, points) }
   snapper.merge_crowds(crowds)
   strokes = snapper.bend(sides)
@@ -89,20 +90,37 @@ fn add_stroke(edit strokes: List<Stroke>, from: u32, to: u32, parcel: u32, part:
   })
 }
 
-fn trace(outlines: [List<Polygon>], points: [Point]) -> List<Stroke> {
-  var strokes = List<Stroke>()
+// A point that one ring needs is kept in all, so that exact copies of a line stay the same.
+fn trace(outlines: [List<Polygon>], thinner: Thinner) -> List<Stroke> {
+  points = thinner.points
+  var traced = List<(u32, u32, List<u32>)>(), is_needed = List.filled(points.size, false)
   for parcel, parts in outlines {
     for part, rings in parts {
       for ring in rings {
         indexes = ring.map(point => u32(points.partition_point(other => other < point)))
-        for i, from in indexes {
-          add_stroke(edit strokes, from, indexes[(i + 1) % ring.size], u32(parcel), u32(part))
-        }
+        thinner.mark_needed(indexes, edit is_needed)
+        traced.push((u32(parcel), u32(part), indexes))
       }
     }
   }
 
+  var strokes = List<Stroke>()
+  for (parcel, part, indexes) in traced {
+    kept = indexes.filter(index => is_needed[index])
+    for i, from in kept {
+      add_stroke(edit strokes, from, kept[(i + 1) % kept.size], parcel, part)
+    }
+  }
+
   strokes
+}
+
+// Whether a point is still in an outline, after thinning.
+fn Snapper.is_kept(self, index: u32) -> Bool { not @linked.successors(index).is_empty() }
+
+fn Snapper.find_near(self, segment: Segment, edit near: List<u32>) {
+  @tree.find_near(segment, @reach, edit near)
+  near.retain(index => @is_kept(index))
 }
 
 // The parcel is on the right, going from the first to the second.

@@ -1,0 +1,71 @@
+// Finds the points that a finely drawn outline needs for its shape. The rest would only get in the
+// way: near a corner, they're within the tolerance of the sides of lots that merely touch there.
+import ./geometry { Point, Segment }
+
+// How far a side may pass from a point that it leaves out, as a share of the tolerance. What's left
+// of the tolerance is for the survey's errors.
+const slack = 0.5
+
+// The end of a side that's over `max_step` tolerances long has less, since all of it moves too.
+const end_slack = 0.25
+const max_step = 2.0
+
+// Thinning can take time by the square of a line's points, so a line of many crowds is cut up.
+const max_line_size = 50
+
+pub data Thinner {
+  points: [Point],
+  crowds: [u32],  // Points that are within the tolerance of each other have the same number here.
+  reach: F64,     // The tolerance, in steps.
+}
+
+// Marks the points that a ring needs. It can do without one only if that crowds the next or the
+// last.
+pub fn Thinner.mark_needed(self, ring: [u32], edit is_needed: [Bool]) {
+  is_crowded = List.filled_by(ring.size, at => {
+    [at - 1, at + 1].any(next => @crowds[ring[next.floor_mod(ring.size)]] == @crowds[ring[at]])
+  })
+
+  start = is_crowded.find(false) else ring.find_min_by(index => index) else return
+  var line: List<u32> = [ring[start]]
+  for step in 1..=ring.size {
+    at = (start + step) % ring.size
+    line.push(ring[at])
+    is_new_crowd = @crowds[ring[at]] != @crowds[line[line.size - 2]]
+    if at == start or not is_crowded[at] or (is_new_crowd and line.size > max_line_size) {
+      @mark_shape(line, edit is_needed)
+      line.remove_range(0, line.size - 1)
+    }
+  }
+}
+
+// Splits a line until each piece is nearly straight, as Douglas and Peucker do, and marks where
+// each piece begins.
+fn Thinner.mark_shape(self, line: [u32], edit is_needed: [Bool]) {
+  var waiting: List<(Size, Size)> = [(0, line.size)]
+  while waiting.pop() is some((start, end)) {
+    is_needed[line[start]] = true
+    if @find_bend(line[start..end]) is some(at) {
+      waiting.extend([(start, start + at + 1), (start + at, end)])
+    }
+  }
+}
+
+// Of the points that are too far off the straight line, returns the one that's furthest out of the
+// way. The one that's furthest off the line may be in the middle of a side that's parallel to it.
+fn Thinner.find_bend(self, line: [u32]) -> Size? {
+  straight = Segment { from: @points[line[0]], to: @points[line[line.size - 1]] }
+  var bend: Size? = none, longest = 0.0
+  for at in 1..line.size - 1 {
+    (before, point, after) = (@points[line[at - 1]], @points[line[at]], @points[line[at + 1]])
+    step = max(geometry.length(before, point), geometry.length(point, after))
+    allowed = @reach * if step > max_step * @reach { end_slack } else { slack }
+    way = geometry.length(straight.from, point) + geometry.length(point, straight.to)
+    if straight.distance_to(point) > allowed and way > longest {
+      bend = at
+      longest = way
+    }
+  }
+
+  bend
+}
