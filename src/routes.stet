@@ -25,7 +25,7 @@ fn Snapper.route(self, side: Stroke, edit near: List<u32>) -> List<u32> {
   (from, to) = (@merged[start], @merged[end])
   if from == to { return [] }
 
-  var route: List<u32> = [from, to]
+  var stops = List<u32>()
   drawn = side.segment(@points)
   @find_near(drawn, edit near)
   for index in near {
@@ -34,11 +34,11 @@ fn Snapper.route(self, side: Stroke, edit near: List<u32>) -> List<u32> {
 
     // A point may have merged with one that's out of reach. Only a copy is followed that far.
     if drawn.distance_to(@points[stop]) <= F64(@reach) or @ends_copy(index, drawn) {
-      @add_stop(edit route, stop)
+      stops.push(stop)
     }
   }
 
-  route
+  @in_order(from, stops, to)
 }
 
 // A point at the edge of the tolerance may be near one lot's side and not the neighbor's copy of
@@ -53,14 +53,22 @@ fn Snapper.share_stops(self, edit routes: [List<u32>]) {
   var waiting = List.filled_by(routes.size, index => u32(index))
   while not waiting.is_empty() {
     skipped = find_skipped_stops(routes, waiting, passing)
+    var added = Map<u32, List<u32>>()
     waiting.clear()
     for (index, stop) in skipped {
-      edit route = routes[index]
-      if route.has(stop) or @lead(stop, route[0], route[route.size - 1]) < -@margin() { continue }
+      route = routes[index]
+      (from, to) = (route[0], route[route.size - 1])
+      if passing[stop].has(index) or @lead(stop, from, to) < -@margin() { continue }
 
-      @add_stop(edit route, stop)
+      added.get_or_insert(index, []).push(stop)
       passing[stop].push(index)
       waiting.extend(passing[stop])
+    }
+
+    for index, stops in added {
+      route = routes[index]
+      last = route.size - 1
+      routes[index] = @in_order(route[0], route[1..last] + stops, route[last])
     }
 
     waiting.sort()
@@ -105,17 +113,17 @@ fn Snapper.lead(self, stop: u32, from: u32, to: u32) -> F64 {
 // which comes first. So a route makes such a stop only to keep up with another.
 fn Snapper.margin(self) -> F64 { F64(@reach) / 3.0 }
 
-fn Snapper.add_stop(self, edit route: List<u32>, stop: u32) {
+// Returns the route through some stops, which may be repeated.
+fn Snapper.in_order(self, from: u32, take stops: List<u32>, to: u32) -> List<u32> {
   // Measuring from the lower end puts the stops in the same order for the parcels on both hands.
-  (from, to) = (route[0], route[route.size - 1])
   (low, high) = (@points[min(from, to)], @points[max(from, to)])
-  place = (geometry.dot(low, high, @points[stop]), stop)
-  at = 1 + route[1..route.size - 1].partition_point(other => {
-    other_place = (geometry.dot(low, high, @points[other]), other)
-    if from < to { other_place < place } else { other_place > place }
-  })
+  stops.sort_by(stop => (geometry.dot(low, high, @points[stop]), stop))
+  stops.dedup()
+  if from > to { stops.reverse() }
 
-  if route[at] != stop { route.insert(at, stop) }
+  stops.insert(0, from)
+  stops.push(to)
+  stops
 }
 
 // Routes may go either way around a small, thin triangle of stops. Its longest side is always drawn

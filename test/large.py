@@ -138,7 +138,26 @@ def test_road():
     assert warnings("road", "end", "--whole-lane") == expected[:2]
 
 
+def test_tips():
+    """Every lot on one long side of a lane has a sharp tip, which the lane is just too far from."""
+    count = SIDE * SIDE // 5
+    corners = [(0, 0), (30, 0), (30, 30), (2, 0.01)]
+    lots = [(i, "lot", [(40 * i + x, y) for x, y in corners]) for i in range(count)]
+    build("tips", lots + [("Elm", "lane", rectangle(0, -10.001, 40 * count, 10))])
+    assert affected("tips", "0", "--whole-lane") == [str(i) for i in range(1, count)]
+
+
+def test_wave():
+    """One border winds through a long row of crowds, each of two points."""
+    count = SIDE * SIDE // 5
+    wave = [(i / 2 + step, math.sin(i)) for i in range(count) for step in (0, 0.005)]
+    build("wave", ((y, "lot", wave + [(count / 2, y), (0, y)]) for y in (50, -50)))
+    assert affected("wave", "50") == ["-50"]
+
+
 test_town()
 test_pie()
 test_strips()
 test_road()
+test_tips()
+test_wave()
