@@ -1056,3 +1056,57 @@ test "a border that's drawn with many points is kept" with scenarios {
     expect not run_command("notices map 7 --corners").stdout.contains("lot 8")
   })
 }
+
+// Lot 1 is on the southwest corner of a crossroads, and the lots near it are named by direction.
+// Lots 7 and 9 are both Elsa Marsh's, with the invisible marks that pasting left.
+const cross = header + """
+  Main,lane,,,"POLYGON ((-60 0, 100 0, 100 10, -60 10, -60 0))"
+  Side,lane,,,"MULTIPOLYGON (((0 -30, 10 -30, 10 0, 0 0, 0 -30)), ((0 10, 10 10, 10 70, 0 70, 0 10)))"
+  1,lot,Ann,1 Main,"POLYGON ((-30 -30, 0 -30, 0 0, -30 0, -30 -30))"
+  NW,lot,Bob,2 Main,"POLYGON ((-60 10, -30 10, -30 40, -60 40, -60 10))"
+  N,lot,Cy,4 Main,"POLYGON ((-30 10, 0 10, 0 40, -30 40, -30 10))"
+  NE,lot,Di,6 Main,"POLYGON ((10 10, 40 10, 40 40, 10 40, 10 10))"
+  ENE,lot,Ed,8 Main,"POLYGON ((40 10, 70 10, 70 40, 40 40, 40 10))"
+  E,lot,Flo,3 Main,"POLYGON ((10 -30, 40 -30, 40 0, 10 0, 10 -30))"
+  7\u{200e},lot,Elsa Marsh\u{200f},\u{202a}2 Mill Lane\u{202c},"POLYGON ((200 0, 210 0, 210 10, 200 10, 200 0))"
+  8,lot,Gus,8 Mill Lane,"POLYGON ((210 0, 220 0, 220 10, 210 10, 210 0))"
+  9,lot,Elsa \u{200b} Marsh,\u{feff}2 Mill Lane,"POLYGON ((220 0, 230 0, 230 10, 220 10, 220 0))"
+  """
+
+test "--whole-lane goes clockwise around a crossroads" with scenarios {
+  with_map(cross, () => {
+    expected = """
+      Fence on lot 1, owned by Ann
+      Corners: not counted
+      Lanes: every lot on the same lane
+
+      Affected lots, clockwise: 5
+        lot NW   is across or along a lane
+        lot N    is across or along a lane
+        lot NE   is across or along a lane
+        lot ENE  is across or along a lane
+        lot E    is across or along a lane
+
+      Notices: 5
+        Bob, 2 Main: lot NW
+        Cy, 4 Main: lot N
+        Di, 6 Main: lot NE
+        Ed, 8 Main: lot ENE
+        Flo, 3 Main: lot E
+
+      Check by hand: lot 1 also borders land that isn't on the map.
+      Check by hand: the lane rule reaches land beside Main (lane) that isn't on the map.
+      Check by hand: the lane rule reaches land beside Side (lane) that isn't on the map.
+      """
+    expect run_command("notices map 1 --whole-lane") == printed(expected)
+  })
+}
+
+test "the order of the lanes' rows only moves where that list begins" with scenarios {
+  var rows = cross.lines()
+  rows.swap(1, 2)
+  with_map(rows.join("\n"), () => {
+    listed = run_command("notices map 1 --whole-lane").stdout.lines()[5..10]
+    expect listed.map(row => row.words().list()[1]) == ["N", "NE", "ENE", "E", "NW"]
+  })
+}
