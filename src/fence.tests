@@ -72,6 +72,14 @@ test "a lot that's on two of the fence's lanes is listed in the nearer one's pla
   expect around_x([".a...", "11111", "wxe..", "22222", "....a"], rule, F64(angle)) == "aew"
 }
 
+test "a lot is placed by the fence's one lane, though it's nearer on a lane that joins" {
+  rows: List<Text> = [".aaaaa.", ".2.b.a.", "1111111", ".x....."]
+  angle = F64(each(0..7))
+  expect around_x(rows, :within(100), angle) == "ab"
+  expect around_x(rows, :whole, angle) == "ba"
+  expect around_x(rows + ["333...."], :whole, angle) == "ba"
+}
+
 test "a distance reaches over lanes that are joined, but not to one that's apart" {
   rows: List<Text> = ["a", "2", "1", "x", "b", "3", "c"]
   expect around_x(rows, :within(100)) == "ab"
@@ -551,6 +559,24 @@ test "naming every side gives the same list as naming none" (seed: Int, reach: u
   for rule in every_rule(reach) {
     expect find_neighbors(site.village, site.application(site.sides.size), rule)
       == find_neighbors(site.village, site.application(0), rule)
+  }
+}
+
+test "where a fence's lanes join, the whole lanes' lots go in the order that a distance gives" (
+  seed: Int,
+  angle: u8,
+) {
+  site = random_site(seed, angle)
+  for count in 0..=site.sides.size {
+    lanes = on_lanes(plain_fence(site.cells, site.lots, site.sides[..count]))
+    labels = Set.of(lanes.map(((_, lane)) => lane.label))
+    if labels.size < 2 or not labels.all(it => joined_lanes(site.cells, it).has(labels.key_at(0))) {
+      continue
+    }
+
+    whole = listed(site.village, site.application(count), Rule { lanes: :whole })
+    across = listed(site.village, site.application(count), Rule { lanes: :within(1000) })
+    expect whole == across.filter(it => whole.has(it))
   }
 }
 
