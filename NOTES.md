@@ -37,6 +37,7 @@
 - A lot that the fence meets more than once is listed at its first fenced border, or failing that at its first corner, or else in its lane's place. The lot next door at a fence's end counts as a corner, in the place of its own border there.
 - A lot that a lane rule reaches is placed by the two straight pieces of frontage, its own and a fenced one, that are nearest each other. Of equally near pieces in one frontage, the one that's further clockwise around the lane counts, and a frontage runs on from one of the application's lots to the next. Lots go in the clockwise order of the fence lot's pieces, and at one piece, from left to right by the bearing of their own pieces' middles.
 - That bearing is taken from one unit out in the lane, in front of the middle of the fence lot's piece. For a piece that faces it to within 45°, it's taken from no more than halfway over.
+- With `--whole-lane`, if some of the fence's lanes are joined, even by way of other lanes, their lots go in the order that `--across` would give them. A lane that's joined to none of the others places its lots by their frontages on it alone.
 - Lots that a lane rule reaches in a hole go clockwise around that hole. Lots at exactly the same bearing go in the table's order, in a hole too.
 - `--across` measures in a straight line, and allows twice the map's snap distance on top, since both frontages may be off the lane's edge, plus 0.002 for rounding. It reaches lots on the fence's own side of the lane too.
 - A lane that a lot touches only at a corner isn't that lot's lane, and a fence that merely ends at a lane doesn't cross it. A lot that a lane rule reaches is listed without `--corners`, even if it also touches at a corner or borders an unfenced side.

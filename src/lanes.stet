@@ -12,7 +12,7 @@ pub type LaneRule =
 
 // A straight piece of a frontage. `step` counts the pieces that come before it in the lane's side.
 // On the fence's own frontage, `lot` is any one of its lots.
-type Piece { lot: u32, side: Side, step: Size, segment: Segment }
+type Piece { lot: u32, lane: u32, side: Side, step: Size, segment: Segment }
 
 // The frontages on a lane, or on lanes that are joined.
 type Frontages {
@@ -44,18 +44,25 @@ pub fn search(village: Village, application: Application, rule: LaneRule) -> Rea
     :whole => F64.infinity()
   }
 
-  follows_joins = rule is :within(_)
   var seen_lanes = Set<u32>(), nearest = Map<u32, Approach>(), by_unmapped_land = Set<u32>()
   outlines = village.outlines(application.lots)
   own_frontages = join_frontages(village, outlines)
-  for (_, lane_side) in outlines.flat_map(outline => outline.sides) {
-    lane = village.parcel_at(lane_side) else continue
-    if village.is_lane(lane) and application.runs_along(lane) and seen_lanes.add(lane) {
-      frontages =
-        find_frontages(village, application, own_frontages, lane, follows_joins, edit seen_lanes)
-      frontages.note_approaches(reach, edit nearest)
-      frontages.note_unmapped_land(reach, edit by_unmapped_land)
-    }
+  fenced_lanes = Set.of(
+    outlines
+      .flat_map(outline => outline.sides.filter_map(((_, far)) => village.parcel_at(far)))
+      .filter(parcel => village.is_lane(parcel) and application.runs_along(parcel))
+  )
+
+  // Whole lanes are followed further only to find which of them are joined.
+  follows_joins = rule is :within(_) or fenced_lanes.size > 1
+  for lane in fenced_lanes {
+    if not seen_lanes.add(lane) { continue }
+
+    var frontages =
+      find_frontages(village, application, own_frontages, lane, follows_joins, edit seen_lanes)
+    if rule is :whole { frontages.keep_to_own_lanes() }
+    frontages.note_approaches(reach, edit nearest)
+    frontages.note_unmapped_land(reach, edit by_unmapped_land)
   }
 
   in_holes = outlines.filter(it => it.is_hole).flat_map(it => it.sides.map(pair => pair.1))
@@ -113,10 +120,10 @@ fn find_frontages(
       }
       some(lot) if application.lots.has(lot) => {
         if application.runs_along(lane) and own_frontages.get(side) is some(sides) {
-          for part in sides { add_pieces(village, lot, part, edit found.own) }
+          for part in sides { add_pieces(village, lot, lane, part, edit found.own) }
         }
       }
-      some(lot) => add_pieces(village, lot, side, edit found.others)
+      some(lot) => add_pieces(village, lot, lane, side, edit found.others)
       none => each_segment(village, side, (_, segment) => found.unmapped.push((lane, segment)))
     })
   }
@@ -124,8 +131,14 @@ fn find_frontages(
   found
 }
 
-fn add_pieces(village: Village, lot: u32, side: Side, edit pieces: List<Piece>) {
-  each_segment(village, side, (step, segment) => pieces.push(Piece { lot, side, step, segment }))
+fn add_pieces(village: Village, lot: u32, lane: u32, side: Side, edit pieces: List<Piece>) {
+  each_segment(village, side, (step, segment) => pieces.push(Piece {
+    lot,
+    lane,
+    side,
+    step,
+    segment,
+  }))
 }
 
 fn each_segment(village: Village, side: Side, visit: fn(Size, Segment)) {
@@ -133,6 +146,15 @@ fn each_segment(village: Village, side: Side, visit: fn(Size, Segment)) {
   for step in 0..path.size - 1 {
     visit(step, Segment { from: path[step], to: path[step + 1] })
   }
+}
+
+// Leaves out whatever isn't on one of the fence's lanes. If several of those are joined, a lot
+// keeps all of its frontages, so that it has the same place as it would with a distance.
+fn Frontages.keep_to_own_lanes(edit self) {
+  lanes = Set.of(@own.map(piece => piece.lane))
+  lots = Set.of(@others.filter(piece => lanes.has(piece.lane)).map(piece => piece.lot))
+  @others.retain(piece => if lanes.size > 1 { lots.has(piece.lot) } else { lanes.has(piece.lane) })
+  @unmapped.retain(((lane, _)) => lanes.has(lane))
 }
 
 fn Frontages.note_approaches(self, reach: F64, edit nearest: Map<u32, Approach>) {
