@@ -1110,3 +1110,25 @@ test "the order of the lanes' rows only moves where that list begins" with scena
     expect listed.map(row => row.words().list()[1]) == ["N", "NE", "ENE", "E", "NW"]
   })
 }
+
+test "invisible marks don't split an owner, or show in her notice" with scenarios {
+  with_map(cross, () => {
+    summary = """
+      9 lots, 2 lanes, 8 owners, 30 borders
+      parentheses: 128 bits, 4.27 per border
+      directories: 544 bits, 18.13 per border
+      """
+    expect run_command("build lots.csv -o map") == printed(summary)
+    expect run_command("notices map 8 --csv") == CommandResult {
+      stdout: "owner,address,lots,fence_on,also_owns\nElsa Marsh,2 Mill Lane,\"7, 9\",8,\n",
+      stderr: "Check by hand: lot 8 also borders land that isn't on the map.\n",
+    }
+
+    listed = run_command("notices map 8").stdout
+    expect listed.contains("\n  lot 7  shares") and listed.contains("Lane: lots 7, 9\n")
+
+    // An id that's typed is still matched exactly.
+    expect run_command("notices map 7").exit_code == 0
+    expect run_command("notices map 7\u{200e}").exit_code == 1
+  })
+}
