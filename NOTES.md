@@ -21,6 +21,7 @@
 14. Every row of `--csv` reads back as five fields, with the name and address as the notice spells them, whatever commas or quotes they have.
 15. A shared border longer than four snap distances is never lost, however many points it's drawn with, except along a part that's thinner than the snap distance, or where a rough survey's corners crowd.
 16. Giving `--across` a lane's width lists the lots opposite, at any snap distance that builds, with those same exceptions.
+17. The invisible marks that README.md lists never change a list, a notice or a row.
 
 ## Other rules
 - The clerk chooses the lane rule on each run. With no option, the list stops at lanes.
@@ -42,12 +43,12 @@
 - `--across` measures in a straight line, and allows twice the map's snap distance on top, since both frontages may be off the lane's edge, plus 0.002 for rounding. It reaches lots on the fence's own side of the lane too.
 - A lane that a lot touches only at a corner isn't that lot's lane, and a fence that merely ends at a lane doesn't cross it. A lot that a lane rule reaches is listed without `--corners`, even if it also touches at a corner or borders an unfenced side.
 - A lane gets no notice, even if its row names an owner. A lot has to have an owner, but the address may be blank.
-- Ids are compared exactly, once runs of spaces in the table are made single. A lane in several pieces is one `MULTIPOLYGON`, or has an id for each piece.
+- Ids are compared exactly, once the table's invisible marks are dropped and its runs of spaces are made single. An id that's typed is taken as it is. A lane in several pieces is one `MULTIPOLYGON`, or has an id for each piece.
 - Coordinates are rounded to 0.001, and may be up to 1e12 either way.
 - Where different corners crowd within a few snap distances of each other, and the survey is off by most of that distance, a sliver of gap or overlap is occasionally left. It gets the usual warning or refusal. Lots that only touch there may also be given a short border.
 - Points that crowd along a line are dropped, unless that would move it by more than half the snap distance.
 - A border along a tip that snapping removes becomes a corner, and the border beyond the tip stays.
 - A table is refused as too coarse if a run of points, each within the snap distance of the next, reaches more than ten times that distance from its westernmost.
 - If several parts or whole rows would vanish, the refusal names whichever is first in the table.
-- A control character or a direction mark in a name, an address or an id is printed as U+FFFD, with `--csv` too.
+- A control character in a name, an address or an id is printed as U+FFFD, with `--csv` too. So is a direction mark that's still in an older map.
 - `--csv` doesn't mark off an id that has a comma in it, so the one id "5, 6" reads like two, as it does in a notice.

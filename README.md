@@ -109,6 +109,8 @@ The text is UTF-8 with no byte order mark, and lines end with a line feed. A fie
 ## The table
 It's a CSV file in UTF-8, with the columns `id`, `kind` (`lot` or `lane`), `owner`, `address` (the owner's mailing address) and `outline`. An outline is a `POLYGON` or a `MULTIPOLYGON` in well-known text (WKT), and may have holes. Coordinates are in a flat unit such as meters or feet, not in degrees, with x running east and y north.
 
+The invisible marks that pasting leaves are dropped from ids, names and addresses: U+061C, U+200B, U+200E, U+200F, U+202A to U+202E, U+2066 to U+2069, and U+FEFF. The joiners U+200C and U+200D stay.
+
 Neighbors needn't list the same points. Outlines that come within 0.01 of each other count as touching, and `build --snap DISTANCE` changes that for a rougher survey. An overlap that's left is refused, with its place. A gap that's left is unmapped land, and a list whose rule reaches it has a warning. `walk` shows every border with unmapped land.
 
 A table is refused if snapping would leave a lot, a lane or any polygon of a `MULTIPOLYGON` with no area. The message counts a row's parts from 1. Tips and necks that are thinner than the snap distance still go, with no message, and a border along one can go with it.
@@ -162,6 +164,7 @@ The bits:
 - Which corners and lanes are warned of, against those plain versions with the unmapped cells taken for a lot. Also the order of the warnings, and that they leave the list's order alone.
 - That a table is refused exactly if a part would vanish, on random strips, specks and frames.
 - The clockwise order. For a lane's lots, that's on random curved lanes, against a plain version of the rule in NOTES.md. Holes, separate groups and equal bearings have examples of their own.
+- That invisible marks change nothing that's read from a table, on random ids, names and addresses.
 - Telling owners apart, looking up ids, passing the options on, and printing the list.
 - That the rows of `--csv` are the list's notices, in order, on random villages under every rule. That a row reads back as its five fields, on random fields full of commas and quotes.
 - That good maps are accepted, and that walks end without a crash, even in a forged map.

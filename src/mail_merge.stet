@@ -23,7 +23,7 @@ pub fn each_line(village: Village, application: Application, list: NoticeList, v
 fn row(fields: [Text]) -> Text { fields.map(field => quote_if_needed(field)).join(",") }
 
 // Only a comma or a quote calls for quotes. csv.Writer would also put them around a field that
-// begins with U+FEFF, as a pasted name can.
+// begins with U+FEFF, as a name in an older map can.
 fn quote_if_needed(field: Str) -> Text {
   if field.has(',') or field.has('"') { `"` + field.replace(`"`, `""`) + `"` } else { field }
 }

@@ -37,7 +37,7 @@ pub fn parse(text: Str) -> Survey {
     if id.is_empty() { fail bad_row(rows, "the id is blank") }
     if not ids.add(id) { fail bad_row(rows, "the id {id} is used twice") }
 
-    kind: Kind = match read_name(rows, "kind").lower_ascii() {
+    kind: Kind = match one_line(cell(rows, "kind")).lower_ascii() {
       "lane" => :lane
       "lot" => {
         owner = Owner { name: read_name(rows, "owner"), address: read_name(rows, "address") }
@@ -68,5 +68,22 @@ fn cell(rows: csv.Reader, column: Str) -> Str {
   rows.get(column) else panic("the columns were checked")
 }
 
-// Returns a cell as one line, with single spaces between its words.
-fn read_name(rows: csv.Reader, column: Str) -> Text { unicode.words(cell(rows, column)).join(" ") }
+// The marks go first, since one may stand between two spaces.
+fn read_name(rows: csv.Reader, column: Str) -> Text {
+  var visible = ""
+  for char in cell(rows, column).chars {
+    if not is_invisible_mark(char) { visible.push_char(char) }
+  }
+
+  one_line(visible)
+}
+
+// Pasting leaves these. The joiners U+200C and U+200D aren't among them, since they're part of how
+// some names are spelled.
+fn is_invisible_mark(char: Char) -> Bool {
+  char is '\u{61c}' | '\u{200b}' | '\u{200e}' | '\u{200f}' | '\u{feff}'
+    or char is '\u{202a}'..='\u{202e}' | '\u{2066}'..='\u{2069}'
+}
+
+// Puts single spaces between the words.
+fn one_line(text: Str) -> Text { unicode.words(text).join(" ") }
