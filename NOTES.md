@@ -1,8 +1,7 @@
 # Notes
 
 ## Open questions
-- Where should warnings go with `--csv`? The ticket keeps standard output for the table and doesn't mention them, but rule 8 needs them. They go to standard error.
-- Should `--csv` guard against spreadsheets? The ticket wants each field spelled as in the notice, so a name that begins with `=` is left as it is, though a spreadsheet would run it as a formula.
+- Which of a lot's frontages should place it, if two are equally near the fence? Today it's the last one found. Where a crossroads' middle is a lane of its own, that can swap the far corner's lot with one further along, with `--across` and so with `--whole-lane`. The same lots are listed either way.
 
 ## Rules that must always hold
 1. No neighbor is left off the list, and nobody is on it whom the clerk's rule doesn't name.
@@ -51,4 +50,4 @@
 - A table is refused as too coarse if a run of points, each within the snap distance of the next, reaches more than ten times that distance from its westernmost.
 - If several parts or whole rows would vanish, the refusal names whichever is first in the table.
 - A control character in a name, an address or an id is printed as U+FFFD, with `--csv` too. So is a direction mark that's still in an older map.
-- `--csv` doesn't mark off an id that has a comma in it, so the one id "5, 6" reads like two, as it does in a notice.
+- `--csv` doesn't guard against spreadsheet formulas, and doesn't mark off an id that has a comma in it, so the one id "5, 6" reads like two, as it does in a notice.

@@ -83,7 +83,7 @@ Lots that share a fenced border are always listed. Options add more:
 
 A fence that merely ends at a lane doesn't cross it. A lane rule may reach a lot on an unfenced side.
 
-Clockwise goes by direction from the fence's lot. Past a bend, even a gentle one, that can differ from the order along the lane. So can the order of distant lots whose fronts are uneven.
+Clockwise goes by direction from the fence's lot. Past a bend, even a gentle one, that can differ from the order along the lane. So can the order of distant lots whose fronts are uneven. Where the fence's lanes join, as at a crossroads, their lots go in one sweep under either lane rule.
 
 ## Warnings
 A list ends with a "Check by hand" line wherever a neighbor could miss their letter, and the exit code is still 0. Unmapped land may hide a lot that's drawn a little short, or isn't in the table. The lines come in this order:
@@ -113,7 +113,7 @@ The invisible marks that pasting leaves are dropped from ids, names and addresse
 
 Neighbors needn't list the same points. Outlines that come within 0.01 of each other count as touching, and `build --snap DISTANCE` changes that for a rougher survey. An overlap that's left is refused, with its place. A gap that's left is unmapped land, and a list whose rule reaches it has a warning. `walk` shows every border with unmapped land.
 
-A table is refused if snapping would leave a lot, a lane or any polygon of a `MULTIPOLYGON` with no area. The message counts a row's parts from 1. Tips and necks that are thinner than the snap distance still go, with no message, and a border along one can go with it.
+A table is refused if snapping would leave a lot, a lane or any polygon of a `MULTIPOLYGON` with no area. The message counts a row's parts from 1. Tips and necks that are thinner than the snap distance still go, with no message, and a border along one can go with it. Any other border that's longer than four snap distances is kept, however many points it's drawn with, except where a rough survey's corners crowd. A table is refused as too coarse if points that are each within the snap distance of the next run on for more than ten times that distance. Give it a smaller one.
 
 ## Size and speed
 src/planar.stet describes the encoding. The directories add about half a bit for each border from a thousand lots up, and are worked out when a map is loaded. Most of a map file is names, addresses, each boundary's lot number, and the shapes of the frontages, which the lane rules need.
@@ -123,7 +123,7 @@ src/planar.stet describes the encoding. The directories add about half a bit for
 | 4,900 | 65 ms | 3 ms | 17 ms |
 | 1,000,000 | 13 s | 0.3 s | 3 s |
 
-An application of 40,000 of those million lots takes under a second. But `--across` compares each fenced frontage with every other on the lanes that join it. If all of a million lots are on joined lanes, it takes 1.5 s for 100 lots, and 75 s for 10,000.
+An application of 40,000 of those million lots takes under a second. But `--across` compares each fenced frontage with every other on the lanes that join it. If all of a million lots are on joined lanes, it takes 1.5 s for 100 lots, and 75 s for 10,000. `--whole-lane` does the same for the lots on the fence's lanes, if several of those join.
 
 Every row of `--csv` names all of the application's lots, so 40,000 lots with 40,000 notices make 11 GB. That takes 5 s, and no more memory than the list.
 
@@ -158,12 +158,13 @@ The bits:
 
 ## What's only tested
 - That the strings and their lot numbers match the outlines: reading tables, snapping, refusing overlaps, encoding, saving and loading. Random villages are compared with plain versions that pace out a grid, and the bits with plain links. Snapping is also tried on random streets and fields that have survey errors.
-- Which lots touch at a corner, which a lane rule reaches, and that those two are mutual, against plain versions on the same grids. That a lane's width reaches the lots opposite is tried on those streets.
+- That a border is kept beyond a thin tip, and when it's short or finely drawn, on random curves, fans and wiggles. That more points along straight sides change no border and no corner.
+- Which lots touch at a corner, which a lane rule reaches, and that those two are mutual, against plain versions on the same grids. That a lane's width reaches the lots opposite is tried on those streets, and on lots with random rounded corners.
 - The same for several lots and named sides, against a plain version that starts from the fence.
 - That fencing another side never takes a lot off the list, that naming every side gives the same list as naming none, and that several lots list the same neighbors for the same reasons as one lot of their joint shape. All three are tried on random villages under every rule.
 - Which corners and lanes are warned of, against those plain versions with the unmapped cells taken for a lot. Also the order of the warnings, and that they leave the list's order alone.
 - That a table is refused exactly if a part would vanish, on random strips, specks and frames.
-- The clockwise order. For a lane's lots, that's on random curved lanes, against a plain version of the rule in NOTES.md. Holes, separate groups and equal bearings have examples of their own.
+- The clockwise order. For a lane's lots, that's on random curved lanes, against a plain version of the rule in NOTES.md. Where the fence's lanes join, `--whole-lane` is compared with `--across`. Holes, separate groups and equal bearings have examples of their own.
 - That invisible marks change nothing that's read from a table, on random ids, names and addresses.
 - Telling owners apart, looking up ids, passing the options on, and printing the list.
 - That the rows of `--csv` are the list's notices, in order, on random villages under every rule. That a row reads back as its five fields, on random fields full of commas and quotes.
