@@ -1132,3 +1132,143 @@ test "invisible marks don't split an owner, or show in her notice" with scenario
     expect run_command("notices map 7\u{200e}").exit_code == 1
   })
 }
+
+// Runs a test's commands on a machine where a rough crossing of four lots is in `map`.
+fn with_rough_crossing(table: Str, scene: fn()) {
+  scenarios.run(main, autostart: false, files: [("lots.csv", table)], () => {
+    summary = """
+      4 lots, 0 lanes, 4 owners, 8 borders
+      parentheses: 36 bits, 4.50 per border
+      directories: 544 bits, 68.00 per border
+      """
+    expect run_command("build lots.csv -o map --snap 0.5") == printed(summary)
+    scene()
+  })
+}
+
+// Four lots' corners are within 0.2 of one another, and two of the lots have another point nearby.
+const four_corners = header + """
+  1,lot,Ann Finch,1 Elm,"POLYGON ((0.09 0.07, -20 0, -20 -20, 0 -20, -0.08 -0.43, 0.09 0.07))"
+  2,lot,Bo Lind,2 Elm,"POLYGON ((0.06 -0.08, -20 0, -20 20, 0 20, -0.18 0.42, 0.06 -0.08))"
+  3,lot,Cy Brandt,3 Elm,"POLYGON ((0.12 -0.02, 20 0, 20 20, 0 20, 0.12 -0.02))"
+  4,lot,Di Rao,4 Elm,"POLYGON ((0.22 -0.05, 20 0, 20 -20, 0 -20, 0.22 -0.05))"
+  """
+
+test "an extra point near a rough corner doesn't part the lots that meet there" with scenarios {
+  with_rough_crossing(four_corners, () => {
+    with_corners = """
+      Fence on lot 2, owned by Bo Lind
+      Corners: counted
+      Lanes: not crossed
+
+      Affected lots, clockwise: 3
+        lot 1  shares a border
+        lot 3  shares a border
+        lot 4  touches at a corner
+
+      Notices: 3
+        Ann Finch, 1 Elm: lot 1
+        Cy Brandt, 3 Elm: lot 3
+        Di Rao, 4 Elm: lot 4
+
+      Check by hand: lot 2 also borders land that isn't on the map.
+      """
+    expect run_command("notices map 2 --corners") == printed(with_corners)
+
+    without_corners = """
+      Fence on lot 1, owned by Ann Finch
+      Corners: not counted
+      Lanes: not crossed
+
+      Affected lots, clockwise: 2
+        lot 2  shares a border
+        lot 4  shares a border
+
+      Notices: 2
+        Bo Lind, 2 Elm: lot 2
+        Di Rao, 4 Elm: lot 4
+
+      Check by hand: lot 1 also borders land that isn't on the map.
+      """
+    expect run_command("notices map 1") == printed(without_corners)
+  })
+}
+
+// The same at a slant, with up to two extra points on a side.
+const slanted_corners = header + """
+  1,lot,Ann Finch,1 Elm,"POLYGON ((-0.217 -0.051, -0.079 -0.411, -6.638 -18.866, 12.228 -25.504, 18.866 -6.638, 0.359 -0.103, 0.184 0.011, -0.217 -0.051))"
+  2,lot,Bo Lind,2 Elm,"POLYGON ((0.021 0.179, -0.131 -0.434, -6.638 -18.866, -25.504 -12.228, -18.866 6.638, -0.302 0.337, -0.083 -0.012, 0.021 0.179))"
+  3,lot,Cy Brandt,3 Elm,"POLYGON ((0.078 -0.163, -0.082 0.398, 0.434 0.778, 6.638 18.866, -12.228 25.504, -18.866 6.638, -0.708 0.335, -0.204 0.047, 0.078 -0.163))"
+  4,lot,Di Rao,4 Elm,"POLYGON ((-0.134 0.050, 6.638 18.866, 25.504 12.228, 18.866 -6.638, 0.201 0.023, -0.134 0.050))"
+  """
+
+test "a long border that begins at a rough corner is kept" with scenarios {
+  with_rough_crossing(slanted_corners, () => {
+    without_corners = """
+      Fence on lot 1, owned by Ann Finch
+      Corners: not counted
+      Lanes: not crossed
+
+      Affected lots, clockwise: 2
+        lot 2  shares a border
+        lot 4  shares a border
+
+      Notices: 2
+        Bo Lind, 2 Elm: lot 2
+        Di Rao, 4 Elm: lot 4
+
+      Check by hand: lot 1 also borders land that isn't on the map.
+      """
+    expect run_command("notices map 1") == printed(without_corners)
+
+    with_corners = """
+      Fence on lot 1, owned by Ann Finch
+      Corners: counted
+      Lanes: not crossed
+
+      Affected lots, clockwise: 3
+        lot 2  shares a border
+        lot 3  touches at a corner
+        lot 4  shares a border
+
+      Notices: 3
+        Bo Lind, 2 Elm: lot 2
+        Cy Brandt, 3 Elm: lot 3
+        Di Rao, 4 Elm: lot 4
+
+      Check by hand: lot 1 also borders land that isn't on the map.
+      """
+    expect run_command("notices map 1 --corners") == printed(with_corners)
+  })
+}
+
+// Here the extra points make the outlines cross each other.
+const tangled_corners = header + """
+  1,lot,Ann Finch,1 Elm,"POLYGON ((0.17 -0.03, -0.16 0.06, -20 0, -20 -20, 0 -20, -0.07 -0.47, -0.03 -0.42, 0.17 -0.03))"
+  2,lot,Bo Lind,2 Elm,"POLYGON ((0.02 -0.21, -0.48 0, -20 0, -20 20, 0 20, 0.14 0.58, -0.1 0.15, 0.02 -0.21))"
+  3,lot,Cy Brandt,3 Elm,"POLYGON ((0.16 -0.09, 20 0, 20 20, 0 20, -0.2 0.35, 0.16 -0.09))"
+  4,lot,Di Rao,4 Elm,"POLYGON ((-0.07 -0.1, 0.32 -0.21, 0.53 0.08, 20 0, 20 -20, 0 -20, -0.07 -0.1))"
+  """
+
+test "a rough corner isn't refused as an overlap" with scenarios {
+  with_rough_crossing(tangled_corners, () => {
+    with_corners = """
+      Fence on lot 4, owned by Di Rao
+      Corners: counted
+      Lanes: not crossed
+
+      Affected lots, clockwise: 3
+        lot 1  shares a border
+        lot 2  touches at a corner
+        lot 3  shares a border
+
+      Notices: 3
+        Ann Finch, 1 Elm: lot 1
+        Bo Lind, 2 Elm: lot 2
+        Cy Brandt, 3 Elm: lot 3
+
+      Check by hand: lot 4 also borders land that isn't on the map.
+      """
+    expect run_command("notices map 4 --corners") == printed(with_corners)
+  })
+}
