@@ -158,6 +158,30 @@ test "the lane's width reaches the lot opposite, however their corners are drawn
   expect lists_across(village, 0, 1) and lists_across(village, 1, 0)
 }
 
+// Lots a, b and c face d, e and f over lane 1, which may have rough points at their corners too.
+test "the lane's width reaches a narrow lot opposite, however rough their corners are" {
+  var rng = random.new(each(0..300)), outlines = List<(Char, Line)>()
+  var lane: Line = [], rough_corners: Line = []
+  tolerance = Thousandths.units(500)
+  half_width = F64(lane_width.units) / F64(tolerance.units) / 2.0
+  ends = [-40.0, 0.0, between(edit rng, 4.01, 4.2), 40.0]
+  for (ids, way) in [("abc", 1.0), ("def", -1.0)] {
+    front = ends.map(x => (x, way * half_width))
+    for at in 0..3 {
+      backs: Line = [(ends[at + 1], way * 50.0), (ends[at], way * 50.0)]
+      outlines.push((Char(ids[at]), backs + front[at..at + 2]))
+    }
+
+    rough_corners.extend(front[1..3])
+    edge: Line = if rng.below(2) == 0 { front } else { [front[0], front[3]] }
+    lane.extend(if way > 0.0 { edge } else { edge.reversed() })
+  }
+
+  plain = Sketch { outlines: outlines + [('1', lane)] }
+  village = plain.roughened(edit rng, rough_corners, tolerance).village(edit rng, tolerance)
+  expect lists_across(village, 1, 4) and lists_across(village, 4, 1)
+}
+
 // The plain version works on cells, and knows nothing of borders or rings.
 data Cell { column: Int, row: Int, label: Char }
 

@@ -72,3 +72,56 @@ fn run_of_places(edit rng: random.Rng, limit: F64) -> List<F64> {
   (step, length) = (between(edit rng, 0.1, 0.95), min(limit, between(edit rng, 0.0, 2.5)))
   List.filled_by(25, count => step * F64(count + 1)).filter(place => place < length)
 }
+
+// The place at a distance from another, in a direction that's in degrees from east.
+pub fn toward(from: (F64, F64), degrees: F64, distance: F64) -> (F64, F64) {
+  angle = degrees.to_radians()
+  (from.0 + distance * angle.cos(), from.1 + distance * angle.sin())
+}
+
+// Surveys some of the corners roughly. Each outline gets a few or many points of its own along the
+// sides there. Once they're rounded, those and its corner are off by up to half a snap distance.
+pub fn Sketch.roughened(
+  self,
+  edit rng: random.Rng,
+  corners: [(F64, F64)],
+  tolerance: Distance,
+) -> Sketch {
+  (most, extent) = (2 + 6 * rng.below(3), between(edit rng, 1.0, 2.4))
+  worst = 0.5 - 0.75 / F64(tolerance.units)
+  least = if rng.below(2) == 0 { 0.0 } else { worst }
+  var outlines = List<(Char, Line)>()
+  for (id, line) in @outlines {
+    var rough: Line = []
+    for at, corner in line {
+      if not corners.has(corner) {
+        rough.push(corner)
+        continue
+      }
+
+      before = scatter(edit rng, corner, line[(at - 1).floor_mod(line.size)], most, extent)
+      after = scatter(edit rng, corner, line[(at + 1) % line.size], most, extent)
+      for point in before.reversed() + [corner] + after {
+        rough.push(toward(point, between(edit rng, 0.0, 360.0), between(edit rng, least, worst)))
+      }
+    }
+
+    outlines.push((id, rough))
+  }
+
+  Sketch { outlines }
+}
+
+// Returns up to `most` points in order along a side, within `extent` of its start.
+fn scatter(
+  edit rng: random.Rng,
+  from: (F64, F64),
+  to: (F64, F64),
+  most: Size,
+  extent: F64,
+) -> Line {
+  (x, y) = (to.0 - from.0, to.1 - from.1)
+  furthest = min(extent / x.hypot(y), 0.5)
+  shares = List.filled_by(rng.below(most + 1), _ => between(edit rng, 0.0, furthest))
+  shares.sorted_by(share => share).map(share => (from.0 + share * x, from.1 + share * y))
+}

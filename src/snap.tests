@@ -1,6 +1,6 @@
 import random
 import ./report
-import ./sketches { Line, Sketch, arc, between, borders, has_gap, with_more_points }
+import ./sketches { Line, Sketch, arc, between, borders, has_gap, toward, with_more_points }
 import ./village { Village }
 
 fn draw_rings(rings: [Str], tolerance: Distance) -> Drawing {
@@ -187,4 +187,100 @@ test "more points along straight sides change no border and no corner" {
 
   village = fine.village(edit rng, each(0.01, 0.5))
   expect walks(village) == walks(plain.village(edit rng, 0.01))
+}
+
+const origin = (0.0, 0.0)
+
+// Lots a, b and so on meet at the origin, with these angles in degrees.
+fn star(angles: [F64]) -> Sketch {
+  var outlines = List<(Char, Line)>(), start = 0.0
+  for at, angle in angles {
+    rim = [0.0, 0.5, 1.0].map(share => toward(origin, start + share * angle, 150.0))
+    outlines.push((Char("abcdefgh"[at]), rim + [origin]))
+    start += angle
+  }
+
+  Sketch { outlines }
+}
+
+// Divides an angle at random, into parts of at least 15°.
+fn divide(edit rng: random.Rng, whole: F64, count: Size) -> List<F64> {
+  weights = List.filled_by(count, _ => between(edit rng, 0.01, 1.0))
+  weights.map(weight => 15.0 + (whole - 15.0 * F64(count)) * weight / weights.sum())
+}
+
+// A rough survey has to build, and give the borders and the corners of an exact one, in order.
+fn expect_same_when_rough(edit rng: random.Rng, plain: Sketch, corners: [(F64, F64)]) {
+  tolerance: Distance = if rng.below(3) == 0 { 0.01 } else { 0.5 }
+  village = plain.roughened(edit rng, corners, tolerance).village(edit rng, tolerance)
+  expect walks(village) == walks(plain.village(edit rng, 0.01))
+}
+
+test "lots meet at one point at a rough crossing, even if some of them are unmapped" {
+  var rng = random.new(each(0..300)), plain = star([90.0, 90.0, 90.0, 90.0])
+  mapped = each("abcd", "abc", "ac")
+  plain.outlines.retain(((id, _)) => mapped.contains("{id}"))
+  expect_same_when_rough(edit rng, plain, [origin])
+}
+
+test "any number of lots meet at one rough corner, however sharp they are" {
+  var rng = random.new(each(0..500))
+  count = 3 + rng.below(6)
+  plain = star(divide(edit rng, 360.0, count))
+  expect_same_when_rough(edit rng, plain, [origin])
+}
+
+test "rough corners meet at one point on a side that has no point there" {
+  var rng = random.new(each(0..300))
+  count = 2 + rng.below(4)
+  var plain = star([180.0] + divide(edit rng, 180.0, count))
+  plain.outlines[0].1.retain(point => point != origin)
+  expect_same_when_rough(edit rng, plain, [origin])
+}
+
+// Lots a and b share a border from the origin to `end`, and their sides leave it at this many
+// degrees. Lots c and d fill the angle at one end, and e and f at the other.
+fn between_crossings(end: (F64, F64), angle: F64) -> Sketch {
+  (northwest, southwest) =
+    (toward(origin, 180.0 - angle, 60.0), toward(origin, 180.0 + angle, 60.0))
+  (northeast, southeast) = (toward(end, angle, 60.0), toward(end, -angle, 60.0))
+  Sketch {
+    outlines: [
+      ('a', [origin, end, northeast, (0.0, 90.0), northwest]),
+      ('b', [origin, end, southeast, (0.0, -90.0), southwest]),
+      ('c', [origin, northwest, (-90.0, 0.0)]),
+      ('d', [origin, southwest, (-90.0, 0.0)]),
+      ('e', [end, northeast, (90.0, 0.0)]),
+      ('f', [end, southeast, (90.0, 0.0)]),
+    ],
+  }
+}
+
+test "a short border between two rough crossings is kept, and so is each crossing" {
+  var rng = random.new(each(0..400))
+  end = (between(edit rng, 4.01, 4.2), 0.0)
+  plain = between_crossings(end, between(edit rng, 30.0, 85.0))
+  expect_same_when_rough(edit rng, plain, [origin, end])
+}
+
+// With gentler angles, the same table could be a rough survey of lots that only touch.
+test "a short, rough border is kept where its lots draw apart with nothing between them" {
+  var rng = random.new(each(0..400))
+  end = (between(edit rng, 4.01, 4.2), 0.0)
+  var plain = between_crossings(end, between(edit rng, 30.0, 85.0))
+  plain.outlines.truncate(2)
+  expect_same_when_rough(edit rng, plain, [origin, end])
+}
+
+test "exact corners that are over the snap distance apart stay so, whatever is between them" {
+  var rng = random.new(each(0..100))
+  var plain = between_crossings((between(edit rng, 1.2, 3.0), 0.0), 80.0)
+  plain.outlines.truncate(each(2, 4, 6))
+  fine = Sketch {
+    outlines: plain.outlines.map(
+      ((id, line)) => (id, with_more_points(edit rng, line + line[..1]))
+    ),
+  }
+
+  expect walks(fine.village(edit rng, 0.5)) == walks(plain.village(edit rng, 0.5))
 }
