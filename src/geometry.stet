@@ -96,6 +96,14 @@ pub fn Segment.crossing(self, other: Segment) -> Point? {
   }
 }
 
+// Returns the point that's about this many steps from the start, unless the segment ends first.
+pub fn Segment.point_at(self, distance: F64) -> Point? {
+  (part, whole) = (try distance.round().to_int(), try length(@from, @to).round().to_int())
+  if not 0 <= part < whole { return none }
+
+  Point { x: part_way(@from.x, @to.x, part, whole), y: part_way(@from.y, @to.y, part, whole) }
+}
+
 fn part_way(from: Coordinate, to: Coordinate, part: i128, whole: i128) -> Coordinate {
   from + Int(
     i128(to - from).mul_div(part, whole, :half_even) else panic("a part is less than its whole")
@@ -117,6 +125,11 @@ test "a distance is to the nearest part of a segment" {
   for (x, y, distance) in [(4, 3, 0.0), (1, 7, 5.0), (-3, -4, 5.0), (20, 11, 13.0)] {
     expect segment.distance_to(Point { x, y }) == distance
   }
+}
+
+test "a point at a distance is on the segment, short of its end" {
+  segment = Segment { from: Point { x: 8, y: 6 }, to: Point { x: 0, y: 0 } }
+  expect segment.point_at(5.0) == Point { x: 4, y: 3 } and segment.point_at(10.0) is none
 }
 
 test "a segment runs against another only within 45° of the opposite way" {

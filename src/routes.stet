@@ -4,9 +4,9 @@ part of snap
 // Three stops this close together, in tolerances, are too close for their order to be clear.
 const max_short_stroke = 3.0
 
-// Returns the strokes of all of the sides, in the same order.
-fn Snapper.bend(self, sides: [Stroke]) -> List<Stroke> {
-  var near = List<u32>(), strokes = List<Stroke>()
+// Returns the strokes of all of the sides, in the same order, and which side each is from.
+fn Snapper.bend(self, sides: [Stroke]) -> (List<Stroke>, List<u32>) {
+  var near = List<u32>(), strokes = List<Stroke>(), sources = List<u32>()
   var routes = sides.map(side => @route(side, edit near))
   @share_stops(edit routes)
   for index, side in sides {
@@ -14,9 +14,11 @@ fn Snapper.bend(self, sides: [Stroke]) -> List<Stroke> {
     for step in 1..route.size {
       @add_flattened(edit strokes, route[step - 1], route[step], side)
     }
+
+    sources.grow_to(strokes.size, u32(index))
   }
 
-  strokes
+  (strokes, sources)
 }
 
 // Only the side as it was drawn says what's near, so that one bend can't lead to the next.

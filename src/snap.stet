@@ -7,8 +7,9 @@ import ./geometry { Distance, Point, Segment }
 import ./outline { Polygon }
 import ./point_tree { PointTree }
 import ./thinning { Thinner }
+import ./vicinity { Vicinity }
 
-part merging, routes
+part corners, merging, network, routes
 
 // A straight piece of an outline, between two points given by their indexes.
 pub data Stroke {
@@ -36,8 +37,8 @@ type Snapper {
   merged: List<u32> = [],  // For each point, the index of the one that stands in for it.
 }
 
-// Thins out finely drawn lines, merges points that are within the tolerance of each other, and
-// bends each side through the points that are within the tolerance of it.
+// Thins out finely drawn lines, merges points that are within the tolerance of each other, bends
+// each side through the points that are within the tolerance of it, and mends broken corners.
 pub fn draw(outlines: [List<Polygon>], tolerance: Distance) -> Drawing {
   var points = List<Point>()
   for parts in outlines {
@@ -54,7 +55,9 @@ pub fn draw(outlines: [List<Polygon>], tolerance: Distance) -> Drawing {
   sides = trace(outlines, Thinner { points, crowds, reach: F64(tolerance.units) })
   var snapper = Snapper { points, tree, reach: tolerance.units, linked: link(sides, points) }
   snapper.merge_crowds(crowds)
-  strokes = snapper.bend(sides)
+  (bent, sources) = snapper.bend(sides)
+  network = Network(snapper, bent, crowds)
+  strokes = Mender { snapper, sides, sources, network }.mend_corners(outlines)
   first_lost = find_lost_part(outlines, strokes, points)
   Drawing { points, strokes, first_lost }
 }
@@ -131,6 +134,17 @@ fn Stroke.ends(self) -> (u32, u32) {
 fn Stroke.segment(self, points: [Point]) -> Segment {
   (from, to) = @ends()
   Segment { from: points[from], to: points[to] }
+}
+
+// Returns the points that are within some tolerances of one, even those that were thinned out.
+fn Snapper.around(self, index: u32, tolerances: Int) -> List<u32> {
+  var near = List<u32>()
+  @tree.find_near(@segment(index, index), tolerances * @reach, edit near)
+  near
+}
+
+fn Snapper.segment(self, from: u32, to: u32) -> Segment {
+  Segment { from: @points[from], to: @points[to] }
 }
 
 fn Snapper.length(self, from: u32, to: u32) -> F64 { geometry.length(@points[from], @points[to]) }

@@ -1,4 +1,5 @@
 import random
+import ./mesh { Mesh }
 import ./report
 import ./sketches { Line, Sketch, arc, between, borders, has_gap, toward, with_more_points }
 import ./village { Village }
@@ -283,4 +284,20 @@ test "exact corners that are over the snap distance apart stay so, whatever is b
   }
 
   expect walks(fine.village(edit rng, 0.5)) == walks(plain.village(edit rng, 0.5))
+}
+
+test "mending a corner doesn't cross a side, or take all of a thin lot" {
+  rings: List<Str> = each(
+    [
+      "0.006 30.068, 2.342 29.866, 2.896 30.121, 3.314 29.583, 3.282 29.177, 12.924 16.116, 0.006 30.068",
+      "3.646 29.864, 14.339 30.02, 14.444 29.473, 3.646 29.864",
+    ],
+    ["9.38 0.449, 9.792 -0.042, 8.876 0.157, 5.134 2.927, 9.38 0.449"],
+  )
+
+  expect Mesh(draw_rings(rings, 0.5), rings.size) succeeds
+}
+
+test "the widest tolerance leaves nothing to mend" {
+  expect draw_rings(["0 0, 9 0, 0 9, 0 0"], 9_000_000_000_000_000).strokes.is_empty()
 }

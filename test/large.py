@@ -6,6 +6,7 @@ An argument sets the number of lots along each side of the town. 1000 makes a mi
 import csv
 import math
 import os
+import random
 import re
 import subprocess
 import sys
@@ -155,9 +156,33 @@ def test_wave():
     assert affected("wave", "50") == ["-50"]
 
 
+def test_crossings():
+    """Every corner is rough, and each lot has a few rough points of its own beside it."""
+    side, rng = SIDE // 3, random.Random(1)
+
+    def roughen(ring):
+        for (x, y), (next_x, next_y) in zip(ring, ring[1:] + ring[:1]):
+            # A negative share wraps around to the far end of the side.
+            shares = [rng.uniform(-0.001, 0.001) % 1 for _ in range(rng.randrange(5))]
+            for share in [0] + sorted(shares):
+                error, angle = rng.uniform(0, 0.0042), rng.uniform(0, math.tau)
+                yield (
+                    x + share * (next_x - x) + error * math.cos(angle),
+                    y + share * (next_y - y) + error * math.sin(angle),
+                )
+
+    squares = (rectangle(20 * (i % side), 20 * (i // side), 20, 20, 0.3) for i in range(side**2))
+    build("crossings", ((i, "lot", list(roughen(ring))) for i, ring in enumerate(squares)))
+    walks = run("walk", "crossings")
+    assert walks.count("border  lot") == 4 * side * (side - 1)
+    assert walks.count("corner  lot") == 4 * (side - 1) ** 2
+    assert walks.count("unmapped land") == 4 * (side - 1)
+
+
 test_town()
 test_pie()
 test_strips()
 test_road()
 test_tips()
 test_wave()
+test_crossings()

@@ -1,0 +1,94 @@
+// The outlines near a point, just as they were drawn. They say which parcels really touch there,
+// whatever snapping has done since.
+import ./geometry { Point, Segment }
+import ./outline { Polygon }
+import ./point_tree { PointTree }
+
+// A border that's longer than this many tolerances has to be kept.
+const min_kept_border = 4.0
+
+// Take two points where outlines touch, and measure their distance less the gap at each, in
+// tolerances. If no point is off by more than a half, two square corners come to at most 1.42, and
+// the ends of a border that's four long to at least 1.58.
+const max_corner_run = 1.5
+
+// Gaps that add up to less than this share of the tolerance show that the survey isn't rough.
+const max_exact_gaps = 0.005
+
+pub type Vicinity {
+  reach: F64,                               // The tolerance, in steps.
+  pieces: Map<u32, List<Segment>> = Map(),  // Each parcel's straight pieces.
+  measured: Map<(u32, u32), Bool> = Map(),  // The answers that `may_border` has given.
+}
+
+// Returns the vicinity of each point, out to `radius` tolerances.
+pub fn find_all(
+  outlines: [List<Polygon>],
+  points: [Point],
+  reach: Int,
+  radius: Int,
+) -> List<Vicinity> {
+  if points.is_empty() { return [] }
+
+  tree = PointTree(points)
+  var found = List.filled(points.size, Vicinity { reach: F64(reach) }), near = List<u32>()
+  for parcel, parts in outlines {
+    for rings in parts {
+      for ring in rings {
+        for at, from in ring {
+          piece = Segment { from, to: ring[(at + 1) % ring.size] }
+          tree.find_near(piece, radius * reach, edit near)
+          for index in near {
+            found[index].pieces.get_or_insert(u32(parcel), []).push(piece)
+          }
+        }
+      }
+    }
+  }
+
+  found
+}
+
+pub fn Vicinity.touches(self, parcel: u32, point: Point) -> Bool {
+  @pieces[parcel].any(piece => piece.distance_to(point) <= @reach)
+}
+
+pub fn Vicinity.parcels_touching(self, point: Point) -> Set<u32> {
+  Set.of(@pieces.keys().filter(parcel => @touches(parcel, point)))
+}
+
+pub fn Vicinity.points_of(self, parcel: u32) -> List<Point> {
+  var points = @pieces[parcel].flat_map(piece => [piece.from, piece.to])
+  points.dedup()
+  points
+}
+
+// Whether two parcels run together for further than two rough corners would.
+pub fn Vicinity.may_border(edit self, a: u32, b: u32) -> Bool {
+  if not @measured.has((a, b)) {
+    contacts = @contacts(a, b) + @contacts(b, a)
+    @measured[(a, b)] = contacts.any(((from, first_gap)) => contacts.any(((to, last_gap)) => {
+      gaps = first_gap + last_gap
+      limit = if gaps < max_exact_gaps * @reach { @reach } else { max_corner_run * @reach + gaps }
+      geometry.length(from, to) > limit
+    }))
+  }
+
+  @measured[(a, b)]
+}
+
+// Returns the points where a parcel touches another, each with the gap between them. A long side
+// may touch for only part of its way, so it's also tried a border's length from each end.
+fn Vicinity.contacts(self, parcel: u32, other: u32) -> List<(Point, F64)> {
+  var points = @points_of(parcel)
+  for piece in @pieces[parcel] {
+    for way in [piece, Segment { from: piece.to, to: piece.from }] {
+      if way.point_at(min_kept_border * @reach) is some(point) { points.push(point) }
+    }
+  }
+
+  points.filter_map(point => {
+    gap = try @pieces[other].map(piece => piece.distance_to(point)).min()
+    if gap <= @reach { (point, gap) } else { none }
+  })
+}
