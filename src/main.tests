@@ -1272,3 +1272,30 @@ test "a rough corner isn't refused as an overlap" with scenarios {
     expect run_command("notices map 4 --corners") == printed(with_corners)
   })
 }
+
+// Lots 1 and 2 share a border that's just over 2 long, with a rough crossing at each end.
+const close_crossings = header + """
+  1,lot,Ann,1 Elm,"POLYGON ((-0.114 0.177, -0.028 -0.246, -0.300 0.697, -0.186 1.865, -0.374 2.005, -17.738 11.686, -19.446 4.675, -0.114 0.177))"
+  2,lot,Bob,2 Elm,"POLYGON ((0.003 2.155, -0.104 1.897, -0.334 2.200, -0.184 1.180, 0.000 1.431, -0.012 0.247, 17.203 10.201, 13.812 16.443, 0.003 2.155))"
+  3,lot,Cy,3 Elm,"POLYGON ((-0.041 -0.244, 1.537 -19.941, 17.203 10.201, -0.041 -0.244))"
+  4,lot,Di,4 Elm,"POLYGON ((-0.078 -0.675, -0.241 -0.058, -0.445 0.302, -19.446 4.675, 1.537 -19.941, -0.078 -0.675))"
+  5,lot,Ed,5 Elm,"POLYGON ((-0.234 2.204, 0.072 2.210, -1.690 21.935, -17.738 11.686, -0.234 2.204))"
+  6,lot,Flo,6 Elm,"POLYGON ((0.022 2.192, -0.213 2.380, 13.812 16.443, -1.690 21.935, 0.022 2.192))"
+  """
+
+test "two rough corners aren't merged across the short border between them" with scenarios {
+  scenarios.run(main, autostart: false, files: [("lots.csv", close_crossings)], () => {
+    expect run_command("build lots.csv -o map --snap 0.5").exit_code == 0
+
+    expected = """
+      Around lot 1:
+        border  lot 2
+        corner  lot 3
+        border  lot 4
+        border  unmapped land
+        border  lot 5
+        corner  lot 6
+      """
+    expect run_command("walk map 1") == printed(expected)
+  })
+}
