@@ -14,6 +14,10 @@ pub data TooCoarse { near: Point }
 // this many times the tolerance. Over a shorter run, they may be two steps of a finely drawn line.
 const min_shared_run = 2.0
 
+// How many tolerances the end of such a copy may move. With no limit, one such merge could lead to
+// the next, from one end of a short border to the other.
+const max_copy_move = 2.0
+
 // Returns, for each point, the index of the first in its crowd.
 fn find_crowds(points: [Point], tree: PointTree, reach: Int) -> List<u32> {
   var groups = graph.UnionFind.new(), near = List<u32>()
@@ -43,7 +47,7 @@ fn Snapper.merge_crowds(edit self, crowds: [u32]) {
 }
 
 // Joins the nearest points first, as long as none has to move further than the tolerance. The ends
-// of a border's copies are joined even so, or there would be a sliver between them.
+// of a border's copies may go a little further, or there would be a sliver between them.
 fn Snapper.merge_in_groups(edit self, crowd: [u32]) {
   var pairs = List<(u32, u32)>()
   for at, a in crowd {
@@ -53,11 +57,16 @@ fn Snapper.merge_in_groups(edit self, crowd: [u32]) {
   }
 
   pairs.sort_by(((a, b)) => @length(a, b))
+  var too_wide = Set<(u32, u32)>()
   for (a, b) in pairs {
-    if @merged[a] == @merged[b] { continue }
+    if @merged[a] == @merged[b] or too_wide.has((@merged[a], @merged[b])) { continue }
 
     both = crowd.filter(index => @merged[index] == @merged[a] or @merged[index] == @merged[b])
-    if @is_compact(both) or @copies_side_from(a, b) or @copies_side_from(b, a) { @merge(both) }
+    if not @is_compact(both, max_copy_move) {
+      too_wide.add((@merged[a], @merged[b]))
+    } else if @is_compact(both) or @copies_side_from(a, b) or @copies_side_from(b, a) {
+      @merge(both)
+    }
   }
 }
 
@@ -66,9 +75,9 @@ fn Snapper.merge(edit self, group: [u32]) {
   for index in group { @merged[index] = middle }
 }
 
-fn Snapper.is_compact(self, group: [u32]) -> Bool {
+fn Snapper.is_compact(self, group: [u32], tolerances: F64 = 1.0) -> Bool {
   middle = @middle(group)
-  group.all(index => @length(middle, index) <= F64(@reach))
+  group.all(index => @length(middle, index) <= tolerances * F64(@reach))
 }
 
 // Returns the point that's nearest to the group's average.
