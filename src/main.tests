@@ -1299,3 +1299,17 @@ test "two rough corners aren't merged across the short border between them" with
     expect run_command("walk map 1") == printed(expected)
   })
 }
+
+// Lot 1's front is 3 long, and 0.4 from Elm. It has another point just around its east corner.
+const row_end = header + """
+  Elm,lane,,,"POLYGON ((-20 0, 20 0, 20 -10, -20 -10, -20 0))"
+  1,lot,Ann,1 Elm,"POLYGON ((0 0.4, 3 0.4, 3.15 0.52, 3 20, 0 20, 0 0.4))"
+  2,lot,Bob,2 Elm,"POLYGON ((-20 -10, 20 -10, 20 -30, -20 -30, -20 -10))"
+  """
+
+test "a point just around a corner doesn't take a lot off its lane" with scenarios {
+  with_map(row_end, () => {
+    expect run_command("build lots.csv -o map --snap 0.5").exit_code == 0
+    expect run_command("notices map 1 --across 10").stdout.contains("  Bob, 2 Elm: lot 2\n")
+  })
+}
