@@ -182,6 +182,24 @@ test "the lane's width reaches a narrow lot opposite, however rough their corner
   expect lists_across(village, 1, 4) and lists_across(village, 4, 1)
 }
 
+// Lot a faces lot b over lane 1, and has unmapped land on both hands. Its front stops short of the
+// lane by most of the snap distance, and there's another point just around each corner.
+test "the lane's width reaches the lot opposite from a rough front that has no lot next door" {
+  var rng = random.new(each(0..400))
+  east = between(edit rng, 4.7, 30.0)
+  front: Line = [(0.0, rng.float()), (0.0, 0.0), (east, 0.0), (east, rng.float())]
+  rough = front.map(((x, y)) => {
+    (x + between(edit rng, -0.3, 0.3), y + between(edit rng, 0.3, 0.95))
+  })
+
+  var outlines: List<(Char, Line)> = [('a', rough + [(east, 50.0), (0.0, 50.0)])]
+  for (id, north, south) in [('1', 0.0, -20.0), ('b', -20.0, -40.0)] {
+    outlines.push((id, [(-40.0, north), (40.0, north), (40.0, south), (-40.0, south)]))
+  }
+
+  expect lists_across(Sketch { outlines }.village(edit rng, 0.5), 0, 2)
+}
+
 // The plain version works on cells, and knows nothing of borders or rings.
 data Cell { column: Int, row: Int, label: Char }
 
