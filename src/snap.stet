@@ -52,7 +52,7 @@ pub fn draw(outlines: [List<Polygon>], tolerance: Distance) -> Drawing {
   tree = PointTree(points)
   crowds = find_crowds(points, tree, tolerance.units)
   check_crowds(points, crowds, tolerance.units)
-  sides = trace(outlines, Thinner { points, crowds, reach: F64(tolerance.units) })
+  sides = trace(outlines, points, crowds, tolerance.units)
   var snapper = Snapper { points, tree, reach: tolerance.units, linked: link(sides, points) }
   snapper.merge_crowds(crowds)
   (bent, sources) = snapper.bend(sides)
@@ -94,18 +94,26 @@ fn add_stroke(edit strokes: List<Stroke>, from: u32, to: u32, parcel: u32, part:
 }
 
 // A point that one ring needs is kept in all, so that exact copies of a line stay the same.
-fn trace(outlines: [List<Polygon>], thinner: Thinner) -> List<Stroke> {
-  points = thinner.points
-  var traced = List<(u32, u32, List<u32>)>(), is_needed = List.filled(points.size, false)
+fn trace(outlines: [List<Polygon>], points: [Point], crowds: [u32], reach: Int) -> List<Stroke> {
+  var thinner = Thinner { points, crowds, reach: F64(reach) }
+  var traced = List<(u32, u32, List<u32>)>(), at_stake = Set<u32>()
   for parcel, parts in outlines {
     for part, rings in parts {
       for ring in rings {
         indexes = ring.map(point => u32(points.partition_point(other => other < point)))
-        thinner.mark_needed(indexes, edit is_needed)
+        at_stake.extend(thinner.points_at_stake(indexes))
         traced.push((u32(parcel), u32(part), indexes))
       }
     }
   }
+
+  is_shared = vicinity.find_shared(outlines, at_stake.map(index => points[index]), reach)
+  for at, index in at_stake.keys() {
+    if is_shared[at] { thinner.shared.add(index) }
+  }
+
+  var is_needed = List.filled(points.size, false)
+  for (_, _, indexes) in traced { thinner.mark_needed(indexes, edit is_needed) }
 
   var strokes = List<Stroke>()
   for (parcel, part, indexes) in traced {

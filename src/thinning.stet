@@ -16,16 +16,14 @@ const max_line_size = 50
 pub data Thinner {
   points: [Point],
   crowds: [u32],  // Points that are within the tolerance of each other have the same number here.
-  reach: F64,     // The tolerance, in steps.
+  reach: F64,  // The tolerance, in steps.
+  shared: Set<u32> = Set(),  // The points that touch another parcel.
 }
 
 // Marks the points that a ring needs. It can do without one only if that crowds the next or the
 // last.
 pub fn Thinner.mark_needed(self, ring: [u32], edit is_needed: [Bool]) {
-  is_crowded = List.filled_by(ring.size, at => {
-    [at - 1, at + 1].any(next => @crowds[ring[next.floor_mod(ring.size)]] == @crowds[ring[at]])
-  })
-
+  is_crowded = @find_crowded(ring)
   start = is_crowded.find(false) else ring.find_min_by(index => index) else return
   var line: List<u32> = [ring[start]]
   for step in 1..=ring.size {
@@ -37,6 +35,24 @@ pub fn Thinner.mark_needed(self, ring: [u32], edit is_needed: [Bool]) {
       line.remove_range(0, line.size - 1)
     }
   }
+}
+
+// Returns the points of a ring that it might do without, and those next to them.
+pub fn Thinner.points_at_stake(self, ring: [u32]) -> List<u32> {
+  var found = List<u32>()
+  for at, is_crowded in @find_crowded(ring) {
+    if is_crowded {
+      found.extend([at - 1, at, at + 1].map(next => ring[next.floor_mod(ring.size)]))
+    }
+  }
+
+  found
+}
+
+fn Thinner.find_crowded(self, ring: [u32]) -> List<Bool> {
+  List.filled_by(ring.size, at => {
+    [at - 1, at + 1].any(next => @crowds[ring[next.floor_mod(ring.size)]] == @crowds[ring[at]])
+  })
 }
 
 // Splits a line until each piece is nearly straight, as Douglas and Peucker do, and marks where
@@ -61,11 +77,27 @@ fn Thinner.find_bend(self, line: [u32]) -> Size? {
     step = max(geometry.length(before, point), geometry.length(point, after))
     allowed = @reach * if step > max_step * @reach { end_slack } else { slack }
     way = geometry.length(straight.from, point) + geometry.length(point, straight.to)
-    if straight.distance_to(point) > allowed and way > longest {
+    if (straight.distance_to(point) > allowed or @ends_border(line, at)) and way > longest {
       bend = at
       longest = way
     }
   }
 
   bend
+}
+
+// Whether this is the last point of a line that touches another parcel, just before the line ends
+// in unmapped land. Without it, the line would cut the corner, and leave any border along the way.
+fn Thinner.ends_border(self, line: [u32], at: Size) -> Bool {
+  if not @shared.has(line[at]) { return false }
+
+  (first, last) = (line[0], line[line.size - 1])
+  [(first, line[at + 1], last), (last, line[at - 1], first)].any(((start, next, end)) => {
+    is_near_end = @is_long(start, line[at]) and not @is_long(line[at], end)
+    is_near_end and not @shared.has(next) and not @shared.has(end)
+  })
+}
+
+fn Thinner.is_long(self, from: u32, to: u32) -> Bool {
+  geometry.length(@points[from], @points[to]) > max_step * @reach
 }

@@ -28,25 +28,49 @@ pub fn find_all(
   reach: Int,
   radius: Int,
 ) -> List<Vicinity> {
-  if points.is_empty() { return [] }
+  var found = List.filled(points.size, Vicinity { reach: F64(reach) })
+  each_piece_near(outlines, points, reach, radius, (index, parcel, piece) => {
+    found[index].pieces.get_or_insert(parcel, []).push(piece)
+  })
+
+  found
+}
+
+// Returns, for each point, whether it touches more than one parcel.
+pub fn find_shared(outlines: [List<Polygon>], points: [Point], reach: Int) -> List<Bool> {
+  var last = List<u32?>.filled(points.size, none), is_shared = List.filled(points.size, false)
+  each_piece_near(outlines, points, reach, 1, (index, parcel, _) => {
+    if last[index] is some(other) and other != parcel { is_shared[index] = true }
+    last[index] = parcel
+  })
+
+  is_shared
+}
+
+// Calls `visit` with a point's index, a parcel and a piece of its outline, whenever the piece is
+// within `radius` tolerances of the point.
+fn each_piece_near(
+  outlines: [List<Polygon>],
+  points: [Point],
+  reach: Int,
+  radius: Int,
+  visit: fn(u32, u32, Segment),
+) {
+  if points.is_empty() { return }
 
   tree = PointTree(points)
-  var found = List.filled(points.size, Vicinity { reach: F64(reach) }), near = List<u32>()
+  var near = List<u32>()
   for parcel, parts in outlines {
     for rings in parts {
       for ring in rings {
         for at, from in ring {
           piece = Segment { from, to: ring[(at + 1) % ring.size] }
           tree.find_near(piece, radius * reach, edit near)
-          for index in near {
-            found[index].pieces.get_or_insert(u32(parcel), []).push(piece)
-          }
+          for index in near { visit(index, u32(parcel), piece) }
         }
       }
     }
   }
-
-  found
 }
 
 pub fn Vicinity.touches(self, parcel: u32, point: Point) -> Bool {
