@@ -96,12 +96,21 @@ fn Network.may_follow(self, start: u32, link: Link) -> Bool {
 
 // Whether a point may be a stop in a broken corner.
 fn Network.is_suspect(self, point: u32) -> Bool {
-  if not @is_stop(point) { return false }
+  @is_stop(point)
+    and (@is_close_fork(point) or not @parted_from(point).is_empty())
+    and @spread(point, _ => true).is_broken()
+}
 
-  links = @links(point)
-  may_begin_knot = (is_fork(links) and links.any(link => @may_follow(point, link)))
-    or not @parted_from(point).is_empty()
-  may_begin_knot and @spread(point, _ => true).is_broken()
+// Whether a stop is a fork that has a link to follow.
+fn Network.is_close_fork(self, stop: u32) -> Bool {
+  // Most have only long strokes, which is much quicker to see.
+  limit = F64(max_tip_reach * @snapper.reach)
+  if @ending[stop].all(index => @snapper.length(stop, @strokes[index].other_end(stop)) > limit) {
+    return false
+  }
+
+  links = @links(stop)
+  is_fork(links) and links.any(link => @may_follow(stop, link))
 }
 
 // Returns the largest knot that begins at a stop, and has only stops that are allowed.
