@@ -1,7 +1,7 @@
 # Notes
 
 ## Open questions
-- Which of a lot's frontages should place it, if two are equally near the fence? Today it's the last one found. Where a crossroads' middle is a lane of its own, that can swap the far corner's lot with one further along, with `--across` and so with `--whole-lane`. The same lots are listed either way.
+None.
 
 ## Rules that must always hold
 1. No neighbor is left off the list, and nobody is on it whom the clerk's rule doesn't name.
@@ -21,6 +21,7 @@
 15. A shared border longer than four snap distances is never lost, however many points it's drawn with, except along a part that's thinner than the snap distance, or where a rough survey's corners crowd.
 16. Giving `--across` a lane's width lists the lots opposite, at any snap distance that builds, with those same exceptions.
 17. The invisible marks that README.md lists never change a list, a notice or a row.
+18. Lots whose corners are all within the snap distance of one another meet at one point, whatever other points are drawn along their sides, within the limit that README.md gives. Those that touch only there are listed with `--corners`, and never as sharing a border.
 
 ## Other rules
 - The clerk chooses the lane rule on each run. With no option, the list stops at lanes.
@@ -44,9 +45,10 @@
 - A lane gets no notice, even if its row names an owner. A lot has to have an owner, but the address may be blank.
 - Ids are compared exactly, once the table's invisible marks are dropped and its runs of spaces are made single. An id that's typed is taken as it is. A lane in several pieces is one `MULTIPOLYGON`, or has an id for each piece.
 - Coordinates are rounded to 0.001, and may be up to 1e12 either way.
-- Where different corners crowd within a few snap distances of each other, and the survey is off by most of that distance, a sliver of gap or overlap is occasionally left. It gets the usual warning or refusal. Lots that only touch there may also be given a short border.
-- Points that crowd along a line are dropped, unless that would move it by more than half the snap distance.
-- A border along a tip that snapping removes becomes a corner, and the border beyond the tip stays.
+- Where different corners crowd within a few snap distances of each other, and the survey is off by most of that distance, a sliver of gap or overlap is occasionally left. It gets the usual warning or refusal.
+- Points that crowd along a line are dropped, unless that would move it by more than half the snap distance, or cut off a border's end at unmapped land.
+- To make lots meet at one point, their sides near it may be straightened by up to the snap distance. A rough border of about two snap distances or less may be taken for such a corner.
+- A thin tip stays if its sides run straight to a corner where lots meet, and it's thin for no more than 120 snap distances. A border along a tip that snapping removes becomes a corner, and the border beyond the tip stays.
 - A table is refused as too coarse if a run of points, each within the snap distance of the next, reaches more than ten times that distance from its westernmost.
 - If several parts or whole rows would vanish, the refusal names whichever is first in the table.
 - A control character in a name, an address or an id is printed as U+FFFD, with `--csv` too. So is a direction mark that's still in an older map.

@@ -85,6 +85,8 @@ A fence that merely ends at a lane doesn't cross it. A lane rule may reach a lot
 
 Clockwise goes by direction from the fence's lot. Past a bend, even a gentle one, that can differ from the order along the lane. So can the order of distant lots whose fronts are uneven. Where the fence's lanes join, as at a crossroads, their lots go in one sweep under either lane rule.
 
+That order has one limit. Where a crossroads' middle is a lane of its own, the lot on the far corner can have two frontages that are equally near the fence. It may then swap places with a lot further along, under either lane rule. The same lots are listed either way.
+
 ## Warnings
 A list ends with a "Check by hand" line wherever a neighbor could miss their letter, and the exit code is still 0. Unmapped land may hide a lot that's drawn a little short, or isn't in the table. The lines come in this order:
 
@@ -113,7 +115,14 @@ The invisible marks that pasting leaves are dropped from ids, names and addresse
 
 Neighbors needn't list the same points. Outlines that come within 0.01 of each other count as touching, and `build --snap DISTANCE` changes that for a rougher survey. An overlap that's left is refused, with its place. A gap that's left is unmapped land, and a list whose rule reaches it has a warning. `walk` shows every border with unmapped land.
 
-A table is refused if snapping would leave a lot, a lane or any polygon of a `MULTIPOLYGON` with no area. The message counts a row's parts from 1. Tips and necks that are thinner than the snap distance still go, with no message, and a border along one can go with it. Any other border that's longer than four snap distances is kept, however many points it's drawn with, except where a rough survey's corners crowd. A table is refused as too coarse if points that are each within the snap distance of the next run on for more than ten times that distance. Give it a smaller one.
+A table is refused if snapping would leave a lot, a lane or any polygon of a `MULTIPOLYGON` with no area. The message counts a row's parts from 1. Tips and necks that are thinner than the snap distance may still go, with no message, and a border along one can go with it. Any other border that's longer than four snap distances is kept, however many points it's drawn with, except where a rough survey's corners crowd. A table is refused as too coarse if points that are each within the snap distance of the next run on for more than ten times that distance. Give it a smaller one.
+
+### Rough corners
+Where lots' corners are all within the snap distance of one another, they meet at one point, however many other points are drawn along their sides. Lots that touch only there are listed with `--corners`, and never as sharing a border.
+
+**The limit is half a snap distance.** No point at or near the corner may be further than that from where it belongs, so choose a snap distance that's at least twice your survey's worst error. Beyond that limit, **a letter can be missed**, with no warning. Lots that only touch may also be given a border, or the table may be refused as an overlap. In trials, about 1 crossing in 100 went wrong with points off by up to 0.6 snap distances, and 1 in 9 at 0.8.
+
+Two shapes can be in doubt even within the limit, since their sides stay close for a long way. If a lot's corner is sharper than 15°, the same can occasionally happen there. And if the unmapped land between two lots narrows to less than a right angle, it can look like the end of a short border, and they may be listed as sharing one.
 
 ## Size and speed
 src/planar.stet describes the encoding. The directories add about half a bit for each border from a thousand lots up, and are worked out when a map is loaded. Most of a map file is names, addresses, each boundary's lot number, and the shapes of the frontages, which the lane rules need.
@@ -159,6 +168,7 @@ The bits:
 ## What's only tested
 - That the strings and their lot numbers match the outlines: reading tables, snapping, refusing overlaps, encoding, saving and loading. Random villages are compared with plain versions that pace out a grid, and the bits with plain links. Snapping is also tried on random streets and fields that have survey errors.
 - That a border is kept beyond a thin tip, and when it's short or finely drawn, on random curves, fans and wiggles. That more points along straight sides change no border and no corner.
+- That a rough corner builds, and gives the borders and corners of an exact one, with points off by up to half the snap distance. That's tried on random corners of two to eight lots, at both ends of short borders, and along lanes. At the very limit, longer trials still found a wrong or refused table in a few thousand, nearly always at a short border beside unmapped land.
 - Which lots touch at a corner, which a lane rule reaches, and that those two are mutual, against plain versions on the same grids. That a lane's width reaches the lots opposite is tried on those streets, and on lots with random rounded corners.
 - The same for several lots and named sides, against a plain version that starts from the fence.
 - That fencing another side never takes a lot off the list, that naming every side gives the same list as naming none, and that several lots list the same neighbors for the same reasons as one lot of their joint shape. All three are tried on random villages under every rule.
