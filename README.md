@@ -130,7 +130,7 @@ src/planar.stet describes the encoding. The directories add about half a bit for
 | Lots | `build` | `notices` | `walk` around all |
 |-|-|-|-|
 | 4,900 | 65 ms | 3 ms | 17 ms |
-| 1,000,000 | 13 s | 0.3 s | 3 s |
+| 1,000,000 | 15 s | 0.3 s | 3 s |
 
 An application of 40,000 of those million lots takes under a second. But `--across` compares each fenced frontage with every other on the lanes that join it. If all of a million lots are on joined lanes, it takes 1.5 s for 100 lots, and 75 s for 10,000. `--whole-lane` does the same for the lots on the fence's lanes, if several of those join.
 
@@ -168,7 +168,7 @@ The bits:
 ## What's only tested
 - That the strings and their lot numbers match the outlines: reading tables, snapping, refusing overlaps, encoding, saving and loading. Random villages are compared with plain versions that pace out a grid, and the bits with plain links. Snapping is also tried on random streets and fields that have survey errors.
 - That a border is kept beyond a thin tip, and when it's short or finely drawn, on random curves, fans and wiggles. That more points along straight sides change no border and no corner.
-- That a rough corner builds, and gives the borders and corners of an exact one, with points off by up to half the snap distance. That's tried on random corners of two to eight lots, at both ends of short borders, and along lanes. At the very limit, longer trials still found a wrong or refused table in a few thousand, nearly always at a short border beside unmapped land.
+- That a rough corner builds, and gives the borders and corners of an exact one, with points off by up to half the snap distance. That's tried on random corners of two to eight lots, at both ends of short borders, and along lanes. With every point at the very limit, longer trials still lost a short border beside unmapped land in about 1 table in 1,000.
 - Which lots touch at a corner, which a lane rule reaches, and that those two are mutual, against plain versions on the same grids. That a lane's width reaches the lots opposite is tried on those streets, and on lots with random rounded corners.
 - The same for several lots and named sides, against a plain version that starts from the fence.
 - That fencing another side never takes a lot off the list, that naming every side gives the same list as naming none, and that several lots list the same neighbors for the same reasons as one lot of their joint shape. All three are tried on random villages under every rule.
