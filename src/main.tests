@@ -1313,3 +1313,91 @@ test "a point just around a corner doesn't take a lot off its lane" with scenari
     expect run_command("notices map 1 --across 10").stdout.contains("  Bob, 2 Elm: lot 2\n")
   })
 }
+
+// Lot 5 is a well, which fills a hole in lot 2.
+const well = header + """
+  Elm,lane,,,"POLYGON ((0 20, 40 20, 40 30, 0 30, 0 20))"
+  1,lot,Ann,1 Elm,"POLYGON ((0 0, 20 0, 20 20, 0 20, 0 0))"
+  2,lot,Bob,2 Elm,"POLYGON ((20 0, 40 0, 40 20, 20 20, 20 0), (25 5, 30 5, 30 10, 25 10, 25 5))"
+  3,lot,Cy,3 Elm,"POLYGON ((0 -20, 20 -20, 20 0, 0 0, 0 -20))"
+  4,lot,Ann,1 Elm,"POLYGON ((20 -20, 40 -20, 40 0, 20 0, 20 -20))"
+  5,lot,Water Board,PO Box 9,"POLYGON ((25 5, 30 5, 30 10, 25 10, 25 5))"
+  """
+
+test "a walk goes around a lot, its hole and a lane" with scenarios {
+  with_map(well, () => {
+    expected = """
+      Around lot 2:
+        border  Elm (lane)
+        border  unmapped land
+        border  lot 4
+        corner  lot 3
+        border  lot 1
+      Around a hole in lot 2:
+        border  lot 5
+      Around Elm (lane):
+        border  lot 1
+        border  unmapped land
+        border  lot 2
+      """
+    expect run_command("walk map 2 Elm") == printed(expected)
+  })
+}
+
+test "a lot inside one that has no hole for it is refused, and the old map stays" with scenarios {
+  with_map(well, () => {
+    summary = """
+      5 lots, 1 lane, 4 owners, 12 borders
+      parentheses: 56 bits, 4.67 per border
+      directories: 544 bits, 45.33 per border
+      """
+    expect run_command("build lots.csv -o map") == printed(summary)
+
+    write_file("over.csv", well.replace(", (25 5, 30 5, 30 10, 25 10, 25 5)", ""))
+    expect run_command("build over.csv -o map") == refused("lot 2 and lot 5 overlap near (25 5)")
+    expect run_command("info map") == printed(summary)
+  })
+}
+
+test "an unknown id is named before a lane" with scenarios {
+  with_map(well, () => {
+    expect run_command("notices map Elm 99") == refused("nothing on the map has the id 99")
+    expect run_command("notices map 1 Elm") == refused("Elm is a lane, not a lot")
+  })
+}
+
+test "a damaged map is refused" with scenarios {
+  scenarios.run(main, autostart: false, files: [("map", "LOTMAP2\nnot what was saved")], () => {
+    expect run_command("notices map 1") == refused("map: the map is damaged. Build it again")
+  })
+}
+
+// Coordinates are rounded to 0.001, which makes one point of these.
+const in_degrees = header + """
+  1,lot,Ann,1 Elm,"POLYGON ((-72.5001 42.3001, -72.5003 42.3001, -72.5003 42.3004, -72.5001 42.3004, -72.5001 42.3001))"
+  """
+
+test "a table in degrees may be refused as having a ring with no area" with scenarios {
+  scenarios.run(main, autostart: false, files: [("lots.csv", in_degrees)], () => {
+    expect run_command("build lots.csv -o map")
+      == refused("lots.csv: line 2: outline, character 10: a ring has no area, or crosses itself")
+  })
+}
+
+// The map of `well` with --snap 0.5, as an earlier build saved it in today's format.
+const saved_map = "TE9UTUFQMgp9TH5nhnhSOl4sZVmGOapjxaQCOQXfMEUxIEVsbUNBbm5FMiBFbG1DQm9iRTMgRWxt"
+  + "QkN5SFBPIEJveCA5S1dhdGVyIEJvYXJkGfQBZgWkAout+LIAGSBOABkwdRlAnBkwdRlAnBkgTgai"
+  + "Aout+LIZQJwZIE4ZIE4ZIE4OogKLrfiyGSBOGSBOABkgTqYCUDvYXcDFVkNFbG3BmSkAQTHBmSkB"
+  + "QTLBmSkCQTPBmSkAQTTBmSkDQTVo4AMBAAIEAgWDXllX6t37gj32/PrpAT8wEII99vz6QT8Mgj32"
+  + "/PrqAVdphQ8YHA=="
+
+test "a map that an earlier build saved gives the same answers as a new one" with scenarios {
+  with_map(well, () => {
+    expect run_command("build lots.csv -o map --snap 0.5").exit_code == 0
+    write_file("saved", codec.from_base64(saved_map) else panic("it's base64"))
+    for (command, options) in [("info", "--parens"), ("walk", ""), ("notices", "1 --across 9")] {
+      answer = run_command("{command} saved {options}")
+      expect answer.exit_code == 0 and answer == run_command("{command} map {options}")
+    }
+  })
+}
