@@ -1,21 +1,21 @@
 // Mends the corners that snapping has broken up.
 //
-// Near a corner, a point on one side is within the tolerance of other sides too. So merging and
+// Near a corner, a point on one side is within the snap distance of other sides too. So merging and
 // bending can leave several forks where the parcels should meet at one, with false borders, gaps or
 // overlaps between them. Such a knot of stops is gathered at one of the points that were drawn.
 //
-// If no point is off by more than half the tolerance, any parcel's corner will do for a center,
-// since the points along a straight side are then within the tolerance of its spoke.
+// If no point is off by more than half the snap distance, any parcel's corner will do for a center,
+// since the points along a straight side are then within the snap distance of its spoke.
 part of snap
 
-// How far a knot's center may be from the stop that it's found by, in tolerances.
+// How far a knot's center may be from the stop that it's found by, in snap distances.
 const max_center_offset = 2
 
-// A border that's four tolerances long has to be seen in full, from any such center.
-const vicinity_radius = max_center_offset + 4
+// The shortest border that has to be kept must be seen in full, from any such center.
+const vicinity_radius = max_center_offset + vicinity.min_kept_border
 
 // However many points crowd a corner, only one in each cell of a fine grid is tried as its center.
-const cells_per_tolerance = 8
+const cells_per_snap_distance = 8
 
 // Stops that can't move are left out of a knot from the furthest in, since they may be why nearer
 // ones can't. To save time, each round takes all that are beyond this share of that distance.
@@ -35,7 +35,9 @@ fn Mender.mend_corners(take self, outlines: [List<Polygon>]) -> List<Stroke> {
   // The stop with the most parcels is likely to be the nearest to their corner.
   suspects.sort_by_int(stop => -@network.parcels_at(stop).size)
   points = suspects.map(stop => @snapper.points[stop])
-  for index, drawn in take vicinity.find_all(outlines, points, @snapper.reach, vicinity_radius) {
+  for index, drawn in take vicinity.find_all(
+    outlines, points, @snapper.snap_distance, vicinity_radius,
+  ) {
     stop = suspects[index]
     if @network.is_suspect(stop) and @find_corner(stop, drawn) is some((knot, center)) {
       @network.gather(knot, center)
@@ -78,7 +80,7 @@ fn Mender.find_corner(self, start: u32, take drawn: Vicinity) -> (Knot, u32)? {
 fn Mender.centers_near(self, stop: u32) -> List<u32> {
   var centers = @snapper.around(stop, max_center_offset), cells = Set<(Int, Int)>()
   centers.sort_by(center => (@snapper.length(stop, center), center))
-  width = max(@snapper.reach / cells_per_tolerance, 1)
+  width = max(@snapper.snap_distance / cells_per_snap_distance, 1)
   centers.filter(center => {
     Point { x, y } = @snapper.points[center]
     cells.add((x.floor_div(width), y.floor_div(width)))
@@ -86,7 +88,7 @@ fn Mender.centers_near(self, stop: u32) -> List<u32> {
 }
 
 fn Mender.touches(self, point: Point, segments: [Segment]) -> Bool {
-  segments.any(segment => segment.distance_to(point) <= F64(@snapper.reach))
+  segments.any(segment => segment.distance_to(point) <= F64(@snapper.snap_distance))
 }
 
 // Returns the furthest of the stops that can't move to the center, if there are any.
@@ -98,17 +100,19 @@ fn Mender.find_fixed(self, knot: Knot, center: u32, edit drawn: Vicinity) -> Set
   Set.of(fixed.filter(stop => @snapper.length(center, stop) >= trimmed_share * furthest))
 }
 
-// No line may move by more than the tolerance, and a tip elsewhere isn't drawn out to this corner.
+// No line may move by more than the snap distance, and a tip elsewhere isn't drawn out to this
+// corner.
 fn Mender.can_move(self, stop: u32, knot: Knot, center: u32, spokes: [Segment]) -> Bool {
   exits = knot.stops[stop].filter(link => not knot.stops.has(link.to))
-  is_far = @snapper.length(center, stop) > F64(max_center_offset * @snapper.reach)
+  is_far = @snapper.length(center, stop) > F64(max_center_offset * @snapper.snap_distance)
   if is_far and exits.any(exit => exit.is_along_tip()) { return false }
 
   @touches(@snapper.points[stop], spokes)
     and exits.all(exit => @leads_from(@snapper.points[center], exit))
 }
 
-// Whether each side along an exit passes a point, or could begin there, to within the tolerance.
+// Whether each side along an exit passes a point, or could begin there, to within the snap
+// distance.
 fn Mender.leads_from(self, point: Point, exit: Link) -> Bool {
   @network.ending[exit.from].all(index => {
     if @network.strokes[index].other_end(exit.from) != exit.to { return true }
@@ -134,7 +138,7 @@ fn Mender.is_one_corner(self, knot: Knot, center: u32, drawn: Vicinity) -> Bool 
     if own is [from, to] and @touches(middle, [@snapper.segment(from, to)]) { return true }
 
     drawn.points_of(parcel).any(corner => {
-      geometry.length(middle, corner) <= F64(max_center_offset * @snapper.reach)
+      geometry.length(middle, corner) <= F64(max_center_offset * @snapper.snap_distance)
         and ends.all((other, _) => drawn.touches(other, corner))
         and by_unmapped_land.all(exit => @leads_from(corner, exit))
     })

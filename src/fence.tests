@@ -132,8 +132,8 @@ fn rounded_front(radius: F64, pieces: Size) -> Line {
 test "the lane's width reaches the lot opposite, however their corners are drawn" {
   var rng = random.new(each(0..400)), outlines = List<(Char, Line)>(), lane: Line = []
   var radius = 0.0, pieces = 0
-  tolerance = each(Thousandths.units(250), Thousandths.units(1000))
-  half_width = F64(lane_width.units) / F64(tolerance.units) / 2.0
+  snap_distance = each(Thousandths.units(250), Thousandths.units(1000))
+  half_width = F64(lane_width.units) / F64(snap_distance.units) / 2.0
   for (id, way) in [('a', 1.0), ('b', -1.0)] {
     if id == 'a' or rng.below(3) == 0 {
       radius = between(edit rng, 0.5, 6.0)
@@ -154,7 +154,7 @@ test "the lane's width reaches the lot opposite, however their corners are drawn
     }
   }
 
-  village = Sketch { outlines: outlines + [('1', lane)] }.village(edit rng, tolerance)
+  village = Sketch { outlines: outlines + [('1', lane)] }.village(edit rng, snap_distance)
   expect lists_across(village, 0, 1) and lists_across(village, 1, 0)
 }
 
@@ -162,8 +162,8 @@ test "the lane's width reaches the lot opposite, however their corners are drawn
 test "the lane's width reaches a narrow lot opposite, however rough their corners are" {
   var rng = random.new(each(0..300)), outlines = List<(Char, Line)>()
   var lane: Line = [], rough_corners: Line = []
-  tolerance = Thousandths.units(500)
-  half_width = F64(lane_width.units) / F64(tolerance.units) / 2.0
+  snap_distance = Thousandths.units(500)
+  half_width = F64(lane_width.units) / F64(snap_distance.units) / 2.0
   ends = [-40.0, 0.0, between(edit rng, 4.01, 4.2), 40.0]
   for (ids, way) in [("abc", 1.0), ("def", -1.0)] {
     front = ends.map(x => (x, way * half_width))
@@ -178,7 +178,7 @@ test "the lane's width reaches a narrow lot opposite, however rough their corner
   }
 
   plain = Sketch { outlines: outlines + [('1', lane)] }
-  village = plain.roughened(edit rng, rough_corners, tolerance).village(edit rng, tolerance)
+  village = plain.roughened(edit rng, rough_corners, snap_distance).village(edit rng, snap_distance)
   expect lists_across(village, 1, 4) and lists_across(village, 4, 1)
 }
 

@@ -38,9 +38,9 @@ pub fn search(village: Village, application: Application, rule: LaneRule) -> Rea
 
   reach = match rule {
     :stop => return Reached {}
-    // Each of the two frontages may be off the lane's edge by the tolerance, and by a step for
+    // Each of the two frontages may be off the lane's edge by the snap distance, and by a step for
     // rounding. That mustn't put the far side of a 10 m lane out of a reach of 10.
-    :within(distance) => F64(distance.units) + 2.0 * (F64(village.tolerance.units) + 1.0)
+    :within(distance) => F64(distance.units) + 2.0 * (F64(village.snap_distance.units) + 1.0)
     :whole => F64.infinity()
   }
 

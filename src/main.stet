@@ -26,8 +26,8 @@ type Command =
 type Ids = List<Text> where it.size > 0
 
 data BuildOptions {
-  out: cli.File,          // where to save the map
-  snap: Distance = 0.01,  // outlines that come this close count as touching
+  out: cli.File,                   // where to save the map
+  snap_distance: Distance = 0.01,  // outlines that come this close count as touching
 }
 
 data NoticeOptions {
@@ -44,7 +44,7 @@ data InfoOptions {
 }
 
 Command is cli.Cli
-BuildOptions is cli.Cli { out as "-o --out MAP", snap as "--snap DISTANCE" }
+BuildOptions is cli.Cli { out as "-o --out MAP", snap_distance as "--snap DISTANCE" }
 NoticeOptions is cli.Cli { along as "--along ID", across as "--across DISTANCE" }
 
 // Input that can't be used, and what to tell the clerk about it.
@@ -82,14 +82,14 @@ fn build(table: cli.File, options: BuildOptions) {
   }
 
   surveyed = survey.parse(text) catch e { fail Refusal { message: "{table.text()}: {e}" } }
-  built = map_out(surveyed, options.snap)
+  built = map_out(surveyed, options.snap_distance)
   summary = report.summary(built)
   io.save(options.out.path(), map_file.encode(built))
   print(summary)
 }
 
-fn map_out(surveyed: Survey, tolerance: Distance) -> Village {
-  village.build(surveyed, tolerance) catch e {
+fn map_out(surveyed: Survey, snap_distance: Distance) -> Village {
+  village.build(surveyed, snap_distance) catch e {
     message = match e {
       mesh.Overlap { first, second, near } if first == second =>
         "the outline of {report.parcel_name(surveyed.parcels[first])} crosses itself near {near}"
@@ -97,13 +97,15 @@ fn map_out(surveyed: Survey, tolerance: Distance) -> Village {
         names = [first, second].sorted().map(parcel => report.parcel_name(surveyed.parcels[parcel]))
         "{names[0]} and {names[1]} overlap near {near}"
       }
-      mesh.Collapsed { parcel } =>
-        "{report.parcel_name(surveyed.parcels[parcel])} has no area left with --snap {tolerance}"
+      mesh.Collapsed { parcel } => {
+        name = report.parcel_name(surveyed.parcels[parcel])
+        "{name} has no area left with --snap {snap_distance}"
+      }
       snap.LostPart { parcel, part } => {
         name = report.parcel_name(surveyed.parcels[parcel])
-        "part {part + 1} of {name} has no area left with --snap {tolerance}"
+        "part {part + 1} of {name} has no area left with --snap {snap_distance}"
       }
-      snap.TooCoarse { near } => "--snap {tolerance} is too coarse for the outlines near {near}"
+      snap.TooCoarse { near } => "--snap {snap_distance} is too coarse for the outlines near {near}"
     }
 
     fail Refusal { message }

@@ -437,14 +437,14 @@ fn random_part(edit rng: random.Rng, west: F64, thickness: F64, angle: F64) -> (
 // Each part adjoins the one before it, of its own row or the last, or else stands apart.
 test "a table is refused exactly if a part is too thin, and the first is named" {
   var rng = random.new(each(0..150)), text = copy header, west = 0.0, lost = List<Text>()
-  tolerance: Distance = each(0.01, 0.5)
-  (reach, angle) = (F64(tolerance.units) / 1000.0, F64(rng.below(4)))
+  snap_distance: Distance = each(0.01, 0.5)
+  (scale, angle) = (F64(snap_distance.units) / 1000.0, F64(rng.below(4)))
   for id in 0..3 {
     (kind, name) = if rng.below(3) == 0 { ("lane", "{id} (lane)") } else { ("lot", "lot {id}") }
     are_thin = List.filled_by(1 + rng.below(4), _ => rng.below(5) == 0)
     var parts = List<Text>()
     for is_thin in are_thin {
-      thickness = reach * if is_thin { 0.3 + 0.5 * rng.float() } else { 1.5 + 20.0 * rng.float() }
+      thickness = scale * if is_thin { 0.3 + 0.5 * rng.float() } else { 1.5 + 20.0 * rng.float() }
       (polygon, east) = random_part(edit rng, west, thickness, angle)
       parts.push(polygon)
       west = if rng.below(3) == 0 { east + 10.0 } else { east }
@@ -456,13 +456,13 @@ test "a table is refused exactly if a part is too thin, and the first is named" 
     }
   }
 
-  expect refusal_of(text, tolerance)
-    == lost.first().map(name => "{name} has no area left with --snap {tolerance}")
+  expect refusal_of(text, snap_distance)
+    == lost.first().map(name => "{name} has no area left with --snap {snap_distance}")
 }
 
-fn refusal_of(table: Str, tolerance: Distance) -> Text? {
+fn refusal_of(table: Str, snap_distance: Distance) -> Text? {
   surveyed = survey.parse(table)
-  _ = map_out(surveyed, tolerance) catch e { return e.message }
+  _ = map_out(surveyed, snap_distance) catch e { return e.message }
   none
 }
 

@@ -1,37 +1,38 @@
-// Merges points that are within the tolerance of each other.
+// Merges points that are within the snap distance of each other.
 //
 // A *crowd* is all the points that can be reached from one by such steps. Usually they're copies of
 // one corner. But a finely drawn line is a crowd too, and mustn't shrink to a point.
 part of snap
 
-// A crowd that reaches further than this many times the tolerance shows that the outlines have more
-// detail than the tolerance can keep.
-const max_crowd_reach = 10.0
+// A crowd that spreads further than this many times the snap distance shows that the outlines have
+// more detail than the snap distance can keep.
+const max_crowd_radius = 10.0
 
 pub data TooCoarse { near: Point }
 
-// Two sides are copies of one border if they stay within the tolerance of each other for more than
-// this many times the tolerance. Over a shorter run, they may be two steps of a finely drawn line.
+// Two sides are copies of one border if they stay within the snap distance of each other for more
+// than this many times the snap distance. Over a shorter run, they may be two steps of a finely
+// drawn line.
 const min_shared_run = 2.0
 
-// How many tolerances the end of such a copy may move. With no limit, one such merge could lead to
-// the next, from one end of a short border to the other.
+// How many snap distances the end of such a copy may move. With no limit, one such merge could lead
+// to the next, from one end of a short border to the other.
 const max_copy_move = 2.0
 
 // Returns, for each point, the index of the first in its crowd.
-fn find_crowds(points: [Point], tree: PointTree, reach: Int) -> List<u32> {
+fn find_crowds(points: [Point], tree: PointTree, snap_distance: Int) -> List<u32> {
   var groups = graph.UnionFind.new(), near = List<u32>()
   for index, point in points {
-    tree.find_near(Segment { from: point, to: point }, reach, edit near)
+    tree.find_near(Segment { from: point, to: point }, snap_distance, edit near)
     for other in near { _ = groups.union(index, other) }
   }
 
   List.filled_by(points.size, index => u32(groups.find(index)))
 }
 
-fn check_crowds(points: [Point], crowds: [u32], reach: Int) {
+fn check_crowds(points: [Point], crowds: [u32], snap_distance: Int) {
   for index, point in points {
-    if geometry.length(point, points[crowds[index]]) > max_crowd_reach * F64(reach) {
+    if geometry.length(point, points[crowds[index]]) > max_crowd_radius * F64(snap_distance) {
       fail TooCoarse { near: point }
     }
   }
@@ -46,13 +47,13 @@ fn Snapper.merge_crowds(edit self, crowds: [u32]) {
   }
 }
 
-// Joins the nearest points first, as long as none has to move further than the tolerance. The ends
-// of a border's copies may go a little further, or there would be a sliver between them.
+// Joins the nearest points first, as long as none has to move further than the snap distance. The
+// ends of a border's copies may go a little further, or there would be a sliver between them.
 fn Snapper.merge_in_groups(edit self, crowd: [u32]) {
   var pairs = List<(u32, u32)>()
   for at, a in crowd {
     for b in crowd[..at] {
-      if @length(a, b) <= F64(@reach) { pairs.push((a, b)) }
+      if @length(a, b) <= F64(@snap_distance) { pairs.push((a, b)) }
     }
   }
 
@@ -75,9 +76,9 @@ fn Snapper.merge(edit self, group: [u32]) {
   for index in group { @merged[index] = middle }
 }
 
-fn Snapper.is_compact(self, group: [u32], tolerances: F64 = 1.0) -> Bool {
+fn Snapper.is_compact(self, group: [u32], snap_distances: F64 = 1.0) -> Bool {
   middle = @middle(group)
-  group.all(index => @length(middle, index) <= tolerances * F64(@reach))
+  group.all(index => @length(middle, index) <= snap_distances * F64(@snap_distance))
 }
 
 // Returns the point that's nearest to the group's average.
@@ -101,8 +102,8 @@ fn Snapper.ends_copy(self, index: u32, drawn: Segment) -> Bool {
   @linked.successors(index).any(next => {
     other = Segment { from: @points[index], to: @points[next] }
     [other.to, drawn.from, drawn.to].any(end => {
-      geometry.length(other.from, end) > min_shared_run * F64(@reach)
-        and max(drawn.distance_to(end), other.distance_to(end)) <= F64(@reach)
+      geometry.length(other.from, end) > min_shared_run * F64(@snap_distance)
+        and max(drawn.distance_to(end), other.distance_to(end)) <= F64(@snap_distance)
     })
   })
 }

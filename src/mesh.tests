@@ -35,7 +35,7 @@ test "there's no edge between two parts of one parcel" {
   expect mesh_of(["{square})), ((9 0, 9 9, 12 0, 9 0"]).edges.size == 5
 }
 
-test "a lot that's thinner than the tolerance is refused" {
+test "a lot that's thinner than the snap distance is refused" {
   expect mesh_of([square, "20 0, 30 0, 25 0.005, 20 0"]) fails Collapsed { parcel: 1 }
 }
 

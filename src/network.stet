@@ -1,13 +1,13 @@
 // The strokes once they're bent, arranged so that they can be followed from stop to stop.
 part of snap
 
-// Thinning and merging can pull two corners that touched this many tolerances apart.
+// Thinning and merging can pull two corners that touched this many snap distances apart.
 const max_parting = 3
 
-// How far from a corner its broken pieces are looked for, in tolerances. A tip can be thin for much
-// further, and a rough one that's a degree wide is for about this far.
-const max_knot_reach = 10
-const max_tip_reach = 120
+// How far from a corner its broken pieces are looked for, in snap distances. A tip can be thin for
+// much further, and a rough one that's a degree wide is for about this far.
+const max_knot_radius = 10
+const max_tip_radius = 120
 
 type Network {
   snapper: read Snapper,
@@ -77,7 +77,7 @@ fn Network.parted_from(self, stop: u32) -> List<u32> {
   if strangers.is_empty() { return [] }
 
   var met = Set<u32>()
-  for other in @snapper.around(stop, max_knot_reach) {
+  for other in @snapper.around(stop, max_knot_radius) {
     if @has_any(other, own) { met.add_all(@parcels_at(other)) }
   }
 
@@ -90,8 +90,8 @@ fn Network.has_any(self, stop: u32, parcels: Set<u32>) -> Bool {
 
 // Whether a knot that begins at a stop may take in the far end of a link.
 fn Network.may_follow(self, start: u32, link: Link) -> Bool {
-  limit = if link.is_along_tip() { max_tip_reach } else { max_knot_reach }
-  @snapper.length(start, link.to) <= F64(limit * @snapper.reach)
+  limit = if link.is_along_tip() { max_tip_radius } else { max_knot_radius }
+  @snapper.length(start, link.to) <= F64(limit * @snapper.snap_distance)
 }
 
 // Whether a point may be a stop in a broken corner.
@@ -104,7 +104,7 @@ fn Network.is_suspect(self, point: u32) -> Bool {
 // Whether a stop is a fork that has a link to follow.
 fn Network.is_close_fork(self, stop: u32) -> Bool {
   // Most have only long strokes, which is much quicker to see.
-  limit = F64(max_tip_reach * @snapper.reach)
+  limit = F64(max_tip_radius * @snapper.snap_distance)
   if @ending[stop].all(index => @snapper.length(stop, @strokes[index].other_end(stop)) > limit) {
     return false
   }
@@ -156,9 +156,9 @@ fn count_parcels(links: [Link]) -> Int { Set.of(links.flat_map(link => link.parc
 // Whether a spoke would cross a link that stays where it is.
 fn Network.crosses_link(self, knot: Knot, center: u32) -> Bool {
   spokes = knot.spokes().keys().map(end => @snapper.segment(center, end))
-  var staying = Set.of(@snapper.around(center, max_knot_reach)), near = List<u32>()
+  var staying = Set.of(@snapper.around(center, max_knot_radius)), near = List<u32>()
   for spoke in spokes {
-    @snapper.tree.find_near(spoke, max_parting * @snapper.reach, edit near)
+    @snapper.tree.find_near(spoke, max_parting * @snapper.snap_distance, edit near)
     staying.extend(near)
   }
 

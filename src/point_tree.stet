@@ -40,10 +40,10 @@ fn PointTree.split(edit self, node: Size, start: Size, end: Size) {
   @split(2 * node + 1, middle, end)
 }
 
-// Fills `found` with the index of each point that's at most `reach` steps from the segment.
-pub fn PointTree.find_near(self, segment: Segment, reach: Int, edit found: List<u32>) {
+// Fills `found` with the index of each point that's at most `radius` steps from the segment.
+pub fn PointTree.find_near(self, segment: Segment, radius: Int, edit found: List<u32>) {
   found.clear()
-  if not @entries.is_empty() { @search(1, 0, @entries.size, segment, reach, edit found) }
+  if not @entries.is_empty() { @search(1, 0, @entries.size, segment, radius, edit found) }
 }
 
 fn PointTree.search(
@@ -52,38 +52,38 @@ fn PointTree.search(
   start: Size,
   end: Size,
   segment: Segment,
-  reach: Int,
+  radius: Int,
   edit found: List<u32>,
 ) {
   if end - start <= leaf_size {
     for entry in @entries[start..end] {
-      if is_far(Bounds { low: entry.point, high: entry.point }, segment, reach) { continue }
-      if segment.distance_to(entry.point) <= F64(reach) { found.push(entry.index) }
+      if is_far(Bounds { low: entry.point, high: entry.point }, segment, radius) { continue }
+      if segment.distance_to(entry.point) <= F64(radius) { found.push(entry.index) }
     }
 
     return
   }
 
   middle = (start + end) / 2
-  if not is_far(@bounds[2 * node], segment, reach) {
-    @search(2 * node, start, middle, segment, reach, edit found)
+  if not is_far(@bounds[2 * node], segment, radius) {
+    @search(2 * node, start, middle, segment, radius, edit found)
   }
 
-  if not is_far(@bounds[2 * node + 1], segment, reach) {
-    @search(2 * node + 1, middle, end, segment, reach, edit found)
+  if not is_far(@bounds[2 * node + 1], segment, radius) {
+    @search(2 * node + 1, middle, end, segment, radius, edit found)
   }
 }
 
-// Whether a segment misses a box that has been widened by `reach` all around. It does if the two
+// Whether a segment misses a box that has been widened by `radius` all around. It does if the two
 // are apart along an axis, or the whole box is on one side of the segment's line.
-inline fn is_far(bounds: Bounds, segment: Segment, reach: Int) -> Bool {
+inline fn is_far(bounds: Bounds, segment: Segment, radius: Int) -> Bool {
   Bounds { low, high } = bounds
   Segment { from, to } = segment
-  if low.x - max(from.x, to.x) > reach or min(from.x, to.x) - high.x > reach { return true }
-  if low.y - max(from.y, to.y) > reach or min(from.y, to.y) - high.y > reach { return true }
+  if low.x - max(from.x, to.x) > radius or min(from.x, to.x) - high.x > radius { return true }
+  if low.y - max(from.y, to.y) > radius or min(from.y, to.y) - high.y > radius { return true }
 
-  width = 2 * i128(reach) + (high.x - low.x)
-  height = 2 * i128(reach) + (high.y - low.y)
+  width = 2 * i128(radius) + (high.x - low.x)
+  height = 2 * i128(radius) + (high.y - low.y)
   center = geometry.cross(from, to, low) + geometry.cross(from, to, high)
   center.abs() > height * (to.x - from.x).abs() + width * (to.y - from.y).abs()
 }

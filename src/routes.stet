@@ -1,7 +1,7 @@
 // Bends each side through the points that are near it. Its *route* lists those *stops* in order.
 part of snap
 
-// Three stops this close together, in tolerances, are too close for their order to be clear.
+// Three stops this close together, in snap distances, are too close for their order to be clear.
 const max_short_stroke = 3.0
 
 // Returns the strokes of all of the sides, in the same order, and which side each is from.
@@ -34,8 +34,8 @@ fn Snapper.route(self, side: Stroke, edit near: List<u32>) -> List<u32> {
     stop = @merged[index]
     if stop == from or stop == to or @lead(stop, from, to) <= @margin() { continue }
 
-    // A point may have merged with one that's out of reach. Only a copy is followed that far.
-    if drawn.distance_to(@points[stop]) <= F64(@reach) or @ends_copy(index, drawn) {
+    // A point may have merged with one that's further off. Only a copy is followed that far.
+    if drawn.distance_to(@points[stop]) <= F64(@snap_distance) or @ends_copy(index, drawn) {
       stops.push(stop)
     }
   }
@@ -43,9 +43,9 @@ fn Snapper.route(self, side: Stroke, edit near: List<u32>) -> List<u32> {
   @in_order(from, stops, to)
 }
 
-// A point at the edge of the tolerance may be near one lot's side and not the neighbor's copy of
-// it, which would open a gap or an overlap. But sides are straight, so two that meet at two stops
-// run together between them, and each has to make the other's stops on the way.
+// A point at the edge of the snap distance may be near one lot's side and not the neighbor's copy
+// of it, which would open a gap or an overlap. But sides are straight, so two that meet at two
+// stops run together between them, and each has to make the other's stops on the way.
 fn Snapper.share_stops(self, edit routes: [List<u32>]) {
   var passing = List.filled(@points.size, List<u32>())
   for index, route in routes {
@@ -113,7 +113,7 @@ fn Snapper.lead(self, stop: u32, from: u32, to: u32) -> F64 {
 
 // With a lead this small, a stop is level with the stroke's end, and two sides could disagree about
 // which comes first. So a route makes such a stop only to keep up with another.
-fn Snapper.margin(self) -> F64 { F64(@reach) / 3.0 }
+fn Snapper.margin(self) -> F64 { F64(@snap_distance) / 3.0 }
 
 // Returns the route through some stops, which may be repeated.
 fn Snapper.in_order(self, from: u32, take stops: List<u32>, to: u32) -> List<u32> {
@@ -131,7 +131,7 @@ fn Snapper.in_order(self, from: u32, take stops: List<u32>, to: u32) -> List<u32
 // Routes may go either way around a small, thin triangle of stops. Its longest side is always drawn
 // by way of the third stop, so that it has no area left to be a gap or an overlap.
 fn Snapper.add_flattened(self, edit strokes: List<Stroke>, from: u32, to: u32, side: Stroke) {
-  if @length(from, to) <= max_short_stroke * F64(@reach) {
+  if @length(from, to) <= max_short_stroke * F64(@snap_distance) {
     stroke = Segment { from: @points[min(from, to)], to: @points[max(from, to)] }
     var near = List<u32>()
     @find_near(stroke, edit near)

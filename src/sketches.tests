@@ -25,9 +25,9 @@ pub fn arc(radius: F64, pieces: Size) -> Line {
 }
 
 // Builds the village at a random slant. Lines along an axis have the most ties, so they're common.
-pub fn Sketch.village(self, edit rng: random.Rng, tolerance: Distance) -> Village {
+pub fn Sketch.village(self, edit rng: random.Rng, snap_distance: Distance) -> Village {
   angle = if rng.below(3) == 0 { F64(rng.below(8)) * tau / 8.0 } else { tau * rng.float() }
-  scale = F64(tolerance.units) / 1000.0
+  scale = F64(snap_distance.units) / 1000.0
   var text = "id,kind,owner,address,outline\n"
   for (id, line) in @outlines {
     kind = if id.is_digit() { "lane" } else { "lot" }
@@ -35,7 +35,7 @@ pub fn Sketch.village(self, edit rng: random.Rng, tolerance: Distance) -> Villag
     text.add("{id},{kind},Al,,\"POLYGON (({ring.join(", ")}, {ring[0]}))\"\n")
   }
 
-  village.build(survey.parse(text), tolerance)
+  village.build(survey.parse(text), snap_distance)
 }
 
 pub fn borders(village: Village, a: Str, b: Str) -> Bool {
@@ -85,10 +85,10 @@ pub fn Sketch.roughened(
   self,
   edit rng: random.Rng,
   corners: [(F64, F64)],
-  tolerance: Distance,
+  snap_distance: Distance,
 ) -> Sketch {
   (most, extent) = (2 + 6 * rng.below(3), between(edit rng, 1.0, 2.4))
-  worst = 0.5 - 0.75 / F64(tolerance.units)
+  worst = 0.5 - 0.75 / F64(snap_distance.units)
   least = if rng.below(2) == 0 { 0.0 } else { worst }
   var outlines = List<(Char, Line)>()
   for (id, line) in @outlines {

@@ -2,6 +2,9 @@
 //
 // One lot's corner is often in the middle of another's side, and rounding leaves it a little off
 // that side. Without snapping, that would be an overlap, or a gap that hides a neighbor.
+//
+// Points that are within the *snap distance* of each other count as touching. Snapping's constants
+// count snap distances, and its other lengths count steps of the grid.
 import graph { Graph }
 import ./geometry { Distance, Point, Segment }
 import ./outline { Polygon }
@@ -32,14 +35,15 @@ pub data LostPart { parcel: Size, part: Size }
 type Snapper {
   points: [Point],
   tree: PointTree,
-  reach: Int,              // The tolerance, in steps.
+  snap_distance: Int,      // In steps.
   linked: Graph,           // For each point, the other ends of the sides that were drawn from it.
   merged: List<u32> = [],  // For each point, the index of the one that stands in for it.
 }
 
-// Thins out finely drawn lines, merges points that are within the tolerance of each other, bends
-// each side through the points that are within the tolerance of it, and mends broken corners.
-pub fn draw(outlines: [List<Polygon>], tolerance: Distance) -> Drawing {
+// Thins out finely drawn lines, merges points that are within the snap distance of each other,
+// bends each side through the points that are within the snap distance of it, and mends broken
+// corners.
+pub fn draw(outlines: [List<Polygon>], snap_distance: Distance) -> Drawing {
   var points = List<Point>()
   for parts in outlines {
     for rings in parts {
@@ -50,10 +54,16 @@ pub fn draw(outlines: [List<Polygon>], tolerance: Distance) -> Drawing {
   points.sort()
   points.dedup()
   tree = PointTree(points)
-  crowds = find_crowds(points, tree, tolerance.units)
-  check_crowds(points, crowds, tolerance.units)
-  sides = trace(outlines, points, crowds, tolerance.units)
-  var snapper = Snapper { points, tree, reach: tolerance.units, linked: link(sides, points) }
+  crowds = find_crowds(points, tree, snap_distance.units)
+  check_crowds(points, crowds, snap_distance.units)
+  sides = trace(outlines, points, crowds, snap_distance.units)
+  var snapper = Snapper {
+    points,
+    tree,
+    snap_distance: snap_distance.units,
+    linked: link(sides, points),
+  }
+
   snapper.merge_crowds(crowds)
   (bent, sources) = snapper.bend(sides)
   network = Network(snapper, bent, crowds)
@@ -94,8 +104,13 @@ fn add_stroke(edit strokes: List<Stroke>, from: u32, to: u32, parcel: u32, part:
 }
 
 // A point that one ring needs is kept in all, so that exact copies of a line stay the same.
-fn trace(outlines: [List<Polygon>], points: [Point], crowds: [u32], reach: Int) -> List<Stroke> {
-  var thinner = Thinner { points, crowds, reach: F64(reach) }
+fn trace(
+  outlines: [List<Polygon>],
+  points: [Point],
+  crowds: [u32],
+  snap_distance: Int,
+) -> List<Stroke> {
+  var thinner = Thinner { points, crowds, snap_distance: F64(snap_distance) }
   var traced = List<(u32, u32, List<u32>)>(), at_stake = Set<u32>()
   for parcel, parts in outlines {
     for part, rings in parts {
@@ -107,7 +122,7 @@ fn trace(outlines: [List<Polygon>], points: [Point], crowds: [u32], reach: Int) 
     }
   }
 
-  is_shared = vicinity.find_shared(outlines, at_stake.map(index => points[index]), reach)
+  is_shared = vicinity.find_shared(outlines, at_stake.map(index => points[index]), snap_distance)
   for at, index in at_stake.keys() {
     if is_shared[at] { thinner.shared.add(index) }
   }
@@ -130,7 +145,7 @@ fn trace(outlines: [List<Polygon>], points: [Point], crowds: [u32], reach: Int) 
 fn Snapper.is_kept(self, index: u32) -> Bool { not @linked.successors(index).is_empty() }
 
 fn Snapper.find_near(self, segment: Segment, edit near: List<u32>) {
-  @tree.find_near(segment, @reach, edit near)
+  @tree.find_near(segment, @snap_distance, edit near)
   near.retain(index => @is_kept(index))
 }
 
@@ -144,10 +159,10 @@ fn Stroke.segment(self, points: [Point]) -> Segment {
   Segment { from: points[from], to: points[to] }
 }
 
-// Returns the points that are within some tolerances of one, even those that were thinned out.
-fn Snapper.around(self, index: u32, tolerances: Int) -> List<u32> {
+// Returns the points that are within some snap distances of one, even those that were thinned out.
+fn Snapper.around(self, index: u32, snap_distances: Int) -> List<u32> {
   var near = List<u32>()
-  @tree.find_near(@segment(index, index), tolerances * @reach, edit near)
+  @tree.find_near(@segment(index, index), snap_distances * @snap_distance, edit near)
   near
 }
 

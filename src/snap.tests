@@ -4,8 +4,8 @@ import ./report
 import ./sketches { Line, Sketch, arc, between, borders, has_gap, toward, with_more_points }
 import ./village { Village }
 
-fn draw_rings(rings: [Str], tolerance: Distance) -> Drawing {
-  draw(rings.map(ring => outline.parse("POLYGON (({ring}))")), tolerance)
+fn draw_rings(rings: [Str], snap_distance: Distance) -> Drawing {
+  draw(rings.map(ring => outline.parse("POLYGON (({ring}))")), snap_distance)
 }
 
 // Whether a stroke has the first parcel on one side and the second on the other.
@@ -14,8 +14,8 @@ fn is_shared(stroke: Stroke, strokes: [Stroke]) -> Bool {
     and strokes.has(Stroke { ..stroke, parcel: 1, is_on_right: not stroke.is_on_right })
 }
 
-fn shared_strokes(rings: [Str], tolerance: Distance) -> Int {
-  strokes = draw_rings(rings, tolerance).strokes
+fn shared_strokes(rings: [Str], snap_distance: Distance) -> Int {
+  strokes = draw_rings(rings, snap_distance).strokes
   strokes.count(stroke => is_shared(stroke, strokes))
 }
 
@@ -29,7 +29,7 @@ test "a corner that rounding left to either side of a slanted side is put on it"
   expect shared_strokes(rings, 0.001) == 1
 }
 
-test "corners merge up to the tolerance, and no further" {
+test "corners merge up to the snap distance, and no further" {
   rings = ["0 0, 0 5, -5 0, 0 0", "0.01 0, 0.01 5, 5 0, 0.01 0"]
   expect shared_strokes(rings, 0.009) == 0
   expect shared_strokes(rings, 0.01) == 1 and draw_rings(rings, 0.01).strokes.size == 6
@@ -44,27 +44,27 @@ test "a finely drawn side isn't shrunk to a point" {
   expect draw_rings([ring], 1) fails TooCoarse { .. }
 }
 
-test "a run of close points may reach ten times the tolerance, and no further" {
+test "a run of close points may reach ten times the snap distance, and no further" {
   run = List.filled_by(11, x => "{x} 0, ").join("")
   expect draw_rings(["{run}30 30, 0 30, 0 0"], 1) succeeds
   expect draw_rings(["{run}10.001 0, 30 30, 0 30, 0 0"], 1) fails TooCoarse { .. }
 }
 
-test "a corner at the edge of the tolerance doesn't pull a shared side apart" {
-  // The second lot's corner at (5 0.01) is within the tolerance of its own south side, but not of
-  // the first lot's north side, which is 0.001 further off.
+test "a corner at the edge of the snap distance doesn't pull a shared side apart" {
+  // The second lot's corner at (5 0.01) is within the snap distance of its own south side, but not
+  // of the first lot's north side, which is 0.001 further off.
   rings = ["-1 -0.001, 11 -0.001, 5 -5, -1 -0.001", "0 0, 10 0, 10 5, 5 0.01, 0 5, 0 0"]
 
   expect shared_strokes(rings, 0.01) == 2
 }
 
-test "copies of a side that are over half the tolerance apart stay together at such a corner" {
+test "copies of a side that are over half the snap distance apart stay together at such a corner" {
   rings = ["-1 -0.007, 11 -0.007, 5 -5, -1 -0.007", "0 0, 10 0, 10 5, 5 0.01, 0 5, 0 0"]
   expect shared_strokes(rings, 0.01) == 2
 }
 
 // The first lot's side is drawn to either hand of the second's, and perhaps askew.
-test "copies of a side that are within the tolerance are shared, wherever a corner is" {
+test "copies of a side that are within the snap distance are shared, wherever a corner is" {
   (west, east) = (F64(each(-10..=10)) / 1000.0, F64(each(-10..=10)) / 1000.0)
   for notch in 1..=20 {
     first = "-1 {west}, 11 {east}, 5 -5, -1 {west}"
@@ -75,7 +75,7 @@ test "copies of a side that are within the tolerance are shared, wherever a corn
   }
 }
 
-test "a third corner doesn't pull apart a shared side that's only a few tolerances long" {
+test "a third corner doesn't pull apart a shared side that's only a few snap distances long" {
   rings = ["-2 -0.5, 10 -0.5, 4 -50, -2 -0.5", "0 0, 8 0, 20 50, 4 1, -12 50, 0 0"]
   expect shared_strokes(rings, 1) == 2
 }
@@ -212,8 +212,8 @@ fn divide(edit rng: random.Rng, whole: F64, count: Size) -> List<F64> {
 
 // A rough survey has to build, and give the borders and the corners of an exact one, in order.
 fn expect_same_when_rough(edit rng: random.Rng, plain: Sketch, corners: [(F64, F64)]) {
-  tolerance: Distance = if rng.below(3) == 0 { 0.01 } else { 0.5 }
-  village = plain.roughened(edit rng, corners, tolerance).village(edit rng, tolerance)
+  snap_distance: Distance = if rng.below(3) == 0 { 0.01 } else { 0.5 }
+  village = plain.roughened(edit rng, corners, snap_distance).village(edit rng, snap_distance)
   expect walks(village) == walks(plain.village(edit rng, 0.01))
 }
 
@@ -298,6 +298,6 @@ test "mending a corner doesn't cross a side, or take all of a thin lot" {
   expect Mesh(draw_rings(rings, 0.5), rings.size) succeeds
 }
 
-test "the widest tolerance leaves nothing to mend" {
+test "the widest snap distance leaves nothing to mend" {
   expect draw_rings(["0 0, 9 0, 0 9, 0 0"], 9_000_000_000_000_000).strokes.is_empty()
 }

@@ -14,11 +14,11 @@ pub data Plot { is_north: Bool, west: Int, east: Int }
 pub data Street { village: Village, plots: List<Plot> }
 
 // The lane is drawn exactly. Each point of a front misses it, either way, by anything up to the
-// tolerance, less 0.002 to leave room for rounding.
-pub fn rough_street(seed: Int, tolerance: Distance) -> Street {
+// snap distance, less 0.002 to leave room for rounding.
+pub fn rough_street(seed: Int, snap_distance: Distance) -> Street {
   var rng = random.new(seed), plots = List<Plot>(), text = "id,kind,owner,address,outline\n"
   angle = 6.28 * rng.float()
-  worst = F64(tolerance.units - 2) / 1000.0
+  worst = F64(snap_distance.units - 2) / 1000.0
   for is_north in [true, false] {
     (edge, back) = if is_north { (F64(lane_width), 40.0) } else { (0.0, -30.0) }
     var front = List<(Int, F64)>()
@@ -38,7 +38,7 @@ pub fn rough_street(seed: Int, tolerance: Distance) -> Street {
   width = F64(lane_width)
   lane = polygon([(0, 0.0), (0, width), (lane_length, width), (lane_length, 0.0)], angle)
   text.add("lane,lane,,,{lane}\n")
-  Street { village: village.build(survey.parse(text), tolerance), plots }
+  Street { village: village.build(survey.parse(text), snap_distance), plots }
 }
 
 // Returns a table's cell for an outline that's turned by an angle in radians.

@@ -1,12 +1,13 @@
 // Finds the points that a finely drawn outline needs for its shape. The rest would only get in the
-// way: near a corner, they're within the tolerance of the sides of lots that merely touch there.
+// way: near a corner, they're within the snap distance of the sides of lots that merely touch
+// there.
 import ./geometry { Point, Segment }
 
-// How far a side may pass from a point that it leaves out, as a share of the tolerance. What's left
-// of the tolerance is for the survey's errors.
+// How far a side may pass from a point that it leaves out, as a share of the snap distance. What's
+// left of the snap distance is for the survey's errors.
 const slack = 0.5
 
-// The end of a side that's over `max_step` tolerances long has less, since all of it moves too.
+// The end of a side that's over `max_step` snap distances long has less, since all of it moves too.
 const end_slack = 0.25
 const max_step = 2.0
 
@@ -15,8 +16,9 @@ const max_line_size = 50
 
 pub data Thinner {
   points: [Point],
-  crowds: [u32],  // Points that are within the tolerance of each other have the same number here.
-  reach: F64,  // The tolerance, in steps.
+  // Points that are within the snap distance of each other have the same number here.
+  crowds: [u32],
+  snap_distance: F64,        // In steps.
   shared: Set<u32> = Set(),  // The points that touch another parcel.
 }
 
@@ -75,7 +77,7 @@ fn Thinner.find_bend(self, line: [u32]) -> Size? {
   for at in 1..line.size - 1 {
     (before, point, after) = (@points[line[at - 1]], @points[line[at]], @points[line[at + 1]])
     step = max(geometry.length(before, point), geometry.length(point, after))
-    allowed = @reach * if step > max_step * @reach { end_slack } else { slack }
+    allowed = @snap_distance * if step > max_step * @snap_distance { end_slack } else { slack }
     way = geometry.length(straight.from, point) + geometry.length(point, straight.to)
     if (straight.distance_to(point) > allowed or @ends_border(line, at)) and way > longest {
       bend = at
@@ -99,5 +101,5 @@ fn Thinner.ends_border(self, line: [u32], at: Size) -> Bool {
 }
 
 fn Thinner.is_long(self, from: u32, to: u32) -> Bool {
-  geometry.length(@points[from], @points[to]) > max_step * @reach
+  geometry.length(@points[from], @points[to]) > max_step * @snap_distance
 }

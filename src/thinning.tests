@@ -1,4 +1,4 @@
-// Thins a ring at a tolerance of 100 steps. Its points are in one crowd, or else each is in its
+// Thins a ring at a snap distance of 100 steps. Its points are in one crowd, or else each is in its
 // own.
 fn needed(ring: [(Int, Int)], is_one_crowd: Bool = true) -> List<(Int, Int)> {
   points = ring.map(((x, y)) => Point {
@@ -9,11 +9,11 @@ fn needed(ring: [(Int, Int)], is_one_crowd: Bool = true) -> List<(Int, Int)> {
   indexes = List.filled_by(ring.size, index => u32(index))
   crowds = indexes.map(index => if is_one_crowd { u32(0) } else { index })
   var is_needed = List.filled(ring.size, false)
-  Thinner { points, crowds, reach: 100.0 }.mark_needed(indexes, edit is_needed)
+  Thinner { points, crowds, snap_distance: 100.0 }.mark_needed(indexes, edit is_needed)
   indexes.filter(index => is_needed[index]).map(index => ring[index])
 }
 
-test "a point goes only if it's in a crowd, and within half the tolerance of the side" {
+test "a point goes only if it's in a crowd, and within half the snap distance of the side" {
   for (bump, is_one_crowd, is_kept) in [(50, true, false), (51, true, true), (0, false, true)] {
     ring = [(0, 0), (90, bump), (180, 0), (180, -500), (0, -500)]
     expect needed(ring, is_one_crowd).has((90, bump)) == is_kept

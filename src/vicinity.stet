@@ -4,32 +4,32 @@ import ./geometry { Point, Segment }
 import ./outline { Polygon }
 import ./point_tree { PointTree }
 
-// A border that's longer than this many tolerances has to be kept.
-const min_kept_border = 4.0
+// A border that's longer than this many snap distances has to be kept.
+pub const min_kept_border = 4
 
 // Take two points where outlines touch, and measure their distance less the gap at each, in
-// tolerances. If no point is off by more than a half, two square corners come to at most 1.42, and
-// the ends of a border that's four long to at least 1.58.
+// snap distances. If no point is off by more than a half, two square corners come to at most 1.42,
+// and the ends of the shortest kept border to at least 1.58.
 const max_corner_run = 1.5
 
-// Gaps that add up to less than this share of the tolerance show that the survey isn't rough.
+// Gaps that add up to less than this share of the snap distance show that the survey isn't rough.
 const max_exact_gaps = 0.005
 
 pub type Vicinity {
-  reach: F64,                               // The tolerance, in steps.
+  snap_distance: F64,                       // In steps.
   pieces: Map<u32, List<Segment>> = Map(),  // Each parcel's straight pieces.
   measured: Map<(u32, u32), Bool> = Map(),  // The answers that `may_border` has given.
 }
 
-// Returns the vicinity of each point, out to `radius` tolerances.
+// Returns the vicinity of each point, out to `radius` snap distances.
 pub fn find_all(
   outlines: [List<Polygon>],
   points: [Point],
-  reach: Int,
+  snap_distance: Int,
   radius: Int,
 ) -> List<Vicinity> {
-  var found = List.filled(points.size, Vicinity { reach: F64(reach) })
-  each_piece_near(outlines, points, reach, radius, (index, parcel, piece) => {
+  var found = List.filled(points.size, Vicinity { snap_distance: F64(snap_distance) })
+  each_piece_near(outlines, points, snap_distance, radius, (index, parcel, piece) => {
     found[index].pieces.get_or_insert(parcel, []).push(piece)
   })
 
@@ -37,9 +37,9 @@ pub fn find_all(
 }
 
 // Returns, for each point, whether it touches more than one parcel.
-pub fn find_shared(outlines: [List<Polygon>], points: [Point], reach: Int) -> List<Bool> {
+pub fn find_shared(outlines: [List<Polygon>], points: [Point], snap_distance: Int) -> List<Bool> {
   var last = List<u32?>.filled(points.size, none), is_shared = List.filled(points.size, false)
-  each_piece_near(outlines, points, reach, 1, (index, parcel, _) => {
+  each_piece_near(outlines, points, snap_distance, 1, (index, parcel, _) => {
     if last[index] is some(other) and other != parcel { is_shared[index] = true }
     last[index] = parcel
   })
@@ -48,11 +48,11 @@ pub fn find_shared(outlines: [List<Polygon>], points: [Point], reach: Int) -> Li
 }
 
 // Calls `visit` with a point's index, a parcel and a piece of its outline, whenever the piece is
-// within `radius` tolerances of the point.
+// within `radius` snap distances of the point.
 fn each_piece_near(
   outlines: [List<Polygon>],
   points: [Point],
-  reach: Int,
+  snap_distance: Int,
   radius: Int,
   visit: fn(u32, u32, Segment),
 ) {
@@ -65,7 +65,7 @@ fn each_piece_near(
       for ring in rings {
         for at, from in ring {
           piece = Segment { from, to: ring[(at + 1) % ring.size] }
-          tree.find_near(piece, radius * reach, edit near)
+          tree.find_near(piece, radius * snap_distance, edit near)
           for index in near { visit(index, u32(parcel), piece) }
         }
       }
@@ -74,7 +74,7 @@ fn each_piece_near(
 }
 
 pub fn Vicinity.touches(self, parcel: u32, point: Point) -> Bool {
-  @pieces[parcel].any(piece => piece.distance_to(point) <= @reach)
+  @pieces[parcel].any(piece => piece.distance_to(point) <= @snap_distance)
 }
 
 pub fn Vicinity.parcels_touching(self, point: Point) -> Set<u32> {
@@ -93,7 +93,12 @@ pub fn Vicinity.may_border(edit self, a: u32, b: u32) -> Bool {
     contacts = @contacts(a, b) + @contacts(b, a)
     @measured[(a, b)] = contacts.any(((from, first_gap)) => contacts.any(((to, last_gap)) => {
       gaps = first_gap + last_gap
-      limit = if gaps < max_exact_gaps * @reach { @reach } else { max_corner_run * @reach + gaps }
+      limit = if gaps < max_exact_gaps * @snap_distance {
+        @snap_distance
+      } else {
+        max_corner_run * @snap_distance + gaps
+      }
+
       geometry.length(from, to) > limit
     }))
   }
@@ -107,12 +112,12 @@ fn Vicinity.contacts(self, parcel: u32, other: u32) -> List<(Point, F64)> {
   var points = @points_of(parcel)
   for piece in @pieces[parcel] {
     for way in [piece, Segment { from: piece.to, to: piece.from }] {
-      if way.point_at(min_kept_border * @reach) is some(point) { points.push(point) }
+      if way.point_at(F64(min_kept_border) * @snap_distance) is some(point) { points.push(point) }
     }
   }
 
   points.filter_map(point => {
     gap = try @pieces[other].map(piece => piece.distance_to(point)).min()
-    if gap <= @reach { (point, gap) } else { none }
+    if gap <= @snap_distance { (point, gap) } else { none }
   })
 }

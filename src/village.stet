@@ -14,7 +14,7 @@ pub type Village {
   pub readonly map: PlanarMap,
   ring_parcels: List<u32?>,  // Each ring's parcel, or none for land that isn't mapped.
   parcel_rings: Graph,       // The inverse of that.
-  pub readonly tolerance: Distance,
+  pub readonly snap_distance: Distance,
 
   // The bits can't say how far apart two lots are, so the shape of each border between a lane and a
   // lot or unmapped land is kept, under the position of the lane's side. No other coordinates are.
@@ -59,9 +59,9 @@ pub proof fn Village.bordering_is_mutual(self, a: u32?, b: u32?) {
   }
 }
 
-pub fn build(survey: Survey, tolerance: Distance) -> Village {
+pub fn build(survey: Survey, snap_distance: Distance) -> Village {
   Survey { parcels, outlines, owners } = survey
-  borders = Borders(Mesh(snap.draw(outlines, tolerance), parcels.size))
+  borders = Borders(Mesh(snap.draw(outlines, snap_distance), parcels.size))
   planar.Encoding { strings, first_sides } = planar.encode(borders.links)
   map = PlanarMap.of(strings) else panic("a mesh is planar")
   ring_parcels = first_sides.map(side => borders.parcel(side))
@@ -72,7 +72,7 @@ pub fn build(survey: Survey, tolerance: Distance) -> Village {
     map,
     ring_parcels,
     parcel_rings,
-    tolerance,
+    snap_distance,
     frontages: Map(),
   }
 
@@ -103,11 +103,14 @@ pub data Saved {
   owners: List<Owner>,
   strings: planar.Strings,
   ring_parcels: List<u32?>,
-  tolerance: Distance,
+  snap_distance: Distance,
   frontages: Map<Int, List<Point>>,
 }
 
-pub Saved is Bytes { is_saved = true }
+pub Saved is Bytes {
+  is_saved = true
+  snap_distance as "tolerance"  // This is its name in the maps that are already saved.
+}
 
 pub fn Village.into_saved(take self) -> Saved {
   Saved {
@@ -115,21 +118,21 @@ pub fn Village.into_saved(take self) -> Saved {
     owners: @owners,
     strings: @map.strings(),
     ring_parcels: @ring_parcels,
-    tolerance: @tolerance,
+    snap_distance: @snap_distance,
     frontages: @frontages,
   }
 }
 
 // Returns none unless the parts fit together.
 pub fn Village.from_saved(take saved: Saved) -> Village? {
-  Saved { parcels, owners, strings, ring_parcels, tolerance, frontages } = take saved
+  Saved { parcels, owners, strings, ring_parcels, snap_distance, frontages } = take saved
   map = try PlanarMap.of(strings)
   if ring_parcels.size != map.ring_count() or parcels.size > ring_parcels.size { return none }
   if ring_parcels.any(land => land is some(parcel) and parcel >= parcels.size) { return none }
   if parcels.any(parcel => parcel.kind is :lot(owner) and owner >= owners.size) { return none }
 
   parcel_rings = invert(ring_parcels)
-  village = Village { parcels, owners, map, ring_parcels, parcel_rings, tolerance, frontages }
+  village = Village { parcels, owners, map, ring_parcels, parcel_rings, snap_distance, frontages }
   if village.has_every_frontage() { village } else { none }
 }
 

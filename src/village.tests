@@ -254,7 +254,8 @@ fn halves(plot: [(F64, F64)], angle: F64) -> List<List<(F64, F64)>> {
   parts
 }
 
-// The field is so small that corners often fall within the tolerance of sides that they aren't on.
+// The field is so small that corners often fall within the snap distance of sides that they aren't
+// on.
 test "a field that's cut at random and measured with errors has no gaps or overlaps" {
   var rng = random.new(each(0..100))
   (rounds, error) = each((6, 0.004), (7, 0.006))
@@ -273,7 +274,7 @@ test "a field that's cut at random and measured with errors has no gaps or overl
   expect village.ring_parcels.count(land => land is none) == 1
 }
 
-test "a front that's within the tolerance of a lane borders it from end to end" (seed: Int) {
+test "a front that's within the snap distance of a lane borders it from end to end" (seed: Int) {
   Street { village, plots } = rough_street(seed, each(0.01, 0.1, 0.5))
   var lengths = List.filled(plots.size, 0.0)
   village.each_border(u32(plots.size), (side, land) => {
