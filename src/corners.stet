@@ -23,7 +23,7 @@ const trimmed_share = 0.9
 
 type Mender {
   snapper: read Snapper,
-  sides: [Stroke],
+  sides: [DrawnSide],
   sources: [u32],  // For each stroke, the index of the side that it's a piece of.
   network: Network,
 }
@@ -63,7 +63,7 @@ fn Mender.find_corner(self, start: u32, take drawn: Vicinity) -> (Knot, u32)? {
       }
 
       is_harmless =
-        not @network.crosses_link(knot, center) and not @network.loses_part(knot, center)
+        not @network.crosses_bundle(knot, center) and not @network.loses_part(knot, center)
       if is_harmless and @is_one_corner(knot, center, drawn) {
         best_size = (parcels.size, knot.stops.size)
         best = (knot, center)
@@ -95,7 +95,7 @@ fn Mender.touches(self, point: Point, segments: [Segment]) -> Bool {
 fn Mender.find_fixed(self, knot: Knot, center: u32, edit drawn: Vicinity) -> Set<u32> {
   spokes = knot.exits().map(exit => @snapper.segment(center, exit.to))
   fixed = knot.stops.keys().filter(stop => not @can_move(stop, knot, center, spokes))
-    + find_lost_borders(knot, edit drawn).map(link => link.from)
+    + find_lost_borders(knot, edit drawn).map(bundle => bundle.from)
   furthest = fixed.map(stop => @snapper.length(center, stop)).max() else return Set()
   Set.of(fixed.filter(stop => @snapper.length(center, stop) >= trimmed_share * furthest))
 }
@@ -103,7 +103,7 @@ fn Mender.find_fixed(self, knot: Knot, center: u32, edit drawn: Vicinity) -> Set
 // No line may move by more than the snap distance, and a tip elsewhere isn't drawn out to this
 // corner.
 fn Mender.can_move(self, stop: u32, knot: Knot, center: u32, spokes: [Segment]) -> Bool {
-  exits = knot.stops[stop].filter(link => not knot.stops.has(link.to))
+  exits = knot.stops[stop].filter(bundle => not knot.stops.has(bundle.to))
   is_far = @snapper.length(center, stop) > F64(max_center_offset * @snapper.snap_distance)
   if is_far and exits.any(exit => exit.is_along_tip()) { return false }
 
@@ -113,11 +113,12 @@ fn Mender.can_move(self, stop: u32, knot: Knot, center: u32, spokes: [Segment]) 
 
 // Whether each side along an exit passes a point, or could begin there, to within the snap
 // distance.
-fn Mender.leads_from(self, point: Point, exit: Link) -> Bool {
+fn Mender.leads_from(self, point: Point, exit: Bundle) -> Bool {
   @network.ending[exit.from].all(index => {
     if @network.strokes[index].other_end(exit.from) != exit.to { return true }
 
-    side = @sides[@sources[index]].segment(@snapper.points)
+    DrawnSide { from, to, .. } = @sides[@sources[index]]
+    side = @snapper.segment(from, to)
     @touches(point, [side])
       or @touches(side.from, [Segment { ..side, from: point }])
       or @touches(side.to, [Segment { ..side, to: point }])
@@ -146,13 +147,13 @@ fn Mender.is_one_corner(self, knot: Knot, center: u32, drawn: Vicinity) -> Bool 
 }
 
 // A border may end where two parcels draw gently apart, with unmapped land between them. There's no
-// third corner there to hold its end in place. Returns the links of any that would be lost.
-fn find_lost_borders(knot: Knot, edit drawn: Vicinity) -> List<Link> {
+// third corner there to hold its end in place. Returns the bundles of any that would be lost.
+fn find_lost_borders(knot: Knot, edit drawn: Vicinity) -> List<Bundle> {
   kept = Set.of(knot.spokes().values())
-  knot.links().filter(link => {
-    pair = holders(link.parcels)
+  knot.bundles().filter(bundle => {
+    pair = holders(bundle.parcels)
     [a, b] = pair else return false
-    is_lost = not link.is_along_tip() and not kept.has(pair)
+    is_lost = not bundle.is_along_tip() and not kept.has(pair)
     is_lost and kept.has([a]) and kept.has([b]) and drawn.may_border(a, b)
   })
 }

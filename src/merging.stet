@@ -92,14 +92,14 @@ fn Snapper.middle(self, group: [u32]) -> u32 {
 
 // Whether a point ends a copy of one of the sides that were drawn from another.
 fn Snapper.copies_side_from(self, index: u32, other: u32) -> Bool {
-  @linked.successors(other).any(next => {
+  @far_ends.successors(other).any(next => {
     @ends_copy(index, Segment { from: @points[other], to: @points[next] })
   })
 }
 
 // Whether a point that's near a side has a side of its own that runs along that one.
 fn Snapper.ends_copy(self, index: u32, drawn: Segment) -> Bool {
-  @linked.successors(index).any(next => {
+  @far_ends.successors(index).any(next => {
     other = Segment { from: @points[index], to: @points[next] }
     [other.to, drawn.from, drawn.to].any(end => {
       geometry.length(other.from, end) > min_shared_run * F64(@snap_distance)
@@ -108,8 +108,8 @@ fn Snapper.ends_copy(self, index: u32, drawn: Segment) -> Bool {
   })
 }
 
-fn link(sides: [Stroke], points: [Point]) -> Graph {
+fn find_far_ends(sides: [DrawnSide], points: [Point]) -> Graph {
   var pairs = List<(Int, Int)>()
-  for side in sides { pairs.extend([(side.low, side.high), (side.high, side.low)]) }
+  for side in sides { pairs.extend([(side.from, side.to), (side.to, side.from)]) }
   Graph.from_edges(points.size, pairs) else panic("a side's ends are among the points")
 }

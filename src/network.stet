@@ -18,11 +18,11 @@ type Network {
 
 // All of the strokes from one stop to the next, by their parcels in order. A parcel is there twice
 // if it doubles back, as it does along a thin tip.
-type Link { from: u32, to: u32, parcels: List<u32> }
+type Bundle { from: u32, to: u32, parcels: List<u32> }
 
-// Stops that may be gathered at one point, their *center*. The links that leave them are *exits*,
+// Stops that may be gathered at one point, their *center*. The bundles that leave them are *exits*,
 // and those would become *spokes* from the center.
-type Knot { stops: Map<u32, List<Link>> }
+type Knot { stops: Map<u32, List<Bundle>> }
 
 fn Network.new(snapper: Snapper, take strokes: List<Stroke>, crowds: [u32]) -> Network {
   var ending = List.filled(crowds.size, List<u32>()), is_split = List.filled(crowds.size, false)
@@ -47,12 +47,12 @@ fn Network.parcels_at(self, stop: u32) -> Set<u32> {
   Set.of(@ending[stop].map(index => @strokes[index].parcel))
 }
 
-fn Network.links(self, stop: u32) -> List<Link> {
+fn Network.bundles(self, stop: u32) -> List<Bundle> {
   var ends = @ending[stop].map(index => (@strokes[index].other_end(stop), @strokes[index].parcel))
   ends.sort()
   ends
     .chunks_by(end => end.0)
-    .map(group => Link { from: stop, to: group[0].0, parcels: group.map(end => end.1) })
+    .map(group => Bundle { from: stop, to: group[0].0, parcels: group.map(end => end.1) })
 }
 
 // Returns the parcels that have land beside some strokes. One that doubles back has none.
@@ -60,12 +60,14 @@ fn holders(parcels: [u32]) -> List<u32> {
   parcels.sorted().chunks_by(parcel => parcel).filter(own => own.size % 2 == 1).map(own => own[0])
 }
 
-fn Link.is_along_tip(self) -> Bool {
+fn Bundle.is_along_tip(self) -> Bool {
   @parcels.chunks_by(parcel => parcel).any(own => own.size % 2 == 0)
 }
 
-// Whether anything happens at a stop with these links, other than that one line goes through it.
-fn is_fork(links: [Link]) -> Bool { links.size != 2 or links[0].parcels != links[1].parcels }
+// Whether anything happens at a stop with these bundles, other than that one line goes through it.
+fn is_fork(bundles: [Bundle]) -> Bool {
+  bundles.size != 2 or bundles[0].parcels != bundles[1].parcels
+}
 
 // Returns the stops near one whose parcels don't meet any of its own, anywhere close by.
 fn Network.parted_from(self, stop: u32) -> List<u32> {
@@ -88,10 +90,10 @@ fn Network.has_any(self, stop: u32, parcels: Set<u32>) -> Bool {
   @ending[stop].any(index => parcels.has(@strokes[index].parcel))
 }
 
-// Whether a knot that begins at a stop may take in the far end of a link.
-fn Network.may_follow(self, start: u32, link: Link) -> Bool {
-  limit = if link.is_along_tip() { max_tip_radius } else { max_knot_radius }
-  @snapper.length(start, link.to) <= F64(limit * @snapper.snap_distance)
+// Whether a knot that begins at a stop may take in the far end of a bundle.
+fn Network.may_follow(self, start: u32, bundle: Bundle) -> Bool {
+  limit = if bundle.is_along_tip() { max_tip_radius } else { max_knot_radius }
+  @snapper.length(start, bundle.to) <= F64(limit * @snapper.snap_distance)
 }
 
 // Whether a point may be a stop in a broken corner.
@@ -101,7 +103,7 @@ fn Network.is_suspect(self, point: u32) -> Bool {
     and @spread(point, _ => true).is_broken()
 }
 
-// Whether a stop is a fork that has a link to follow.
+// Whether a stop is a fork that has a bundle to follow.
 fn Network.is_close_fork(self, stop: u32) -> Bool {
   // Most have only long strokes, which is much quicker to see.
   limit = F64(max_tip_radius * @snapper.snap_distance)
@@ -109,30 +111,30 @@ fn Network.is_close_fork(self, stop: u32) -> Bool {
     return false
   }
 
-  links = @links(stop)
-  is_fork(links) and links.any(link => @may_follow(stop, link))
+  bundles = @bundles(stop)
+  is_fork(bundles) and bundles.any(bundle => @may_follow(stop, bundle))
 }
 
 // Returns the largest knot that begins at a stop, and has only stops that are allowed.
 fn Network.spread(self, start: u32, is_allowed: fn(u32) -> Bool) -> Knot {
-  var stops = Map<u32, List<Link>>(), waiting: List<u32> = [start] + @parted_from(start)
+  var stops = Map<u32, List<Bundle>>(), waiting: List<u32> = [start] + @parted_from(start)
   while waiting.pop() is some(stop) {
     if stops.has(stop) or not is_allowed(stop) { continue }
 
-    links = @links(stop)
-    for link in links {
-      if @may_follow(start, link) { waiting.push(link.to) }
+    bundles = @bundles(stop)
+    for bundle in bundles {
+      if @may_follow(start, bundle) { waiting.push(bundle.to) }
     }
 
-    stops[stop] = links
+    stops[stop] = bundles
   }
 
   Knot { stops }
 }
 
-fn Knot.links(self) -> List<Link> { @stops.values().flat_map(links => links) }
+fn Knot.bundles(self) -> List<Bundle> { @stops.values().flat_map(bundles => bundles) }
 
-fn Knot.exits(self) -> List<Link> { @links().filter(link => not @stops.has(link.to)) }
+fn Knot.exits(self) -> List<Bundle> { @bundles().filter(bundle => not @stops.has(bundle.to)) }
 
 // Returns the parcels beside each spoke, under its outer end.
 fn Knot.spokes(self) -> Map<u32, List<u32>> {
@@ -145,16 +147,18 @@ fn Knot.spokes(self) -> Map<u32, List<u32>> {
 fn Knot.is_broken(self) -> Bool {
   if @stops.size < 2 { return false }
 
-  parcels = count_parcels(@links())
-  @stops.count((_, links) => is_fork(links)) > 1
+  parcels = count_parcels(@bundles())
+  @stops.count((_, bundles) => is_fork(bundles)) > 1
     or @spokes().size < @exits().size
-    or @stops.all((_, links) => count_parcels(links) < parcels)
+    or @stops.all((_, bundles) => count_parcels(bundles) < parcels)
 }
 
-fn count_parcels(links: [Link]) -> Int { Set.of(links.flat_map(link => link.parcels)).size }
+fn count_parcels(bundles: [Bundle]) -> Int {
+  Set.of(bundles.flat_map(bundle => bundle.parcels)).size
+}
 
-// Whether a spoke would cross a link that stays where it is.
-fn Network.crosses_link(self, knot: Knot, center: u32) -> Bool {
+// Whether a spoke would cross a bundle that stays where it is.
+fn Network.crosses_bundle(self, knot: Knot, center: u32) -> Bool {
   spokes = knot.spokes().keys().map(end => @snapper.segment(center, end))
   var staying = Set.of(@snapper.around(center, max_knot_radius)), near = List<u32>()
   for spoke in spokes {
@@ -163,9 +167,9 @@ fn Network.crosses_link(self, knot: Knot, center: u32) -> Bool {
   }
 
   staying.retain(stop => not knot.stops.has(stop))
-  staying.keys().flat_map(stop => @links(stop)).any(link => {
-    segment = @snapper.segment(link.from, link.to)
-    not knot.stops.has(link.to) and spokes.any(spoke => spoke.crossing(segment) is not none)
+  staying.keys().flat_map(stop => @bundles(stop)).any(bundle => {
+    segment = @snapper.segment(bundle.from, bundle.to)
+    not knot.stops.has(bundle.to) and spokes.any(spoke => spoke.crossing(segment) is not none)
   })
 }
 
@@ -194,7 +198,7 @@ fn Knot.moved(self, stroke: Stroke, center: u32) -> Stroke {
   (start, end) = stroke.ends()
   from = if @stops.has(start) { center } else { start }
   to = if @stops.has(end) { center } else { end }
-  Stroke { ..stroke, low: min(from, to), high: max(from, to), is_on_right: from < to }
+  Stroke(from, to, stroke.parcel, stroke.part)
 }
 
 fn Network.gather(edit self, knot: Knot, center: u32) {

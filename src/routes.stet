@@ -5,7 +5,7 @@ part of snap
 const max_short_stroke = 3.0
 
 // Returns the strokes of all of the sides, in the same order, and which side each is from.
-fn Snapper.bend(self, sides: [Stroke]) -> (List<Stroke>, List<u32>) {
+fn Snapper.bend(self, sides: [DrawnSide]) -> (List<Stroke>, List<u32>) {
   var near = List<u32>(), strokes = List<Stroke>(), sources = List<u32>()
   var routes = sides.map(side => @route(side, edit near))
   @share_stops(edit routes)
@@ -22,13 +22,12 @@ fn Snapper.bend(self, sides: [Stroke]) -> (List<Stroke>, List<u32>) {
 }
 
 // Only the side as it was drawn says what's near, so that one bend can't lead to the next.
-fn Snapper.route(self, side: Stroke, edit near: List<u32>) -> List<u32> {
-  (start, end) = side.ends()
-  (from, to) = (@merged[start], @merged[end])
+fn Snapper.route(self, side: DrawnSide, edit near: List<u32>) -> List<u32> {
+  (from, to) = (@merged[side.from], @merged[side.to])
   if from == to { return [] }
 
   var stops = List<u32>()
-  drawn = side.segment(@points)
+  drawn = @segment(side.from, side.to)
   @find_near(drawn, edit near)
   for index in near {
     stop = @merged[index]
@@ -130,7 +129,7 @@ fn Snapper.in_order(self, from: u32, take stops: List<u32>, to: u32) -> List<u32
 
 // Routes may go either way around a small, thin triangle of stops. Its longest side is always drawn
 // by way of the third stop, so that it has no area left to be a gap or an overlap.
-fn Snapper.add_flattened(self, edit strokes: List<Stroke>, from: u32, to: u32, side: Stroke) {
+fn Snapper.add_flattened(self, edit strokes: List<Stroke>, from: u32, to: u32, side: DrawnSide) {
   if @length(from, to) <= max_short_stroke * F64(@snap_distance) {
     stroke = Segment { from: @points[min(from, to)], to: @points[max(from, to)] }
     var near = List<u32>()
@@ -143,5 +142,5 @@ fn Snapper.add_flattened(self, edit strokes: List<Stroke>, from: u32, to: u32, s
     }
   }
 
-  add_stroke(edit strokes, from, to, side.parcel, side.part)
+  if from != to { strokes.push(Stroke(from, to, side.parcel, side.part)) }
 }

@@ -14,7 +14,11 @@ import ./vicinity { Vicinity }
 
 part corners, merging, network, routes
 
-// A straight piece of an outline, between two points given by their indexes.
+// A straight side of an outline as it was drawn, between two points given by their indexes. The
+// parcel is on its right.
+type DrawnSide { from: u32, to: u32, parcel: u32, part: u32 }
+
+// A straight piece of a side once it's snapped.
 pub data Stroke {
   low: u32,
   high: u32,
@@ -36,7 +40,7 @@ type Snapper {
   points: [Point],
   tree: PointTree,
   snap_distance: Int,      // In steps.
-  linked: Graph,           // For each point, the other ends of the sides that were drawn from it.
+  far_ends: Graph,         // For each point, the other ends of the sides that were drawn from it.
   merged: List<u32> = [],  // For each point, the index of the one that stands in for it.
 }
 
@@ -61,7 +65,7 @@ pub fn draw(outlines: [List<Polygon>], snap_distance: Distance) -> Drawing {
     points,
     tree,
     snap_distance: snap_distance.units,
-    linked: link(sides, points),
+    far_ends: find_far_ends(sides, points),
   }
 
   snapper.merge_crowds(crowds)
@@ -92,15 +96,8 @@ fn find_lost_part(outlines: [List<Polygon>], strokes: [Stroke], points: [Point])
 }
 
 // The parcel is on the right, going from `from` to `to`.
-fn add_stroke(edit strokes: List<Stroke>, from: u32, to: u32, parcel: u32, part: u32) {
-  if from == to { return }
-  strokes.push(Stroke {
-    low: min(from, to),
-    high: max(from, to),
-    parcel,
-    part,
-    is_on_right: from < to,
-  })
+fn Stroke.new(from: u32, to: u32, parcel: u32, part: u32) -> Stroke {
+  Stroke { low: min(from, to), high: max(from, to), parcel, part, is_on_right: from < to }
 }
 
 // A point that one ring needs is kept in all, so that exact copies of a line stay the same.
@@ -109,7 +106,7 @@ fn trace(
   points: [Point],
   crowds: [u32],
   snap_distance: Int,
-) -> List<Stroke> {
+) -> List<DrawnSide> {
   var thinner = Thinner { points, crowds, snap_distance: F64(snap_distance) }
   var traced = List<(u32, u32, List<u32>)>(), at_stake = Set<u32>()
   for parcel, parts in outlines {
@@ -130,19 +127,20 @@ fn trace(
   var is_needed = List.filled(points.size, false)
   for (_, _, indexes) in traced { thinner.mark_needed(indexes, edit is_needed) }
 
-  var strokes = List<Stroke>()
+  var sides = List<DrawnSide>()
   for (parcel, part, indexes) in traced {
     kept = indexes.filter(index => is_needed[index])
     for i, from in kept {
-      add_stroke(edit strokes, from, kept[(i + 1) % kept.size], parcel, part)
+      to = kept[(i + 1) % kept.size]
+      if from != to { sides.push(DrawnSide { from, to, parcel, part }) }
     }
   }
 
-  strokes
+  sides
 }
 
 // Whether a point is still in an outline, after thinning.
-fn Snapper.is_kept(self, index: u32) -> Bool { not @linked.successors(index).is_empty() }
+fn Snapper.is_kept(self, index: u32) -> Bool { not @far_ends.successors(index).is_empty() }
 
 fn Snapper.find_near(self, segment: Segment, edit near: List<u32>) {
   @tree.find_near(segment, @snap_distance, edit near)

@@ -17,7 +17,7 @@ const max_exact_gaps = 0.005
 
 pub type Vicinity {
   snap_distance: F64,                       // In steps.
-  pieces: Map<u32, List<Segment>> = Map(),  // Each parcel's straight pieces.
+  sides: Map<u32, List<Segment>> = Map(),   // Each parcel's sides.
   measured: Map<(u32, u32), Bool> = Map(),  // The answers that `may_border` has given.
 }
 
@@ -29,8 +29,8 @@ pub fn find_all(
   radius: Int,
 ) -> List<Vicinity> {
   var found = List.filled(points.size, Vicinity { snap_distance: F64(snap_distance) })
-  each_piece_near(outlines, points, snap_distance, radius, (index, parcel, piece) => {
-    found[index].pieces.get_or_insert(parcel, []).push(piece)
+  each_side_near(outlines, points, snap_distance, radius, (index, parcel, side) => {
+    found[index].sides.get_or_insert(parcel, []).push(side)
   })
 
   found
@@ -39,7 +39,7 @@ pub fn find_all(
 // Returns, for each point, whether it touches more than one parcel.
 pub fn find_shared(outlines: [List<Polygon>], points: [Point], snap_distance: Int) -> List<Bool> {
   var last = List<u32?>.filled(points.size, none), is_shared = List.filled(points.size, false)
-  each_piece_near(outlines, points, snap_distance, 1, (index, parcel, _) => {
+  each_side_near(outlines, points, snap_distance, 1, (index, parcel, _) => {
     if last[index] is some(other) and other != parcel { is_shared[index] = true }
     last[index] = parcel
   })
@@ -47,9 +47,9 @@ pub fn find_shared(outlines: [List<Polygon>], points: [Point], snap_distance: In
   is_shared
 }
 
-// Calls `visit` with a point's index, a parcel and a piece of its outline, whenever the piece is
+// Calls `visit` with a point's index, a parcel and a side of its outline, whenever the side is
 // within `radius` snap distances of the point.
-fn each_piece_near(
+fn each_side_near(
   outlines: [List<Polygon>],
   points: [Point],
   snap_distance: Int,
@@ -64,9 +64,9 @@ fn each_piece_near(
     for rings in parts {
       for ring in rings {
         for at, from in ring {
-          piece = Segment { from, to: ring[(at + 1) % ring.size] }
-          tree.find_near(piece, radius * snap_distance, edit near)
-          for index in near { visit(index, u32(parcel), piece) }
+          side = Segment { from, to: ring[(at + 1) % ring.size] }
+          tree.find_near(side, radius * snap_distance, edit near)
+          for index in near { visit(index, u32(parcel), side) }
         }
       }
     }
@@ -74,15 +74,15 @@ fn each_piece_near(
 }
 
 pub fn Vicinity.touches(self, parcel: u32, point: Point) -> Bool {
-  @pieces[parcel].any(piece => piece.distance_to(point) <= @snap_distance)
+  @sides[parcel].any(side => side.distance_to(point) <= @snap_distance)
 }
 
 pub fn Vicinity.parcels_touching(self, point: Point) -> Set<u32> {
-  Set.of(@pieces.keys().filter(parcel => @touches(parcel, point)))
+  Set.of(@sides.keys().filter(parcel => @touches(parcel, point)))
 }
 
 pub fn Vicinity.points_of(self, parcel: u32) -> List<Point> {
-  var points = @pieces[parcel].flat_map(piece => [piece.from, piece.to])
+  var points = @sides[parcel].flat_map(side => [side.from, side.to])
   points.dedup()
   points
 }
@@ -110,14 +110,14 @@ pub fn Vicinity.may_border(edit self, a: u32, b: u32) -> Bool {
 // may touch for only part of its way, so it's also tried a border's length from each end.
 fn Vicinity.contacts(self, parcel: u32, other: u32) -> List<(Point, F64)> {
   var points = @points_of(parcel)
-  for piece in @pieces[parcel] {
-    for way in [piece, Segment { from: piece.to, to: piece.from }] {
+  for side in @sides[parcel] {
+    for way in [side, Segment { from: side.to, to: side.from }] {
       if way.point_at(F64(min_kept_border) * @snap_distance) is some(point) { points.push(point) }
     }
   }
 
   points.filter_map(point => {
-    gap = try @pieces[other].map(piece => piece.distance_to(point)).min()
+    gap = try @sides[other].map(side => side.distance_to(point)).min()
     if gap <= @snap_distance { (point, gap) } else { none }
   })
 }
