@@ -12,6 +12,7 @@ import ./map_file
 import ./mesh
 import ./report
 import ./snap
+import ./snap/crowding
 import ./survey { Survey }
 import ./village { Village }
 
@@ -105,7 +106,8 @@ fn map_out(surveyed: Survey, snap_distance: Distance) -> Village {
         name = report.parcel_name(surveyed.parcels[parcel])
         "part {part + 1} of {name} has no area left with --snap {snap_distance}"
       }
-      snap.TooCoarse { near } => "--snap {snap_distance} is too coarse for the outlines near {near}"
+      crowding.TooCoarse { near } =>
+        "--snap {snap_distance} is too coarse for the outlines near {near}"
     }
 
     fail Refusal { message }

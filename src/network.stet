@@ -74,12 +74,12 @@ fn Network.parted_from(self, stop: u32) -> List<u32> {
   if not @is_scattered[stop] { return [] }
 
   own = @parcels_at(stop)
-  strangers =
-    @snapper.around(stop, max_parting).filter(other => @is_stop(other) and not @has_any(other, own))
+  strangers = @snapper.sheet.around(stop, max_parting)
+    .filter(other => @is_stop(other) and not @has_any(other, own))
   if strangers.is_empty() { return [] }
 
   var met = Set<u32>()
-  for other in @snapper.around(stop, max_knot_radius) {
+  for other in @snapper.sheet.around(stop, max_knot_radius) {
     if @has_any(other, own) { met.add_all(@parcels_at(other)) }
   }
 
@@ -93,7 +93,7 @@ fn Network.has_any(self, stop: u32, parcels: Set<u32>) -> Bool {
 // Whether a knot that begins at a stop may take in the far end of a bundle.
 fn Network.may_follow(self, start: u32, bundle: Bundle) -> Bool {
   limit = if bundle.is_along_tip() { max_tip_radius } else { max_knot_radius }
-  @snapper.length(start, bundle.to) <= F64(limit * @snapper.snap_distance)
+  @snapper.sheet.are_within(start, bundle.to, limit)
 }
 
 // Whether a point may be a stop in a broken corner.
@@ -106,8 +106,9 @@ fn Network.is_suspect(self, point: u32) -> Bool {
 // Whether a stop is a fork that has a bundle to follow.
 fn Network.is_close_fork(self, stop: u32) -> Bool {
   // Most have only long strokes, which is much quicker to see.
-  limit = F64(max_tip_radius * @snapper.snap_distance)
-  if @ending[stop].all(index => @snapper.length(stop, @strokes[index].other_end(stop)) > limit) {
+  if not @ending[stop].any(
+    index => @snapper.sheet.are_within(stop, @strokes[index].other_end(stop), max_tip_radius)
+  ) {
     return false
   }
 
@@ -159,16 +160,16 @@ fn count_parcels(bundles: [Bundle]) -> Int {
 
 // Whether a spoke would cross a bundle that stays where it is.
 fn Network.crosses_bundle(self, knot: Knot, center: u32) -> Bool {
-  spokes = knot.spokes().keys().map(end => @snapper.segment(center, end))
-  var staying = Set.of(@snapper.around(center, max_knot_radius)), near = List<u32>()
+  spokes = knot.spokes().keys().map(end => @snapper.sheet.segment(center, end))
+  var staying = Set.of(@snapper.sheet.around(center, max_knot_radius)), near = List<u32>()
   for spoke in spokes {
-    @snapper.tree.find_near(spoke, max_parting * @snapper.snap_distance, edit near)
+    @snapper.sheet.find_near(spoke, max_parting, edit near)
     staying.extend(near)
   }
 
   staying.retain(stop => not knot.stops.has(stop))
   staying.keys().flat_map(stop => @bundles(stop)).any(bundle => {
-    segment = @snapper.segment(bundle.from, bundle.to)
+    segment = @snapper.sheet.segment(bundle.from, bundle.to)
     not knot.stops.has(bundle.to) and spokes.any(spoke => spoke.crossing(segment) is not none)
   })
 }

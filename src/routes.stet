@@ -2,7 +2,7 @@
 part of snap
 
 // Three stops this close together, in snap distances, are too close for their order to be clear.
-const max_short_stroke = 3.0
+const max_short_stroke = 3
 
 // Returns the strokes of all of the sides, in the same order, and which side each is from.
 fn Snapper.bend(self, sides: [DrawnSide]) -> (List<Stroke>, List<u32>) {
@@ -27,14 +27,14 @@ fn Snapper.route(self, side: DrawnSide, edit near: List<u32>) -> List<u32> {
   if from == to { return [] }
 
   var stops = List<u32>()
-  drawn = @segment(side.from, side.to)
-  @find_near(drawn, edit near)
+  drawn = @sheet.segment(side.from, side.to)
+  @tracing.find_near(drawn, edit near)
   for index in near {
     stop = @merged[index]
     if stop == from or stop == to or @lead(stop, from, to) <= @margin() { continue }
 
     // A point may have merged with one that's further off. Only a copy is followed that far.
-    if drawn.distance_to(@points[stop]) <= F64(@snap_distance) or @ends_copy(index, drawn) {
+    if @sheet.touches(@sheet.points[stop], drawn) or @tracing.ends_copy(index, drawn) {
       stops.push(stop)
     }
   }
@@ -46,7 +46,7 @@ fn Snapper.route(self, side: DrawnSide, edit near: List<u32>) -> List<u32> {
 // of it, which would open a gap or an overlap. But sides are straight, so two that meet at two
 // stops run together between them, and each has to make the other's stops on the way.
 fn Snapper.share_stops(self, edit routes: [List<u32>]) {
-  var passing = List.filled(@points.size, List<u32>())
+  var passing = List.filled(@sheet.points.size, List<u32>())
   for index, route in routes {
     for stop in route { passing[stop].push(u32(index)) }
   }
@@ -107,18 +107,18 @@ fn find_skipped_stops(
 // How far a stop is inside the nearer end of a stroke. It's positive if the stroke is the longest
 // side of their triangle, which only one of the three can be.
 fn Snapper.lead(self, stop: u32, from: u32, to: u32) -> F64 {
-  @length(from, to) - max(@length(from, stop), @length(stop, to))
+  @sheet.length(from, to) - max(@sheet.length(from, stop), @sheet.length(stop, to))
 }
 
 // With a lead this small, a stop is level with the stroke's end, and two sides could disagree about
 // which comes first. So a route makes such a stop only to keep up with another.
-fn Snapper.margin(self) -> F64 { F64(@snap_distance) / 3.0 }
+fn Snapper.margin(self) -> F64 { F64(@sheet.snap_distance) / 3.0 }
 
 // Returns the route through some stops, which may be repeated.
 fn Snapper.in_order(self, from: u32, take stops: List<u32>, to: u32) -> List<u32> {
   // Measuring from the lower end puts the stops in the same order for the parcels on both hands.
-  (low, high) = (@points[min(from, to)], @points[max(from, to)])
-  stops.sort_by(stop => (geometry.dot(low, high, @points[stop]), stop))
+  (low, high) = (@sheet.points[min(from, to)], @sheet.points[max(from, to)])
+  stops.sort_by(stop => (geometry.dot(low, high, @sheet.points[stop]), stop))
   stops.dedup()
   if from > to { stops.reverse() }
 
@@ -130,12 +130,12 @@ fn Snapper.in_order(self, from: u32, take stops: List<u32>, to: u32) -> List<u32
 // Routes may go either way around a small, thin triangle of stops. Its longest side is always drawn
 // by way of the third stop, so that it has no area left to be a gap or an overlap.
 fn Snapper.add_flattened(self, edit strokes: List<Stroke>, from: u32, to: u32, side: DrawnSide) {
-  if @length(from, to) <= max_short_stroke * F64(@snap_distance) {
-    stroke = Segment { from: @points[min(from, to)], to: @points[max(from, to)] }
+  if @sheet.are_within(from, to, max_short_stroke) {
+    stroke = @sheet.segment(min(from, to), max(from, to))
     var near = List<u32>()
-    @find_near(stroke, edit near)
+    @tracing.find_near(stroke, edit near)
     near.retain(index => @merged[index] == index and @lead(index, from, to) > 0.0)
-    if near.min_by(index => stroke.distance_to(@points[index])) is some(third) {
+    if near.min_by(index => stroke.distance_to(@sheet.points[index])) is some(third) {
       @add_flattened(edit strokes, from, third, side)
       @add_flattened(edit strokes, third, to, side)
       return

@@ -1,6 +1,7 @@
 import random
 import ./mesh { Mesh }
 import ./report
+import ./snap/crowding { TooCoarse }
 import ./sketches { Line, Sketch, arc, between, borders, has_gap, toward, with_more_points }
 import ./village { Village }
 

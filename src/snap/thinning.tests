@@ -1,3 +1,6 @@
+import ../geometry { Point }
+import ./sheet { unsorted_sheet }
+
 // Thins a ring at a snap distance of 100 steps. Its points are in one crowd, or else each is in its
 // own.
 fn needed(ring: [(Int, Int)], is_one_crowd: Bool = true) -> List<(Int, Int)> {
@@ -9,7 +12,8 @@ fn needed(ring: [(Int, Int)], is_one_crowd: Bool = true) -> List<(Int, Int)> {
   indexes = List.filled_by(ring.size, index => u32(index))
   crowds = indexes.map(index => if is_one_crowd { u32(0) } else { index })
   var is_needed = List.filled(ring.size, false)
-  Thinner { points, crowds, snap_distance: 100.0 }.mark_needed(indexes, edit is_needed)
+  sheet = unsorted_sheet(points, 100)
+  Thinner { sheet, crowds, shared: Set() }.mark_needed(indexes, edit is_needed)
   indexes.filter(index => is_needed[index]).map(index => ring[index])
 }
 

@@ -1,8 +1,9 @@
 // The outlines near a point, just as they were drawn. They say which parcels really touch there,
 // whatever snapping has done since.
-import ./geometry { Point, Segment }
-import ./outline { Polygon }
-import ./point_tree { PointTree }
+import ../geometry { Point, Segment }
+import ../outline { Polygon }
+import ../point_tree { PointTree }
+import ./sheet { Sheet }
 
 // A border that's longer than this many snap distances has to be kept.
 pub const min_kept_border = 4
@@ -21,51 +22,51 @@ pub type Vicinity {
   measured: Map<(u32, u32), Bool> = Map(),  // The answers that `may_border` has given.
 }
 
-// Returns the vicinity of each point, out to `radius` snap distances.
+// Returns the vicinity of each of some points, out to `radius` snap distances.
 pub fn find_all(
   outlines: [List<Polygon>],
-  points: [Point],
-  snap_distance: Int,
+  sheet: Sheet,
+  points: [u32],
   radius: Int,
 ) -> List<Vicinity> {
-  var found = List.filled(points.size, Vicinity { snap_distance: F64(snap_distance) })
-  each_side_near(outlines, points, snap_distance, radius, (index, parcel, side) => {
-    found[index].sides.get_or_insert(parcel, []).push(side)
+  var found = List.filled(points.size, Vicinity { snap_distance: F64(sheet.snap_distance) })
+  each_side_near(outlines, sheet, points, radius, (at, parcel, side) => {
+    found[at].sides.get_or_insert(parcel, []).push(side)
   })
 
   found
 }
 
-// Returns, for each point, whether it touches more than one parcel.
-pub fn find_shared(outlines: [List<Polygon>], points: [Point], snap_distance: Int) -> List<Bool> {
-  var last = List<u32?>.filled(points.size, none), is_shared = List.filled(points.size, false)
-  each_side_near(outlines, points, snap_distance, 1, (index, parcel, _) => {
-    if last[index] is some(other) and other != parcel { is_shared[index] = true }
-    last[index] = parcel
+// Returns those of some points that touch more than one parcel.
+pub fn find_shared(outlines: [List<Polygon>], sheet: Sheet, points: [u32]) -> Set<u32> {
+  var last = List<u32?>.filled(points.size, none), shared = Set<u32>()
+  each_side_near(outlines, sheet, points, 1, (at, parcel, _) => {
+    if last[at] is some(other) and other != parcel { shared.add(points[at]) }
+    last[at] = parcel
   })
 
-  is_shared
+  shared
 }
 
-// Calls `visit` with a point's index, a parcel and a side of its outline, whenever the side is
-// within `radius` snap distances of the point.
+// Calls `visit` with a point's place in `points`, a parcel and a side of its outline, whenever the
+// side is within `radius` snap distances of the point.
 fn each_side_near(
   outlines: [List<Polygon>],
-  points: [Point],
-  snap_distance: Int,
+  sheet: Sheet,
+  points: [u32],
   radius: Int,
   visit: fn(u32, u32, Segment),
 ) {
   if points.is_empty() { return }
 
-  tree = PointTree(points)
+  tree = PointTree(points.map(index => sheet.points[index]))
   var near = List<u32>()
   for parcel, parts in outlines {
     for rings in parts {
       for ring in rings {
         for at, from in ring {
           side = Segment { from, to: ring[(at + 1) % ring.size] }
-          tree.find_near(side, radius * snap_distance, edit near)
+          tree.find_near(side, radius * sheet.snap_distance, edit near)
           for index in near { visit(index, u32(parcel), side) }
         }
       }
