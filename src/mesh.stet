@@ -1,7 +1,8 @@
 // Joins the parcels' strokes into edges that know what's on both sides, and checks that no land is
 // claimed twice. That check is what makes the map planar.
 import ./geometry { Point, Segment }
-import ./snap { Drawing, Stroke }
+import ./snap { Drawing }
+import ./snap/strokes { Stroke }
 
 // `left` and `right` are the parcels on each hand, going from low to high, or none for land that
 // isn't mapped. Since low is the point further west, left is also above.

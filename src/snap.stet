@@ -5,24 +5,15 @@
 //
 // Points that are within the *snap distance* of each other count as touching. Snapping's constants
 // count snap distances, and its other lengths count steps of the grid.
-import ./geometry { Distance, Point, Segment }
+import ./geometry { Distance, Point }
 import ./outline { Polygon }
+import ./snap/bending
 import ./snap/crowding
+import ./snap/mending
+import ./snap/merging
 import ./snap/sheet { Sheet }
+import ./snap/strokes { Stroke }
 import ./snap/thinning
-import ./snap/tracing { DrawnSide, Tracing }
-import ./snap/vicinity { Vicinity }
-
-part corners, merging, network, routes
-
-// A straight piece of a side once it's snapped.
-pub data Stroke {
-  low: u32,
-  high: u32,
-  parcel: u32,
-  part: u32,          // Which of the parcel's polygons it's in.
-  is_on_right: Bool,  // Where the parcel is, going from low to high.
-}
 
 pub data Drawing {
   points: List<Point>,    // In order, and each only once.
@@ -33,12 +24,6 @@ pub data Drawing {
 // One of a parcel's polygons that has no area once it's snapped.
 pub data LostPart { parcel: Size, part: Size }
 
-type Snapper {
-  sheet: read Sheet,
-  tracing: read Tracing,
-  merged: List<u32> = [],  // For each point, the index of the one that stands in for it.
-}
-
 // Thins out finely drawn lines, merges points that are within the snap distance of each other,
 // bends each side through the points that are within the snap distance of it, and mends broken
 // corners.
@@ -46,11 +31,9 @@ pub fn draw(outlines: [List<Polygon>], snap_distance: Distance) -> Drawing {
   sheet = Sheet(outlines, snap_distance)
   crowds = crowding.find_crowds(sheet)
   tracing = thinning.thin(outlines, sheet, crowds)
-  var snapper = Snapper { sheet, tracing }
-  snapper.merge_crowds(crowds)
-  (bent, sources) = snapper.bend(tracing.sides)
-  network = Network(snapper, bent, crowds)
-  strokes = Mender { snapper, sides: tracing.sides, sources, network }.mend_corners(outlines)
+  merged = merging.merge(sheet, tracing, crowds)
+  bent = bending.bend(sheet, tracing, merged.stand_ins)
+  strokes = mending.mend(outlines, sheet, tracing.sides, merged.is_scattered, bent)
   first_lost = find_lost_part(outlines, strokes, sheet.points)
   Drawing { points: sheet.into_points(), strokes, first_lost }
 }
@@ -62,8 +45,8 @@ fn find_lost_part(outlines: [List<Polygon>], strokes: [Stroke], points: [Point])
     for part, rings in parts {
       var twice_area = i128(0)
       while strokes.get(next) is some(stroke) and stroke.parcel == parcel and stroke.part == part {
-        Segment { from, to } = stroke.segment(points)
-        twice_area += geometry.cross(rings[0][0], to, from)
+        (from, to) = stroke.ends()
+        twice_area += geometry.cross(rings[0][0], points[to], points[from])
         next += 1
       }
 
@@ -72,19 +55,4 @@ fn find_lost_part(outlines: [List<Polygon>], strokes: [Stroke], points: [Point])
   }
 
   none
-}
-
-// The parcel is on the right, going from `from` to `to`.
-fn Stroke.new(from: u32, to: u32, parcel: u32, part: u32) -> Stroke {
-  Stroke { low: min(from, to), high: max(from, to), parcel, part, is_on_right: from < to }
-}
-
-// The parcel is on the right, going from the first to the second.
-fn Stroke.ends(self) -> (u32, u32) {
-  if @is_on_right { (@low, @high) } else { (@high, @low) }
-}
-
-fn Stroke.segment(self, points: [Point]) -> Segment {
-  (from, to) = @ends()
-  Segment { from: points[from], to: points[to] }
 }

@@ -1,5 +1,5 @@
 // The strokes once they're bent, arranged so that they can be followed from stop to stop.
-part of snap
+part of mending
 
 // Thinning and merging can pull two corners that touched this many snap distances apart.
 const max_parting = 3
@@ -10,10 +10,10 @@ const max_knot_radius = 10
 const max_tip_radius = 120
 
 type Network {
-  snapper: read Snapper,
+  sheet: read Sheet,
   strokes: List<Stroke>,
-  ending: List<List<u32>>,   // For each point, the indexes of the strokes that end there.
-  is_scattered: List<Bool>,  // For each point, whether its crowd wasn't merged as a whole.
+  ending: List<List<u32>>,  // For each point, the indexes of the strokes that end there.
+  is_scattered: [Bool],     // For each point, whether its crowd wasn't merged as a whole.
 }
 
 // All of the strokes from one stop to the next, by their parcels in order. A parcel is there twice
@@ -24,21 +24,13 @@ type Bundle { from: u32, to: u32, parcels: List<u32> }
 // and those would become *spokes* from the center.
 type Knot { stops: Map<u32, List<Bundle>> }
 
-fn Network.new(snapper: Snapper, take strokes: List<Stroke>, crowds: [u32]) -> Network {
-  var ending = List.filled(crowds.size, List<u32>()), is_split = List.filled(crowds.size, false)
+fn Network.new(sheet: Sheet, take strokes: List<Stroke>, is_scattered: [Bool]) -> Network {
+  var ending = List.filled(sheet.points.size, List<u32>())
   for index, stroke in strokes {
     for end in [stroke.low, stroke.high] { ending[end].push(u32(index)) }
   }
 
-  for index, crowd in crowds {
-    if snapper.merged[index] != snapper.merged[crowd] { is_split[crowd] = true }
-  }
-
-  Network { snapper, strokes, ending, is_scattered: crowds.map(crowd => is_split[crowd]) }
-}
-
-fn Stroke.other_end(self, end: u32) -> u32 {
-  if end == @low { @high } else { @low }
+  Network { sheet, strokes, ending, is_scattered }
 }
 
 fn Network.is_stop(self, point: u32) -> Bool { not @ending[point].is_empty() }
@@ -74,12 +66,12 @@ fn Network.parted_from(self, stop: u32) -> List<u32> {
   if not @is_scattered[stop] { return [] }
 
   own = @parcels_at(stop)
-  strangers = @snapper.sheet.around(stop, max_parting)
-    .filter(other => @is_stop(other) and not @has_any(other, own))
+  strangers =
+    @sheet.around(stop, max_parting).filter(other => @is_stop(other) and not @has_any(other, own))
   if strangers.is_empty() { return [] }
 
   var met = Set<u32>()
-  for other in @snapper.sheet.around(stop, max_knot_radius) {
+  for other in @sheet.around(stop, max_knot_radius) {
     if @has_any(other, own) { met.add_all(@parcels_at(other)) }
   }
 
@@ -93,7 +85,7 @@ fn Network.has_any(self, stop: u32, parcels: Set<u32>) -> Bool {
 // Whether a knot that begins at a stop may take in the far end of a bundle.
 fn Network.may_follow(self, start: u32, bundle: Bundle) -> Bool {
   limit = if bundle.is_along_tip() { max_tip_radius } else { max_knot_radius }
-  @snapper.sheet.are_within(start, bundle.to, limit)
+  @sheet.are_within(start, bundle.to, limit)
 }
 
 // Whether a point may be a stop in a broken corner.
@@ -107,7 +99,7 @@ fn Network.is_suspect(self, point: u32) -> Bool {
 fn Network.is_close_fork(self, stop: u32) -> Bool {
   // Most have only long strokes, which is much quicker to see.
   if not @ending[stop].any(
-    index => @snapper.sheet.are_within(stop, @strokes[index].other_end(stop), max_tip_radius)
+    index => @sheet.are_within(stop, @strokes[index].other_end(stop), max_tip_radius)
   ) {
     return false
   }
@@ -160,16 +152,16 @@ fn count_parcels(bundles: [Bundle]) -> Int {
 
 // Whether a spoke would cross a bundle that stays where it is.
 fn Network.crosses_bundle(self, knot: Knot, center: u32) -> Bool {
-  spokes = knot.spokes().keys().map(end => @snapper.sheet.segment(center, end))
-  var staying = Set.of(@snapper.sheet.around(center, max_knot_radius)), near = List<u32>()
+  spokes = knot.spokes().keys().map(end => @sheet.segment(center, end))
+  var staying = Set.of(@sheet.around(center, max_knot_radius)), near = List<u32>()
   for spoke in spokes {
-    @snapper.sheet.find_near(spoke, max_parting, edit near)
+    @sheet.find_near(spoke, max_parting, edit near)
     staying.extend(near)
   }
 
   staying.retain(stop => not knot.stops.has(stop))
   staying.keys().flat_map(stop => @bundles(stop)).any(bundle => {
-    segment = @snapper.sheet.segment(bundle.from, bundle.to)
+    segment = @sheet.segment(bundle.from, bundle.to)
     not knot.stops.has(bundle.to) and spokes.any(spoke => spoke.crossing(segment) is not none)
   })
 }

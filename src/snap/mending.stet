@@ -6,7 +6,15 @@
 //
 // If no point is off by more than half the snap distance, any parcel's corner will do for a center,
 // since the points along a straight side are then within the snap distance of its spoke.
-part of snap
+import ../geometry { Point, Segment }
+import ../outline { Polygon }
+import ./bending { Bent }
+import ./sheet { Sheet }
+import ./strokes { Stroke }
+import ./tracing { DrawnSide }
+import ./vicinity { Vicinity }
+
+part network
 
 // How far a knot's center may be from the stop that it's found by, in snap distances.
 const max_center_offset = 2
@@ -21,20 +29,33 @@ const cells_per_snap_distance = 8
 // ones can't. To save time, each round takes all that are beyond this share of that distance.
 const trimmed_share = 0.9
 
+pub fn mend(
+  outlines: [List<Polygon>],
+  sheet: Sheet,
+  sides: [DrawnSide],
+  is_scattered: [Bool],
+  take bent: Bent,
+) -> List<Stroke> {
+  Bent { strokes, sources } = take bent
+  Mender { sheet, sides, sources, network: Network(sheet, strokes, is_scattered) }.mend_corners(
+    outlines
+  )
+}
+
 type Mender {
-  snapper: read Snapper,
+  sheet: read Sheet,
   sides: [DrawnSide],
   sources: [u32],  // For each stroke, the index of the side that it's a piece of.
   network: Network,
 }
 
 fn Mender.mend_corners(take self, outlines: [List<Polygon>]) -> List<Stroke> {
-  var suspects = List.filled_by(@snapper.sheet.points.size, index => u32(index))
+  var suspects = List.filled_by(@sheet.points.size, index => u32(index))
   suspects.retain(point => @network.is_suspect(point))
 
   // The stop with the most parcels is likely to be the nearest to their corner.
   suspects.sort_by_int(stop => -@network.parcels_at(stop).size)
-  for index, drawn in take vicinity.find_all(outlines, @snapper.sheet, suspects, vicinity_radius) {
+  for index, drawn in take vicinity.find_all(outlines, @sheet, suspects, vicinity_radius) {
     stop = suspects[index]
     if @network.is_suspect(stop) and @find_corner(stop, drawn) is some((knot, center)) {
       @network.gather(knot, center)
@@ -48,7 +69,7 @@ fn Mender.mend_corners(take self, outlines: [List<Polygon>]) -> List<Stroke> {
 fn Mender.find_corner(self, start: u32, take drawn: Vicinity) -> (Knot, u32)? {
   var best: (Knot, u32)? = none, best_size = (0, 0)
   for center in @centers_near(start) {
-    parcels = drawn.parcels_touching(@snapper.sheet.points[center])
+    parcels = drawn.parcels_touching(@sheet.points[center])
     if parcels.size < best_size.0 { continue }
 
     var knot = @network.spread(start, stop => parcels.has_all(@network.parcels_at(stop)))
@@ -75,37 +96,37 @@ fn Mender.find_corner(self, start: u32, take drawn: Vicinity) -> (Knot, u32)? {
 
 // Returns the points to try as a center, with the nearest first.
 fn Mender.centers_near(self, stop: u32) -> List<u32> {
-  var centers = @snapper.sheet.around(stop, max_center_offset), cells = Set<(Int, Int)>()
-  centers.sort_by(center => (@snapper.sheet.length(stop, center), center))
-  width = max(@snapper.sheet.snap_distance / cells_per_snap_distance, 1)
+  var centers = @sheet.around(stop, max_center_offset), cells = Set<(Int, Int)>()
+  centers.sort_by(center => (@sheet.length(stop, center), center))
+  width = max(@sheet.snap_distance / cells_per_snap_distance, 1)
   centers.filter(center => {
-    Point { x, y } = @snapper.sheet.points[center]
+    Point { x, y } = @sheet.points[center]
     cells.add((x.floor_div(width), y.floor_div(width)))
   })
 }
 
 fn Mender.touches(self, point: Point, segments: [Segment]) -> Bool {
-  segments.any(segment => @snapper.sheet.touches(point, segment))
+  segments.any(segment => @sheet.touches(point, segment))
 }
 
 // Returns the furthest of the stops that can't move to the center, if there are any.
 fn Mender.find_fixed(self, knot: Knot, center: u32, edit drawn: Vicinity) -> Set<u32> {
-  spokes = knot.exits().map(exit => @snapper.sheet.segment(center, exit.to))
+  spokes = knot.exits().map(exit => @sheet.segment(center, exit.to))
   fixed = knot.stops.keys().filter(stop => not @can_move(stop, knot, center, spokes))
     + find_lost_borders(knot, edit drawn).map(bundle => bundle.from)
-  furthest = fixed.map(stop => @snapper.sheet.length(center, stop)).max() else return Set()
-  Set.of(fixed.filter(stop => @snapper.sheet.length(center, stop) >= trimmed_share * furthest))
+  furthest = fixed.map(stop => @sheet.length(center, stop)).max() else return Set()
+  Set.of(fixed.filter(stop => @sheet.length(center, stop) >= trimmed_share * furthest))
 }
 
 // No line may move by more than the snap distance, and a tip elsewhere isn't drawn out to this
 // corner.
 fn Mender.can_move(self, stop: u32, knot: Knot, center: u32, spokes: [Segment]) -> Bool {
   exits = knot.stops[stop].filter(bundle => not knot.stops.has(bundle.to))
-  is_far = not @snapper.sheet.are_within(center, stop, max_center_offset)
+  is_far = not @sheet.are_within(center, stop, max_center_offset)
   if is_far and exits.any(exit => exit.is_along_tip()) { return false }
 
-  @touches(@snapper.sheet.points[stop], spokes)
-    and exits.all(exit => @leads_from(@snapper.sheet.points[center], exit))
+  @touches(@sheet.points[stop], spokes)
+    and exits.all(exit => @leads_from(@sheet.points[center], exit))
 }
 
 // Whether each side along an exit passes a point, or could begin there, to within the snap
@@ -115,7 +136,7 @@ fn Mender.leads_from(self, point: Point, exit: Bundle) -> Bool {
     if @network.strokes[index].other_end(exit.from) != exit.to { return true }
 
     DrawnSide { from, to, .. } = @sides[@sources[index]]
-    side = @snapper.sheet.segment(from, to)
+    side = @sheet.segment(from, to)
     @touches(point, [side])
       or @touches(side.from, [Segment { ..side, from: point }])
       or @touches(side.to, [Segment { ..side, to: point }])
@@ -125,7 +146,7 @@ fn Mender.leads_from(self, point: Point, exit: Bundle) -> Bool {
 // The center may be halfway between two corners that are apart. So each parcel that doesn't run
 // straight past has to have a corner there that touches all of the others, and any unmapped land.
 fn Mender.is_one_corner(self, knot: Knot, center: u32, drawn: Vicinity) -> Bool {
-  (middle, exits, spokes) = (@snapper.sheet.points[center], knot.exits(), knot.spokes())
+  (middle, exits, spokes) = (@sheet.points[center], knot.exits(), knot.spokes())
   by_unmapped_land = exits.filter(exit => spokes[exit.to].size == 1)
   var ends = Map<u32, List<u32>>()
   for exit in exits {
@@ -133,10 +154,10 @@ fn Mender.is_one_corner(self, knot: Knot, center: u32, drawn: Vicinity) -> Bool 
   }
 
   ends.all((parcel, own) => {
-    if own is [from, to] and @touches(middle, [@snapper.sheet.segment(from, to)]) { return true }
+    if own is [from, to] and @touches(middle, [@sheet.segment(from, to)]) { return true }
 
     drawn.points_of(parcel).any(corner => {
-      geometry.length(middle, corner) <= @snapper.sheet.in_steps(max_center_offset)
+      geometry.length(middle, corner) <= @sheet.in_steps(max_center_offset)
         and ends.all((other, _) => drawn.touches(other, corner))
         and by_unmapped_land.all(exit => @leads_from(corner, exit))
     })
