@@ -5,6 +5,9 @@
 //
 // Points that are within the *snap distance* of each other count as touching. Snapping's constants
 // count snap distances, and its other lengths count steps of the grid.
+//
+// `draw` has all of the steps, in order. Each is a module in snap/, and works only from what the
+// earlier ones returned.
 import ./geometry { Distance, Point }
 import ./outline { Polygon }
 import ./snap/bending
@@ -24,16 +27,24 @@ pub data Drawing {
 // One of a parcel's polygons that has no area once it's snapped.
 pub data LostPart { parcel: Size, part: Size }
 
-// Thins out finely drawn lines, merges points that are within the snap distance of each other,
-// bends each side through the points that are within the snap distance of it, and mends broken
-// corners.
 pub fn draw(outlines: [List<Polygon>], snap_distance: Distance) -> Drawing {
   sheet = Sheet(outlines, snap_distance)
+
+  // 1. Find the crowds of points that touch, and refuse the table if one is too wide.
   crowds = crowding.find_crowds(sheet)
+
+  // 2. Leave out the crowded points that an outline doesn't need for its shape.
   tracing = thinning.thin(outlines, sheet, crowds)
+
+  // 3. Let one point stand in for each group of those that touch.
   merged = merging.merge(sheet, tracing, crowds)
+
+  // 4. Bend each side through the points that touch it, which cuts it into strokes.
   bent = bending.bend(sheet, tracing, merged.stand_ins)
+
+  // 5. Where that has broken up a corner, gather its pieces at one point.
   strokes = mending.mend(outlines, sheet, tracing.sides, merged.is_scattered, bent)
+
   first_lost = find_lost_part(outlines, strokes, sheet.points)
   Drawing { points: sheet.into_points(), strokes, first_lost }
 }
