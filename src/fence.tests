@@ -2,9 +2,9 @@ import random
 import ./geometry { Thousandths }
 import ./grids { Grid, cell_size, parcels_of, random_grid, random_lots }
 import ./report
-import ./sketches { Line, Sketch, arc, between, with_more_points }
+import ./sketches { Sketch, arc, between, with_more_points }
 import ./streets { Street, rough_street }
-import ./survey
+import ./tables { Line, Row, polygon, turned, village_of }
 
 // The lots that a fence on x affects, in order.
 fn around_x(take rows: List<Text>, lanes: LaneRule, angle: F64 = 0.0) -> Text {
@@ -111,14 +111,13 @@ test "the lane's width reaches every lot opposite, however rough the survey" (se
 }
 
 test "the lane's width reaches the lot opposite with no snapping, at any slant" (angle: u8) {
-  var text = "id,kind,owner,address,outline\n"
-  for (id, kind, south) in [("a", "lot", -1), ("b", "lot", 1), ("c", "lane", 0)] {
+  rows = [("a", false, -1), ("b", false, 1), ("c", true, 0)].map(((id, is_lane, south)) => {
     (low, high) = (F64(south * streets.lane_width), F64((south + 1) * streets.lane_width))
-    outline = streets.polygon([(3, low), (3, high), (20, high), (20, low)], F64(angle))
-    text.add("{id},{kind},Al,,{outline}\n")
-  }
+    ring: Line = [(3.0, low), (3.0, high), (20.0, high), (20.0, low)]
+    Row { id, is_lane, outline: polygon(turned(ring, F64(angle))) }
+  })
 
-  expect lists_across(village.build(survey.parse(text), 0), 0, 1)
+  expect lists_across(village_of(rows, 0), 0, 1)
 }
 
 // The front of a lot that's 60 wide and 50 deep, with both of its corners rounded alike.

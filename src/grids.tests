@@ -1,7 +1,7 @@
 // Villages for tests, drawn as rows of square cells from north to south. A letter is a lot, a digit
 // is a lane, and a dot is land that isn't mapped. The lots a and A have the same owner.
 import random
-import ./survey
+import ./tables { Line, Row, multipolygon, rectangle, turned, village_of }
 import ./village { Village }
 
 pub const cell_size = 10
@@ -51,29 +51,30 @@ pub fn Grid.at(self, column: Int, row: Int) -> Char { Char((@rows.get(row)?.get(
 // Builds the village, turned by an angle in radians. Each run of cells in a row is one rectangle,
 // so corners fall in the middle of sides, and once they're turned and rounded, a little off them.
 pub fn Grid.village(self, angle: F64 = 0.0) -> Village {
-  var parts = Map<u8, List<Text>>()
+  var parts = Map<u8, List<List<Line>>>()
   for row, cells in @rows {
     var west = 0
     for run in cells.bytes.chunks_by(label => label) {
       east = west + run.size
-      corners = [(west, row), (east, row), (east, row + 1), (west, row + 1), (west, row)]
-      ring = corners.map(((x, y)) => turned(x, y, angle)).join(", ")
-      if run[0] != '.' { parts.get_or_insert(run[0], []).push("(({ring}))") }
+      if run[0] != '.' {
+        parts.get_or_insert(run[0], []).push([run_outline(row, west, east, angle)])
+      }
+
       west = east
     }
   }
 
-  var text = "id,kind,owner,address,outline\n"
-  for label in parts.keys().sorted() {
-    kind = if label.is_digit() { "lane" } else { "lot" }
-    polygons = (parts.get(label) else panic("it's a key")).join(", ")
-    text.add("{Char(label)},{kind},{Char(label.lower_ascii())},,\"MULTIPOLYGON ({polygons})\"\n")
-  }
-
-  village.build(survey.parse(text), 0.01)
+  village_of(parts.keys().sorted().map(label => Row {
+    id: "{Char(label)}",
+    is_lane: label.is_digit(),
+    owner: "{Char(label.lower_ascii())}",
+    outline: multipolygon(parts[label]),
+  }))
 }
 
-fn turned(column: Int, row: Int, angle: F64) -> Text {
-  (x, y) = (F64(column * cell_size), F64(-row * cell_size))
-  "{500_000.0 + x * angle.cos() - y * angle.sin()} {x * angle.sin() + y * angle.cos()}"
+// The village is far from the origin, as a real survey's is.
+fn run_outline(row: Int, west: Int, east: Int, angle: F64) -> Line {
+  (left, right, top) = (F64(west * cell_size), F64(east * cell_size), F64(-row * cell_size))
+  turned(rectangle(left, top, right, top - F64(cell_size)), angle)
+    .map(((x, y)) => (500_000.0 + x, y))
 }

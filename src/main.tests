@@ -5,10 +5,9 @@ import server/scenarios {
   CommandResult, check_all_or_nothing, check_concurrent, read_file, read_file_bytes, run_command,
   write_file,
 }
-import ./streets
+import ./tables { Line, Row, header, multipolygon, rectangle, table_of, turned }
 
 const upton: Str = embed "../examples/upton.csv"
-const header = "id,kind,owner,address,outline\n"
 
 // Runs a test's commands on a machine where the example village is in `map`.
 fn with_upton(scene: fn()) {
@@ -417,46 +416,42 @@ test "a table is refused if snapping would drop one part of a lot" with scenario
   })
 }
 
-fn rectangle(west: F64, south: F64, east: F64, north: F64, angle: F64) -> Text {
-  corners = [(west, south), (east, south), (east, north), (west, north), (west, south)]
-  "({corners.map(((x, y)) => streets.turned(x, y, angle)).join(", ")})"
-}
-
 // Returns a strip, a square or a hollow frame of a given thickness, and where its east side is.
-fn random_part(edit rng: random.Rng, west: F64, thickness: F64, angle: F64) -> (Text, F64) {
+fn random_part(edit rng: random.Rng, west: F64, thickness: F64) -> (List<Line>, F64) {
   if rng.below(3) > 0 {
     (east, north) = (west + thickness, if rng.below(2) == 0 { 30.0 } else { thickness })
-    return ("({rectangle(west, 0.0, east, north, angle)})", east)
+    return ([rectangle(west, 0.0, east, north)], east)
   }
 
   east = west + 30.0
-  hole = rectangle(west + thickness, thickness, east - thickness, 30.0 - thickness, angle)
-  ("({rectangle(west, 0.0, east, 30.0, angle)}, {hole})", east)
+  hole = rectangle(west + thickness, thickness, east - thickness, 30.0 - thickness)
+  ([rectangle(west, 0.0, east, 30.0), hole], east)
 }
 
 // Each part adjoins the one before it, of its own row or the last, or else stands apart.
 test "a table is refused exactly if a part is too thin, and the first is named" {
-  var rng = random.new(each(0..150)), text = copy header, west = 0.0, lost = List<Text>()
+  var rng = random.new(each(0..150)), rows = List<Row>(), west = 0.0, lost = List<Text>()
   snap_distance: Distance = each(0.01, 0.5)
   (scale, angle) = (F64(snap_distance.units) / 1000.0, F64(rng.below(4)))
   for id in 0..3 {
-    (kind, name) = if rng.below(3) == 0 { ("lane", "{id} (lane)") } else { ("lot", "lot {id}") }
+    is_lane = rng.below(3) == 0
+    name = if is_lane { "{id} (lane)" } else { "lot {id}" }
     are_thin = List.filled_by(1 + rng.below(4), _ => rng.below(5) == 0)
-    var parts = List<Text>()
+    var parts = List<List<Line>>()
     for is_thin in are_thin {
       thickness = scale * if is_thin { 0.3 + 0.5 * rng.float() } else { 1.5 + 20.0 * rng.float() }
-      (polygon, east) = random_part(edit rng, west, thickness, angle)
-      parts.push(polygon)
+      (rings, east) = random_part(edit rng, west, thickness)
+      parts.push(rings.map(ring => turned(ring, angle)))
       west = if rng.below(3) == 0 { east + 10.0 } else { east }
     }
 
-    text.add("{id},{kind},Al,,\"MULTIPOLYGON ({parts.join(", ")})\"\n")
+    rows.push(Row { id: "{id}", is_lane, outline: multipolygon(parts) })
     if are_thin.find(true) is some(index) {
       lost.push(if are_thin.has(false) { "part {index + 1} of {name}" } else { name })
     }
   }
 
-  expect refusal_of(text, snap_distance)
+  expect refusal_of(table_of(rows), snap_distance)
     == lost.first().map(name => "{name} has no area left with --snap {snap_distance}")
 }
 

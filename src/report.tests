@@ -1,6 +1,6 @@
 import random
 import ./grids { random_grid }
-import ./streets
+import ./tables { Row, polygon, village_of }
 
 // In a grid, a lot's owner is named by its id in lower case, and has no address.
 test "each affected lot is printed in order, and again in its owner's one notice" (seed: Int) {
@@ -36,14 +36,14 @@ test "each affected lot is printed in order, and again in its owner's one notice
 
 // Lot 0 has a row of lots along its north side, which are numbered clockwise from 1.
 fn terrace(owners: [(Text, Text)]) -> Village {
-  var text = "id,kind,owner,address,outline\n"
-  text.add("0,lot,Al,,{streets.polygon([(0, 0.0), (99, 0.0), (0, -9.0)], 0.0)}\n")
-  for x, (name, address) in owners {
-    outline = streets.polygon([(x, 0.0), (x + 1, 0.0), (x, 9.0)], 0.0)
-    text.add("{x + 1},lot,{name},{address},{outline}\n")
+  var rows: List<Row> = [Row { id: "0", outline: polygon([(0.0, 0.0), (99.0, 0.0), (0.0, -9.0)]) }]
+  for at, (owner, address) in owners {
+    x = F64(at)
+    outline = polygon([(x, 0.0), (x + 1.0, 0.0), (x, 9.0)])
+    rows.push(Row { id: "{at + 1}", owner, address, outline })
   }
 
-  village.build(survey.parse(text), 0.01)
+  village_of(rows)
 }
 
 test "lots share a notice on a name alone exactly where the list says so" (seed: Int) {

@@ -2,11 +2,8 @@
 import math { pi, tau }
 import random
 import ./geometry { Distance }
-import ./streets { turned }
-import ./survey
+import ./tables { Line, Row, polygon, turned, village_of }
 import ./village { Village }
-
-pub type Line = List<(F64, F64)>
 
 // A village's outlines under their ids, measured in snap distances. As in a grid, a letter is a lot
 // and a digit is a lane.
@@ -28,14 +25,12 @@ pub fn arc(radius: F64, pieces: Size) -> Line {
 pub fn Sketch.village(self, edit rng: random.Rng, snap_distance: Distance) -> Village {
   angle = if rng.below(3) == 0 { F64(rng.below(8)) * tau / 8.0 } else { tau * rng.float() }
   scale = F64(snap_distance.units) / 1000.0
-  var text = "id,kind,owner,address,outline\n"
-  for (id, line) in @outlines {
-    kind = if id.is_digit() { "lane" } else { "lot" }
-    ring = line.map(((x, y)) => turned(scale * x, scale * y, angle))
-    text.add("{id},{kind},Al,,\"POLYGON (({ring.join(", ")}, {ring[0]}))\"\n")
-  }
+  rows = @outlines.map(((id, line)) => {
+    scaled = line.map(((x, y)) => (scale * x, scale * y))
+    Row { id: "{id}", is_lane: id.is_digit(), outline: polygon(turned(scaled, angle)) }
+  })
 
-  village.build(survey.parse(text), snap_distance)
+  village_of(rows, snap_distance)
 }
 
 pub fn borders(village: Village, a: Str, b: Str) -> Bool {

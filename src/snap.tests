@@ -2,7 +2,8 @@ import random
 import ./mesh { Mesh }
 import ./report
 import ./snap/crowding { TooCoarse }
-import ./sketches { Line, Sketch, arc, between, borders, has_gap, toward, with_more_points }
+import ./sketches { Sketch, arc, between, borders, has_gap, toward, with_more_points }
+import ./tables { Line }
 import ./village { Village }
 
 fn draw_rings(rings: [Str], snap_distance: Distance) -> Drawing {

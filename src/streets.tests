@@ -1,7 +1,7 @@
 // Villages for tests that are surveyed roughly: a straight lane, with a row of lots on each side.
 import random
 import ./geometry { Distance }
-import ./survey
+import ./tables { Row, polygon, turned, village_of }
 import ./village { Village }
 
 pub const lane_width = 10
@@ -16,7 +16,7 @@ pub data Street { village: Village, plots: List<Plot> }
 // The lane is drawn exactly. Each point of a front misses it, either way, by anything up to the
 // snap distance, less 0.002 to leave room for rounding.
 pub fn rough_street(seed: Int, snap_distance: Distance) -> Street {
-  var rng = random.new(seed), plots = List<Plot>(), text = "id,kind,owner,address,outline\n"
+  var rng = random.new(seed), plots = List<Plot>(), rows = List<Row>()
   angle = 6.28 * rng.float()
   worst = F64(snap_distance.units - 2) / 1000.0
   for is_north in [true, false] {
@@ -27,7 +27,8 @@ pub fn rough_street(seed: Int, snap_distance: Distance) -> Street {
       west = front[0].0
       if x == west or rng.below(2) == 0 { continue }
 
-      text.add("{plots.size},lot,Al,,{polygon(front + [(x, back), (west, back)], angle)}\n")
+      ring = (front + [(x, back), (west, back)]).map(((east, north)) => (F64(east), north))
+      rows.push(Row { id: "{plots.size}", outline: polygon(turned(ring, angle)) })
       plots.push(Plot { is_north, west, east: x })
 
       // The next lot shares this one's corner, or begins further on.
@@ -35,18 +36,8 @@ pub fn rough_street(seed: Int, snap_distance: Distance) -> Street {
     }
   }
 
-  width = F64(lane_width)
-  lane = polygon([(0, 0.0), (0, width), (lane_length, width), (lane_length, 0.0)], angle)
-  text.add("lane,lane,,,{lane}\n")
-  Street { village: village.build(survey.parse(text), snap_distance), plots }
-}
-
-// Returns a table's cell for an outline that's turned by an angle in radians.
-pub fn polygon(corners: [(Int, F64)], angle: F64) -> Text {
-  points = corners.map(((x, y)) => turned(F64(x), y, angle))
-  "\"POLYGON (({points.join(", ")}, {points[0]}))\""
-}
-
-pub fn turned(x: F64, y: F64, angle: F64) -> Text {
-  "{x * angle.cos() - y * angle.sin()} {x * angle.sin() + y * angle.cos()}"
+  (width, length) = (F64(lane_width), F64(lane_length))
+  lane = polygon(turned([(0.0, 0.0), (0.0, width), (length, width), (length, 0.0)], angle))
+  rows.push(Row { id: "lane", is_lane: true, owner: "", outline: lane })
+  Street { village: village_of(rows, snap_distance), plots }
 }

@@ -1,9 +1,9 @@
 import random
+import ./tables { header }
 
-// Gives each row an outline.
-fn table_of(rows: [Str]) -> Text {
-  "id,kind,owner,address,outline\n"
-    + rows.map(row => "{row},\"POLYGON ((0 0, 0 1, 1 0, 0 0))\"\n").join("")
+// Makes a table of rows that are spelled out up to their outlines, mistakes and all.
+fn with_outlines(rows: [Str]) -> Text {
+  header + rows.map(row => "{row},\"POLYGON ((0 0, 0 1, 1 0, 0 0))\"\n").join("")
 }
 
 fn problem(text: Str) -> Text {
@@ -12,7 +12,7 @@ fn problem(text: Str) -> Text {
 }
 
 test "an owner is the same whatever the case or spacing, but not at another address" {
-  survey = parse(table_of([
+  survey = parse(with_outlines([
     "1,lot,Zoë Ash,\"1 Elm St\nUpton\"",
     "2,Lot, ZOE\u{308}  ASH ,1 elm\u{a0}st upton",
     "3,lot,Zoë Ash,9 Oak St",
@@ -24,8 +24,11 @@ test "an owner is the same whatever the case or spacing, but not at another addr
 }
 
 test "two people at one address are two owners" {
-  survey =
-    parse(table_of(["1,lot,Al Ash,1 Elm St", "2,lot,Bo Ash,1 Elm St", "3,lot,Al Ash,1 Elm St"]))
+  survey = parse(with_outlines([
+    "1,lot,Al Ash,1 Elm St",
+    "2,lot,Bo Ash,1 Elm St",
+    "3,lot,Al Ash,1 Elm St",
+  ]))
   expect survey.parcels.map(parcel => parcel.kind) == [:lot(0), :lot(1), :lot(0)]
 }
 
@@ -38,11 +41,11 @@ test "columns may come in any order, with others among them" {
 test "a mistake is reported with its line" {
   expect problem("id,kind,owner,outline\n") == "line 1: there's no column called address"
   expect problem("") == "line 1: there's no column called id"
-  expect problem(table_of([" ,lot,Al,"])) == "line 2: the id is blank"
-  expect problem(table_of(["1,lot,Al,", "1 ,lane,,"])) == "line 3: the id 1 is used twice"
-  expect problem(table_of(["1,lot, ,"])) == "line 2: lot 1 has no owner"
-  expect problem(table_of(["1,road,,"])) == "line 2: the kind has to be lot or lane"
-  expect problem(table_of([]) + "1,lot,Al,,\n")
+  expect problem(with_outlines([" ,lot,Al,"])) == "line 2: the id is blank"
+  expect problem(with_outlines(["1,lot,Al,", "1 ,lane,,"])) == "line 3: the id 1 is used twice"
+  expect problem(with_outlines(["1,lot, ,"])) == "line 2: lot 1 has no owner"
+  expect problem(with_outlines(["1,road,,"])) == "line 2: the kind has to be lot or lane"
+  expect problem(with_outlines([]) + "1,lot,Al,,\n")
     == "line 2: outline, character 1: expected POLYGON or MULTIPOLYGON"
 }
 
@@ -70,7 +73,8 @@ test "invisible marks never change what's read from a table, or why it's refused
     marked.push("{pasted[0]},lot,{pasted[1]},{pasted[2]}")
   }
 
-  (expected, table) = (table_of(plain.map(row => row[..])), table_of(marked.map(row => row[..])))
+  (expected, table) =
+    (with_outlines(plain.map(row => row[..])), with_outlines(marked.map(row => row[..])))
   expect problem(table) == problem(expected)
   if problem(expected) == "none" { expect parse(table) == parse(expected) }
 }
@@ -82,7 +86,7 @@ test "the joiners stay, and so does every other character that's near those mark
     char = Char.of(code) else panic("it's a character")
     if char.is_space() or marks.char_list().has(char) { continue }
 
-    survey = parse(table_of(["1{char},lot,A{char}l,{char}"]))
+    survey = parse(with_outlines(["1{char},lot,A{char}l,{char}"]))
     expect survey.parcels[0].id == "1{char}"
     expect survey.owners == [Owner { name: "A{char}l", address: "{char}" }]
   }

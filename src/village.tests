@@ -1,6 +1,7 @@
 import random
 import ./grids { Grid, parcels_of, random_grid, random_lots }
 import ./streets { Street, rough_street }
+import ./tables { Row, polygon, village_of }
 
 // A walk is written as a word for each contact: the parcel's label, in parentheses for a corner.
 fn words(village: Village, boundary: Boundary) -> List<Text> {
@@ -264,13 +265,12 @@ test "a field that's cut at random and measured with errors has no gaps or overl
     plots = plots.flat_map(plot => halves(plot, 6.28 * rng.float()))
   }
 
-  var text = "id,kind,owner,address,outline\n"
-  for id, plot in plots {
-    ring = plot.map(((x, y)) => "{x + error * rng.float()} {y + error * rng.float()}")
-    text.add("{id},lot,Al,,\"POLYGON (({ring.join(", ")}, {ring[0]}))\"\n")
-  }
+  rows = List.filled_by(plots.size, id => {
+    ring = plots[id].map(((x, y)) => (x + error * rng.float(), y + error * rng.float()))
+    Row { id: "{id}", outline: polygon(ring) }
+  })
 
-  village = build(survey.parse(text), 0.01)
+  village = village_of(rows)
   expect village.ring_parcels.count(land => land is none) == 1
 }
 
