@@ -9,17 +9,19 @@ import ./tables { Line, Row, header, multipolygon, rectangle, table_of, turned }
 
 const upton: Str = embed "../examples/upton.csv"
 
-// Runs a test's commands on a machine where the example village is in `map`.
-fn with_upton(scene: fn()) {
-  scenarios.run(
-    main,
-    autostart: false,
-    files: [("upton.csv", upton), ("empty.csv", header)],
-    () => {
-      expect run_command("build upton.csv -o map").exit_code == 0
-      scene()
-    },
-  )
+// Runs a test's commands on a machine that has a table in lots.csv, and no map yet.
+fn with_table(table: Str, scene: fn()) {
+  scenarios.run(main, autostart: false, files: [("lots.csv", table)], scene)
+}
+
+fn build_map(options: Str = "") -> CommandResult { run_command("build lots.csv -o map {options}") }
+
+// The same, once the table's village is in `map`.
+fn with_map(table: Str, scene: fn()) {
+  with_table(table, () => {
+    expect build_map().exit_code == 0
+    scene()
+  })
 }
 
 fn printed(text: Str) -> CommandResult { CommandResult { stdout: "{text}\n" } }
@@ -35,21 +37,23 @@ fn build_with(ring: Str, options: Str = "") -> CommandResult {
 }
 
 test "a map takes four bits for each border, and four for each island" with scenarios {
-  with_upton(() => {
+  with_table(upton, () => {
     summary = """
       12 lots, 1 lane, 10 owners, 32 borders
       parentheses: 136 bits, 4.25 per border
       directories: 544 bits, 17.00 per border
       """
-    expect run_command("build upton.csv -o map") == printed(summary)
+    expect build_map() == printed(summary)
     expect run_command("info map") == printed(summary)
     expect run_command("info map --parens").stdout.lines()[3].size == 68
+
+    write_file("empty.csv", header)
     expect run_command("build empty.csv -o map").stdout.lines()[1] == "parentheses: 0 bits"
   })
 }
 
 test "a table that's refused leaves the old map alone" with scenarios {
-  with_upton(() => {
+  with_map(upton, () => {
     before = run_command("info map")
     expect build_with("1 1, 2 1, 1 2, 1 1") == refused("lot 5 and lot 13 overlap near (1 1)")
     expect build_with("200 0, 206 6, 206 3, 200 9, 200 0")
@@ -65,7 +69,7 @@ test "a table that's refused leaves the old map alone" with scenarios {
 }
 
 test "a wider snap accepts a sloppier survey" with scenarios {
-  with_upton(() => {
+  with_table(upton, () => {
     ring = "119.9 0, 119.9 30, 150 0, 119.9 0"
     expect build_with(ring).exit_code == 1
     expect build_with(ring, "--snap 0.1").exit_code == 0
@@ -74,28 +78,34 @@ test "a wider snap accepts a sloppier survey" with scenarios {
 }
 
 test "files that are missing or mixed up" with scenarios {
-  with_upton(() => {
-    expect run_command("build upton.csv -o ./upton.csv")
-      == refused("the map would overwrite upton.csv")
-    expect read_file("upton.csv") == upton
-    expect run_command("info upton.csv")
-      == refused("upton.csv: this isn't a map. Make one with `lotmap build`")
+  with_table(upton, () => {
+    expect run_command("build lots.csv -o ./lots.csv")
+      == refused("the map would overwrite lots.csv")
+    expect read_file("lots.csv") == upton
+    expect run_command("info lots.csv")
+      == refused("lots.csv: this isn't a map. Make one with `lotmap build`")
     expect run_command("info x")
       == CommandResult { exit_code: 2, stderr: "lotmap: \"x\": no such file or folder\n" }
   })
 }
 
 test "whatever fails, the map is the old one or the new one" with scenarios {
-  with_upton(() => check_all_or_nothing("build empty.csv -o map", reads: ["info map"]))
+  with_map(upton, () => {
+    write_file("empty.csv", header)
+    check_all_or_nothing("build empty.csv -o map", reads: ["info map"])
+  })
 }
 
 test "two commands at once act as if one ran after the other" with scenarios {
-  other = each("info map", "build upton.csv -o map")
-  with_upton(() => check_concurrent("build empty.csv -o map", other))
+  other = each("info map", "build lots.csv -o map")
+  with_map(upton, () => {
+    write_file("empty.csv", header)
+    check_concurrent("build empty.csv -o map", other)
+  })
 }
 
 test "a walk names each border and corner" with scenarios {
-  with_upton(() => {
+  with_map(upton, () => {
     expected = """
       Around lot 11:
         border  lot 7
@@ -117,16 +127,14 @@ test "a walk names each border and corner" with scenarios {
 }
 
 test "a name can't control the terminal" with scenarios {
-  with_upton(() => {
-    write_file("odd.csv", upton.replace("Mill Lane", "\u{1b}[2J"))
-    expect run_command("build odd.csv -o map").exit_code == 0
+  with_map(upton.replace("Mill Lane", "\u{1b}[2J"), () => {
     walked = run_command("walk map 2").stdout
     expect walked.contains("[2J (lane)") and not walked.contains("\u{1b}")
   })
 }
 
 test "with no rule, only lots that share a border are listed" with scenarios {
-  with_upton(() => {
+  with_map(upton, () => {
     expected = """
       Fence on lot 11, owned by Gita Shah
       Corners: not counted
@@ -149,7 +157,7 @@ test "with no rule, only lots that share a border are listed" with scenarios {
 }
 
 test "an owner of a side and a corner gets one notice for both" with scenarios {
-  with_upton(() => {
+  with_map(upton, () => {
     expected = """
       Fence on lot 6, owned by Finn Doyle
       Corners: counted
@@ -174,14 +182,14 @@ test "an owner of a side and a corner gets one notice for both" with scenarios {
 }
 
 test "a fence has to be on a lot" with scenarios {
-  with_upton(() => {
+  with_map(upton, () => {
     expect run_command("notices map 99") == refused("nothing on the map has the id 99")
     expect run_command("notices map 'Mill Lane'") == refused("Mill Lane is a lane, not a lot")
   })
 }
 
 test "the clerk chooses one rule about lanes" with scenarios {
-  with_upton(() => {
+  with_map(upton, () => {
     expected = """
       Fence on lot 6, owned by Finn Doyle
       Corners: not counted
@@ -213,8 +221,8 @@ test "the clerk chooses one rule about lanes" with scenarios {
 test "--across allows for snapping and rounding at both frontages, and no more" with scenarios {
   (snap_distance, enough, too_little) =
     each(("0", "9.998", "9.997"), ("0.01", "9.978", "9.977"), ("0.5", "8.998", "8.997"))
-  with_upton(() => {
-    expect run_command("build upton.csv -o map --snap {snap_distance}").exit_code == 0
+  with_table(upton, () => {
+    expect build_map("--snap {snap_distance}").exit_code == 0
     expect run_command("notices map 6 --across {enough}").stdout.contains("clockwise: 6\n  lot 2 ")
     expect run_command("notices map 6 --across {too_little}").stdout.contains("clockwise: 4\n")
   })
@@ -222,9 +230,8 @@ test "--across allows for snapping and rounding at both frontages, and no more" 
 
 test "lots across a footpath come clockwise, however narrow it is" with scenarios {
   far_side = each("30.05", "30.9", "31", "31.5")
-  with_upton(() => {
-    write_file("path.csv", upton.replace(" 40,", " {far_side},").replace(" 40)", " {far_side})"))
-    expect run_command("build path.csv -o map").exit_code == 0
+  table = upton.replace(" 40,", " {far_side},").replace(" 40)", " {far_side})")
+  with_map(table, () => {
     rows = run_command("notices map 6 --whole-lane").stdout.lines()[5..9]
     expect rows.map(row => row.words().list()[1]) == ["1", "2", "3", "4"]
   })
@@ -233,44 +240,28 @@ test "lots across a footpath come clockwise, however narrow it is" with scenario
 // The lane's north side is straight, at 10. The fronts of lots 2 and 3 miss it in opposite ways.
 test "a lot within the snap distance of a lane is on it, wherever the next lot is" with scenarios {
   (second, third) = each(("9.995", "10.008"), ("10.005", "9.992"))
-  with_upton(() => {
-    write_file(
-      "street.csv",
-      header + """
-        Elm St,lane,,,"POLYGON ((0 0, 100 0, 100 10, 0 10, 0 0))"
-        1,lot,Al,,"POLYGON ((0 0, 100 0, 100 -30, 0 -30, 0 0))"
-        2,lot,Bo,,"POLYGON ((20 {second}, 40 {second}, 30 40, 20 {second}))"
-        3,lot,Cy,,"POLYGON ((50 {third}, 60 {third}, 55 40, 50 {third}))"
-        """,
-    )
-
-    expect run_command("build street.csv -o map").stderr == ""
+  street = header + """
+    Elm St,lane,,,"POLYGON ((0 0, 100 0, 100 10, 0 10, 0 0))"
+    1,lot,Al,,"POLYGON ((0 0, 100 0, 100 -30, 0 -30, 0 0))"
+    2,lot,Bo,,"POLYGON ((20 {second}, 40 {second}, 30 40, 20 {second}))"
+    3,lot,Cy,,"POLYGON ((50 {third}, 60 {third}, 55 40, 50 {third}))"
+    """
+  with_table(street, () => {
+    expect build_map().stderr == ""
     expect run_command("notices map 1 --whole-lane").stdout.contains("  Bo: lot 2\n  Cy: lot 3\n")
   })
 }
 
 // The lane is 10 wide, and both lots stop 0.006 short of it.
 test "the lane's width reaches the lot opposite, if both lots touch the lane" with scenarios {
-  with_upton(() => {
-    write_file(
-      "street.csv",
-      header + """
-        Elm St,lane,,,"POLYGON ((0 0, 100 0, 100 10, 0 10, 0 0))"
-        1,lot,Al,,"POLYGON ((20 -0.006, 40 -0.006, 30 -30, 20 -0.006))"
-        2,lot,Bo,,"POLYGON ((20 10.006, 40 10.006, 30 40, 20 10.006))"
-        """,
-    )
-
-    expect run_command("build street.csv -o map").stderr == ""
+  street = header + """
+    Elm St,lane,,,"POLYGON ((0 0, 100 0, 100 10, 0 10, 0 0))"
+    1,lot,Al,,"POLYGON ((20 -0.006, 40 -0.006, 30 -30, 20 -0.006))"
+    2,lot,Bo,,"POLYGON ((20 10.006, 40 10.006, 30 40, 20 10.006))"
+    """
+  with_table(street, () => {
+    expect build_map().stderr == ""
     expect run_command("notices map 1 --across 10").stdout.contains("  Bo: lot 2\n")
-  })
-}
-
-// Runs a test's commands on a machine where a table's village is in `map`.
-fn with_map(table: Str, scene: fn()) {
-  scenarios.run(main, autostart: false, files: [("lots.csv", table)], () => {
-    expect run_command("build lots.csv -o map").exit_code == 0
-    scene()
   })
 }
 
@@ -288,13 +279,13 @@ const elm = header + """
   """
 
 test "a table with gaps is accepted" with scenarios {
-  with_map(elm, () => {
+  with_table(elm, () => {
     summary = """
       7 lots, 2 lanes, 6 owners, 22 borders
       parentheses: 92 bits, 4.18 per border
       directories: 544 bits, 24.73 per border
       """
-    expect run_command("build lots.csv -o map") == printed(summary)
+    expect build_map() == printed(summary)
   })
 }
 
@@ -466,7 +457,7 @@ const older_map = "TE9UTUFQMQrIBprhhnhSOl4sZVmGOapjxaECOQXfMEBCQWwKYKECUDvY"
   + "XcGZKQBBMWLgAINeWVfq3fuCPfb8+kEDBII99vz6QACCPfb8+kEPBA=="
 
 test "an older map is refused, and the clerk is told to build it again" with scenarios {
-  with_upton(() => {
+  with_table(header, () => {
     write_file("map", codec.from_base64(older_map) else panic("it's base64"))
     expect run_command("notices map 1")
       == refused("map: the map is from an older version of lotmap. Build it again")
@@ -488,13 +479,13 @@ const order = header + """
   """
 
 test "lots over a lane in a second hole go clockwise around it" with scenarios {
-  with_map(order, () => {
+  with_table(order, () => {
     summary = """
       8 lots, 2 lanes, 8 owners, 23 borders
       parentheses: 108 bits, 4.70 per border
       directories: 544 bits, 23.65 per border
       """
-    expect run_command("build lots.csv -o map") == printed(summary)
+    expect build_map() == printed(summary)
 
     expected = """
       Fence on lot 1, owned by Ann Finch
@@ -563,13 +554,13 @@ const green = header + """
   """
 
 test "a town block takes four bits for each border" with scenarios {
-  with_map(green, () => {
+  with_table(green, () => {
     summary = """
       15 lots, 1 lane, 11 owners, 42 borders
       parentheses: 172 bits, 4.10 per border
       directories: 544 bits, 12.95 per border
       """
-    expect run_command("build lots.csv -o map") == printed(summary)
+    expect build_map() == printed(summary)
   })
 }
 
@@ -812,13 +803,13 @@ const post = green
   .replace("8,lot,Gita Shah,7 Elm", "8,lot,GITA  SHAH,7 elm")
 
 test "commas, quotes and a second spelling make no more owners" with scenarios {
-  with_map(post, () => {
+  with_table(post, () => {
     summary = """
       15 lots, 1 lane, 11 owners, 42 borders
       parentheses: 172 bits, 4.10 per border
       directories: 544 bits, 12.95 per border
       """
-    expect run_command("build lots.csv -o map") == printed(summary)
+    expect build_map() == printed(summary)
   })
 }
 
@@ -951,13 +942,13 @@ const tips = header + """
   """
 
 test "the border beyond a sharp tip is kept, over a slight gap or overlap" with scenarios {
-  with_map(tips, () => {
+  with_table(tips, () => {
     summary = """
       6 lots, 0 lanes, 6 owners, 12 borders
       parentheses: 56 bits, 4.67 per border
       directories: 544 bits, 45.33 per border
       """
-    expect run_command("build lots.csv -o map") == printed(summary)
+    expect build_map() == printed(summary)
 
     expected = """
       Fence on lot 3, owned by Cy
@@ -998,8 +989,8 @@ const rough = header + """
   """
 
 test "a rounded corner doesn't hide the lot opposite" with scenarios {
-  with_map(rough, () => {
-    expect run_command("build lots.csv -o map --snap {each("0.5", "0.25")}").exit_code == 0
+  with_table(rough, () => {
+    expect build_map("--snap {each("0.5", "0.25")}").exit_code == 0
 
     expected = """
       Fence on lot 1, owned by Ann
@@ -1022,13 +1013,13 @@ test "a rounded corner doesn't hide the lot opposite" with scenarios {
 }
 
 test "a border that's drawn with many points is kept" with scenarios {
-  with_map(rough, () => {
+  with_table(rough, () => {
     summary = """
       8 lots, 1 lane, 8 owners, 19 borders
       parentheses: 88 bits, 4.63 per border
       directories: 544 bits, 28.63 per border
       """
-    expect run_command("build lots.csv -o map --snap 0.5") == printed(summary)
+    expect build_map("--snap 0.5") == printed(summary)
 
     expected = """
       Fence on lot 5, owned by Ed
@@ -1107,13 +1098,13 @@ test "the order of the lanes' rows only moves where that list begins" with scena
 }
 
 test "invisible marks don't split an owner, or show in her notice" with scenarios {
-  with_map(cross, () => {
+  with_table(cross, () => {
     summary = """
       9 lots, 2 lanes, 8 owners, 30 borders
       parentheses: 128 bits, 4.27 per border
       directories: 544 bits, 18.13 per border
       """
-    expect run_command("build lots.csv -o map") == printed(summary)
+    expect build_map() == printed(summary)
     expect run_command("notices map 8 --csv") == CommandResult {
       stdout: "owner,address,lots,fence_on,also_owns\nElsa Marsh,2 Mill Lane,\"7, 9\",8,\n",
       stderr: "Check by hand: lot 8 also borders land that isn't on the map.\n",
@@ -1128,18 +1119,11 @@ test "invisible marks don't split an owner, or show in her notice" with scenario
   })
 }
 
-// Runs a test's commands on a machine where a rough crossing of four lots is in `map`.
-fn with_rough_crossing(table: Str, scene: fn()) {
-  scenarios.run(main, autostart: false, files: [("lots.csv", table)], () => {
-    summary = """
-      4 lots, 0 lanes, 4 owners, 8 borders
-      parentheses: 36 bits, 4.50 per border
-      directories: 544 bits, 68.00 per border
-      """
-    expect run_command("build lots.csv -o map --snap 0.5") == printed(summary)
-    scene()
-  })
-}
+const crossing_summary = """
+  4 lots, 0 lanes, 4 owners, 8 borders
+  parentheses: 36 bits, 4.50 per border
+  directories: 544 bits, 68.00 per border
+  """
 
 // Four lots' corners are within 0.2 of one another, and two of the lots have another point nearby.
 const four_corners = header + """
@@ -1150,7 +1134,9 @@ const four_corners = header + """
   """
 
 test "an extra point near a rough corner doesn't part the lots that meet there" with scenarios {
-  with_rough_crossing(four_corners, () => {
+  with_table(four_corners, () => {
+    expect build_map("--snap 0.5") == printed(crossing_summary)
+
     with_corners = """
       Fence on lot 2, owned by Bo Lind
       Corners: counted
@@ -1198,7 +1184,9 @@ const slanted_corners = header + """
   """
 
 test "a long border that begins at a rough corner is kept" with scenarios {
-  with_rough_crossing(slanted_corners, () => {
+  with_table(slanted_corners, () => {
+    expect build_map("--snap 0.5") == printed(crossing_summary)
+
     without_corners = """
       Fence on lot 1, owned by Ann Finch
       Corners: not counted
@@ -1246,7 +1234,9 @@ const tangled_corners = header + """
   """
 
 test "a rough corner isn't refused as an overlap" with scenarios {
-  with_rough_crossing(tangled_corners, () => {
+  with_table(tangled_corners, () => {
+    expect build_map("--snap 0.5") == printed(crossing_summary)
+
     with_corners = """
       Fence on lot 4, owned by Di Rao
       Corners: counted
@@ -1279,8 +1269,8 @@ const close_crossings = header + """
   """
 
 test "two rough corners aren't merged across the short border between them" with scenarios {
-  scenarios.run(main, autostart: false, files: [("lots.csv", close_crossings)], () => {
-    expect run_command("build lots.csv -o map --snap 0.5").exit_code == 0
+  with_table(close_crossings, () => {
+    expect build_map("--snap 0.5").exit_code == 0
 
     expected = """
       Around lot 1:
@@ -1303,10 +1293,15 @@ const row_end = header + """
   """
 
 test "a point just around a corner doesn't take a lot off its lane" with scenarios {
-  with_map(row_end, () => {
-    expect run_command("build lots.csv -o map --snap 0.5").exit_code == 0
+  with_table(row_end, () => {
+    expect build_map("--snap 0.5").exit_code == 0
     expect run_command("notices map 1 --across 10").stdout.contains("  Bob, 2 Elm: lot 2\n")
   })
+}
+
+test "the tables that are tried with a wide snap distance build with the default too"
+    with scenarios {
+  with_table(each(rough, row_end), () => { expect build_map().exit_code == 0 })
 }
 
 // Lot 5 is a well, which fills a hole in lot 2.
@@ -1340,13 +1335,13 @@ test "a walk goes around a lot, its hole and a lane" with scenarios {
 }
 
 test "a lot inside one that has no hole for it is refused, and the old map stays" with scenarios {
-  with_map(well, () => {
+  with_table(well, () => {
     summary = """
       5 lots, 1 lane, 4 owners, 12 borders
       parentheses: 56 bits, 4.67 per border
       directories: 544 bits, 45.33 per border
       """
-    expect run_command("build lots.csv -o map") == printed(summary)
+    expect build_map() == printed(summary)
 
     write_file("over.csv", well.replace(", (25 5, 30 5, 30 10, 25 10, 25 5)", ""))
     expect run_command("build over.csv -o map") == refused("lot 2 and lot 5 overlap near (25 5)")
@@ -1362,7 +1357,8 @@ test "an unknown id is named before a lane" with scenarios {
 }
 
 test "a damaged map is refused" with scenarios {
-  scenarios.run(main, autostart: false, files: [("map", "LOTMAP2\nnot what was saved")], () => {
+  with_table(header, () => {
+    write_file("map", "LOTMAP2\nnot what was saved")
     expect run_command("notices map 1") == refused("map: the map is damaged. Build it again")
   })
 }
@@ -1373,8 +1369,8 @@ const in_degrees = header + """
   """
 
 test "a table in degrees may be refused as having a ring with no area" with scenarios {
-  scenarios.run(main, autostart: false, files: [("lots.csv", in_degrees)], () => {
-    expect run_command("build lots.csv -o map")
+  with_table(in_degrees, () => {
+    expect build_map()
       == refused("lots.csv: line 2: outline, character 10: a ring has no area, or crosses itself")
   })
 }
@@ -1387,8 +1383,8 @@ const saved_map = "TE9UTUFQMgp9TH5nhnhSOl4sZVmGOapjxaQCOQXfMEUxIEVsbUNBbm5FMiBFb
   + "/PrqAVdphQ8YHA=="
 
 test "a map that an earlier build saved gives the same answers as a new one" with scenarios {
-  with_map(well, () => {
-    expect run_command("build lots.csv -o map --snap 0.5").exit_code == 0
+  with_table(well, () => {
+    expect build_map("--snap 0.5").exit_code == 0
     write_file("saved", codec.from_base64(saved_map) else panic("it's base64"))
     for (command, options) in [("info", "--parens"), ("walk", ""), ("notices", "1 --across 9")] {
       answer = run_command("{command} saved {options}")
