@@ -1,6 +1,10 @@
 import random
+import ./cells {
+  Cell, cells_of, fenced_edges, joined_lanes, lanes_between_lots, lanes_from_fence, on_lanes,
+  reason_between_lots, reason_from_fence, squared_distance,
+}
 import ./geometry { Thousandths }
-import ./grids { Grid, cell_size, parcels_of, random_grid, random_lots }
+import ./grids { Grid, parcels_of, random_grid, random_lots }
 import ./report
 import ./sketches { Sketch, arc, between, with_more_points }
 import ./streets { Street, rough_street }
@@ -199,91 +203,7 @@ test "the lane's width reaches the lot opposite from a rough front that has no l
   expect lists_across(Sketch { outlines }.village(edit rng, 0.5), 0, 2)
 }
 
-// The plain version works on cells, and knows nothing of borders or rings.
-data Cell { column: Int, row: Int, label: Char }
-
-fn cells_of(grid: Grid) -> List<Cell> {
-  size = grid.rows.size
-  List.filled_by(size * size, i => Cell {
-    column: i % size,
-    row: i / size,
-    label: grid.at(i % size, i / size),
-  })
-}
-
-fn squared_distance(a: Cell, b: Cell) -> Int {
-  (a.column - b.column).pow(2) + (a.row - b.row).pow(2)
-}
-
-// Each pair of a parcel's cell and a lane's cell that's beside it.
-fn fronts(cells: [Cell], label: Char) -> List<(Cell, Cell)> {
-  cells.filter(cell => cell.label == label).flat_map(cell => {
-    cells
-      .filter(lane => lane.label.is_digit() and squared_distance(cell, lane) == 1)
-      .map(lane => (cell, lane))
-  })
-}
-
-// Along one axis, the edge that two cells share runs from the larger index to the smaller plus one.
-fn gap_along(a: (Cell, Cell), b: (Cell, Cell), axis: fn(Cell) -> Int) -> Int {
-  a_past_b = max(axis(a.0), axis(a.1)) - min(axis(b.0), axis(b.1)) - 1
-  b_past_a = max(axis(b.0), axis(b.1)) - min(axis(a.0), axis(a.1)) - 1
-  cell_size * max(0, max(a_past_b, b_past_a))
-}
-
-// A lane, and all that can be reached from it without leaving the lanes.
-fn joined_lanes(cells: [Cell], lane: Char) -> List<Char> {
-  var joined: List<Char> = [lane], done = 0
-  while done < joined.size {
-    for (_, beside) in fronts(cells, joined[done]) { _ = joined.push_unique(beside.label) }
-    done += 1
-  }
-
-  joined
-}
-
-fn plain_reason(cells: [Cell], own: Char, other: Char, rule: Rule) -> Reason? {
-  distances = cells.filter(a => a.label == own).flat_map(a => {
-    cells.filter(b => b.label == other).map(b => squared_distance(a, b))
-  })
-
-  if distances.has(1) { return :border }
-  if distances.has(2) and rule.counts_corners { return :corner }
-  if plain_lanes(cells, own, other, rule.lanes).is_empty() { none } else { :lane }
-}
-
-// The lanes on which the rule reaches one of the other's fronts, in the table's order.
-fn plain_lanes(cells: [Cell], own: Char, other: Char, rule: LaneRule) -> List<Char> {
-  lanes_from(cells, fronts(cells, own), other, rule)
-}
-
-fn lanes_from(
-  cells: [Cell],
-  own_fronts: [(Cell, Cell)],
-  other: Char,
-  rule: LaneRule,
-) -> List<Char> {
-  var found = List<Char>()
-  other_fronts = fronts(cells, other)
-  for a in own_fronts {
-    joined = joined_lanes(cells, a.1.label)
-    for b in other_fronts {
-      squared_gap =
-        gap_along(a, b, cell => cell.column).pow(2) + gap_along(a, b, cell => cell.row).pow(2)
-      is_reached = match rule {
-        :stop => false
-        :whole => a.1.label == b.1.label
-        :within(reach) => joined.has(b.1.label) and squared_gap <= (reach.units / 1000).pow(2)
-      }
-
-      if is_reached { _ = found.push_unique(b.1.label) }
-    }
-  }
-
-  found.sorted()
-}
-
-// The plain version treats its two lots alike, so this also shows that every rule is mutual.
+// This plain version treats its two lots alike, so this also shows that every rule is mutual.
 test "every lot's list matches a plain version, under every rule" (
   seed: Int,
   counts_corners: Bool,
@@ -299,7 +219,7 @@ test "every lot's list matches a plain version, under every rule" (
     rule = Rule { counts_corners, lanes }
     for own in lots {
       expected = lots.filter(other => other != own).filter_map(other => {
-        plain_reason(cells, labels[own], labels[other], rule).map(reason => (other, reason))
+        reason_between_lots(cells, labels[own], labels[other], rule).map(reason => (other, reason))
       })
 
       affected = find_neighbors(village, Application([own]), rule).list.affected
@@ -368,13 +288,13 @@ fn unmapped_warnings(village: Village, lot: Size, rule: Rule) -> List<Text> {
 
 // Asks the plain version about the unmapped cells, as if they were one more lot.
 fn plain_warnings(cells: [Cell], own: Char, rule: Rule) -> List<Text> {
-  at_lot: List<Text> = match plain_reason(cells, own, '.', rule) {
+  at_lot: List<Text> = match reason_between_lots(cells, own, '.', rule) {
     some(:border) => ["lot {own} also borders land that isn't on the map."]
     some(:corner) => ["lot {own} touches land that isn't on the map at a corner."]
     else => []
   }
 
-  at_lot + plain_lanes(cells, own, '.', rule.lanes).map(lane => {
+  at_lot + lanes_between_lots(cells, own, '.', rule.lanes).map(lane => {
     "the lane rule reaches land beside {lane} (lane) that isn't on the map."
   })
 }
@@ -513,34 +433,6 @@ test "a lot over two lanes is placed by the fenced one, though the other is near
   expect along(rows, "x", "1e", Rule { lanes: :whole }) == "[w] [a] e"
 }
 
-// The plain version's fence: each pair of one of the lots' cells and a cell beyond a fenced side.
-fn plain_fence(cells: [Cell], lots: Str, sides: Str) -> List<(Cell, Cell)> {
-  cells.filter(own => lots.char_list().has(own.label)).flat_map(own => {
-    cells
-      .filter(other => squared_distance(own, other) == 1 and not lots.char_list().has(other.label))
-      .filter(other => sides.is_empty() or sides.char_list().has(other.label))
-      .map(other => (own, other))
-  })
-}
-
-fn reason_from(cells: [Cell], fence: [(Cell, Cell)], other: Char, rule: Rule) -> Reason? {
-  if fence.any(((_, beyond)) => beyond.label == other) { return :border }
-
-  // A cell touches the edge between two others if it touches both of them.
-  touches = cells.filter(cell => cell.label == other).any(cell => {
-    fence.any(
-      ((own, beyond)) => max(squared_distance(cell, own), squared_distance(cell, beyond)) <= 2
-    )
-  })
-
-  if touches and rule.counts_corners { return :corner }
-  if lanes_from(cells, on_lanes(fence), other, rule.lanes).is_empty() { none } else { :lane }
-}
-
-fn on_lanes(fence: [(Cell, Cell)]) -> List<(Cell, Cell)> {
-  fence.filter(((_, beyond)) => beyond.label.is_digit())
-}
-
 // Some lots of a random village, and the labels of all that they border, shuffled.
 data Site { village: Village, cells: List<Cell>, lots: Text, sides: Text }
 
@@ -550,7 +442,7 @@ fn random_site(seed: Int, angle: u8) -> Site {
   grid = random_grid(seed, 5, choices).framed(".")
   (village, cells) = (grid.village(F64(angle)), cells_of(grid))
   lots = random_lots(village, seed)
-  var sides = Set.of(plain_fence(cells, lots, "").map(((_, beyond)) => "{beyond.label}")).keys()
+  var sides = Set.of(fenced_edges(cells, lots, "").map(((_, beyond)) => "{beyond.label}")).keys()
   rng.shuffle(edit sides)
   Site { village, cells, lots, sides: sides.join("") }
 }
@@ -570,17 +462,19 @@ test "a fence's list and its warnings match a plain version, whichever sides are
   labels = village.parcels.map(parcel => Char(parcel.id[0]))
   others = labels.filter(label => not label.is_digit() and not lots.char_list().has(label))
   for count in 0..=min(sides.size, 3) {
-    fence = plain_fence(cells, lots, sides[..count])
+    fence = fenced_edges(cells, lots, sides[..count])
     for rule in every_rule(reach) {
       expect listed(village, site.application(count), rule).sorted_by(it => it.0)
-        == others.filter_map(other => reason_from(cells, fence, other, rule).map(it => (other, it)))
+        == others.filter_map(
+          other => reason_from_fence(cells, fence, other, rule).map(it => (other, it))
+        )
 
       findings = find_neighbors(village, site.application(count), rule)
-      unmapped = reason_from(cells, fence, '.', rule)
+      unmapped = reason_from_fence(cells, fence, '.', rule)
       expect findings.borders_unmapped_land == (unmapped == :border)
       expect findings.has_unmapped_corner == (unmapped == :corner)
       expect findings.lanes_by_unmapped_land.map(lane => labels[lane])
-        == lanes_from(cells, on_lanes(fence), '.', rule.lanes)
+        == lanes_from_fence(cells, on_lanes(fence), '.', rule.lanes)
     }
   }
 }
@@ -609,7 +503,7 @@ test "where a fence's lanes join, the whole lanes' lots go in the order that a d
 ) {
   site = random_site(seed, angle)
   for count in 0..=site.sides.size {
-    lanes = on_lanes(plain_fence(site.cells, site.lots, site.sides[..count]))
+    lanes = on_lanes(fenced_edges(site.cells, site.lots, site.sides[..count]))
     labels = Set.of(lanes.map(((_, lane)) => lane.label))
     if labels.size < 2 or not labels.all(it => joined_lanes(site.cells, it).has(labels.key_at(0))) {
       continue
