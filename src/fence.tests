@@ -3,104 +3,122 @@ import ./cells {
   Cell, cells_of, fenced_edges, joined_lanes, lanes_between_lots, lanes_from_fence, on_lanes,
   reason_between_lots, reason_from_fence, squared_distance,
 }
-import ./geometry { Thousandths }
+import ./geometry { Distance, Thousandths }
 import ./grids { Grid, parcels_of, random_grid, random_lots }
 import ./report
 import ./sketches { Sketch, arc, between, with_more_points }
 import ./streets { Street, rough_street }
 import ./tables { Line, Row, polygon, turned, village_of }
 
-// The lots that a fence on x affects, in order.
-fn around_x(take rows: List<Text>, lanes: LaneRule, angle: F64 = 0.0) -> Text {
-  village = Grid { rows }.village(angle)
-  lot = village.find("x") else panic("the grid has an x")
-  affected = find_neighbors(village, Application([lot]), Rule { lanes }).list.affected
-  affected.map(listed => village.parcels[listed.lot].id).join("")
+// A fence on some lots, along the named sides, or with none along them all. A dot is unmapped land.
+fn fence_on(village: Village, lots: Str, sides: Str = "") -> Application {
+  Application(parcels_of(village, lots), sides.char_list().map(label => village.find("{label}")))
 }
 
+// The lots that such a fence affects, in order, each by its label and with its reason.
+fn listed(village: Village, rule: Rule, lots: Str = "x", sides: Str = "") -> List<(Char, Reason)> {
+  affected = find_neighbors(village, fence_on(village, lots, sides), rule).list.affected
+  affected.map(it => (Char(village.parcels[it.lot].id[0]), it.reason))
+}
+
+// Writes just a list's labels.
+fn spelled(list: [(Char, Reason)]) -> Text { list.map(((label, _)) => "{label}").join("") }
+
+// Writes each label in parentheses for a corner, and in brackets for a lane.
+fn with_reasons(list: [(Char, Reason)]) -> Text {
+  words = list.map(((label, reason)) => match reason {
+    :border => "{label}"
+    :corner => "({label})"
+    :lane => "[{label}]"
+  })
+
+  words.join(" ")
+}
+
+const corners = Rule { counts_corners: true }
+const whole_lane = Rule { lanes: :whole }
+
+fn across(distance: Distance) -> Rule { Rule { lanes: :within(distance) } }
+
 test "lots along a street come clockwise, however it's turned" (angle: u8) {
-  street: List<Text> = ["abcdefg", "1111111", "1111111", "mlkxjih"]
-  expect around_x(street, :stop, F64(angle)) == "jk"
-  expect around_x(street, :within(19.9), F64(angle)) == "lijk"
-  expect around_x(street, :within(20), F64(angle)) == "lmcdehijk"
-  expect around_x(street, :whole, F64(angle)) == "lmabcdefghijk"
+  street = Grid { rows: ["abcdefg", "1111111", "1111111", "mlkxjih"] }.village(F64(angle))
+  expect spelled(listed(street, Rule {})) == "jk"
+  expect spelled(listed(street, across(19.9))) == "lijk"
+  expect spelled(listed(street, across(20))) == "lmcdehijk"
+  expect spelled(listed(street, whole_lane)) == "lmabcdefghijk"
 }
 
 test "lots beyond a lane that bends come clockwise" (angle: u8) {
-  expect around_x([".abc.", "1111d", "hxx1e", ".xx1f", ".gg1."], :within(10), F64(angle))
-    == "abcdefgh"
+  village = Grid { rows: [".abc.", "1111d", "hxx1e", ".xx1f", ".gg1."] }.village(F64(angle))
+  expect spelled(listed(village, across(10))) == "abcdefgh"
 }
 
 test "lots beyond a lane in a hole come clockwise" {
-  listed = around_x(
-    ["xxxxxx", "x1111x", "x1ab1x", "x1dc1x", "x1111x", "xxxxxx"],
-    :within(10),
-    F64(each(0..7)),
-  )
-  expect listed.size == 4 and "abcdabc".contains(listed)
+  grid = Grid { rows: ["xxxxxx", "x1111x", "x1ab1x", "x1dc1x", "x1111x", "xxxxxx"] }
+  order = spelled(listed(grid.village(F64(each(0..7))), across(10)))
+  expect order.size == 4 and "abcdabc".contains(order)
 }
 
 test "lots beyond a lane come clockwise in every hole, however many parts and holes there are" {
   extra_parts = ".x".repeat(each(0..3))
-  listed = around_x(
-    [
-      "xxxxxxxxxxxxxxxx{extra_parts}",
-      "x1111x2222x3333x",
-      "x1ab1x2ef2x3ij3x",
-      "x1dc1x2hg2x3lk3x",
-      "x1111x2222x3333x",
-      "xxxxxxxxxxxxxxxx",
-    ],
-    :whole,
-    F64(each(0..7)),
-  )
+  rows: List<Text> = [
+    "xxxxxxxxxxxxxxxx{extra_parts}",
+    "x1111x2222x3333x",
+    "x1ab1x2ef2x3ij3x",
+    "x1dc1x2hg2x3lk3x",
+    "x1111x2222x3333x",
+    "xxxxxxxxxxxxxxxx",
+  ]
 
-  expect listed.size == 12
-  for at in 0..12 by 4 {
-    expect "abcdabc efghefg ijklijk".contains(listed[at..at + 4])
-  }
+  order = spelled(listed(Grid { rows }.village(F64(each(0..7))), whole_lane))
+  expect order.size == 12
+  for at in 0..12 by 4 { expect "abcdabc efghefg ijklijk".contains(order[at..at + 4]) }
 }
 
 test "lots at the same bearing come in the table's order, whichever is nearest" {
   labels = each("abc", "acb", "bac", "bca", "cab", "cba")
   in_line = labels.char_list().map(label => ".1{label}.") + [".1..", ".11."]
-  expect around_x(in_line + ["xxxx"], :whole) == "abc"
+  expect spelled(listed(Grid { rows: in_line + ["xxxx"] }.village(), whole_lane)) == "abc"
 
   in_a_hole = Grid { rows: ["...."] + in_line }.framed("x")
-  expect around_x(in_a_hole.rows, :whole) == "abc"
+  expect spelled(listed(in_a_hole.village(), whole_lane)) == "abc"
 }
 
 test "a lot that's on two of the fence's lanes is listed in the nearer one's place" (angle: u8) {
-  rule = each(LaneRule.whole, :within(100))
-  expect around_x(["....a", "11111", "wxe..", "22222", ".a..."], rule, F64(angle)) == "eaw"
-  expect around_x([".a...", "11111", "wxe..", "22222", "....a"], rule, F64(angle)) == "aew"
+  rule = each(whole_lane, across(100))
+  nearer_south = Grid { rows: ["....a", "11111", "wxe..", "22222", ".a..."] }
+  nearer_north = Grid { rows: [".a...", "11111", "wxe..", "22222", "....a"] }
+  expect spelled(listed(nearer_south.village(F64(angle)), rule)) == "eaw"
+  expect spelled(listed(nearer_north.village(F64(angle)), rule)) == "aew"
 }
 
 test "a lot is placed by the fence's one lane, though it's nearer on a lane that joins" {
   rows: List<Text> = [".aaaaa.", ".2.b.a.", "1111111", ".x....."]
   angle = F64(each(0..7))
-  expect around_x(rows, :within(100), angle) == "ab"
-  expect around_x(rows, :whole, angle) == "ba"
-  expect around_x(rows + ["333...."], :whole, angle) == "ba"
+  village = Grid { rows }.village(angle)
+  expect spelled(listed(village, across(100))) == "ab"
+  expect spelled(listed(village, whole_lane)) == "ba"
+  expect spelled(listed(Grid { rows: rows + ["333...."] }.village(angle), whole_lane)) == "ba"
 }
 
 test "a distance reaches over lanes that are joined, but not to one that's apart" {
-  rows: List<Text> = ["a", "2", "1", "x", "b", "3", "c"]
-  expect around_x(rows, :within(100)) == "ab"
-  expect around_x(rows, :whole) == "b"
+  village = Grid { rows: ["a", "2", "1", "x", "b", "3", "c"] }.village()
+  expect spelled(listed(village, across(100))) == "ab"
+  expect spelled(listed(village, whole_lane)) == "b"
 }
 
 test "a distance reaches along a chain of lanes, and down every branch" {
-  expect around_x(["a", "4", "3", "2", "1", "x"], :within(40)) == "a"
-  expect around_x(["a.b.c", "2.3.4", "11111", "..x.."], :within(30)) == "abc"
+  chain = Grid { rows: ["a", "4", "3", "2", "1", "x"] }
+  branches = Grid { rows: ["a.b.c", "2.3.4", "11111", "..x.."] }
+  expect spelled(listed(chain.village(), across(40))) == "a"
+  expect spelled(listed(branches.village(), across(30))) == "abc"
 }
 
 const lane_width = Thousandths.units(1000 * streets.lane_width)
 
 fn lists_across(village: Village, own: Size, other: Size) -> Bool {
-  rule = Rule { lanes: :within(lane_width) }
-  find_neighbors(village, Application([u32(own)]), rule).list.affected
-    .any(listed => listed.lot == other)
+  findings = find_neighbors(village, Application([u32(own)]), across(lane_width))
+  findings.list.affected.any(listed => listed.lot == other)
 }
 
 test "the lane's width reaches every lot opposite, however rough the survey" (seed: Int) {
@@ -255,8 +273,7 @@ test "lots are listed in the walk's order, each where it's first met for its rea
 
 fn is_warned(take rows: List<Text>) -> Bool {
   village = Grid { rows }.village()
-  lot = village.find("x") else panic("the grid has an x")
-  find_neighbors(village, Application([lot]), Rule {}).borders_unmapped_land
+  find_neighbors(village, fence_on(village, "x"), Rule {}).borders_unmapped_land
 }
 
 test "unmapped land in a hole or by a second part gets a warning, but not at a corner" {
@@ -334,12 +351,6 @@ test "a list with warnings is what it would be if the gaps were a lot, less that
   }
 }
 
-// Each affected lot's label with its reason, in order.
-fn listed(village: Village, application: Application, rule: Rule) -> List<(Char, Reason)> {
-  affected = find_neighbors(village, application, rule).list.affected
-  affected.map(it => (Char(village.parcels[it.lot].id[0]), it.reason))
-}
-
 fn every_rule(reach: u8) -> List<Rule> {
   lane_rules = [LaneRule.stop, :whole, :within(Thousandths.units(5000 * Int(reach % 8)))]
   lane_rules.flat_map(lanes => [Rule { lanes }, Rule { counts_corners: true, lanes }])
@@ -356,19 +367,17 @@ test "several lots list the same neighbors and reasons as one lot of their joint
   if labels.is_empty() { return }
 
   joint = grid.merged(labels).village(F64(angle))
-  several = Application(parcels_of(village, labels))
-  one = Application(parcels_of(joint, labels[..1]))
   for rule in every_rule(reach) {
-    expect listed(village, several, rule).sorted_by(it => it.0)
-      == listed(joint, one, rule).sorted_by(it => it.0)
+    expect listed(village, rule, labels).sorted_by(it => it.0)
+      == listed(joint, rule, labels[..1]).sorted_by(it => it.0)
   }
 }
 
 test "lots beyond a lane come clockwise in a hole that several lots enclose" {
   rows: List<Text> = ["xxxyyy", "x1111y", "x1ab1y", "x1dc1y", "x1111z", "xxzzzz"]
   village = Grid { rows }.village(F64(each(0..7)))
-  affected = listed(village, Application(parcels_of(village, "xyz")), Rule { lanes: :within(10) })
-  expect affected.size == 4 and "abcdabc".contains(affected.map(it => "{it.0}").join(""))
+  order = spelled(listed(village, across(10), "xyz"))
+  expect order.size == 4 and "abcdabc".contains(order)
 }
 
 test "lots at the same bearing go in the table's order in a hole that several lots enclose" {
@@ -376,28 +385,8 @@ test "lots at the same bearing go in the table's order in a hole that several lo
     "yyyyyy", "y....y", "y.1b.y", "y.1a.y", "y.1c.y", "y.1..y", "y.11.y", "xxxxxx",
   ]
   village = Grid { rows }.village(F64(each(0..4)) * F64(90).to_radians())
-  affected = listed(village, Application(parcels_of(village, "xy")), Rule { lanes: :whole })
-  expect affected.map(it => it.0) == ['a', 'b', 'c']
+  expect spelled(listed(village, whole_lane, "xy")) == "abc"
 }
-
-fn sides_of(village: Village, labels: Str) -> List<u32?> {
-  labels.char_list().map(label => village.find("{label}"))
-}
-
-// Writes a list as its lots' labels, in parentheses for a corner and in brackets for a lane.
-fn along(take rows: List<Text>, lots: Str, sides: Str, rule: Rule) -> Text {
-  village = Grid { rows }.village(F64(each(0..7)))
-  application = Application(parcels_of(village, lots), sides_of(village, sides))
-  words = listed(village, application, rule).map(((label, reason)) => match reason {
-    :border => "{label}"
-    :corner => "({label})"
-    :lane => "[{label}]"
-  })
-
-  words.join(" ")
-}
-
-const corners = Rule { counts_corners: true }
 
 test "the lot next door at a fence's end stands in the place of its own border" {
   (sides, expected) = each(
@@ -407,30 +396,35 @@ test "the lot next door at a fence's end stands in the place of its own border" 
     ("bf", "b (c) (d) (e) f (g) (h) (a)"),
   )
 
-  expect along(["abc", "hxd", "gfe"], "x", sides, corners) == expected
+  village = Grid { rows: ["abc", "hxd", "gfe"] }.village(F64(each(0..7)))
+  expect with_reasons(listed(village, corners, "x", sides)) == expected
 }
 
 test "a lot stands where the fence meets it, and not at an unfenced border that's elsewhere" {
-  expect along(["aaaaa", "fxxxb", "edacc"], "x", "d", corners) == "(a) d (e) (f)"
+  village = Grid { rows: ["aaaaa", "fxxxb", "edacc"] }.village(F64(each(0..7)))
+  expect with_reasons(listed(village, corners, "x", "d")) == "(a) d (e) (f)"
 }
 
 test "a fence in a hole meets its lots clockwise" {
-  expect along(["xxxyy", "xabcy", "xfedy", "xxxyy"], "xy", "f", corners) == "(a) (e) f"
+  village = Grid { rows: ["xxxyy", "xabcy", "xfedy", "xxxyy"] }.village(F64(each(0..7)))
+  expect with_reasons(listed(village, corners, "xy", "f")) == "(a) (e) f"
 }
 
 test "a fence that ends at a lane doesn't cross it" {
-  rule = Rule { lanes: each(LaneRule.whole, :within(100)) }
-  expect along(["abc", "111", "dxe"], "x", "e", rule) == "e"
+  rule = each(whole_lane, across(100))
+  village = Grid { rows: ["abc", "111", "dxe"] }.village(F64(each(0..7)))
+  expect with_reasons(listed(village, rule, "x", "e")) == "e"
 }
 
 test "a lot on an unfenced side is reached by the lane, unless a counted corner lists it" {
   (counts_corners, expected) = each((false, "[d] [a] [b] [c] [e]"), (true, "[a] [b] [c] (e) (d)"))
-  expect along(["abc", "111", "dxe"], "x", "1", Rule { counts_corners, lanes: :whole }) == expected
+  village = Grid { rows: ["abc", "111", "dxe"] }.village(F64(each(0..7)))
+  expect with_reasons(listed(village, Rule { counts_corners, lanes: :whole }, "x", "1")) == expected
 }
 
 test "a lot over two lanes is placed by the fenced one, though the other is nearer" {
-  rows: List<Text> = ["....a", "11111", "wxe..", "22222", ".a..."]
-  expect along(rows, "x", "1e", Rule { lanes: :whole }) == "[w] [a] e"
+  village = Grid { rows: ["....a", "11111", "wxe..", "22222", ".a..."] }.village(F64(each(0..7)))
+  expect with_reasons(listed(village, whole_lane, "x", "1e")) == "[w] [a] e"
 }
 
 // Some lots of a random village, and the labels of all that they border, shuffled.
@@ -447,29 +441,22 @@ fn random_site(seed: Int, angle: u8) -> Site {
   Site { village, cells, lots, sides: sides.join("") }
 }
 
-// Names the first few sides. With none, the fence runs along them all.
-fn Site.application(self, sides: Size) -> Application {
-  Application(parcels_of(@village, @lots), sides_of(@village, @sides[..sides]))
-}
-
 test "a fence's list and its warnings match a plain version, whichever sides are named" (
   seed: Int,
   reach: u8,
   angle: u8,
 ) {
-  site = random_site(seed, angle)
-  Site { village, cells, lots, sides } = site
+  Site { village, cells, lots, sides } = random_site(seed, angle)
   labels = village.parcels.map(parcel => Char(parcel.id[0]))
   others = labels.filter(label => not label.is_digit() and not lots.char_list().has(label))
   for count in 0..=min(sides.size, 3) {
     fence = fenced_edges(cells, lots, sides[..count])
     for rule in every_rule(reach) {
-      expect listed(village, site.application(count), rule).sorted_by(it => it.0)
-        == others.filter_map(
-          other => reason_from_fence(cells, fence, other, rule).map(it => (other, it))
-        )
+      expect listed(village, rule, lots, sides[..count]).sorted_by(it => it.0) == others.filter_map(
+        other => reason_from_fence(cells, fence, other, rule).map(it => (other, it))
+      )
 
-      findings = find_neighbors(village, site.application(count), rule)
+      findings = find_neighbors(village, fence_on(village, lots, sides[..count]), rule)
       unmapped = reason_from_fence(cells, fence, '.', rule)
       expect findings.borders_unmapped_land == (unmapped == :border)
       expect findings.has_unmapped_corner == (unmapped == :corner)
@@ -480,20 +467,20 @@ test "a fence's list and its warnings match a plain version, whichever sides are
 }
 
 test "fencing another side never takes a lot off the list" (seed: Int, reach: u8, angle: u8) {
-  site = random_site(seed, angle)
+  Site { village, lots, sides, .. } = random_site(seed, angle)
   for rule in every_rule(reach) {
-    for count in 1..site.sides.size {
-      more = listed(site.village, site.application(count + 1), rule).map(it => it.0)
-      expect listed(site.village, site.application(count), rule).all(it => more.has(it.0))
+    for count in 1..sides.size {
+      more = listed(village, rule, lots, sides[..count + 1]).map(it => it.0)
+      expect listed(village, rule, lots, sides[..count]).all(it => more.has(it.0))
     }
   }
 }
 
 test "naming every side gives the same list as naming none" (seed: Int, reach: u8, angle: u8) {
-  site = random_site(seed, angle)
+  Site { village, lots, sides, .. } = random_site(seed, angle)
   for rule in every_rule(reach) {
-    expect find_neighbors(site.village, site.application(site.sides.size), rule)
-      == find_neighbors(site.village, site.application(0), rule)
+    expect find_neighbors(village, fence_on(village, lots, sides), rule)
+      == find_neighbors(village, fence_on(village, lots), rule)
   }
 }
 
@@ -501,17 +488,17 @@ test "where a fence's lanes join, the whole lanes' lots go in the order that a d
   seed: Int,
   angle: u8,
 ) {
-  site = random_site(seed, angle)
-  for count in 0..=site.sides.size {
-    lanes = on_lanes(fenced_edges(site.cells, site.lots, site.sides[..count]))
+  Site { village, cells, lots, sides } = random_site(seed, angle)
+  for count in 0..=sides.size {
+    lanes = on_lanes(fenced_edges(cells, lots, sides[..count]))
     labels = Set.of(lanes.map(((_, lane)) => lane.label))
-    if labels.size < 2 or not labels.all(it => joined_lanes(site.cells, it).has(labels.key_at(0))) {
+    if labels.size < 2 or not labels.all(it => joined_lanes(cells, it).has(labels.key_at(0))) {
       continue
     }
 
-    whole = listed(site.village, site.application(count), Rule { lanes: :whole })
-    across = listed(site.village, site.application(count), Rule { lanes: :within(1000) })
-    expect whole == across.filter(it => whole.has(it))
+    whole = listed(village, whole_lane, lots, sides[..count])
+    by_distance = listed(village, across(1000), lots, sides[..count])
+    expect whole == by_distance.filter(it => whole.has(it))
   }
 }
 
@@ -542,13 +529,13 @@ test "lots come in the order of the whole walk, each where the fence first meets
   seed: Int,
   angle: u8,
 ) {
-  site = random_site(seed, angle)
-  for count in 1..=site.sides.size {
-    application = site.application(count)
-    met = site.village.walk_together(application.lots)
+  Site { village, lots, sides, .. } = random_site(seed, angle)
+  for count in 1..=sides.size {
+    application = fence_on(village, lots, sides[..count])
+    met = village.walk_together(application.lots)
       .flat_map(boundary => plain_meetings(boundary.contacts, application.along.keys()))
 
-    affected = find_neighbors(site.village, application, corners).list.affected
+    affected = find_neighbors(village, application, corners).list.affected
     places = affected.filter_map(
       it => met.find_where(((land, reason)) => land == it.lot and reason == it.reason)
     )
@@ -560,6 +547,5 @@ test "lots come in the order of the whole walk, each where the fence first meets
 test "a frontage runs on from one of the lots to the next, as it would on one lot" {
   grid = Grid { rows: [".wwwwwwwwww", ".w..b11111w", ".w.aaaaa.1w", ".w11111111w", "xxxxyywwwww"] }
   village = grid.village(F64(each(0..4)) * F64(90).to_radians())
-  affected = listed(village, Application(parcels_of(village, "xy")), Rule { lanes: :whole })
-  expect affected.map(it => it.0) == ['a', 'b', 'w']
+  expect spelled(listed(village, whole_lane, "xy")) == "abw"
 }
