@@ -1,6 +1,6 @@
 // The order of the lots that a lane rule reaches. Which lots those are is tested in fence.tests.
 import random
-import ./geometry { Point, Thousandths }
+import ./geometry { Thousandths }
 import ./survey { Owner, Parcel, Survey }
 
 // A lane that bends around the origin, with a row of lots on each side. In each row the lots are
