@@ -3,7 +3,7 @@ import ./snap
 
 fn borders_of(polygons: [Str]) -> Borders {
   outlines = polygons.map(rings => outline.parse("POLYGON (({rings}))"))
-  Borders(Mesh(snap.draw(outlines, 0), polygons.size))
+  Borders(Mesh(snap.draw(outlines, 0)))
 }
 
 fn describe(borders: Borders, side: u32) -> Text {

@@ -9,10 +9,10 @@ import ./geometry { Distance }
 import ./lanes { LaneRule }
 import ./mail_merge
 import ./map_file
-import ./mesh
+import ./mesh { Overlap }
 import ./report
-import ./snap
-import ./snap/crowding
+import ./snap/crowding { TooCoarse }
+import ./snap/vanishing { Vanished }
 import ./survey { Survey }
 import ./village { Village }
 
@@ -92,22 +92,9 @@ fn build(table: cli.File, options: BuildOptions) {
 fn map_out(surveyed: Survey, snap_distance: Distance) -> Village {
   village.build(surveyed, snap_distance) catch e {
     message = match e {
-      mesh.Overlap { first, second, near } if first == second =>
-        "the outline of {report.parcel_name(surveyed.parcels[first])} crosses itself near {near}"
-      mesh.Overlap { first, second, near } => {
-        names = [first, second].sorted().map(parcel => report.parcel_name(surveyed.parcels[parcel]))
-        "{names[0]} and {names[1]} overlap near {near}"
-      }
-      mesh.Collapsed { parcel } => {
-        name = report.parcel_name(surveyed.parcels[parcel])
-        "{name} has no area left with --snap {snap_distance}"
-      }
-      snap.LostPart { parcel, part } => {
-        name = report.parcel_name(surveyed.parcels[parcel])
-        "part {part + 1} of {name} has no area left with --snap {snap_distance}"
-      }
-      crowding.TooCoarse { near } =>
-        "--snap {snap_distance} is too coarse for the outlines near {near}"
+      Overlap(overlap) => report.overlap(surveyed.parcels, overlap)
+      Vanished(land) => report.vanished(surveyed.parcels, land, snap_distance)
+      TooCoarse(crowd) => report.too_coarse(crowd, snap_distance)
     }
 
     fail Refusal { message }

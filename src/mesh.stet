@@ -14,33 +14,21 @@ pub type Mesh { pub readonly points: List<Point>, pub readonly edges: List<Edge>
 // The two parcels are the same one if an outline crosses itself.
 pub data Overlap { first: u32, second: u32, near: Point }
 
-// A parcel that has no area once it's snapped.
-pub data Collapsed { parcel: Size }
-
-pub fn Mesh.new(take drawing: Drawing, parcel_count: Size) -> Mesh {
-  Drawing { points, strokes, first_lost } = take drawing
+pub fn Mesh.new(take drawing: Drawing) -> Mesh {
+  Drawing { points, strokes, vanished } = take drawing
   var edges = join_strokes(strokes, points)
   edges.sort_with((a, b) => {
     if a.low != b.low { return a.low < b.low }
     geometry.cross(points[a.low], points[a.high], points[b.high]) > 0
   })
 
-  var has_edge = List.filled(parcel_count, false)
-  for edge in edges {
-    if edge.left is some(parcel) { has_edge[parcel] = true }
-    if edge.right is some(parcel) { has_edge[parcel] = true }
-  }
-
-  if has_edge.find(false) is some(parcel) {
-    if first_lost is some(lost) and lost.parcel < parcel { fail lost }
-    fail Collapsed { parcel }
-  }
-
   mesh = Mesh { points, edges }
-  mesh.check_for_overlaps()
 
-  // This comes last because a hole that's outside its polygon cancels that polygon's area too.
-  if first_lost is some(lost) { fail lost }
+  // A hole that's outside its polygon cancels that polygon's area too, and the sweep says better
+  // what's wrong there. But once a whole parcel is gone, the snap distance is plainly too wide.
+  if vanished.all(land => land.part is not none) { mesh.check_for_overlaps() }
+  if vanished.first() is some(land) { fail land }
+
   mesh
 }
 

@@ -1,9 +1,10 @@
 import random
 import ./outline
+import ./snap/vanishing { Vanished }
 
 fn mesh_of(polygons: [Str]) -> Mesh {
   outlines = polygons.map(rings => outline.parse("MULTIPOLYGON ((({rings})))"))
-  Mesh(snap.draw(outlines, 0.01), polygons.size)
+  Mesh(snap.draw(outlines, 0.01))
 }
 
 fn overlap(polygons: [Str]) -> Text {
@@ -36,7 +37,16 @@ test "there's no edge between two parts of one parcel" {
 }
 
 test "a lot that's thinner than the snap distance is refused" {
-  expect mesh_of([square, "20 0, 30 0, 25 0.005, 20 0"]) fails Collapsed { parcel: 1 }
+  expect mesh_of([square, "20 0, 30 0, 25 0.005, 20 0"]) fails Vanished { parcel: 1, part: none }
+}
+
+test "an overlap is refused before a lost part, but not once a whole lot is gone" {
+  (inside, thin) = ("1 1, 2 1, 1 2, 1 1", "20 0, 30 0, 25 0.005, 20 0")
+  with_thin_part = "{square})), ((40 0, 50 0, 45 0.005, 40 0"
+  expect mesh_of([with_thin_part]) fails Vanished { parcel: 0, part: some(1) }
+  expect mesh_of([with_thin_part, inside]) fails Overlap { .. }
+  expect mesh_of([square, inside, thin]) fails Vanished { parcel: 2, part: none }
+  expect mesh_of([with_thin_part, inside, thin]) fails Vanished { parcel: 0, part: some(1) }
 }
 
 // Whether all of b is outside one side of a, which is a clockwise triangle.
@@ -57,9 +67,9 @@ test "a triangle is refused exactly if it overlaps one that's there" (seed: Int)
     fits = others.all(other => is_beyond_a_side(ring, other) or is_beyond_a_side(other, ring))
     placed.push([[ring]])
     if fits {
-      _ = Mesh(snap.draw(placed, 0), placed.size)
+      _ = Mesh(snap.draw(placed, 0))
     } else {
-      expect Mesh(snap.draw(placed, 0), placed.size) fails Overlap { .. }
+      expect Mesh(snap.draw(placed, 0)) fails Overlap { .. }
       _ = placed.pop()
     }
   }
@@ -77,5 +87,5 @@ test "a corner that touches a side which wasn't split for it is refused" {
     if (stroke.low, stroke.high) == (2, 5) { stroke.low = 1 }
   }
 
-  expect Mesh(drawing, 2) fails Overlap { first: 0, second: 1, .. }
+  expect Mesh(drawing) fails Overlap { first: 0, second: 1, .. }
 }

@@ -1,13 +1,17 @@
-// Words the commands' answers, as lines for the clerk to read.
+// Words the commands' answers, and why a table can't be mapped, for the clerk to read.
 import unicode
 import ./application { Application }
 import ./fence { Findings, Rule }
+import ./geometry { Distance }
 import ./lanes { LaneRule }
+import ./mesh { Overlap }
 import ./notices { Neighbor }
+import ./snap/crowding { TooCoarse }
+import ./snap/vanishing { Vanished }
 import ./survey { Parcel }
 import ./village { Contact, Village }
 
-pub fn parcel_name(parcel: Parcel) -> Text {
+fn parcel_name(parcel: Parcel) -> Text {
   match parcel.kind {
     :lot(_) => "lot {parcel.id}"
     :lane => "{parcel.id} (lane)"
@@ -16,6 +20,26 @@ pub fn parcel_name(parcel: Parcel) -> Text {
 
 pub fn land_name(village: Village, land: u32?) -> Text {
   if land is some(parcel) { parcel_name(village.parcels[parcel]) } else { "unmapped land" }
+}
+
+pub fn overlap(parcels: [Parcel], found: Overlap) -> Text {
+  Overlap { first, second, near } = found
+  names = [first, second].sorted().map(parcel => parcel_name(parcels[parcel]))
+  if first == second {
+    "the outline of {names[0]} crosses itself near {near}"
+  } else {
+    "{names[0]} and {names[1]} overlap near {near}"
+  }
+}
+
+pub fn vanished(parcels: [Parcel], land: Vanished, snap_distance: Distance) -> Text {
+  name = parcel_name(parcels[land.parcel])
+  subject = if land.part is some(part) { "part {part + 1} of {name}" } else { name }
+  "{subject} has no area left with --snap {snap_distance}"
+}
+
+pub fn too_coarse(crowd: TooCoarse, snap_distance: Distance) -> Text {
+  "--snap {snap_distance} is too coarse for the outlines near {crowd.near}"
 }
 
 pub fn summary(village: Village) -> List<Text> {

@@ -17,15 +17,13 @@ import ./snap/merging
 import ./snap/sheet { Sheet }
 import ./snap/strokes { Stroke }
 import ./snap/thinning
+import ./snap/vanishing { Vanished }
 
 pub data Drawing {
-  points: List<Point>,    // In order, and each only once.
-  strokes: List<Stroke>,  // In the order of their parcels, and then of their parts.
-  first_lost: LostPart?,
+  points: List<Point>,       // In order, and each only once.
+  strokes: List<Stroke>,     // In the order of their parcels, and then of their parts.
+  vanished: List<Vanished>,  // In the table's order.
 }
-
-// One of a parcel's polygons that has no area once it's snapped.
-pub data LostPart { parcel: Size, part: Size }
 
 pub fn draw(outlines: [List<Polygon>], snap_distance: Distance) -> Drawing {
   sheet = Sheet(outlines, snap_distance)
@@ -45,25 +43,7 @@ pub fn draw(outlines: [List<Polygon>], snap_distance: Distance) -> Drawing {
   // 5. Where that has broken up a corner, gather its pieces at one point.
   strokes = mending.mend(outlines, sheet, tracing.sides, merged.is_scattered, bent)
 
-  first_lost = find_lost_part(outlines, strokes, sheet.points)
-  Drawing { points: sheet.into_points(), strokes, first_lost }
-}
-
-// A thin part may be left with no strokes, with strokes that double back, or turned inside out.
-fn find_lost_part(outlines: [List<Polygon>], strokes: [Stroke], points: [Point]) -> LostPart? {
-  var next = 0
-  for parcel, parts in outlines {
-    for part, rings in parts {
-      var twice_area = i128(0)
-      while strokes.get(next) is some(stroke) and stroke.parcel == parcel and stroke.part == part {
-        (from, to) = stroke.ends()
-        twice_area += geometry.cross(rings[0][0], points[to], points[from])
-        next += 1
-      }
-
-      if twice_area <= 0 { return LostPart { parcel, part } }
-    }
-  }
-
-  none
+  // 6. See whether any land was too thin to come through all that.
+  vanished = vanishing.find_vanished(outlines, strokes, sheet.points)
+  Drawing { points: sheet.into_points(), strokes, vanished }
 }

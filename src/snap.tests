@@ -297,7 +297,7 @@ test "mending a corner doesn't cross a side, or take all of a thin lot" {
     ["9.38 0.449, 9.792 -0.042, 8.876 0.157, 5.134 2.927, 9.38 0.449"],
   )
 
-  expect Mesh(draw_rings(rings, 0.5), rings.size) succeeds
+  expect Mesh(draw_rings(rings, 0.5)) succeeds
 }
 
 test "the widest snap distance leaves nothing to mend" {

@@ -61,7 +61,7 @@ pub proof fn Village.bordering_is_mutual(self, a: u32?, b: u32?) {
 
 pub fn build(survey: Survey, snap_distance: Distance) -> Village {
   Survey { parcels, outlines, owners } = survey
-  borders = Borders(Mesh(snap.draw(outlines, snap_distance), parcels.size))
+  borders = Borders(Mesh(snap.draw(outlines, snap_distance)))
   planar.Encoding { strings, first_sides } = planar.encode(borders.links)
   map = PlanarMap.of(strings) else panic("a mesh is planar")
   ring_parcels = first_sides.map(side => borders.parcel(side))
