@@ -298,7 +298,8 @@ test "a lot gets a warning exactly if one of its cells is beside an unmapped one
 }
 
 fn unmapped_warnings(village: Village, lot: Size, rule: Rule) -> List<Text> {
-  report.notice_list(village, Application([u32(lot)]), rule)
+  application = Application([u32(lot)])
+  report.notice_list(village, application, rule, find_neighbors(village, application, rule))
     .filter(line => line.contains("isn't on the map"))
     .map(line => "{line.trim_prefix("Check by hand: ")}")
 }

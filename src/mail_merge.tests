@@ -35,8 +35,8 @@ test "the rows are the list's notices, in order, under every rule" (seed: Int) {
   rule = Rule { counts_corners: each(false, true), lanes: lane_rule }
 
   var text = ""
-  list = fence.find_neighbors(village, application, rule).list
-  each_line(village, application, list, line => text.add("{line}\n"))
+  findings = fence.find_neighbors(village, application, rule)
+  each_line(village, application, findings.list, line => text.add("{line}\n"))
 
   fenced = labels.char_list().map(label => "{label}").sorted()
   var as_notices = List<Text>()
@@ -49,6 +49,6 @@ test "the rows are the list's notices, in order, under every rule" (seed: Int) {
     as_notices.push("  {owner}: {with_noun(lots)}{remark}")
   }
 
-  lines = report.notice_list(village, application, rule)
+  lines = report.notice_list(village, application, rule, findings)
   expect as_notices == lines.split_where(line => line.is_empty())[2][1..]
 }

@@ -104,19 +104,13 @@ fn map_out(surveyed: Survey, snap_distance: Distance) -> Village {
 fn list_notices(loaded: Village, ids: [Text], options: NoticeOptions) {
   application = read_application(loaded, ids, options)
   rule = fence.Rule { counts_corners: options.corners, lanes: options.lane_rule() }
-  if options.csv {
-    print_table(loaded, application, rule)
-  } else {
-    print(report.notice_list(loaded, application, rule))
-  }
-}
-
-// Standard output is for the table alone, but the clerk still has to see the warnings.
-fn print_table(loaded: Village, application: Application, rule: fence.Rule) {
   findings = fence.find_neighbors(loaded, application, rule)
-  mail_merge.each_line(loaded, application, findings.list, print_line)
-  for line in report.check_lines(loaded, application, findings) {
-    io.print_error(printf.replace_control_chars(line))
+  if options.csv {
+    // Standard output is for the table alone, but the clerk still has to see the warnings.
+    mail_merge.each_line(loaded, application, findings.list, line => print_line(line))
+    print(report.check_lines(loaded, application, findings), :stderr)
+  } else {
+    print(report.notice_list(loaded, application, rule, findings))
   }
 }
 
@@ -162,9 +156,17 @@ fn load(map: cli.File) -> Village {
   map_file.decode(file) catch e { fail Refusal { message: "{map.text()}: {e.message}" } }
 }
 
-fn print(lines: [Text]) {
-  for line in lines { print_line(line) }
+type Stream = stdout | stderr
+
+fn print(lines: [Text], stream: Stream = :stdout) {
+  for line in lines { print_line(line, stream) }
 }
 
 // Names come from a file, so they mustn't be able to control the terminal.
-fn print_line(line: Str) { Console.print(printf.replace_control_chars(line)) }
+fn print_line(line: Str, stream: Stream = :stdout) {
+  safe = printf.replace_control_chars(line)
+  match stream {
+    :stdout => Console.print(safe)
+    :stderr => io.print_error(safe)
+  }
+}

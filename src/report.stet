@@ -90,8 +90,12 @@ fn contact_line(village: Village, contact: Contact) -> Text? {
   }
 }
 
-pub fn notice_list(village: Village, application: Application, rule: Rule) -> List<Text> {
-  findings = fence.find_neighbors(village, application, rule)
+pub fn notice_list(
+  village: Village,
+  application: Application,
+  rule: Rule,
+  findings: Findings,
+) -> List<Text> {
   list = findings.list
   var lines = application.lots.map(lot => fence_line(village, lot))
   sides = application.along.map(land => land_name(village, land))

@@ -10,9 +10,10 @@ test "each affected lot is printed in order, and again in its owner's one notice
     if parcel.kind is :lane { continue }
 
     lot = village.find(parcel.id) else panic("it's on the map")
-    affected = fence.find_neighbors(village, Application([lot]), rule).list.affected
+    findings = fence.find_neighbors(village, Application([lot]), rule)
+    affected = findings.list.affected
     ids = affected.map(listed => copy village.parcels[listed.lot].id)
-    lines = notice_list(village, Application([lot]), rule)
+    lines = notice_list(village, Application([lot]), rule, findings)
     sections = lines.split_where(line => line.is_empty())
     expect sections[0] == [
       "Fence on lot {parcel.id}, owned by {parcel.id.lower_ascii()}",
@@ -63,7 +64,9 @@ test "lots share a notice on a name alone exactly where the list says so" (seed:
     expected.push("{name} has no address, so lots {lots.join(", ")} may have different owners.")
   }
 
-  lines = notice_list(terrace(owners), Application([0]), Rule {})
+  (village, application) = (terrace(owners), Application([0]))
+  findings = fence.find_neighbors(village, application, Rule {})
+  lines = notice_list(village, application, Rule {}, findings)
   sections = lines.split_where(line => line.is_empty())
   expect sections.size == 4
   expect sections[3] == expected.map(warning => "Check by hand: {warning}")
