@@ -8,11 +8,14 @@ import ./grids { Grid, parcels_of, random_grid, random_lots }
 import ./report
 import ./sketches { Sketch, arc, between, with_more_points }
 import ./streets { Street, rough_street }
-import ./tables { Line, Row, polygon, turned, village_of }
+import ./tables { Line, Row, parcel_with_id, polygon, turned, village_of }
 
 // A fence on some lots, along the named sides, or with none along them all. A dot is unmapped land.
 fn fence_on(village: Village, lots: Str, sides: Str = "") -> Application {
-  Application(parcels_of(village, lots), sides.char_list().map(label => village.find("{label}")))
+  Application(
+    parcels_of(village, lots),
+    sides.char_list().map(label => parcel_with_id(village, "{label}")),
+  )
 }
 
 // The lots that such a fence affects, in order, each by its label and with its reason.

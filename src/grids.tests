@@ -1,7 +1,7 @@
 // Villages for tests, drawn as rows of square cells from north to south. A letter is a lot, a digit
 // is a lane, and a dot is land that isn't mapped. The lots a and A have the same owner.
 import random
-import ./tables { Line, Row, multipolygon, rectangle, turned, village_of }
+import ./tables { Line, Row, multipolygon, parcel_with_id, rectangle, turned, village_of }
 import ./village { Village }
 
 pub const cell_size = 10
@@ -43,7 +43,8 @@ pub fn random_lots(village: Village, seed: Int) -> Text {
 }
 
 pub fn parcels_of(village: Village, labels: Str) -> List<u32> {
-  labels.char_list().map(label => village.find("{label}") else panic("the grid has that label"))
+  labels.char_list()
+    .map(label => parcel_with_id(village, "{label}") else panic("the grid has that label"))
 }
 
 pub fn Grid.at(self, column: Int, row: Int) -> Char { Char((@rows.get(row)?.get(column)) else '.') }

@@ -1,6 +1,7 @@
 import ./application { Application }
 import ./fence
 import ./grids { Grid, random_grid }
+import ./tables { parcel_with_id }
 
 const sample: List<u8> = encode(Grid { rows: ["ab.c", "11.."] }.village())
 
@@ -58,12 +59,12 @@ test "a forged file with a good checksum is refused, or else safe to walk" {
       forged[at] = u8(byte)
       loaded = decode(seal(forged)) catch :damaged { continue }
       for walk in all_walks(loaded) { expect walk.all(boundary => boundary.contacts.size > 0) }
-      lots = Set.of(["a", "b"].filter_map(id => loaded.find(id)))
-      several = Application(lots.keys(), [loaded.find("1"), none])
+      lots = Set.of(["a", "b"].filter_map(id => parcel_with_id(loaded, id)))
+      several = Application(lots.keys(), [parcel_with_id(loaded, "1"), none])
       _ = several.impossible_sides(loaded)
       _ = fence.find_neighbors(loaded, several, fence.Rule { counts_corners: true, lanes: :whole })
 
-      lot = loaded.find("a") else continue
+      lot = parcel_with_id(loaded, "a") else continue
       findings = fence.find_neighbors(loaded, Application([lot]), fence.Rule { lanes: :within(10) })
       expect findings.list.by_owner.all((owner, _) => owner < loaded.owners.size)
     }

@@ -1,6 +1,6 @@
 import random
 import ./grids { random_grid }
-import ./tables { Row, polygon, village_of }
+import ./tables { Row, parcel_with_id, polygon, village_of }
 
 // In a grid, a lot's owner is named by its id in lower case, and has no address.
 test "each affected lot is printed in order, and again in its owner's one notice" (seed: Int) {
@@ -9,7 +9,7 @@ test "each affected lot is printed in order, and again in its owner's one notice
   for parcel in village.parcels {
     if parcel.kind is :lane { continue }
 
-    lot = village.find(parcel.id) else panic("it's on the map")
+    lot = parcel_with_id(village, parcel.id) else panic("it's on the map")
     findings = fence.find_neighbors(village, Application([lot]), rule)
     affected = findings.list.affected
     ids = affected.map(listed => copy village.parcels[listed.lot].id)

@@ -2,7 +2,7 @@
 import math { pi, tau }
 import random
 import ./geometry { Distance }
-import ./tables { Line, Row, polygon, turned, village_of }
+import ./tables { Line, Row, parcel_with_id, polygon, turned, village_of }
 import ./village { Village }
 
 // A village's outlines under their ids, measured in snap distances. As in a grid, a letter is a lot
@@ -34,7 +34,8 @@ pub fn Sketch.village(self, edit rng: random.Rng, snap_distance: Distance) -> Vi
 }
 
 pub fn borders(village: Village, a: Str, b: Str) -> Bool {
-  (own, other) = (village.find(a) else panic("it's sketched"), village.find(b))
+  (own, other) =
+    (parcel_with_id(village, a) else panic("it's sketched"), parcel_with_id(village, b))
   contacts = village.walk(own).flat_map(boundary => boundary.contacts)
   other is not none and contacts.any(contact => contact is :border(land, _) and land == other)
 }

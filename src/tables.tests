@@ -29,6 +29,10 @@ pub fn village_of(rows: [Row], snap_distance: Distance = 0.01) -> Village {
   village.build(survey.parse(table_of(rows)), snap_distance)
 }
 
+pub fn parcel_with_id(village: Village, id: Str) -> u32? {
+  u32(try village.parcels.find_where(parcel => parcel.id == id))
+}
+
 pub fn polygon(ring: Line) -> Text { "POLYGON ({ring_text(ring)})" }
 
 // Each part has its outer ring, and then its holes.

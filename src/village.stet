@@ -167,10 +167,6 @@ fn invert(ring_parcels: [u32?]) -> Graph {
   Graph.from_edges(ring_parcels.size, pairs) else panic("there are no more parcels than rings")
 }
 
-pub fn Village.find(self, id: Str) -> u32? {
-  u32(try @parcels.find_where(parcel => parcel.id == id))
-}
-
 // Looks up many ids in one pass over the table, and leaves out those that are unknown.
 pub fn Village.find_all(self, ids: [Text]) -> Map<Text, u32> {
   wanted = Set.of(ids)

@@ -19,7 +19,7 @@ fn sentence(is_hole: Bool, walked: [Text]) -> Text {
 
 fn walk_x(take rows: List<Text>) -> List<Text> {
   village = Grid { rows }.village()
-  lot = village.find("x") else panic("the grid has an x")
+  lot = parcels_of(village, "x")[0]
   village.walk(lot).map(boundary => sentence(boundary.is_hole, words(village, boundary)))
 }
 
