@@ -1,6 +1,7 @@
 // The order of the lots that a lane rule reaches. Which lots those are is tested in fence.tests.
 import random
 import ./geometry { Thousandths }
+import ./mapping
 import ./survey { Owner, Parcel, Survey }
 
 // A lane that bends around the origin, with a row of lots on each side. In each row the lots are
@@ -51,7 +52,7 @@ fn random_bend(seed: Int, width: F64, scale: F64 = 1.0) -> Bend {
   around = frontages[..outer.size] + frontages[outer.size..].reversed()
   survey.parcels.push(Parcel { id: "lane", kind: :lane })
   survey.outlines.push([[around.flat_map(points => points)]])
-  Bend { village: village.build(survey, 0.01), outer_lots: outer.size, frontages }
+  Bend { village: mapping.build(survey, 0.01), outer_lots: outer.size, frontages }
 }
 
 fn reached_in_order(village: Village, lot: Size, rule: LaneRule) -> List<Int> {

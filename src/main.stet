@@ -9,6 +9,7 @@ import ./geometry { Distance }
 import ./lanes { LaneRule }
 import ./mail_merge
 import ./map_file
+import ./mapping
 import ./mesh { Overlap }
 import ./report
 import ./snap/crowding { TooCoarse }
@@ -90,7 +91,7 @@ fn build(table: cli.File, options: BuildOptions) {
 }
 
 fn map_out(surveyed: Survey, snap_distance: Distance) -> Village {
-  village.build(surveyed, snap_distance) catch e {
+  mapping.build(surveyed, snap_distance) catch e {
     message = match e {
       Overlap(overlap) => report.overlap(surveyed.parcels, overlap)
       Vanished(land) => report.vanished(surveyed.parcels, land, snap_distance)

@@ -24,7 +24,7 @@ test "a saved village reads back the same" (seed: Int, size: u8) {
 }
 
 test "a file whose lists don't fit its strings is refused" {
-  var saved = decode(sample).into_saved()
+  var saved = into_saved(decode(sample))
   match each(0..3) {
     0 => _ = saved.ring_parcels.pop()
     1 => saved.ring_parcels.push(none)
@@ -32,6 +32,12 @@ test "a file whose lists don't fit its strings is refused" {
   }
 
   expect refusal(seal(bytes.encode(saved))) == :damaged
+}
+
+test "a file that lacks one of its four frontages is refused" {
+  var saved = into_saved(Grid { rows: ["ab.", "112"] }.village())
+  _ = saved.frontages.swap_remove(saved.frontages.keys()[each(0..4)])
+  expect from_saved(saved) is none
 }
 
 test "a file that's cut short, or has any bit flipped, is refused" {

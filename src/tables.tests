@@ -1,5 +1,6 @@
 // Writes the tables that tests build their villages from.
 import ./geometry { Distance }
+import ./mapping
 import ./survey
 import ./village { Village }
 
@@ -26,7 +27,7 @@ pub fn table_of(rows: [Row]) -> Text {
 }
 
 pub fn village_of(rows: [Row], snap_distance: Distance = 0.01) -> Village {
-  village.build(survey.parse(table_of(rows)), snap_distance)
+  mapping.build(survey.parse(table_of(rows)), snap_distance)
 }
 
 pub fn parcel_with_id(village: Village, id: Str) -> u32? {

@@ -1,12 +1,8 @@
 // A village: its parcels and their owners, and the planar map of which borders which.
-import bytes { Bytes }
 import graph { Graph, UnionFind }
-import ./borders { Borders }
 import ./geometry { Distance, Point }
-import ./mesh { Mesh }
 import ./planar { Outline, PlanarMap, Side }
-import ./snap
-import ./survey { Owner, Parcel, Survey }
+import ./survey { Owner, Parcel }
 
 pub type Village {
   pub readonly parcels: List<Parcel>,
@@ -18,7 +14,7 @@ pub type Village {
 
   // The bits can't say how far apart two lots are, so the shape of each border between a lane and a
   // lot or unmapped land is kept, under the position of the lane's side. No other coordinates are.
-  frontages: Map<Int, List<Point>>,
+  pub readonly frontages: Map<Int, List<Point>>,
 }
   claim is_inverse(@parcel_rings, @ring_parcels)
 
@@ -59,93 +55,31 @@ pub proof fn Village.bordering_is_mutual(self, a: u32?, b: u32?) {
   }
 }
 
-pub fn build(survey: Survey, snap_distance: Distance) -> Village {
-  Survey { parcels, outlines, owners } = survey
-  borders = Borders(Mesh(snap.draw(outlines, snap_distance)))
-  planar.Encoding { strings, first_sides } = planar.encode(borders.links)
-  map = PlanarMap.of(strings) else panic("a mesh is planar")
-  ring_parcels = first_sides.map(side => borders.parcel(side))
-  parcel_rings = invert(ring_parcels)
-  var village = Village {
-    parcels,
-    owners,
-    map,
-    ring_parcels,
-    parcel_rings,
-    snap_distance,
-    frontages: Map(),
-  }
-
-  village.frontages = village.trace_frontages(borders, first_sides)
-  village
-}
-
-// Goes around each lane on the bits and on the links together, to pair positions with shapes.
-fn Village.trace_frontages(self, borders: Borders, first_sides: [u32]) -> Map<Int, List<Point>> {
-  var frontages = Map<Int, List<Point>>()
-  for ring, land in @ring_parcels {
-    if not (land is some(parcel) and @is_lane(parcel)) { continue }
-
-    var link = first_sides[ring]
-    for (side, _) in @map.sides(ring) {
-      if @can_front(borders.parcel(link ^ 1)) { frontages[side.position()] = borders.path(link) }
-
-      link = borders.links.next[link]
-    }
-  }
-
-  frontages
-}
-
-// What a map file holds. The directories are quick to work out again, so it leaves them out.
-pub data Saved {
+// All that a village is made of. It works out the rest.
+pub data Parts {
   parcels: List<Parcel>,
   owners: List<Owner>,
-  strings: planar.Strings,
+  map: PlanarMap,
   ring_parcels: List<u32?>,
   snap_distance: Distance,
   frontages: Map<Int, List<Point>>,
 }
 
-pub Saved is Bytes {
-  is_saved = true
-  snap_distance as "tolerance"  // This is its name in the maps that are already saved.
+pub fn Village.new(take parts: Parts) -> Village {
+  Parts { parcels, owners, map, ring_parcels, snap_distance, frontages } = take parts
+  parcel_rings = invert(ring_parcels)
+  Village { parcels, owners, map, ring_parcels, parcel_rings, snap_distance, frontages }
 }
 
-pub fn Village.into_saved(take self) -> Saved {
-  Saved {
+pub fn Village.into_parts(take self) -> Parts {
+  Parts {
     parcels: @parcels,
     owners: @owners,
-    strings: @map.strings(),
+    map: @map,
     ring_parcels: @ring_parcels,
     snap_distance: @snap_distance,
     frontages: @frontages,
   }
-}
-
-// Returns none unless the parts fit together.
-pub fn Village.from_saved(take saved: Saved) -> Village? {
-  Saved { parcels, owners, strings, ring_parcels, snap_distance, frontages } = take saved
-  map = try PlanarMap.of(strings)
-  if ring_parcels.size != map.ring_count() or parcels.size > ring_parcels.size { return none }
-  if ring_parcels.any(land => land is some(parcel) and parcel >= parcels.size) { return none }
-  if parcels.any(parcel => parcel.kind is :lot(owner) and owner >= owners.size) { return none }
-
-  parcel_rings = invert(ring_parcels)
-  village = Village { parcels, owners, map, ring_parcels, parcel_rings, snap_distance, frontages }
-  if village.has_every_frontage() { village } else { none }
-}
-
-fn Village.has_every_frontage(self) -> Bool {
-  var has_all = true
-  for lane, parcel in @parcels {
-    if parcel.kind is not :lane { continue }
-    @each_border(u32(lane), (side, other) => {
-      if @can_front(other) and not @frontages.has(side.position()) { has_all = false }
-    })
-  }
-
-  has_all
 }
 
 fn invert(ring_parcels: [u32?]) -> Graph {
@@ -187,7 +121,9 @@ pub fn Village.owner_of(self, lot: u32) -> u32 {
 pub fn Village.is_lane(self, parcel: u32) -> Bool { @parcels[parcel].kind is :lane }
 
 // Whether a lane's border with this land is a frontage.
-fn Village.can_front(self, land: u32?) -> Bool { not (land is some(parcel) and @is_lane(parcel)) }
+pub fn can_front(parcels: [Parcel], land: u32?) -> Bool {
+  not (land is some(parcel) and parcels[parcel].kind is :lane)
+}
 
 // Calls `visit` with each of a parcel's sides, and the parcel beyond it, if that land is mapped.
 pub fn Village.each_border(self, parcel: u32, visit: fn(Side, u32?)) {

@@ -230,10 +230,6 @@ test "a lane keeps the shape of its borders with lots and unmapped land, and no 
 
   // The fourth is lane 2's.
   expect village.frontages.size == 4
-
-  var saved = village.into_saved()
-  _ = saved.frontages.swap_remove(saved.frontages.keys()[each(0..4)])
-  expect Village.from_saved(saved) is none
 }
 
 // Cuts a convex plot in two, along a line through its middle.
