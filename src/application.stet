@@ -1,5 +1,7 @@
 // An application for a fence: the lots that it's on, which count as one, and where the fence runs.
-import ./village { Boundary, Contact, Village, names_border }
+import ./groups
+import ./village { Village }
+import ./walks { Boundary, Contact, names_border }
 
 // Both are in the table's order. `along` has none for unmapped land, which is last, and is empty if
 // the fence runs along every border.
@@ -39,7 +41,7 @@ pub fn Application.impossible_sides(self, village: Village) -> List<u32?> {
     result.has(land) == (@along.has(land) and not village.has_outer_border(@lots, land))
   }
 
-  bordering = Set.of(village.outer_sides(@lots).map(pair => village.parcel_at(pair.1)))
+  bordering = Set.of(groups.outer_sides(village, @lots).map(pair => village.parcel_at(pair.1)))
   @along.keys().filter(land => not bordering.has(land))
 }
 
@@ -49,7 +51,8 @@ pub fn Application.walk(self, village: Village) -> List<Boundary> {
     (any boundary in result { names_border(boundary.contacts, land) }) == @fences(village, land)
   }
 
-  village.walk_together(@lots).map(it => Boundary { ..it, contacts: @met_by_fence(it.contacts) })
+  walks.around_lots(village, @lots)
+    .map(it => Boundary { ..it, contacts: @met_by_fence(it.contacts) })
 }
 
 // Keeps the fenced borders, and the corners at their ends. A border that begins where the fence

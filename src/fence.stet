@@ -3,7 +3,8 @@ import ./application { Application }
 import ./lanes { LaneRule }
 import ./notices { Neighbor, NoticeList, Reason }
 import ./planar { Side }
-import ./village { Boundary, Contact, Village }
+import ./village { Village }
+import ./walks { Boundary, Contact }
 
 pub data Rule { counts_corners: Bool = false, lanes: LaneRule = :stop }
 

@@ -257,7 +257,7 @@ test "lots are listed in the walk's order, each where it's first met for its rea
   for own in 0..u32(village.parcels.size) {
     if village.is_lane(own) { continue }
 
-    contacts = village.walk(own).flat_map(boundary => boundary.contacts)
+    contacts = walks.around(village, own).flat_map(boundary => boundary.contacts)
     reached = lanes.search(village, Application([own]), :whole).lots
     affected = find_neighbors(village, Application([own]), Rule {
       counts_corners,
@@ -536,7 +536,7 @@ test "lots come in the order of the whole walk, each where the fence first meets
   Site { village, lots, sides, .. } = random_site(seed, angle)
   for count in 1..=sides.size {
     application = fence_on(village, lots, sides[..count])
-    met = village.walk_together(application.lots)
+    met = walks.around_lots(village, application.lots)
       .flat_map(boundary => plain_meetings(boundary.contacts, application.along.keys()))
 
     affected = find_neighbors(village, application, corners).list.affected

@@ -3,6 +3,7 @@
 // that are joined to it, even by way of others.
 import ./application { Application }
 import ./geometry { Distance, Point, Segment }
+import ./groups
 import ./planar { Outline, Side }
 import ./village { Village }
 
@@ -107,7 +108,7 @@ type Frontage { lane: u32, lot: u32?, path: [Point] }
 type Piece { side: Side, step: Size, segment: Segment }
 
 fn Fence.new(village: Village, application: Application) -> Fence {
-  outlines = village.outlines(application.lots)
+  outlines = groups.outlines(village, application.lots)
   lanes = Set.of(
     outlines
       .flat_map(outline => outline.sides.filter_map(((_, far)) => village.parcel_at(far)))

@@ -2,11 +2,12 @@ import ./application { Application }
 import ./fence
 import ./grids { Grid, random_grid }
 import ./tables { parcel_with_id }
+import ./walks
 
 const sample: List<u8> = encode(Grid { rows: ["ab.c", "11.."] }.village())
 
-fn all_walks(village: Village) -> List<List<village.Boundary>> {
-  List.filled_by(village.parcels.size, parcel => village.walk(u32(parcel)))
+fn all_walks(village: Village) -> List<List<walks.Boundary>> {
+  List.filled_by(village.parcels.size, parcel => walks.around(village, u32(parcel)))
 }
 
 test "a saved village reads back the same" (seed: Int, size: u8) {

@@ -9,7 +9,8 @@ import ./notices { Neighbor }
 import ./snap/crowding { TooCoarse }
 import ./snap/vanishing { Vanished }
 import ./survey { Parcel }
-import ./village { Contact, Village }
+import ./village { Village }
+import ./walks { Contact }
 
 fn parcel_name(parcel: Parcel) -> Text {
   match parcel.kind {
@@ -71,7 +72,7 @@ fn size_text(bits: Int, borders: Int) -> Text {
 pub fn walk(village: Village, parcel: u32) -> List<Text> {
   name = parcel_name(village.parcels[parcel])
   var lines = List<Text>()
-  for boundary in village.walk(parcel) {
+  for boundary in walks.around(village, parcel) {
     lines.push(if boundary.is_hole { "Around a hole in {name}:" } else { "Around {name}:" })
     for contact in boundary.contacts {
       if contact_line(village, contact) is some(line) { lines.push(line) }

@@ -4,6 +4,7 @@ import random
 import ./geometry { Distance }
 import ./tables { Line, Row, parcel_with_id, polygon, turned, village_of }
 import ./village { Village }
+import ./walks
 
 // A village's outlines under their ids, measured in snap distances. As in a grid, a letter is a lot
 // and a digit is a lane.
@@ -36,13 +37,14 @@ pub fn Sketch.village(self, edit rng: random.Rng, snap_distance: Distance) -> Vi
 pub fn borders(village: Village, a: Str, b: Str) -> Bool {
   (own, other) =
     (parcel_with_id(village, a) else panic("it's sketched"), parcel_with_id(village, b))
-  contacts = village.walk(own).flat_map(boundary => boundary.contacts)
+  contacts = walks.around(village, own).flat_map(boundary => boundary.contacts)
   other is not none and contacts.any(contact => contact is :border(land, _) and land == other)
 }
 
 // Whether there's any unmapped land but that around the village. Each piece of it has a ring.
 pub fn has_gap(village: Village) -> Bool {
-  boundaries = List.filled_by(village.parcels.size, parcel => village.walk(u32(parcel)).size)
+  boundaries =
+    List.filled_by(village.parcels.size, parcel => walks.around(village, u32(parcel)).size)
   village.map.ring_count() > boundaries.sum() + 1
 }
 

@@ -3,7 +3,8 @@ import ./mesh { Mesh }
 import ./report
 import ./snap/crowding { TooCoarse }
 import ./sketches { Sketch, arc, between, borders, has_gap, toward, with_more_points }
-import ./tables { Line }
+import ./streets { Street, rough_street }
+import ./tables { Line, Row, polygon, village_of }
 import ./village { Village }
 
 fn draw_rings(rings: [Str], snap_distance: Distance) -> Drawing {
@@ -302,4 +303,54 @@ test "mending a corner doesn't cross a side, or take all of a thin lot" {
 
 test "the widest snap distance leaves nothing to mend" {
   expect draw_rings(["0 0, 9 0, 0 9, 0 0"], 9_000_000_000_000_000).strokes.is_empty()
+}
+
+// Cuts a convex plot in two, along a line through its middle.
+fn halves(plot: [(F64, F64)], angle: F64) -> List<List<(F64, F64)>> {
+  heights = plot.map(((x, y)) => x * angle.cos() + y * angle.sin())
+  middle = heights.sum() / F64(plot.size)
+  var parts = List.filled(2, List<(F64, F64)>())
+  for i, (x, y) in plot {
+    j = (i + 1) % plot.size
+    parts[Int(heights[i] > middle)].push((x, y))
+    if (heights[i] > middle) == (heights[j] > middle) { continue }
+
+    share = (middle - heights[i]) / (heights[j] - heights[i])
+    for edit part in parts {
+      part.push((x + share * (plot[j].0 - x), y + share * (plot[j].1 - y)))
+    }
+  }
+
+  parts
+}
+
+// The field is so small that corners often fall within the snap distance of sides that they aren't
+// on.
+test "a field that's cut at random and measured with errors has no gaps or overlaps" {
+  var rng = random.new(each(0..100))
+  (rounds, error) = each((6, 0.004), (7, 0.006))
+  var plots: List<List<(F64, F64)>> = [[(0.0, 0.0), (0.0, 20.0), (20.0, 20.0), (20.0, 0.0)]]
+  for _ in 0..rounds {
+    plots = plots.flat_map(plot => halves(plot, 6.28 * rng.float()))
+  }
+
+  rows = List.filled_by(plots.size, id => {
+    ring = plots[id].map(((x, y)) => (x + error * rng.float(), y + error * rng.float()))
+    Row { id: "{id}", outline: polygon(ring) }
+  })
+
+  village = village_of(rows)
+  expect village.ring_parcels.count(land => land is none) == 1
+}
+
+test "a front that's within the snap distance of a lane borders it from end to end" (seed: Int) {
+  Street { village, plots } = rough_street(seed, each(0.01, 0.1, 0.5))
+  var lengths = List.filled(plots.size, 0.0)
+  village.each_border(u32(plots.size), (side, land) => {
+    lot = land else return
+    path = village.frontage(side)
+    lengths[lot] += geometry.length(path[0], path[path.size - 1]) / F64(geometry.steps_per_unit)
+  })
+
+  expect lengths.map(length => length.round()) == plots.map(plot => F64(plot.east - plot.west))
 }

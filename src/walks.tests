@@ -1,7 +1,4 @@
-import random
 import ./grids { Grid, parcels_of, random_grid, random_lots }
-import ./streets { Street, rough_street }
-import ./tables { Row, polygon, village_of }
 
 // A walk is written as a word for each contact: the parcel's label, in parentheses for a corner.
 fn words(village: Village, boundary: Boundary) -> List<Text> {
@@ -20,7 +17,7 @@ fn sentence(is_hole: Bool, walked: [Text]) -> Text {
 fn walk_x(take rows: List<Text>) -> List<Text> {
   village = Grid { rows }.village()
   lot = parcels_of(village, "x")[0]
-  village.walk(lot).map(boundary => sentence(boundary.is_hole, words(village, boundary)))
+  around(village, lot).map(boundary => sentence(boundary.is_hole, words(village, boundary)))
 }
 
 test "a walk goes clockwise, from the first bordering parcel in the table" {
@@ -42,7 +39,7 @@ test "each part and each hole has its own walk, and holes are clockwise too" {
 test "holes come last, and each walk begins at its first parcel in the table" (seed: Int) {
   village = random_grid(seed, 8).village(1.0)
   for parcel in 0..village.parcels.size {
-    boundaries = village.walk(u32(parcel))
+    boundaries = around(village, u32(parcel))
     expect boundaries.map(boundary => boundary.is_hole).is_sorted()
     for boundary in boundaries {
       :border(first, _) = boundary.contacts[0] else panic("a walk begins with a border")
@@ -119,7 +116,7 @@ fn expect_matches_pacing(grid: Grid, angle: F64) {
   village = grid.village(angle)
   var walks = List<Text>()
   for index, parcel in village.parcels {
-    for boundary in village.walk(u32(index)) {
+    for boundary in around(village, u32(index)) {
       walks.push("{parcel.id}: {least_rotation(boundary.is_hole, words(village, boundary))}")
     }
   }
@@ -156,7 +153,7 @@ fn joint_words(village: Village, boundary: Boundary) -> List<Text> {
 
 fn walk_together(take rows: List<Text>, labels: Str) -> List<Text> {
   village = Grid { rows }.village()
-  boundaries = village.walk_together(Set.of(parcels_of(village, labels)))
+  boundaries = around_lots(village, Set.of(parcels_of(village, labels)))
   boundaries.map(boundary => sentence(boundary.is_hole, joint_words(village, boundary)))
 }
 
@@ -182,7 +179,7 @@ test "a group goes by its first lot, even one that's wholly inside it" {
 test "one lot is walked together just as it is alone" (seed: Int, angle: u8) {
   village = random_grid(seed, 7).village(F64(angle))
   for parcel in 0..u32(village.parcels.size) {
-    expect village.walk_together(Set.of([parcel])) == village.walk(parcel)
+    expect around_lots(village, Set.of([parcel])) == around(village, parcel)
   }
 }
 
@@ -192,7 +189,7 @@ test "several lots are walked like one lot of their joint shape" (seed: Int, siz
   labels = random_lots(village, seed)
   if labels.is_empty() { return }
 
-  boundaries = village.walk_together(Set.of(parcels_of(village, labels)))
+  boundaries = around_lots(village, Set.of(parcels_of(village, labels)))
   expect boundaries.map(boundary => boundary.is_hole).is_sorted()
 
   name = "{labels[..1]}: "
@@ -204,80 +201,11 @@ test "borders and corners are mutual" (seed: Int) {
   village = random_grid(seed, 6).village(1.0)
   var meetings = List<(Bool, Int, Int)>()
   for parcel in 0..village.parcels.size {
-    for contact in village.walk(u32(parcel)).flat_map(boundary => boundary.contacts) {
+    for contact in around(village, u32(parcel)).flat_map(boundary => boundary.contacts) {
       if contact is :border(some(other), _) { meetings.push((true, parcel, other)) }
       if contact is :corner(some(other)) { meetings.push((false, parcel, other)) }
     }
   }
 
   expect meetings.sorted() == meetings.map(((is_border, a, b)) => (is_border, b, a)).sorted()
-}
-
-test "a lane keeps the shape of its borders with lots and unmapped land, and no others" {
-  village = Grid { rows: ["ab.", "112"] }.village()
-  var shapes = List<Text>()
-  village.each_border(0, (side, land) => {
-    if land is some(other) and village.is_lane(other) { return }
-    label = if land is some(lot) { "{village.parcels[lot].id}" } else { "." }
-    shapes.push(label + village.frontage(side).map(point => "{point}").join(""))
-  })
-
-  expect shapes.sorted() == [
-    ".(500020 -20)(500000 -20)(500000 -10)",
-    "a(500000 -10)(500010 -10)",
-    "b(500010 -10)(500020 -10)",
-  ]
-
-  // The fourth is lane 2's.
-  expect village.frontages.size == 4
-}
-
-// Cuts a convex plot in two, along a line through its middle.
-fn halves(plot: [(F64, F64)], angle: F64) -> List<List<(F64, F64)>> {
-  heights = plot.map(((x, y)) => x * angle.cos() + y * angle.sin())
-  middle = heights.sum() / F64(plot.size)
-  var parts = List.filled(2, List<(F64, F64)>())
-  for i, (x, y) in plot {
-    j = (i + 1) % plot.size
-    parts[Int(heights[i] > middle)].push((x, y))
-    if (heights[i] > middle) == (heights[j] > middle) { continue }
-
-    share = (middle - heights[i]) / (heights[j] - heights[i])
-    for edit part in parts {
-      part.push((x + share * (plot[j].0 - x), y + share * (plot[j].1 - y)))
-    }
-  }
-
-  parts
-}
-
-// The field is so small that corners often fall within the snap distance of sides that they aren't
-// on.
-test "a field that's cut at random and measured with errors has no gaps or overlaps" {
-  var rng = random.new(each(0..100))
-  (rounds, error) = each((6, 0.004), (7, 0.006))
-  var plots: List<List<(F64, F64)>> = [[(0.0, 0.0), (0.0, 20.0), (20.0, 20.0), (20.0, 0.0)]]
-  for _ in 0..rounds {
-    plots = plots.flat_map(plot => halves(plot, 6.28 * rng.float()))
-  }
-
-  rows = List.filled_by(plots.size, id => {
-    ring = plots[id].map(((x, y)) => (x + error * rng.float(), y + error * rng.float()))
-    Row { id: "{id}", outline: polygon(ring) }
-  })
-
-  village = village_of(rows)
-  expect village.ring_parcels.count(land => land is none) == 1
-}
-
-test "a front that's within the snap distance of a lane borders it from end to end" (seed: Int) {
-  Street { village, plots } = rough_street(seed, each(0.01, 0.1, 0.5))
-  var lengths = List.filled(plots.size, 0.0)
-  village.each_border(u32(plots.size), (side, land) => {
-    lot = land else return
-    path = village.frontage(side)
-    lengths[lot] += geometry.length(path[0], path[path.size - 1]) / F64(geometry.steps_per_unit)
-  })
-
-  expect lengths.map(length => length.round()) == plots.map(plot => F64(plot.east - plot.west))
 }
