@@ -219,11 +219,21 @@ fn Street.note_approach(
   var limit = nearest.get(lot)?.gap else reach else F64.infinity()
   for step in 0..frontage.path.size - 1 {
     other = segment_at(frontage.path, step)
-    for own in @own {
-      limit = own.segment.gap_within(other, limit) else continue
-      nearest[lot] = Approach { lot, own, other, gap: limit }
-    }
+    (own, gap) = nearest_piece(@own, other, limit) else continue
+    nearest[lot] = Approach { lot, own, other, gap }
+    limit = gap
   }
+}
+
+// Returns the piece that's nearest to a segment, with the gap, unless that's over the limit.
+fn nearest_piece(pieces: [Piece], other: Segment, limit: F64) -> (Piece, F64)? {
+  var found: Piece? = none, gap = limit
+  for piece in pieces {
+    gap = piece.segment.gap_within(other, gap) else continue
+    found = piece
+  }
+
+  (try found, gap)
 }
 
 fn Fence.put_in_order(self, nearest: Map<u32, Approach>, by_unmapped_land: Set<u32>) -> Reached {
